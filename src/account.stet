@@ -1,0 +1,113 @@
+// One allowance through one week: what it gives each day, what has been drawn from it, and what it
+// carries to the weekend.
+
+pub type Minutes = Int where 0 <= it
+
+// How many unused minutes may be put aside for the weekend.
+pub data Carry { per_day: Minutes, per_week: Minutes }
+
+// A daily limit on an activity, and on all that's inside that activity.
+pub data Allowance {
+  activity: Text,
+  school_day: Minutes,
+  day_off: Minutes,
+  carry: Carry = Carry { per_day: 0, per_week: 0 },
+}
+
+pub type DayKind = school_day | holiday | weekend
+
+// One day's minutes of use, by what paid for them. Nothing paid for those that are `over`.
+pub data Drawn { usual: Minutes = 0, bonus: Minutes = 0, carried: Minutes = 0, over: Minutes = 0 }
+
+pub fn Drawn.total(self) -> Int { @usual + @bonus + @carried + @over }
+
+pub type Account {
+  pub readonly allowance: Allowance,
+  pub readonly day: DayKind,
+  pub readonly drawn: Drawn = Drawn {},
+  pub readonly saved: Minutes = 0,          // Put aside on this week's earlier days.
+  pub readonly spent_earlier: Minutes = 0,  // The part of `saved` that earlier days spent.
+}
+  claim @drawn.usual <= if @day is :school_day { @allowance.school_day } else { @allowance.day_off }
+  claim @saved <= @allowance.carry.per_week
+  // No carried minute is spent twice, or before the weekend.
+  claim @spent_earlier + @drawn.carried <= @saved
+  claim @day is :weekend or @drawn.carried == 0
+
+// Opens the account on a Monday, with nothing kept from the week before.
+pub fn Account.new(take allowance: Allowance, day: DayKind) -> Account {
+  claim result.saved == 0 and result.drawn == Drawn {}
+
+  Account { allowance, day }
+}
+
+// Returns the minutes that the allowance gives today.
+pub fn Account.usual(self) -> Minutes {
+  match @day {
+    :school_day => @allowance.school_day
+    :holiday | :weekend => @allowance.day_off
+  }
+}
+
+pub fn Account.usual_left(self) -> Minutes { @usual() - @drawn.usual }
+
+// Returns the carried minutes that can still be spent today.
+pub fn Account.carried_left(self) -> Minutes {
+  if @day is :weekend { @saved - @spent_earlier - @drawn.carried } else { 0 }
+}
+
+pub fn Account.is_used_up(self) -> Bool { @usual_left() == 0 and @carried_left() == 0 }
+
+// Counts one minute of use. Today's minutes go before the carried ones, which last longer.
+pub fn Account.draw(edit self, is_paid_by_bonus: Bool) {
+  claim @drawn.total() == (old self).drawn.total() + 1
+  claim (@drawn.over > old @drawn.over) == ((old self).is_used_up() and not is_paid_by_bonus)
+  claim identical(self, Account { ..old self, drawn: @drawn })
+
+  // A minute that nothing else paid for costs exactly one of the minutes that were left.
+  claim @usual_left() + @carried_left()
+    == (old self).usual_left()
+      + (old self).carried_left()
+      - if is_paid_by_bonus or (old self).is_used_up() { 0 } else { 1 }
+
+  if is_paid_by_bonus {
+    @drawn.bonus += 1
+  } else if @usual_left() > 0 {
+    @drawn.usual += 1
+  } else if @carried_left() > 0 {
+    @drawn.carried += 1
+  } else {
+    @drawn.over += 1
+  }
+}
+
+// Returns the minutes that would be put aside for the weekend if the day ended now.
+pub fn Account.leftover(self) -> Minutes {
+  if @day is :weekend { return 0 }
+  carry = @allowance.carry
+  min(@usual_left(), min(carry.per_day, carry.per_week - @saved))
+}
+
+// Ends today, and begins the next day of the same week.
+pub fn Account.begin_day(edit self, day: DayKind) {
+  // Only a weekday's unused minutes are put aside, and as many of them as the limits allow.
+  claim 0 <= @saved - old @saved <= min((old self).usual_left(), @allowance.carry.per_day)
+  claim if old @day is :weekend {
+    @saved == old @saved
+  } else {
+    @saved - old @saved == (old self).usual_left()
+      or @saved - old @saved == @allowance.carry.per_day
+      or @saved == @allowance.carry.per_week
+  }
+
+  // What Saturday spent doesn't come back on Sunday, and what it didn't spend is still there.
+  claim if old @day is :weekend and day is :weekend { @carried_left() == (old self).carried_left() }
+  claim @drawn == Drawn {} and @day == day and @allowance == old @allowance
+
+  self = Account {
+    allowance: @allowance,
+    day,
+    saved: @saved + @leftover(),
+    spent_earlier: @spent_earlier + @drawn.carried,
+  }
+}
