@@ -1,0 +1,37 @@
+// What a child can do with a device, and which allowances that counts toward.
+
+// The activity that all others are inside. Its allowance is the daily total.
+pub const all_screen_time: Str = "screen"
+
+// A kind of activity. `enclosing` names all the kinds that it's inside, outermost first.
+pub data Activity { name: Text, enclosing: List<Text> = [] }
+
+pub fn Activity.screen() -> Activity { Activity { name: all_screen_time } }
+
+// Returns a narrower kind of this activity.
+pub fn Activity.subkind(self, name: Str) -> Activity {
+  claim every kind: Text {
+    result.falls_under(kind) == (kind == name or @falls_under(kind))
+  }
+
+  Activity { name, enclosing: @enclosing + [@name] }
+}
+
+pub fn Activity.falls_under(self, kind: Str) -> Bool { @name == kind or @enclosing.has(kind) }
+
+pub type Use = family_call | activity(Activity)
+
+// The rules that are in force during one minute. `free` names the activities in their free hours.
+pub data Period { is_bedtime: Bool = false, free: List<Text> = [] }
+
+// Bedtime comes before free hours.
+pub fn Period.is_free(self, activity: Activity) -> Bool {
+  not @is_bedtime and @free.any(kind => activity.falls_under(kind))
+}
+
+// Returns true if a minute with these uses, on any devices, counts toward this kind of activity.
+pub fn Period.counts(self, uses: [Use], kind: Str) -> Bool {
+  uses.any(
+    use => use is :activity(activity) and activity.falls_under(kind) and not @is_free(activity)
+  )
+}
