@@ -1,42 +1,77 @@
 // One child's allowances through one week. The ledger knows nothing of clocks: it's told of one
 // minute at a time, and says whether the next is allowed.
-import ./account { Account, Allowance, DayKind }
+import ./account { Account, Allowance, DayKind, Minutes }
 import ./activity { Activity, Period, Use }
+import ./bonus { Bonus, choose, in_spending_order, is_paid }
 
 pub type Verdict = allowed(Grounds) | refused(Refusal)
-pub type Grounds = family_call | free_hours | time_left
+pub type Grounds = family_call | free_hours | time_left | past_bedtime(parent: Text)
 pub type Refusal = bedtime | used_up(activity: Text)
 
-// An account comes before those that are inside it.
-pub type Ledger { pub readonly accounts: List<Account> }
-
-// Opens the ledger on a Monday.
-pub fn Ledger.new(allowances: [Allowance], day: DayKind) -> Ledger {
-  Ledger { accounts: allowances.map(allowance => Account.new(allowance, day)) }
+pub type Ledger {
+  pub readonly accounts: List<Account>,      // Each comes before those that are inside it.
+  pub readonly bonuses: List<Bonus>,         // Today's.
+  pub readonly bedtime_broken: Minutes = 0,  // Today's use at bedtime that no parent allowed.
 }
 
-// Ends today, and begins the next day of the same week.
-pub fn Ledger.begin_day(edit self, day: DayKind) {
+// Opens the ledger on a Monday.
+pub fn Ledger.new(allowances: [Allowance], day: DayKind, bonuses: [Bonus]) -> Ledger {
+  Ledger {
+    accounts: allowances.map(allowance => Account.new(allowance, day)),
+    bonuses: in_spending_order(bonuses),
+  }
+}
+
+// Ends today, and begins the next day of the same week. What's left of today's bonuses is lost.
+pub fn Ledger.begin_day(edit self, day: DayKind, bonuses: [Bonus]) {
   for edit account in @accounts { account.begin_day(day) }
+  @bonuses = in_spending_order(bonuses)
+  @bedtime_broken = 0
 }
 
 fn Ledger.stops(self, activity: Activity, account: Account) -> Bool {
-  activity.falls_under(account.allowance.activity) and account.is_used_up()
+  activity.falls_under(account.allowance.activity)
+    and account.is_used_up()
+    and not @bonuses.any(bonus => bonus.is_open_to(activity) and bonus.pays_for(account))
 }
 
-// Says whether one more minute of this use is allowed, and why. If several allowances are used up,
-// it names the outermost.
+// Says whether one more minute of this use is allowed, and why. Bedtime is named before any
+// allowance, and an allowance before those inside it.
 pub fn Ledger.verdict(self, use: Use, period: Period) -> Verdict {
   claim if use is :family_call { result == :allowed(:family_call) }
 
+  // Bedtime stops all else, unless a parent said so of a bonus for it that has minutes left.
+  claim (result == :refused(:bedtime))
+    == (period.is_bedtime and use is :activity(activity) and not any bonus in @bonuses {
+      bonus.past_bedtime_by is not none
+        and bonus.spent < bonus.minutes
+        and activity.falls_under(bonus.activity.name)
+    })
+
+  // An allowance that's given as the reason is one that the use counts toward, and has no usual,
+  // carried or bonus minutes left for it.
+  claim if result is :refused(:used_up(kind)) {
+    period.counts([use], kind) and any account in @accounts {
+      account.allowance.activity == kind
+        and account.usual_left() == 0
+        and account.carried_left() == 0
+    }
+  }
+
   :activity(activity) = use else return :allowed(:family_call)
-  if period.is_bedtime { return :refused(:bedtime) }
   if period.is_free(activity) { return :allowed(:free_hours) }
+
+  var grounds = Grounds.time_left
+  if period.is_bedtime {
+    bonus = @bonuses.first_where(bonus => bonus.lifts_bedtime_for(activity))
+    grounds = :past_bedtime(bonus?.past_bedtime_by else return :refused(:bedtime))
+  }
+
   if @accounts.first_where(account => @stops(activity, account)) is some(account) {
     return :refused(:used_up(account.allowance.activity))
   }
 
-  :allowed(:time_left)
+  :allowed(grounds)
 }
 
 // Counts one minute in which all of `uses` went on, whether or not they were allowed.
@@ -51,10 +86,64 @@ pub fn Ledger.record(edit self, uses: [Use], period: Period) {
     }
   }
 
+  // A bonus loses at most one minute, and only to its own activity.
+  claim @bonuses.size == (old @bonuses).size
+  claim every at, before in old @bonuses {
+    @bonuses[at] == before
+      or (period.counts(uses, before.activity.name) and @bonuses[at].spent == before.spent + 1)
+  }
+
+  // An allowance is let off a minute only if a bonus for it really loses one.
+  claim every at, before in old @accounts {
+    if @accounts[at].drawn.bonus != before.drawn.bonus {
+      any other, bonus in old @bonuses {
+        bonus.pays_for(before) and @bonuses[other].spent == bonus.spent + 1
+      }
+    }
+  }
+
+  // Counting a minute never adds carried minutes, or gives back any that were spent.
+  claim every at, before in old @accounts {
+    @accounts[at].saved == before.saved and @accounts[at].carried_left() <= before.carried_left()
+  }
+
   // Calls to family cost nothing.
   claim if uses.all(use => use is :family_call) { self == old self }
 
+  // Doing only what's allowed never goes over an allowance.
+  claim if uses.all(use => (old self).verdict(use, period) is :allowed(_)) {
+    every at, before in old @accounts { @accounts[at].drawn.over == before.drawn.over }
+  }
+
+  // Each minute that's allowed past bedtime costs a minute of a bonus that a parent allowed then.
+  claim every use in uses {
+    if period.is_bedtime
+        and use is :activity(activity)
+        and (old self).verdict(use, period) is :allowed(_) {
+      any at, before in old @bonuses {
+        before.lifts_bedtime_for(activity) and @bonuses[at].spent == before.spent + 1
+      }
+    }
+  }
+
+  if uses.any(use => @verdict(use, period) is :refused(:bedtime)) { @bedtime_broken += 1 }
+
+  chosen = choose(@bonuses, @accounts, uses, period)
   for edit account in @accounts {
-    if period.counts(uses, account.allowance.activity) { account.draw(is_paid_by_bonus: false) }
+    if period.counts(uses, account.allowance.activity) {
+      account.draw(is_paid_by_bonus: is_paid(account, @bonuses, chosen))
+    }
+  }
+
+  prove every at, before in old @accounts {
+    if @accounts[at].drawn.bonus != before.drawn.bonus { is_paid(before, old @bonuses, chosen) }
+  }
+
+  for at, edit bonus in @bonuses {
+    if chosen[at] { bonus.spend_minute() }
+  }
+
+  prove every at, before in old @bonuses {
+    if chosen[at] { @bonuses[at].spent == before.spent + 1 }
   }
 }

@@ -1,3 +1,5 @@
+import ./account { Carry, Drawn }
+
 const screen = Activity.screen()
 const fun = screen.subkind("fun")
 const games: Use = :activity(fun.subkind("games"))
@@ -7,12 +9,13 @@ const daytime = Period {}
 const bedtime = Period { is_bedtime: true }
 
 // 120 minutes in all, of which 90 may be fun, of which 30 may be games.
-fn monday() -> Ledger {
+fn monday(bonuses: [Bonus] = []) -> Ledger {
+  carry = Carry { per_day: 10, per_week: 10 }
   allowances = [("screen", 120), ("fun", 90), ("games", 30)].map(((activity, minutes)) => {
-    Allowance { activity, school_day: minutes, day_off: minutes }
+    Allowance { activity, school_day: minutes, day_off: minutes, carry }
   })
 
-  Ledger.new(allowances, :school_day)
+  Ledger.new(allowances, :school_day, bonuses)
 }
 
 fn Ledger.spend(edit self, minutes: Int, uses: [Use], period: Period = daytime) {
@@ -68,5 +71,70 @@ test "use at bedtime is refused and counted, even in free hours" {
   var ledger = monday()
   expect ledger.verdict(games, period) == :refused(:bedtime)
   ledger.spend(5, [games], period)
-  expect ledger.used() == [5, 5, 5]
+  expect ledger.used() == [5, 5, 5] and ledger.bedtime_broken == 5
+}
+
+fn for_games(minutes: Minutes) -> Bonus { Bonus(fun.subkind("games"), minutes) }
+fn late_video(minutes: Minutes) -> Bonus { Bonus(fun.subkind("video"), minutes, "Mum") }
+fn Ledger.bonuses_spent(self) -> List<Int> { @bonuses.map(bonus => bonus.spent) }
+
+test "a bonus for games is spent last, and leaves the daily total alone" {
+  var ledger = monday([for_games(20)])
+  ledger.spend(50, [games])
+  expect ledger.accounts.all(account => account.drawn == Drawn { usual: 30, bonus: 20 })
+  expect ledger.verdict(games, daytime) == :refused(:used_up("games"))
+}
+
+test "a bonus for games gets past an empty total, but only for games" {
+  var ledger = monday([for_games(20)])
+  ledger.spend(120, [homework])
+  expect ledger.verdict(games, daytime) == :allowed(:time_left)
+  expect ledger.verdict(video, daytime) == :refused(:used_up("screen"))
+}
+
+test "a bonus for all screen time doesn't lift the limit on games" {
+  var ledger = monday([Bonus(screen, 20)])
+  ledger.spend(30, [games])
+  expect ledger.verdict(games, daytime) == :refused(:used_up("games"))
+}
+
+test "one minute spends one bonus if one will do, the narrowest" {
+  var ledger = monday([Bonus(screen, 20), for_games(20), for_games(20)])
+  ledger.spend(120, [homework])
+  ledger.spend(25, [games, homework])
+  expect ledger.bonuses_spent() == [20, 5, 0]
+  expect ledger.accounts[0].drawn == Drawn { usual: 120, bonus: 25 }
+}
+
+test "bonus minutes don't override bedtime" {
+  expect monday([Bonus(screen, 20), for_games(20)]).verdict(games, bedtime) == :refused(:bedtime)
+}
+
+test "a parent's word lifts bedtime for that bonus's activity and minutes" {
+  var ledger = monday([late_video(20), Bonus(screen, 60)])
+  expect ledger.verdict(games, bedtime) == :refused(:bedtime)
+
+  ledger.spend(19, [video], bedtime)
+  expect ledger.verdict(video, bedtime) == :allowed(:past_bedtime("Mum"))
+
+  ledger.spend(1, [video], bedtime)
+  expect ledger.verdict(video, bedtime) == :refused(:bedtime)
+  expect ledger.bedtime_broken == 0
+}
+
+test "a bonus goes before carried minutes, unless it's good past bedtime" {
+  var ledger = monday()
+  ledger.begin_day(:weekend, [late_video(20), Bonus(fun, 5)])
+  ledger.spend(95, [video])
+  expect ledger.bonuses_spent() == [5, 0] and ledger.accounts[1].drawn.carried == 0
+
+  ledger.spend(11, [video])
+  expect ledger.bonuses_spent() == [5, 1] and ledger.accounts[1].drawn.carried == 10
+}
+
+test "a bonus ends with its day" {
+  var ledger = monday([for_games(20)])
+  ledger.begin_day(:school_day, [])
+  ledger.spend(30, [games])
+  expect ledger.verdict(games, daytime) == :refused(:used_up("games"))
 }

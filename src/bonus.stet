@@ -1,0 +1,132 @@
+// Extra minutes for one day, and the choice of which to spend.
+import ./account { Account, Minutes }
+import ./activity { Activity, Period, Use }
+
+// A bonus minute pays for its activity's allowance and for those around it. Allowances inside the
+// activity still apply. `past_bedtime_by` is the parent who said that it may be spent at bedtime.
+pub type Bonus {
+  pub readonly activity: Activity,
+  pub readonly minutes: Minutes,
+  pub readonly past_bedtime_by: Text?,
+  pub readonly spent: Minutes = 0,
+}
+  claim @spent <= @minutes
+
+pub fn Bonus.new(
+  take activity: Activity,
+  minutes: Minutes,
+  take past_bedtime_by: Text? = none,
+) -> Bonus {
+  Bonus { activity, minutes, past_bedtime_by }
+}
+
+pub fn Bonus.spend_minute(edit self) {
+  proved require @spent < @minutes
+
+  @spent += 1
+}
+
+pub fn Bonus.is_open_to(self, activity: Activity) -> Bool {
+  @spent < @minutes and activity.falls_under(@activity.name)
+}
+
+pub fn Bonus.lifts_bedtime_for(self, activity: Activity) -> Bool {
+  @past_bedtime_by is not none and @is_open_to(activity)
+}
+
+pub fn Bonus.pays_for(self, account: Account) -> Bool {
+  @activity.falls_under(account.allowance.activity)
+}
+
+// Where either of two bonuses would do, the one that's good for less is spent first.
+pub fn in_spending_order(bonuses: [Bonus]) -> List<Bonus> {
+  claim is_permutation(result, bonuses)
+
+  bonuses.sorted_by(bonus => (bonus.past_bedtime_by is not none, -bonus.activity.enclosing.size))
+}
+
+// A bonus ends with the day, so it goes before carried minutes. But one that's good past bedtime is
+// kept until nothing else is left.
+fn Bonus.is_due(self, account: Account) -> Bool {
+  if @past_bedtime_by is none { account.usual_left() == 0 } else { account.is_used_up() }
+}
+
+pub fn is_paid(account: Account, bonuses: [Bonus], chosen: [Bool]) -> Bool {
+  require chosen.size == bonuses.size
+
+  any at in 0..bonuses.size { chosen[at] and bonuses[at].pays_for(account) }
+}
+
+pub fn is_bedtime_lifted(activity: Activity, bonuses: [Bonus], chosen: [Bool]) -> Bool {
+  require chosen.size == bonuses.size
+
+  any at in 0..bonuses.size { chosen[at] and bonuses[at].lifts_bedtime_for(activity) }
+}
+
+// Returns, for each bonus, whether this minute spends it. It starts from all that could be spent,
+// and puts back each one that the rest can do without, from the end of the spending order.
+pub fn choose(bonuses: [Bonus], accounts: [Account], uses: [Use], period: Period) -> List<Bool> {
+  spec could_spend = bonuses.map(bonus => bonus.can_be_spent(uses, period))
+
+  claim result.size == bonuses.size
+  claim every at, bonus in bonuses {
+    if result[at] { bonus.can_be_spent(uses, period) }
+  }
+
+  claim meets_the_same_needs(bonuses, could_spend, result, accounts, uses, period)
+
+  var chosen = bonuses.map(bonus => bonus.can_be_spent(uses, period))
+  for at, bonus in reverse bonuses {
+    invariant chosen.size == bonuses.size
+    invariant every other in 0..bonuses.size {
+      if chosen[other] { could_spend[other] }
+    }
+
+    invariant meets_the_same_needs(bonuses, could_spend, chosen, accounts, uses, period)
+
+    if not chosen[at] { continue }
+    chosen[at] = false
+    is_needed_to_pay = accounts.any(account => {
+      bonus.pays_for(account) and bonus.is_due(account) and not is_paid(account, bonuses, chosen)
+    })
+
+    is_needed_to_stay_up = period.is_bedtime and uses.any(use => {
+      use is :activity(activity)
+        and bonus.lifts_bedtime_for(activity)
+        and not is_bedtime_lifted(activity, bonuses, chosen)
+    })
+
+    chosen[at] = is_needed_to_pay or is_needed_to_stay_up
+  }
+
+  chosen
+}
+
+pub fn Bonus.can_be_spent(self, uses: [Use], period: Period) -> Bool {
+  @spent < @minutes and period.counts(uses, @activity.name)
+}
+
+// Spending only the `fewer` bonuses pays for each empty account, and lifts each bedtime, that
+// spending `more` would.
+spec fn meets_the_same_needs(
+  bonuses: [Bonus],
+  more: [Bool],
+  fewer: [Bool],
+  accounts: [Account],
+  uses: [Use],
+  period: Period,
+) -> Bool {
+  more.size == fewer.size == bonuses.size
+    and every account in accounts {
+      if account.is_used_up() and is_paid(account, bonuses, more) {
+        is_paid(account, bonuses, fewer)
+      }
+    }
+    and every use in uses {
+      if period.is_bedtime
+          and use is :activity(activity)
+          and is_bedtime_lifted(activity, bonuses, more) {
+        is_bedtime_lifted(activity, bonuses, fewer)
+      }
+    }
+}
