@@ -1,0 +1,78 @@
+// The family's days, in its own time zone. Everything else counts real minutes, so only this module
+// deals with clock changes.
+import time { Date, TimeOfDay }
+import zone { LocalTime, Zone }
+
+// A minute of real time, counted from the start of 1970 in UTC.
+pub type Minute = Int
+
+pub fn minute_of(moment: Moment) -> Minute { moment.micros().floor_div(60_000_000) }
+
+// Returns the first minute that begins at or after the moment.
+pub fn minute_from(moment: Moment) -> Minute { moment.micros().ceil_div(60_000_000) }
+
+pub fn start_of(minute: Minute) -> Moment { Moment.from_seconds(minute * 60) }
+
+pub const minutes_per_day = 24 * 60
+
+pub type ClockTime = TimeOfDay where it.second == 0 and it.ms == 0, "must be a whole minute"
+
+// How far the clock's hands have moved since the family's day began.
+pub type DayTime = Int where 0 <= it <= minutes_per_day
+
+pub table TimeError | message: Str {
+  malformed         | "must be a date and a time, such as 2027-01-07 16:30"
+  skipped           | "never happens, since the clocks go forward then"
+  repeated          | "happens twice, since the clocks go back then, so add its offset from UTC"
+  out_of_range      | "must be in the years 1 to 9998"
+}
+
+pub data Calendar { zone: Zone, day_starts: ClockTime }
+
+// Places a time at which something opens. `day_starts` itself is the start of the day.
+pub fn Calendar.opening(self, time: ClockTime) -> DayTime {
+  ((time.hour - @day_starts.hour) * 60 + time.minute - @day_starts.minute).floor_mod(
+    minutes_per_day
+  )
+}
+
+// Places a time at which something closes. `day_starts` itself is the end of the day.
+pub fn Calendar.closing(self, time: ClockTime) -> DayTime {
+  if time == @day_starts { minutes_per_day } else { @opening(time) }
+}
+
+// Returns the first minute at which the clock has reached this time of the family's day. So a time
+// that's repeated comes only once, and one that's skipped comes as the clocks jump.
+pub fn Calendar.reaches(self, date: Date, time: DayTime) -> Minute {
+  wall = LocalTime { date, time: @day_starts }.plus(1m * time) else panic("`date_of` leaves room")
+  minute_from(match @zone.to_moment(wall) {
+    :unique(moment) | :ambiguous(moment, _) => moment
+    :skipped(earlier, _) => @zone.next_change(earlier) else panic("a change skipped this time")
+  })
+}
+
+// Returns the family's day that a minute belongs to. The first and last years of the calendar are
+// refused, which leaves room for the days around it.
+pub fn Calendar.date_of(self, minute: Minute) -> Date {
+  var date = @zone.to_local(start_of(minute)).date
+  if not 1 <= date.year <= 9998 { fail TimeError.out_of_range }
+  while minute < @reaches(date, 0) { date = days_after(date, -1) }
+  while minute >= @reaches(date, minutes_per_day) { date = days_after(date, 1) }
+  date
+}
+
+pub fn days_after(date: Date, days: Int) -> Date {
+  date.plus_days(days) else panic("`date_of` leaves room")
+}
+
+// Reads a date and a time, which are local unless they have an offset from UTC.
+pub fn Calendar.read(self, text: Str) -> Moment {
+  // ISO 8601 would take a date alone for midnight.
+  if not text.has(':') { fail TimeError.malformed }
+  parsed = zone.parse_iso8601(text) else fail TimeError.malformed
+  match parsed.moment_in(@zone) {
+    :unique(moment) => moment
+    :ambiguous(_, _) => fail TimeError.repeated
+    :skipped(_, _) => fail TimeError.skipped
+  }
+}

@@ -1,0 +1,50 @@
+import tzdata
+
+fn calendar_in(place: Str, day_starts: Str = "04:00") -> Calendar {
+  Calendar {
+    zone: tzdata.load(place) else panic("that's a zone"),
+    day_starts: TimeOfDay.parse(day_starts) else panic("that's a time"),
+  }
+}
+
+fn date(text: Str) -> Date { Date.parse(text) else panic("that's a date") }
+fn utc(text: Str) -> Minute { minute_of(calendar_in("UTC").read(text)) }
+
+fn Calendar.day_length(self, day: Str) -> Int {
+  @reaches(date(day), minutes_per_day) - @reaches(date(day), 0)
+}
+
+test "the small hours belong to the day before" {
+  new_york = calendar_in("America/New_York")
+  expect new_york.date_of(utc("2027-01-09 08:59")) == date("2027-01-08")
+  expect new_york.date_of(utc("2027-01-09 09:00")) == date("2027-01-09")
+}
+
+test "a day is shorter or longer when the clocks change" {
+  london = calendar_in("Europe/London")
+  expect london.day_length("2027-03-27") == 23 * 60
+  expect london.day_length("2027-10-30") == 25 * 60
+  expect calendar_in("Pacific/Apia", "00:00").day_length("2011-12-30") == 0
+}
+
+test "a skipped time comes at the jump, and a repeated one comes once" {
+  london = calendar_in("Europe/London", "01:30")
+  expect london.reaches(date("2027-03-28"), 0) == utc("2027-03-28 01:00")
+  expect london.reaches(date("2027-10-31"), 0) == utc("2027-10-31 00:30")
+
+  // The clock shows 01:10 again, but the day doesn't go back.
+  expect london.date_of(utc("2027-10-31 01:10")) == date("2027-10-31")
+}
+
+test "a local time that the clocks skip or repeat isn't guessed at" {
+  london = calendar_in("Europe/London")
+  expect london.read("2027-03-28 01:30") fails :skipped
+  expect london.read("2027-10-31 01:30") fails :repeated
+  expect minute_of(london.read("2027-10-31T01:30+01:00")) == utc("2027-10-31 00:30")
+  expect london.read(each("", "16:30", "2027-01-07", "2027-02-30 10:00")) fails :malformed
+}
+
+test "the ends of the calendar are refused" {
+  minute = utc(each("0000-01-01 00:00", "9999-12-31 23:59"))
+  expect calendar_in("Asia/Tokyo").date_of(minute) fails :out_of_range
+}
