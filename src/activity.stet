@@ -21,12 +21,16 @@ pub fn Activity.falls_under(self, kind: Str) -> Bool { @name == kind or @enclosi
 
 pub type Use = family_call | activity(Activity)
 
+pub type Night = school_night | other_night
+
 // The rules that are in force during one minute. `free` names the activities in their free hours.
-pub data Period { is_bedtime: Bool = false, free: List<Text> = [] }
+pub data Period { bedtime: Night? = none, free: List<Text> = [] }
+
+pub fn Period.is_bedtime(self) -> Bool { @bedtime is not none }
 
 // Bedtime comes before free hours.
 pub fn Period.is_free(self, activity: Activity) -> Bool {
-  not @is_bedtime and @free.any(kind => activity.falls_under(kind))
+  not @is_bedtime() and @free.any(kind => activity.falls_under(kind))
 }
 
 // Returns true if a minute with these uses, on any devices, counts toward this kind of activity.

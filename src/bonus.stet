@@ -90,7 +90,7 @@ pub fn choose(bonuses: [Bonus], accounts: [Account], uses: [Use], period: Period
       bonus.pays_for(account) and bonus.is_due(account) and not is_paid(account, bonuses, chosen)
     })
 
-    is_needed_to_stay_up = period.is_bedtime and uses.any(use => {
+    is_needed_to_stay_up = period.is_bedtime() and uses.any(use => {
       use is :activity(activity)
         and bonus.lifts_bedtime_for(activity)
         and not is_bedtime_lifted(activity, bonuses, chosen)
@@ -123,7 +123,7 @@ spec fn meets_the_same_needs(
       }
     }
     and every use in uses {
-      if period.is_bedtime
+      if period.is_bedtime()
           and use is :activity(activity)
           and is_bedtime_lifted(activity, bonuses, more) {
         is_bedtime_lifted(activity, bonuses, fewer)

@@ -1,12 +1,12 @@
 // One child's allowances through one week. The ledger knows nothing of clocks: it's told of one
 // minute at a time, and says whether the next is allowed.
 import ./account { Account, Allowance, DayKind, Minutes }
-import ./activity { Activity, Period, Use }
+import ./activity { Activity, Night, Period, Use }
 import ./bonus { Bonus, choose, in_spending_order, is_paid }
 
 pub type Verdict = allowed(Grounds) | refused(Refusal)
 pub type Grounds = family_call | free_hours | time_left | past_bedtime(parent: Text)
-pub type Refusal = bedtime | used_up(activity: Text)
+pub type Refusal = bedtime(Night) | used_up(activity: Text)
 
 pub type Ledger {
   pub readonly accounts: List<Account>,      // Each comes before those that are inside it.
@@ -41,8 +41,8 @@ pub fn Ledger.verdict(self, use: Use, period: Period) -> Verdict {
   claim if use is :family_call { result == :allowed(:family_call) }
 
   // Bedtime stops all else, unless a parent said so of a bonus for it that has minutes left.
-  claim (result == :refused(:bedtime))
-    == (period.is_bedtime and use is :activity(activity) and not any bonus in @bonuses {
+  claim (result is :refused(:bedtime(_)))
+    == (period.is_bedtime() and use is :activity(activity) and not any bonus in @bonuses {
       bonus.past_bedtime_by is not none
         and bonus.spent < bonus.minutes
         and activity.falls_under(bonus.activity.name)
@@ -62,9 +62,9 @@ pub fn Ledger.verdict(self, use: Use, period: Period) -> Verdict {
   if period.is_free(activity) { return :allowed(:free_hours) }
 
   var grounds = Grounds.time_left
-  if period.is_bedtime {
+  if period.bedtime is some(night) {
     bonus = @bonuses.first_where(bonus => bonus.lifts_bedtime_for(activity))
-    grounds = :past_bedtime(bonus?.past_bedtime_by else return :refused(:bedtime))
+    grounds = :past_bedtime(bonus?.past_bedtime_by else return :refused(:bedtime(night)))
   }
 
   if @accounts.first_where(account => @stops(activity, account)) is some(account) {
@@ -117,7 +117,7 @@ pub fn Ledger.record(edit self, uses: [Use], period: Period) {
 
   // Each minute that's allowed past bedtime costs a minute of a bonus that a parent allowed then.
   claim every use in uses {
-    if period.is_bedtime
+    if period.is_bedtime()
         and use is :activity(activity)
         and (old self).verdict(use, period) is :allowed(_) {
       any at, before in old @bonuses {
@@ -126,7 +126,7 @@ pub fn Ledger.record(edit self, uses: [Use], period: Period) {
     }
   }
 
-  if uses.any(use => @verdict(use, period) is :refused(:bedtime)) { @bedtime_broken += 1 }
+  if uses.any(use => @verdict(use, period) is :refused(:bedtime(_))) { @bedtime_broken += 1 }
 
   chosen = choose(@bonuses, @accounts, uses, period)
   for edit account in @accounts {

@@ -6,7 +6,7 @@ const games: Use = :activity(fun.subkind("games"))
 const video: Use = :activity(fun.subkind("video"))
 const homework: Use = :activity(screen.subkind("homework"))
 const daytime = Period {}
-const bedtime = Period { is_bedtime: true }
+const bedtime = Period { bedtime: :school_night }
 
 // 120 minutes in all, of which 90 may be fun, of which 30 may be games.
 fn monday(bonuses: [Bonus] = []) -> Ledger {
@@ -67,9 +67,9 @@ test "free hours cover only their own activity" {
 }
 
 test "use at bedtime is refused and counted, even in free hours" {
-  period = Period { is_bedtime: true, free: ["screen"] }
+  period = Period { bedtime: :school_night, free: ["screen"] }
   var ledger = monday()
-  expect ledger.verdict(games, period) == :refused(:bedtime)
+  expect ledger.verdict(games, period) == :refused(:bedtime(:school_night))
   ledger.spend(5, [games], period)
   expect ledger.used() == [5, 5, 5] and ledger.bedtime_broken == 5
 }
@@ -107,18 +107,19 @@ test "one minute spends one bonus if one will do, the narrowest" {
 }
 
 test "bonus minutes don't override bedtime" {
-  expect monday([Bonus(screen, 20), for_games(20)]).verdict(games, bedtime) == :refused(:bedtime)
+  expect monday([Bonus(screen, 20), for_games(20)]).verdict(games, bedtime)
+    == :refused(:bedtime(:school_night))
 }
 
 test "a parent's word lifts bedtime for that bonus's activity and minutes" {
   var ledger = monday([late_video(20), Bonus(screen, 60)])
-  expect ledger.verdict(games, bedtime) == :refused(:bedtime)
+  expect ledger.verdict(games, bedtime) == :refused(:bedtime(:school_night))
 
   ledger.spend(19, [video], bedtime)
   expect ledger.verdict(video, bedtime) == :allowed(:past_bedtime("Mum"))
 
   ledger.spend(1, [video], bedtime)
-  expect ledger.verdict(video, bedtime) == :refused(:bedtime)
+  expect ledger.verdict(video, bedtime) == :refused(:bedtime(:school_night))
   expect ledger.bedtime_broken == 0
 }
 

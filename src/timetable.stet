@@ -1,0 +1,103 @@
+// School dates, bedtimes and free hours, and the day that they make of each date.
+import time { Date }
+import ./account { DayKind }
+import ./activity { Night, Period }
+import ./calendar { Calendar, DayTime, Minute, days_after, minutes_per_day }
+
+pub data DateRange { first: Date, last: Date } where first <= last, "ends before it begins"
+
+fn DateRange.has(self, date: Date) -> Bool { @first <= date <= @last }
+
+// School is on the Mondays to Fridays that are in a term and not in a holiday.
+pub data School { terms: List<DateRange> = [], holidays: List<DateRange> = [] }
+
+pub fn School.day_kind(self, date: Date) -> DayKind {
+  if date.weekday() >= 6 {
+    :weekend
+  } else if @terms.any(term => term.has(date)) and not @holidays.any(holiday => holiday.has(date)) {
+    :school_day
+  } else {
+    :holiday
+  }
+}
+
+// `from` is a time in one day, and `until` a time in the next.
+pub data Bedtime { from: DayTime, until: DayTime }
+
+// Weekdays are numbered from 1 for Monday.
+pub type Days = weekday(Int) | date(Date) | school_days | days_off
+
+fn Days.has(self, date: Date, kind: DayKind) -> Bool {
+  match self {
+    :weekday(number) => date.weekday() == number
+    :date(named) => date == named
+    :school_days => kind is :school_day
+    :days_off => kind is not :school_day
+  }
+}
+
+pub data FreeHours { activity: Text, on: List<Days>, from: DayTime, until: DayTime }
+
+pub data Timetable {
+  school: School = School {},
+  school_night: Bedtime? = none,
+  other_night: Bedtime? = none,
+  free_hours: List<FreeHours> = [],
+}
+
+// A school night is the night before a school day.
+fn Timetable.night_before(self, date: Date) -> Night {
+  if @school.day_kind(date) is :school_day { :school_night } else { :other_night }
+}
+
+fn Timetable.bedtime(self, night: Night) -> Bedtime {
+  bedtime = match night {
+    :school_night => @school_night
+    :other_night => @other_night
+  }
+
+  bedtime else Bedtime { from: minutes_per_day, until: 0 }  // A night of no length.
+}
+
+data FreeMinutes { activity: Text, start: Minute, end: Minute }
+
+// One of the family's days, in real minutes. `end` is the first minute of the next.
+pub type Day {
+  pub readonly date: Date,
+  pub readonly kind: DayKind,
+  pub readonly end: Minute,
+  last_night: Night,
+  wake: Minute,
+  tonight: Night,
+  bed: Minute,
+  free: List<FreeMinutes>,
+}
+
+pub fn Timetable.day(self, calendar: Calendar, date: Date) -> Day {
+  kind = @school.day_kind(date)
+  last_night = @night_before(date)
+  tonight = @night_before(days_after(date, 1))
+  free_today = @free_hours.filter(hours => hours.on.any(days => days.has(date, kind)))
+  Day {
+    date,
+    kind,
+    end: calendar.reaches(date, minutes_per_day),
+    last_night,
+    wake: calendar.reaches(date, @bedtime(last_night).until),
+    tonight,
+    bed: calendar.reaches(date, @bedtime(tonight).from),
+    free: free_today.map(hours => FreeMinutes {
+      activity: hours.activity,
+      start: calendar.reaches(date, hours.from),
+      end: calendar.reaches(date, hours.until),
+    }),
+  }
+}
+
+// Returns the rules in force during one of this day's minutes.
+pub fn Day.period(self, minute: Minute) -> Period {
+  Period {
+    bedtime: if minute < @wake { @last_night } else if minute >= @bed { @tonight } else { none },
+    free: @free.filter(free => free.start <= minute < free.end).map(free => free.activity),
+  }
+}
