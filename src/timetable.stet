@@ -24,12 +24,34 @@ pub fn School.day_kind(self, date: Date) -> DayKind {
 // `from` is a time in one day, and `until` a time in the next.
 pub data Bedtime { from: DayTime, until: DayTime }
 
-// Weekdays are numbered from 1 for Monday.
-pub type Days = weekday(Int) | date(Date) | school_days | days_off
+pub type Weekday = monday | tuesday | wednesday | thursday | friday | saturday | sunday
+pub type Days = weekday(Weekday) | date(Date) | school_days | days_off
+
+pub Days is Shown {
+  fn text(self) -> Text {
+    match self {
+      :weekday(weekday) => weekday.name
+      :date(date) => "{date}"
+      :school_days => "school_days"
+      :days_off => "days_off"
+    }
+  }
+}
+
+pub Days is FromText {
+  misfit = "must be a date, a weekday such as saturday, school_days or days_off"
+
+  fn read(text: Str) -> Days? {
+    if text == "school_days" { return :school_days }
+    if text == "days_off" { return :days_off }
+    if Weekday.from_name(text) is some(weekday) { return :weekday(weekday) }
+    :date(try Date.parse(text))
+  }
+}
 
 fn Days.has(self, date: Date, kind: DayKind) -> Bool {
   match self {
-    :weekday(number) => date.weekday() == number
+    :weekday(weekday) => date.weekday() == Int(weekday) + 1
     :date(named) => date == named
     :school_days => kind is :school_day
     :days_off => kind is not :school_day

@@ -36,7 +36,7 @@ fn spring() -> Timetable {
     school_night: bedtime("20:30", "07:00"),
     other_night: bedtime("00:30", "08:00"),
     free_hours: [
-      free("video", :weekday(6), "09:00", "10:00"),
+      free("video", :weekday(:saturday), "09:00", "10:00"),
       free("homework", :school_days, "16:00", "17:00"),
       free("music", :days_off, "09:30", "11:00"),
       free("screen", :date(date("2027-01-20")), "04:00", "04:00"),

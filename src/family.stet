@@ -1,0 +1,163 @@
+// A family's rules, once they've been checked and their names looked up. Names match in any case.
+import json
+import time { Date }
+import tzdata
+import unicode { name_key }
+import ./account { Allowance }
+import ./activity { Activity, Use }
+import ./bonus { Bonus }
+import ./calendar { Calendar }
+import ./timetable { Bedtime, FreeHours, Timetable }
+import ./written_rules { ActivityRule, BedtimeRule, BonusRule, ChildRules, FreeHoursRule, Rules }
+
+// Every family has this activity. It's for calls to anyone outside the family.
+const calls: Str = "calls"
+
+pub type Mistake =
+  | unknown_zone(Text)
+  | unknown_activity(Text)
+  | unknown_child(Text)
+  | not_a_parent(Text)
+  | not_a_call(activity: Text)
+  | listed_twice(Text)
+  | two_allowances(child: Text, activity: Text)
+  | bedtime_misses_day_start(child: Text)
+  | free_hours_backward(child: Text)
+
+pub fn Mistake.message(self) -> Text {
+  match self {
+    :unknown_zone(name) => "\"{name}\" isn't a time zone, such as Europe/London"
+    :unknown_activity(name) => "no activity called \"{name}\" has been listed"
+    :unknown_child(name) => "\"{name}\" isn't one of the children"
+    :not_a_parent(name) => "\"{name}\" isn't a parent, so can't override bedtime"
+    :not_a_call(activity) => "only a call can be with someone, and \"{activity}\" isn't one"
+    :listed_twice(name) => "\"{name}\" is listed twice"
+    :two_allowances(child, activity) => "{child} has two allowances for \"{activity}\""
+    :bedtime_misses_day_start(child) =>
+      "{child}'s bedtime must run from one day into the next (see day_starts)"
+    :free_hours_backward(child) =>
+      "{child}'s free hours must end after they begin, within one day (see day_starts)"
+  }
+}
+
+pub type Child {
+  pub readonly name: Text,
+  pub readonly allowances: List<Allowance>,  // Each comes before those that are inside it.
+  pub readonly timetable: Timetable,
+  bonuses: Map<Date, List<Bonus>>,
+}
+
+pub fn Child.bonuses_on(self, date: Date) -> List<Bonus> { @bonuses.get(date) else [] }
+
+// The keys are all made by `name_key`.
+pub type Family {
+  pub readonly calendar: Calendar,
+  pub readonly activities: Map<Text, Activity>,  // Each comes before those that are inside it.
+  parents: Map<Text, Text>,
+  members: Set<Text>,
+  children: Map<Text, Child> = Map(),
+}
+
+// Reads the rules from JSON. A misspelled field is refused, since it may have held a limit.
+pub fn Family.read(source: [u8]) -> Family { Family.new(json.decode_strict<Rules>(source)) }
+
+pub fn Family.new(rules: Rules) -> Family {
+  zone = tzdata.load(rules.time_zone) else fail Mistake.unknown_zone(rules.time_zone)
+  var members = Set<Text>()
+  for name in rules.parents + rules.relatives + rules.children.map(child => child.name) {
+    if not members.add(name_key(name)) { fail Mistake.listed_twice(name) }
+  }
+
+  var family = Family {
+    calendar: Calendar { zone, day_starts: rules.day_starts },
+    activities: nest(rules.activities),
+    parents: Map.of(rules.parents, name => (name_key(name), name)),
+    members,
+  }
+
+  for child in rules.children {
+    family.children[name_key(child.name)] = family.check_child(child)
+  }
+
+  family
+}
+
+fn nest(rules: [ActivityRule]) -> Map<Text, Activity> {
+  screen = Activity.screen()
+  var activities = Map.of_pairs([(screen.name, screen)])
+  if not rules.any(rule => name_key(rule.name) == calls) {
+    activities[calls] = screen.subkind(calls)
+  }
+
+  for rule in rules {
+    key = name_key(rule.name)
+    if activities.has(key) { fail Mistake.listed_twice(rule.name) }
+    outer = activities.get(name_key(rule.inside)) else fail Mistake.unknown_activity(rule.inside)
+    activities[key] = outer.subkind(rule.name)
+  }
+
+  activities
+}
+
+pub fn Family.child(self, name: Str) -> read Child {
+  @children.get(name_key(name)) else fail Mistake.unknown_child(name)
+}
+
+pub fn Family.activity(self, name: Str) -> read Activity {
+  @activities.get(name_key(name)) else fail Mistake.unknown_activity(name)
+}
+
+// Says what an activity counts as. For a call, `called` is who it's with, if that's known.
+pub fn Family.use(self, activity_name: Str, called: Str? = none) -> Use {
+  activity = @activity(activity_name)
+  person = called else return :activity(activity)
+  if not activity.falls_under(@activity(calls).name) { fail Mistake.not_a_call(activity.name) }
+  if @members.has(name_key(person)) { :family_call } else { :activity(activity) }
+}
+
+fn Family.check_child(self, rules: ChildRules) -> Child {
+  var allowances = Map<Text, Allowance>()
+  for allowance in rules.allowances {
+    activity = @activity(allowance.activity).name
+    if allowances.has(activity) { fail Mistake.two_allowances(rules.name, activity) }
+    allowances[activity] = Allowance { ..allowance, activity }
+  }
+
+  var bonuses = Map<Date, List<Bonus>>()
+  for rule in rules.bonuses {
+    bonuses.get_or_insert(rule.date, []).push(@check_bonus(rule))
+  }
+
+  Child {
+    name: rules.name,
+    allowances: @activities.filter_map((_, activity) => allowances.get(activity.name)),
+    timetable: Timetable {
+      school: rules.school,
+      school_night: @check_bedtime(rules.name, rules.school_night_bedtime else rules.bedtime),
+      other_night: @check_bedtime(rules.name, rules.bedtime),
+      free_hours: rules.free_hours.map(rule => @check_free_hours(rules.name, rule)),
+    },
+    bonuses,
+  }
+}
+
+fn Family.check_bonus(self, rule: BonusRule) -> Bonus {
+  activity = @activity(rule.activity)
+  name = rule.past_bedtime_by else return Bonus(activity, rule.minutes)
+  parent = @parents.get(name_key(name)) else fail Mistake.not_a_parent(name)
+  Bonus(activity, rule.minutes, parent)
+}
+
+fn Family.check_bedtime(self, child: Str, written: BedtimeRule?) -> Bedtime? {
+  rule = try written
+  bedtime = Bedtime { from: @calendar.closing(rule.from), until: @calendar.opening(rule.until) }
+  if bedtime.from <= bedtime.until { fail Mistake.bedtime_misses_day_start(child) }
+  bedtime
+}
+
+fn Family.check_free_hours(self, child: Str, rule: FreeHoursRule) -> FreeHours {
+  from = @calendar.opening(rule.from else @calendar.day_starts)
+  until = @calendar.closing(rule.until else @calendar.day_starts)
+  if until <= from { fail Mistake.free_hours_backward(child) }
+  FreeHours { activity: @activity(rule.activity).name, on: rule.on, from, until }
+}

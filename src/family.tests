@@ -1,0 +1,71 @@
+import ./example { example_family, family_with }
+
+test "activities nest, and names match in any case" {
+  family = example_family()
+  expect family.activity("GAMES") == Activity { name: "games", enclosing: ["screen", "fun"] }
+  expect family.child("maya").name == "Maya"
+  expect family.child("Mum") fails :unknown_child("Mum")
+  expect family.activity("gmaes") fails :unknown_activity("gmaes")
+}
+
+test "allowances are put outermost first, under their activities' own names" {
+  family =
+    family_with(`"activity": "screen", "school_day": 120`, `"activity": "Video", "school_day": 120`)
+  expect family.child("Maya").allowances.map(each => each.activity) == ["fun", "games", "video"]
+}
+
+test "only a call with a member of the family is a family call" {
+  family = example_family()
+  expect family.use("calls", each("Mum", "grandma", "Leo")) == :family_call
+  expect family.use("calls", each("Sam", "Grandma and Sam")) == :activity(family.activity("calls"))
+  expect family.use("calls") == :activity(family.activity("calls"))
+  expect family.use("games", "Dad") fails :not_a_call("games")
+}
+
+test "calls can be nested like any other activity" {
+  family = family_with(
+    `{"name": "homework"}`,
+    `{"name": "homework"}, {"name": "Calls", "inside": "fun"}, {"name": "video calls", "inside": "calls"}`,
+  )
+  expect family.activity("video calls").enclosing == ["screen", "fun", "Calls"]
+  expect family.use("video calls", "Dad") == :family_call
+}
+
+test "one bedtime holds for every night" {
+  family = example_family()
+  timetable = family.child("Leo").timetable
+  expect timetable.school_night is not none and timetable.school_night == timetable.other_night
+}
+
+test "only a parent can let a bonus past bedtime" {
+  name = each("Maya", "Grandma", "")
+  expect family_with(`by": "Dad"`, "by\": \"{name}\"") fails Mistake.not_a_parent(_)
+}
+
+test "rules that don't fit together are refused" {
+  expect family_with("London", "Londres") fails Mistake.unknown_zone("Europe/Londres")
+  expect family_with(`"Leo"`, `"MAYA"`) fails Mistake.listed_twice("MAYA")
+  expect family_with(`"name": "video"`, `"name": "screen"`) fails Mistake.listed_twice("screen")
+  expect family_with(
+    `"name": "fun"`,
+    `"name": "fun", "inside": "games"`,
+  ) fails Mistake.unknown_activity("games")
+  expect family_with(`"activity": "fun"`, `"activity": "games"`) fails Mistake.two_allowances(
+    "Maya",
+    "games",
+  )
+  expect family_with("19:00", each("07:00", "05:00")) fails Mistake.bedtime_misses_day_start("Leo")
+  expect family_with("18:00", each("16:00", "05:00")) fails Mistake.free_hours_backward("Maya")
+}
+
+test "a bad value or a misspelled field is refused" {
+  (before, after) = each(
+    (`"minutes": 15`, `"minutes": -15`),
+    (`"bedtime"`, `"bed_time"`),
+    (`"saturday"`, `"caturday"`),
+    ("20:30", "20:30:15"),
+    ("2027-02-19", "2027-02-14"),
+    (`"Leo"`, `" "`),
+  )
+  expect family_with(before, after) fails json.Error { .. }
+}

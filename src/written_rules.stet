@@ -1,0 +1,48 @@
+// The rules as the parents write them, in JSON or in code. `Family.new` checks them.
+import json { Json }
+import time { Date, TimeOfDay }
+import ./account { Allowance, Minutes }
+import ./activity { all_screen_time }
+import ./calendar { ClockTime }
+import ./timetable { Days, School }
+
+pub type Name = Text where not it.is_blank(), "can't be blank"
+
+pub data Rules is Json {
+  time_zone: Text,
+  day_starts: ClockTime = TimeOfDay { hour: 4, minute: 0, second: 0, ms: 0 },
+  parents: List<Name> = [],
+  relatives: List<Name> = [],
+  activities: List<ActivityRule> = [],
+  children: List<ChildRules>,
+}
+
+// `inside` has to name an earlier activity, so the nesting can't go round in a circle.
+pub data ActivityRule { name: Name, inside: Text = all_screen_time }
+
+pub data ChildRules {
+  name: Name,
+  allowances: List<Allowance> = [],
+  school: School = School {},
+  bedtime: BedtimeRule? = none,
+  school_night_bedtime: BedtimeRule? = none,  // Without this, `bedtime` holds for every night.
+  free_hours: List<FreeHoursRule> = [],
+  bonuses: List<BonusRule> = [],
+}
+
+pub data BedtimeRule { from: ClockTime, until: ClockTime }
+
+// Without `from` or `until`, the hours reach that end of the day.
+pub data FreeHoursRule {
+  activity: Text = all_screen_time,
+  on: List<Days>,
+  from: ClockTime? = none,
+  until: ClockTime? = none,
+}
+
+pub data BonusRule {
+  date: Date,
+  activity: Text = all_screen_time,
+  minutes: Minutes,
+  past_bedtime_by: Text? = none,
+}
