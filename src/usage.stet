@@ -1,0 +1,87 @@
+// Spans of use from the devices, and the one timeline that they merge into.
+import csv
+import ./activity { Use }
+import ./calendar { Minute, TimeError, minute_from, minute_of }
+import ./family { Child, Family, Mistake }
+
+// The minutes that a use touches, on whichever device. One with no `end` is still going on.
+pub type Span {
+  pub readonly child: Text,
+  pub readonly use: Use,
+  pub readonly start: Minute,
+  pub readonly end: Minute?,
+}
+
+// A minute counts if any part of it is used. Returns none if the span ends before it starts.
+pub fn Span.of(child: Child, take use: Use, start: Moment, end: Moment?) -> Span? {
+  first = minute_of(start)
+  stop = end else return Span { child: child.name, use, start: first, end: none }
+  if stop < start { return none }
+  Span {
+    child: child.name,
+    use,
+    start: first,
+    end: if stop == start { first } else { minute_from(stop) },
+  }
+}
+
+// Lists what the child did in each minute from `first` until `end`, with each use only once.
+pub fn merge(spans: [Span], child: Str, first: Minute, end: Minute) -> List<List<Use>> {
+  require first <= end
+
+  // Nothing is lost or made up, however the spans overlap and in whatever order they come.
+  claim result.size == end - first
+  claim every at in 0..result.size {
+    every use: Use {
+      result[at].has(use) == spans.any(span => shows(span, child, use, first + at))
+    }
+  }
+
+  var minutes = List.filled(end - first, List<Use>())
+  for span in spans {
+    if span.child != child { continue }
+    for minute in max(span.start, first)..min(span.end else end, end) {
+      minutes[minute - first].push_unique(span.use)
+    }
+  }
+
+  minutes
+}
+
+spec fn shows(span: Span, child: Str, use: Use, minute: Minute) -> Bool {
+  span.child == child
+    and span.use == use
+    and span.start <= minute
+    and if span.end is some(end) { minute < end }
+}
+
+// Other columns, such as the device, make no difference to the count.
+data Row is csv.Csv { child: Text, activity: Text, called: Text?, start: Text, end: Text? }
+
+pub data BadRow { line: Int, reason: Text }
+
+// Reads a log in CSV. One bad row fails it all, since skipping a row would give away its minutes.
+pub fn read_csv(family: Family, text: Str) -> List<Span> {
+  var reader = csv.named_reader(text, ','), spans = List<Span>()
+  while reader.next() {
+    row = reader.decode<Row>(csv.RecordOptions { trim_cells: true })
+    span = row.span(family) catch e {
+      reason: Text = match e {
+        Mistake(mistake) => mistake.message()
+        TimeError(error) => "a time {error.message}"
+      }
+
+      fail BadRow { line: reader.line, reason }
+    }
+
+    spans.push(span else fail BadRow { line: reader.line, reason: "it ends before it starts" })
+  }
+
+  spans
+}
+
+fn Row.span(self, family: Family) -> Span? {
+  start = family.calendar.read(@start)
+  end = @end.map(text => family.calendar.read(text))
+  Span.of(family.child(@child), family.use(@activity, @called), start, end)
+}

@@ -1,0 +1,61 @@
+import ./example { example_family }
+
+const header: Str = "child,device,activity,called,start,end\n"
+
+fn read(rows: Str) -> List<Span> { read_csv(example_family(), header + rows) }
+
+// Shows what Maya did in the five minutes from 16:00.
+fn merged(rows: Str) -> List<Text> {
+  first = minute_of(example_family().calendar.read("2027-01-07 16:00"))
+  merge(read(rows), "Maya", first, first + 5).map(uses => uses.map(name_of).join("+"))
+}
+
+fn name_of(use: Use) -> Text {
+  if use is :activity(activity) { activity.name } else { "family" }
+}
+
+test "spans from several devices merge, in any order" {
+  rows = """
+    Maya,tv,video,,2027-01-07 16:02,2027-01-07 16:04
+    maya,phone,games,,2027-01-07 15:00,2027-01-07 16:02
+    Maya,tablet,Games,,2027-01-07T11:01-05:00,2027-01-07T16:03Z
+    Leo,tablet,video,,2027-01-07 16:00,2027-01-07 16:05
+    """
+  expect merged(rows) == ["games", "games", "video+games", "video", ""]
+}
+
+test "a span with no end is still going on" {
+  expect merged("Maya,phone,calls,Grandma,2027-01-07 16:03,") == ["", "", "", "family", "family"]
+}
+
+test "a minute counts if any of it is used" {
+  rows = """
+    Maya,phone,games,,2027-01-07 16:00:50,2027-01-07 16:01:10
+    Maya,phone,games,,2027-01-07 16:01:20,2027-01-07 16:02:00
+    Maya,phone,video,,2027-01-07 16:03:30,2027-01-07 16:03:30
+    """
+  expect merged(rows) == ["games", "games", "", "", ""]
+}
+
+test "a bad row is refused by its line" {
+  (row, reason) = each(
+    ("Mia,tv,video,,2027-01-07 16:00,", "\"Mia\" isn't one of the children"),
+    ("Maya,tv,vidoe,,2027-01-07 16:00,", "no activity called \"vidoe\" has been listed"),
+    (
+      "Maya,tv,video,Dad,2027-01-07 16:00,",
+      "only a call can be with someone, and \"video\" isn't one",
+    ),
+    ("Maya,tv,video,,2027-01-07 16:00:30,2027-01-07 16:00:10", "it ends before it starts"),
+    ("Maya,tv,video,,16:00,", "a time must be a date and a time, such as 2027-01-07 16:30"),
+  )
+  expect read("Leo,tv,video,,2027-01-07 16:00,\n{row}\n") fails BadRow { line: 3, reason }
+}
+
+test "a log needs every column, so that a misspelled one can't make family calls count" {
+  log = "child,activity,caled,start,end\nMaya,calls,Mum,2027-01-07 16:00,\n"
+  expect read_csv(example_family(), log) fails csv.RecordError { column: "called", .. }
+}
+
+test "an empty log has no spans" {
+  expect read_csv(example_family(), each("", header)).is_empty()
+}
