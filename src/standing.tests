@@ -1,0 +1,110 @@
+import ./example { example_family, family_with }
+import ./usage { read_csv }
+
+// Times are in January 2027, when the 4th is a Monday, and London is on UTC.
+fn january(text: Str) -> Moment {
+  time.parse("2027-01-{text.replace(" ", "T")}:00Z") else panic("that's a time")
+}
+
+// Each of Maya's spans is an activity, its start and its minutes.
+fn ask(
+  activity: Str,
+  now: Str,
+  done: [(Str, Str, Int)] = [],
+  family: Family = example_family(),
+) -> Outlook {
+  spans = done.map(((name, start, minutes)) => {
+    Span.of(family.child("Maya"), family.use(name), january(start), january(start) + 1m * minutes)
+      else panic("that's a span")
+  })
+
+  Standing(family, "Maya", spans, january(now)).outlook(family.use(activity))
+}
+
+fn until(end: Str, minutes_left: Int, reason: Refusal, grounds: Grounds = :time_left) -> Outlook {
+  :allowed(grounds, Stop { at: january(end), minutes_left, reason })
+}
+
+test "an activity ends when its tightest allowance does" {
+  expect ask("games", "04 16:00") == until("04 16:45", 45, :used_up("games"))
+  expect ask("games", "04 16:00", [("video", "04 08:00", 70)])
+    == until("04 16:20", 20, :used_up("fun"))
+}
+
+test "overlapping devices count once toward the total" {
+  done = [("video", "04 08:00", 60), ("games", "04 08:30", 40), ("calls", "04 08:00", 70)]
+  expect ask("calls", "04 16:00", done) == until("04 16:50", 50, :used_up("screen"))
+}
+
+test "bedtime is earlier on a school night" {
+  expect ask("games", "04 20:15") == until("04 20:30", 15, :bedtime(:school_night))
+  expect ask("games", "08 21:15") == until("08 21:30", 15, :bedtime(:other_night))
+  expect ask("games", "04 20:30") == :refused(:bedtime(:school_night), january("05 07:00"))
+}
+
+test "free hours stretch an activity, and can bring it back" {
+  expect ask("homework", "04 15:30") == until("04 19:30", 240, :used_up("screen"))
+  expect ask("homework", "04 16:00") == until("04 20:00", 240, :used_up("screen"), :free_hours)
+  expect ask("homework", "04 15:00", [("calls", "04 08:00", 120)])
+    == :refused(:used_up("screen"), january("04 16:00"))
+}
+
+test "a bonus counts on its own day, and not past bedtime" {
+  expect ask("games", "07 16:00") == until("07 17:00", 60, :used_up("games"))
+  expect ask("games", "07 20:30") == :refused(:bedtime(:school_night), january("08 07:00"))
+}
+
+test "a parent can let a bonus run past bedtime" {
+  expect ask("video", "08 21:00") == until("08 22:15", 75, :bedtime(:other_night))
+  expect ask("video", "08 21:40")
+    == until("08 22:25", 45, :bedtime(:other_night), :past_bedtime("Dad"))
+}
+
+test "the week's leftovers are spent once, and are gone by Monday" {
+  expect ask("games", "09 12:00") == until("09 14:00", 120, :used_up("games"))
+  expect ask("games", "10 12:00", [("games", "09 12:00", 110)])
+    == until("10 13:40", 100, :used_up("games"))
+  expect ask("games", "11 12:00") == until("11 12:45", 45, :used_up("games"))
+}
+
+test "only what was left on weekdays is carried" {
+  done =
+    ["04 08:00", "05 08:00", "06 08:00", "07 08:00", "08 08:00"].map(start => ("games", start, 44))
+  expect ask("games", "09 12:00", done) == until("09 13:35", 95, :used_up("games"))
+}
+
+test "use after the moment asked about is left out" {
+  expect ask("games", "04 16:00", [("games", "04 15:50", 200)])
+    == until("04 16:35", 35, :used_up("games"))
+}
+
+test "a forecast runs on into a new day and a new week" {
+  family = Family.read(`
+    {"time_zone": "UTC", "children": [{"name": "Maya", "allowances": [{"activity": "screen",
+      "school_day": 60, "day_off": 60, "carry": {"per_day": 60, "per_week": 300}}]}]}
+    `)
+  expect ask("screen", "11 03:30", [], family) == until("11 05:00", 90, :used_up("screen"))
+}
+
+test "an answer may not change within a week" {
+  free = Family.read(`{"time_zone": "UTC", "children": [{"name": "Maya"}]}`)
+  expect ask("screen", "04 16:00", [], free) == :allowed(:time_left, none)
+
+  banned = family_with(`45, "day_off": 90`, `0, "day_off": 0`)
+  expect ask("games", "11 16:00", [], banned) == :refused(:used_up("games"), none)
+}
+
+test "the minutes left are real minutes when the clocks go back" {
+  family = family_with(`"21:30"`, `"02:30"`)
+  standing = Standing(family, "Maya", [], family.calendar.read("2027-10-31 00:00"))
+  expect standing.outlook(family.use("calls"))
+    is :allowed(_, some(Stop { minutes_left: 210, reason: :bedtime(:other_night), .. }))
+}
+
+test "a family call goes on all night and costs nothing" {
+  family = example_family()
+  spans = read_csv(family, "child,activity,called,start,end\nMaya,calls,Mum,2027-01-04 05:00,\n")
+  standing = Standing(family, "Maya", spans, january("04 23:00"))
+  expect standing.outlook(:family_call) == :allowed(:family_call, none)
+  expect standing.ledger == Standing(family, "Maya", [], january("04 23:00")).ledger
+}
