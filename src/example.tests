@@ -2,6 +2,7 @@
 import ./family { Family }
 
 pub const example_rules: [u8] = embed "../example/family.json"
+pub const example_usage: [u8] = embed "../example/usage.csv"
 
 pub fn example_family() -> Family { Family.read(example_rules) }
 

@@ -52,7 +52,7 @@ pub fn Child.bonuses_on(self, date: Date) -> List<Bonus> { @bonuses.get(date) el
 // The keys are all made by `name_key`.
 pub type Family {
   pub readonly calendar: Calendar,
-  pub readonly activities: Map<Text, Activity>,  // Each comes before those that are inside it.
+  activities: Map<Text, Activity>,  // Each comes before those that are inside it.
   parents: Map<Text, Text>,
   members: Set<Text>,
   children: Map<Text, Child> = Map(),
@@ -113,6 +113,11 @@ pub fn Family.use(self, activity_name: Str, called: Str? = none) -> Use {
   person = called else return :activity(activity)
   if not activity.falls_under(@activity(calls).name) { fail Mistake.not_a_call(activity.name) }
   if @members.has(name_key(person)) { :family_call } else { :activity(activity) }
+}
+
+// Lists all that a child might ask to do.
+pub fn Family.uses(self) -> List<Use> {
+  @activities.map((_, activity) => Use.activity(activity)) + [Use.family_call]
 }
 
 fn Family.check_child(self, rules: ChildRules) -> Child {

@@ -1,0 +1,64 @@
+// A standing in words that a child can check.
+import printf
+import unicode
+import ./activity { Use }
+import ./calendar { start_of }
+import ./ledger { Grounds, Refusal }
+import ./standing { Standing, days_ahead }
+
+// Gives a line to each use: whether it's allowed, until when and why.
+pub fn answers(standing: Standing, uses: [Use]) -> Text {
+  heading(standing) + unicode.format_table(uses.map(use => answer(standing, use)), [])
+}
+
+fn heading(standing: Standing) -> Text {
+  now = standing.calendar.zone.format("%A %-d %B %Y, %H:%M", start_of(standing.now))
+  "{printf.replace_control_chars(standing.child.name)} on {now}\n\n"
+}
+
+fn answer(standing: Standing, use: Use) -> List<Text> {
+  :activity(activity) = use else return ["family calls", "yes", "always allowed, and never counted"]
+  match standing.outlook(use) {
+    :allowed(grounds, stop) => {
+      ending: Text = if stop is some(end) {
+        "{end.minutes_left} min, until {when(standing, end.at)}, when {explain(end.reason)}"
+      } else {
+        "no end in the next {days_ahead} days"
+      }
+
+      [activity.name, "yes", "{ending}{remark(grounds)}"]
+    }
+    :refused(reason, resumes) => {
+      ending: Text = if resumes is some(moment) {
+        "back at {when(standing, moment)}"
+      } else {
+        "not back in the next {days_ahead} days"
+      }
+
+      [activity.name, "no", "{explain(reason)}; {ending}"]
+    }
+  }
+}
+
+fn explain(reason: Refusal) -> Text {
+  match reason {
+    :bedtime(:school_night) => "it's bedtime on a school night"
+    :bedtime(:other_night) => "it's bedtime"
+    :used_up(activity) => "the {activity} allowance is used up"
+  }
+}
+
+fn remark(grounds: Grounds) -> Text {
+  match grounds {
+    :time_left | :family_call => ""
+    :free_hours => " (free hours now)"
+    :past_bedtime(parent) => " ({parent} allowed a bonus past bedtime)"
+  }
+}
+
+// Leaves out the date if it's today's.
+fn when(standing: Standing, moment: Moment) -> Text {
+  zone = standing.calendar.zone
+  is_today = zone.to_local(moment).date == zone.to_local(start_of(standing.now)).date
+  zone.format(if is_today { "%H:%M" } else { "%H:%M on %a %-d %b" }, moment)
+}
