@@ -82,10 +82,15 @@ pub fn Account.draw(edit self, is_paid_by_bonus: Bool) {
 }
 
 // Returns the minutes that would be put aside for the weekend if the day ended now.
-pub fn Account.leftover(self) -> Minutes {
+fn Account.leftover(self) -> Minutes {
   if @day is :weekend { return 0 }
   carry = @allowance.carry
   min(@usual_left(), min(carry.per_day, carry.per_week - @saved))
+}
+
+// Returns the carried minutes that the rest of the weekend would have if the day ended now.
+pub fn Account.for_weekend(self) -> Minutes {
+  @saved - @spent_earlier - @drawn.carried + @leftover()
 }
 
 // Ends today, and begins the next day of the same week.

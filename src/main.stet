@@ -14,11 +14,14 @@ import ./usage { BadRow, Span }
 data Options {
   rules: cli.File,  // the family's rules, in JSON
   usage: cli.File,  // the usage log, in CSV
-  child: Text,
+  child: Text,      // whose time to count
   activity: Text?,  // ask about this activity alone
   called: Text?,    // who the call is with
   at: Text?,        // ask about another time, such as "2027-01-07 16:30"
-} where called is none or activity is not none, "--called needs an activity, such as calls"
+  week: Bool,       // show where each minute since Monday went
+}
+  where called is none or activity is not none, "--called needs an activity, such as calls",
+    not week or activity is none, "--week shows every activity"
 
 Options is cli.Cli {
   rules as "RULES",
@@ -61,6 +64,7 @@ fn run(options: Options) -> Text {
   spans = read_spans(family, options.usage)
   now = if options.at is some(text) { family.calendar.read(text) } else { Clock.now() }
   standing = Standing(family, options.child, spans, now)
+  if options.week { return report.statement(standing) }
   if options.activity is some(name) {
     return report.answers(standing, [family.use(name, options.called)])
   }

@@ -1,10 +1,12 @@
 // A standing in words that a child can check.
 import printf
 import unicode
+import zone
+import ./account { Account }
 import ./activity { Use }
 import ./calendar { start_of }
 import ./ledger { Grounds, Refusal }
-import ./standing { Standing, days_ahead }
+import ./standing { DayRecord, Standing, days_ahead }
 
 // Gives a line to each use: whether it's allowed, until when and why.
 pub fn answers(standing: Standing, uses: [Use]) -> Text {
@@ -58,7 +60,77 @@ fn remark(grounds: Grounds) -> Text {
 
 // Leaves out the date if it's today's.
 fn when(standing: Standing, moment: Moment) -> Text {
-  zone = standing.calendar.zone
-  is_today = zone.to_local(moment).date == zone.to_local(start_of(standing.now)).date
-  zone.format(if is_today { "%H:%M" } else { "%H:%M on %a %-d %b" }, moment)
+  local = standing.calendar.zone
+  is_today = local.to_local(moment).date == local.to_local(start_of(standing.now)).date
+  local.format(if is_today { "%H:%M" } else { "%H:%M on %a %-d %b" }, moment)
+}
+
+// Shows the working: where each minute since Monday was drawn from, and what's put aside.
+pub fn statement(standing: Standing) -> Text {
+  var rows: List<List<Text>> = [
+    [
+      "Day", "Allowance", "Limit", "Used", "Usual", "Bonus", "Carried", "Over", "Left",
+      "For weekend",
+    ],
+  ]
+  var notes = ""
+  for day in standing.week() {
+    name = zone.format("%a %-d %b", day.date.start_of_day())
+    for account in day.ledger.accounts {
+      rows.push([name, account.allowance.activity] + figures(account))
+    }
+
+    for remark in remarks(day) {
+      notes.add("{name}: {printf.replace_control_chars(remark)}\n")
+    }
+  }
+
+  columns = unicode.format_table(rows, [
+    :left,
+    :left,
+    :right,
+    :right,
+    :right,
+    :right,
+    :right,
+    :right,
+    :right,
+    :right,
+  ])
+  heading(standing) + columns + if notes.is_empty() { "" } else { "\n{notes}" }
+}
+
+fn figures(account: Account) -> List<Text> {
+  drawn = account.drawn
+  [
+    account.usual(),
+    drawn.total(),
+    drawn.usual,
+    drawn.bonus,
+    drawn.carried,
+    drawn.over,
+    account.usual_left(),
+    account.for_weekend(),
+  ].map(minutes => "{minutes}")
+}
+
+fn remarks(day: DayRecord) -> List<Text> {
+  var lines = List<Text>()
+  for bonus in day.ledger.bonuses {
+    leave: Text = if bonus.past_bedtime_by is some(parent) {
+      ", which {parent} allowed past bedtime"
+    } else {
+      ""
+    }
+
+    lines.push(
+      "spent {bonus.spent} of {bonus.minutes} bonus minutes for {bonus.activity.name}{leave}"
+    )
+  }
+
+  if day.ledger.bedtime_broken > 0 {
+    lines.push("{day.ledger.bedtime_broken} min at bedtime without permission")
+  }
+
+  lines
 }

@@ -16,8 +16,8 @@ pub type Outlook = allowed(Grounds, stop: Stop?) | refused(Refusal, resumes: Mom
 
 pub data Stop { at: Moment, minutes_left: Int, reason: Refusal }
 
-// The ledger as it was at the end of a day.
-pub data PastDay { date: Date, ledger: Ledger }
+// The ledger as a day left it.
+pub data DayRecord { date: Date, ledger: Ledger }
 
 pub type Standing {
   pub readonly calendar: Calendar,
@@ -25,7 +25,7 @@ pub type Standing {
   pub readonly now: Minute,  // The first minute that hasn't been counted.
   pub readonly today: Day,
   pub readonly ledger: Ledger,
-  pub readonly past_days: List<PastDay> = [],  // Since Monday.
+  past_days: List<DayRecord> = [],  // Since Monday.
 }
 
 // Counts the child's use from the start of the week until `now`. Nothing older can matter, and use
@@ -66,12 +66,17 @@ fn Standing.turn_finished_days(edit self) {
       @past_days.clear()
       @ledger = open_ledger(@child, next)
     } else {
-      @past_days.push(PastDay { date: @today.date, ledger: @ledger })
+      @past_days.push(DayRecord { date: @today.date, ledger: @ledger })
       @ledger.begin_day(next.kind, @child.bonuses_on(next.date))
     }
 
     @today = next
   }
+}
+
+// Returns each day since Monday, ending with today so far.
+pub fn Standing.week(self) -> List<DayRecord> {
+  @past_days + [DayRecord { date: @today.date, ledger: @ledger }]
 }
 
 fn Standing.verdict(self, use: Use) -> Verdict { @ledger.verdict(use, @today.period(@now)) }
