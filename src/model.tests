@@ -1,0 +1,304 @@
+// Compares the library with a plain model of the README's rules, on random families. The model
+// calls nothing of the library's, which gets each family as JSON and CSV.
+import random { Rng }
+import time
+import ./family { Family }
+import ./standing { Outlook, Standing }
+import ./usage { read_csv }
+
+// The model counts minutes and days from 04:00 UTC on Monday, January 4, 2027.
+const origin = Moment.from_seconds(1_799_035_200)
+const day = 1440
+const days = 24
+
+// An activity is inside those whose paths begin its own.
+table Kind | path: Str {
+  screen   | "s"
+  calls    | "sc"
+  fun      | "sf"
+  games    | "sfg"
+  video    | "sfv"
+}
+
+fn Kind.is_in(self, outer: Kind) -> Bool { @path.starts_with(outer.path) }
+
+data Limit { kind: Kind, school_day: Int, day_off: Int, per_day: Int, per_week: Int }
+data Extra { kind: Kind, minutes: Int, is_late: Bool }
+data Stretch { kind: Kind, start: Int, end: Int, is_family_call: Bool = false }
+data Awake { from: Int, until: Int }
+
+data World {
+  limits: List<Limit>,
+  is_holiday: List<Bool>,
+  school_night: Awake,
+  other_night: Awake,
+  free: Stretch,         // Every day.
+  extras: List<Extra?>,  // At most one a day. ledger.tests covers the choice among several.
+  log: List<Stretch>,
+}
+
+fn random_world(edit rng: Rng) -> World {
+  var limits = List<Limit>()
+  var is_holiday = List<Bool>()
+  var extras = List<Extra?>()
+  var log = List<Stretch>()
+  for kind in Kind.all {
+    if rng.below(4) == 0 { continue }
+    limits.push(Limit {
+      kind,
+      school_day: rng.below(8) * 30,
+      day_off: rng.below(8) * 30,
+      per_day: rng.below(60),
+      per_week: rng.below(200),
+    })
+  }
+
+  for today in 0..days {
+    is_holiday.push(rng.below(4) == 0)
+    extra = Extra {
+      kind: Kind.all[rng.below(5)],
+      minutes: rng.below(90),
+      is_late: rng.below(2) == 0,
+    }
+
+    extras.push(if rng.below(2) == 0 { extra } else { none })
+    for _ in 0..rng.below(7) {
+      kind = Kind.all[rng.below(5)]
+      start = today * day + 600 + rng.below(800)
+      is_family_call = kind is :calls and rng.below(2) == 0
+      log.push(Stretch { kind, start, end: start + rng.below(240), is_family_call })
+    }
+  }
+
+  rng.shuffle(edit log)
+  free_from = rng.below(1200)
+  World {
+    limits,
+    is_holiday,
+    school_night: Awake { from: rng.below(4) * 60, until: 900 + rng.below(200) },
+    other_night: Awake { from: rng.below(4) * 90, until: day - rng.below(4) * 120 },
+    free: Stretch {
+      kind: Kind.all[rng.below(5)],
+      start: free_from,
+      end: free_from + 1 + rng.below(200),
+    },
+    extras,
+    log,
+  }
+}
+
+fn moment(minute: Int) -> Moment { origin + 1m * minute }
+fn date(number: Int) -> Text { "\"{time.date(moment(number * day))}\"" }
+fn clock(minute: Int) -> Text { "\"{time.time_of_day(moment(minute))}\"" }
+
+fn object(fields: [(Str, Text)]) -> Text {
+  "\{" + fields.map(((name, value)) => "\"{name}\": {value}").join(", ") + "}"
+}
+
+fn array(items: [Text]) -> Text { "[{items.join(", ")}]" }
+fn Kind.json(self) -> Text { "\"{@name}\"" }
+fn Awake.json(self) -> Text { object([("from", clock(@until)), ("until", clock(@from))]) }
+
+fn World.rules(self) -> Text {
+  var holidays = List<Text>(), bonuses = List<Text>()
+  for today in 0..days {
+    if @is_holiday[today] {
+      holidays.push(object([("first", date(today)), ("last", date(today))]))
+    }
+
+    extra = @extras[today] else continue
+    bonuses.push(object([
+      ("date", date(today)),
+      ("activity", extra.kind.json()),
+      ("minutes", "{extra.minutes}"),
+      ("past_bedtime_by", if extra.is_late { `"Mum"` } else { "null" }),
+    ]))
+  }
+
+  allowances = @limits.reversed().map(limit => object([
+    ("activity", limit.kind.json()),
+    ("school_day", "{limit.school_day}"),
+    ("day_off", "{limit.day_off}"),
+    ("carry", object([("per_day", "{limit.per_day}"), ("per_week", "{limit.per_week}")])),
+  ]))
+  free = object([
+    ("activity", @free.kind.json()),
+    ("on", `["school_days", "days_off"]`),
+    ("from", clock(@free.start)),
+    ("until", clock(@free.end)),
+  ])
+  term = object([("first", date(0)), ("last", date(days))])
+  child = object([
+    ("name", `"Ada"`),
+    ("allowances", array(allowances)),
+    ("school", object([("terms", array([term])), ("holidays", array(holidays))])),
+    ("bedtime", @other_night.json()),
+    ("school_night_bedtime", @school_night.json()),
+    ("free_hours", array([free])),
+    ("bonuses", array(bonuses)),
+  ])
+  inside_fun = ["games", "video"].map(name => object([("name", "\"{name}\""), ("inside", `"fun"`)]))
+  object([
+    ("time_zone", `"UTC"`),
+    ("parents", `["Mum"]`),
+    ("activities", array([object([("name", `"fun"`)])] + inside_fun)),
+    ("children", array([child])),
+  ])
+}
+
+fn World.csv(self) -> Text {
+  var text = "child,activity,called,start,end\n"
+  for span in @log {
+    called = if span.is_family_call { "Mum" } else if span.kind is :calls { "Sam" } else { "" }
+    text.add("Ada,{span.kind.name},{called},{moment(span.start)},{moment(span.end)}\n")
+  }
+
+  text
+}
+
+fn World.is_school_day(self, today: Int) -> Bool { today % 7 < 5 and not @is_holiday[today] }
+
+fn World.night_before(self, today: Int) -> Awake {
+  if @is_school_day(today) { @school_night } else { @other_night }
+}
+
+fn World.is_bedtime(self, minute: Int) -> Bool {
+  not @night_before(minute / day).from <= minute % day < @night_before(minute / day + 1).until
+}
+
+fn World.is_free(self, kind: Kind, minute: Int) -> Bool {
+  kind.is_in(@free.kind) and @free.start <= minute % day < @free.end and not @is_bedtime(minute)
+}
+
+// What's left of each limit, as a child would count it down on paper.
+data Jar { usual: Int = 0, weekend: Int = 0, used: Int = 0, over: Int = 0 }
+data Tally { minute: Int = 0, jars: List<Jar>, extra: Int = 0 }
+
+fn World.refill(self, edit tally: Tally) {
+  today = tally.minute / day
+  for at, limit in @limits {
+    jar = tally.jars[at]
+    tally.jars[at] = Jar {
+      usual: if @is_school_day(today) { limit.school_day } else { limit.day_off },
+      weekend: match today % 7 {
+        0 => 0
+        6 => jar.weekend
+        else => min(jar.weekend + min(jar.usual, limit.per_day), limit.per_week)
+      },
+    }
+  }
+
+  tally.extra = @extras[today]?.minutes else 0
+}
+
+fn Tally.spare(self, at: Int) -> Int {
+  if @minute / day % 7 >= 5 { @jars[at].weekend } else { 0 }
+}
+
+fn World.extra_for(self, tally: Tally, kinds: [Kind]) -> Extra? {
+  extra = try @extras[tally.minute / day]
+  if tally.extra > 0 and kinds.any(kind => kind.is_in(extra.kind)) { extra } else { none }
+}
+
+// Returns "bedtime", or the name of the outermost empty allowance, or none if the kind is allowed.
+fn World.objection(self, tally: Tally, kind: Kind) -> Text? {
+  if @is_free(kind, tally.minute) { return none }
+  extra = @extra_for(tally, [kind])
+  if @is_bedtime(tally.minute) and not (extra?.is_late else false) { return "bedtime" }
+  for at, limit in @limits {
+    is_covered = extra is some(bonus) and bonus.kind.is_in(limit.kind)
+    if kind.is_in(limit.kind) and tally.jars[at].usual + tally.spare(at) == 0 and not is_covered {
+      return limit.kind.name
+    }
+  }
+
+  none
+}
+
+fn World.tick(self, edit tally: Tally, doing: [Kind]) {
+  kinds = doing.filter(kind => not @is_free(kind, tally.minute))
+  var paid: Kind? = none
+  if @extra_for(tally, kinds) is some(extra) {
+    if extra.is_late and @is_bedtime(tally.minute) { paid = extra.kind }
+    for at, limit in @limits {
+      left = tally.jars[at].usual + if extra.is_late { tally.spare(at) } else { 0 }
+      if extra.kind.is_in(limit.kind) and left == 0 { paid = extra.kind }
+    }
+  }
+
+  if paid is not none { tally.extra -= 1 }
+  for at, limit in @limits {
+    if not kinds.any(kind => kind.is_in(limit.kind)) { continue }
+    spare = tally.spare(at)
+    edit jar = tally.jars[at]
+    jar.used += 1
+    if paid is some(kind) and kind.is_in(limit.kind) { continue }
+    if jar.usual > 0 {
+      jar.usual -= 1
+    } else if spare > 0 {
+      jar.weekend -= 1
+    } else {
+      jar.over += 1
+    }
+  }
+
+  tally.minute += 1
+  if tally.minute % day == 0 { @refill(edit tally) }
+}
+
+fn World.tally_at(self, now: Int) -> Tally {
+  var tally = Tally { jars: @limits.map(_ => Jar {}) }
+  @refill(edit tally)
+  for minute in 0..now {
+    spans = @log.filter(span => span.start <= minute < span.end and not span.is_family_call)
+    @tick(edit tally, spans.map(span => span.kind))
+  }
+
+  tally
+}
+
+// The objection now, when the answer changes, and the objection then.
+fn World.forecast(self, now: Tally, kind: Kind) -> (Text?, Moment?, Text?) {
+  first = @objection(now, kind)
+  doing: List<Kind> = if first is none { [kind] } else { [] }
+  var tally = copy now
+  for _ in 0..7 * day {
+    @tick(edit tally, doing)
+    later = @objection(tally, kind)
+    if (later is none) != (first is none) { return (first, moment(tally.minute), later) }
+  }
+
+  (first, none, none)
+}
+
+fn summary(outlook: Outlook) -> (Text?, Moment?, Text?) {
+  match outlook {
+    :allowed(_, none) => (none, none, none)
+    :allowed(_, some(stop)) =>
+      (none, stop.at, if stop.reason is :used_up(name) { name } else { "bedtime" })
+    :refused(reason, resumes) =>
+      (if reason is :used_up(name) { name } else { "bedtime" }, resumes, none)
+  }
+}
+
+test "the library agrees with a plain model" (seed: u64) {
+  set_time_limit(120s)
+  var rng = random.new(seed)
+  world = random_world(edit rng)
+  family = Family.read(world.rules())
+  now = rng.below(14 * day)
+  standing = Standing(family, "Ada", read_csv(family, world.csv()), moment(now))
+  tally = world.tally_at(now)
+
+  names = standing.ledger.accounts.map(account => account.allowance.activity)
+  expect names == world.limits.map(limit => copy limit.kind.name)
+  for at, account in standing.ledger.accounts {
+    jar = tally.jars[at]
+    expect (account.drawn.total(), account.drawn.over) == (jar.used, jar.over)
+    expect (account.usual_left(), account.carried_left()) == (jar.usual, tally.spare(at))
+  }
+
+  for kind in Kind.all {
+    expect summary(standing.outlook(family.use(kind.name))) == world.forecast(tally, kind)
+  }
+}
