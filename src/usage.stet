@@ -63,6 +63,14 @@ pub data BadRow { line: Int, reason: Text }
 // Reads a log in CSV. One bad row fails it all, since skipping a row would give away its minutes.
 pub fn read_csv(family: Family, text: Str) -> List<Span> {
   var reader = csv.named_reader(text, ','), spans = List<Span>()
+
+  // Without this, a log of one row and no header would pass for an empty one.
+  for column in csv.column_names<Row>() {
+    if not text.is_blank() and not reader.names.has(column) {
+      fail BadRow { line: 1, reason: "the header has no \"{column}\" column" }
+    }
+  }
+
   while reader.next() {
     row = reader.decode<Row>(csv.RecordOptions { trim_cells: true })
     span = row.span(family) catch e {

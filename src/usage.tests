@@ -53,7 +53,17 @@ test "a bad row is refused by its line" {
 
 test "a log needs every column, so that a misspelled one can't make family calls count" {
   log = "child,activity,caled,start,end\nMaya,calls,Mum,2027-01-07 16:00,\n"
-  expect read_csv(example_family(), log) fails csv.RecordError { column: "called", .. }
+  expect read_csv(example_family(), log) fails BadRow {
+    line: 1,
+    reason: `the header has no "called" column`,
+  }
+}
+
+test "a row isn't taken for the header" {
+  expect read_csv(
+    example_family(),
+    "Maya,tv,video,,2027-01-07 16:00,2027-01-07 17:00\n",
+  ) fails BadRow { line: 1, .. }
 }
 
 test "an empty log has no spans" {
