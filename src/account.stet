@@ -49,10 +49,21 @@ pub fn Account.usual(self) -> Minutes {
   }
 }
 
-pub fn Account.usual_left(self) -> Minutes { @usual() - @drawn.usual }
+pub fn Account.usual_left(self) -> Minutes {
+  claim result + @drawn.usual
+    == if @day is :school_day { @allowance.school_day } else { @allowance.day_off }
+
+  @usual() - @drawn.usual
+}
 
 // Returns the carried minutes that can still be spent today.
 pub fn Account.carried_left(self) -> Minutes {
+  claim if @day is :weekend {
+    result + @drawn.carried + @spent_earlier == @saved
+  } else {
+    result == 0
+  }
+
   if @day is :weekend { @saved - @spent_earlier - @drawn.carried } else { 0 }
 }
 

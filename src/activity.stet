@@ -35,6 +35,14 @@ pub fn Period.is_free(self, activity: Activity) -> Bool {
 
 // Returns true if a minute with these uses, on any devices, counts toward this kind of activity.
 pub fn Period.counts(self, uses: [Use], kind: Str) -> Bool {
+  // The ledger's claims lean on this function, so it has one that doesn't lean on any other.
+  claim result == any use in uses {
+    use is :activity(activity)
+      and (activity.name == kind or activity.enclosing.has(kind))
+      and (@bedtime is not none
+        or not any free in @free { activity.name == free or activity.enclosing.has(free) })
+  }
+
   uses.any(
     use => use is :activity(activity) and activity.falls_under(kind) and not @is_free(activity)
   )

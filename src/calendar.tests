@@ -48,3 +48,21 @@ test "the ends of the calendar are refused" {
   minute = utc(each("0000-01-01 00:00", "9999-12-31 23:59"))
   expect calendar_in("Asia/Tokyo").date_of(minute) fails :out_of_range
 }
+
+test "around any zone's clock change, each minute is in one day, and days never go back" (
+  place: u16,
+  year: u8,
+  hour: time.Hour,
+) {
+  names = tzdata.names()
+  calendar = calendar_in(names[Int(place) % names.size], "{hour.zero_pad(2)}:30")
+  change = calendar.zone.next_change(date("{1880 + Int(year)}-01-01").start_of_day()) else return
+  var previous = date("0001-01-01")
+  for minute in minute_of(change) - 1500..minute_of(change) + 1500 by 10 {
+    day = calendar.date_of(minute)
+    expect day >= previous
+      and calendar.reaches(day, 0) <= minute < calendar.reaches(day, minutes_per_day)
+    expect calendar.reaches(day, minutes_per_day) == calendar.reaches(days_after(day, 1), 0)
+    previous = day
+  }
+}

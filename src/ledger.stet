@@ -16,6 +16,8 @@ pub type Ledger {
 
 // Opens the ledger on a Monday.
 pub fn Ledger.new(allowances: [Allowance], day: DayKind, bonuses: [Bonus]) -> Ledger {
+  claim every account in result.accounts { account.saved == 0 }
+
   Ledger {
     accounts: allowances.map(allowance => Account.new(allowance, day)),
     bonuses: in_spending_order(bonuses),
@@ -24,6 +26,15 @@ pub fn Ledger.new(allowances: [Allowance], day: DayKind, bonuses: [Bonus]) -> Le
 
 // Ends today, and begins the next day of the same week. What's left of today's bonuses is lost.
 pub fn Ledger.begin_day(edit self, day: DayKind, bonuses: [Bonus]) {
+  claim is_permutation(@bonuses, bonuses)
+
+  // A new day gives back no carried minute that was spent, and adds only what was left unused.
+  claim @accounts.size == (old @accounts).size
+  claim every at, before in old @accounts {
+    @accounts[at].spent_earlier == before.spent_earlier + before.drawn.carried
+      and @accounts[at].saved - before.saved <= before.usual_left()
+  }
+
   for edit account in @accounts { account.begin_day(day) }
   @bonuses = in_spending_order(bonuses)
   @bedtime_broken = 0

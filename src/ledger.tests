@@ -139,3 +139,52 @@ test "a bonus ends with its day" {
   ledger.spend(30, [games])
   expect ledger.verdict(games, daytime) == :refused(:used_up("games"))
 }
+
+type Kind = screen | fun | games | video | homework
+
+fn Kind.activity(self) -> Activity {
+  match self {
+    :screen => screen
+    :fun => fun
+    :games | :video => fun.subkind(@name)
+    :homework => screen.subkind(@name)
+  }
+}
+
+data Grant { kind: Kind, minutes: u8, is_late: Bool }
+data Sitting { kinds: List<Kind>, minutes: u8, is_bedtime: Bool }
+
+// The proofs show that enough bonuses are spent. This shows that no more are.
+test "no bonus minute is wasted" (grants: List<Grant>, sittings: List<Sitting>) {
+  var ledger = monday(grants.map(grant => {
+    Bonus(grant.kind.activity(), grant.minutes, if grant.is_late { "Mum" } else { none })
+  }))
+
+  for sitting in sittings {
+    activities = sitting.kinds.map(kind => kind.activity())
+    uses = activities.map(activity => Use.activity(activity))
+    for _ in 0..sitting.minutes {
+      before = copy ledger
+      ledger.record(uses, if sitting.is_bedtime { bedtime } else { daytime })
+      var spent = List<Bonus>()
+      for at, bonus in before.bonuses {
+        if ledger.bonuses[at] != bonus { spent.push(bonus) }
+      }
+
+      for bonus in spent {
+        alone_pays = before.accounts.any(account => {
+          account.is_used_up()
+            and bonus.pays_for(account)
+            and spent.count(other => other.pays_for(account)) == 1
+        })
+
+        alone_lifts = sitting.is_bedtime and activities.any(activity => {
+          bonus.lifts_bedtime_for(activity)
+            and spent.count(other => other.lifts_bedtime_for(activity)) == 1
+        })
+
+        expect alone_pays or alone_lifts
+      }
+    }
+  }
+}
