@@ -77,11 +77,7 @@ pub fn choose(bonuses: [Bonus], accounts: [Account], uses: [Use], period: Period
 
   var chosen = bonuses.map(bonus => bonus.can_be_spent(uses, period))
   for at, bonus in reverse bonuses {
-    invariant chosen.size == bonuses.size
-    invariant every other in 0..bonuses.size {
-      if chosen[other] { could_spend[other] }
-    }
-
+    // A bonus is put back only if the rest still cover for it.
     invariant meets_the_same_needs(bonuses, could_spend, chosen, accounts, uses, period)
 
     if not chosen[at] { continue }

@@ -97,11 +97,13 @@ pub fn Ledger.record(edit self, uses: [Use], period: Period) {
     }
   }
 
-  // A bonus loses at most one minute, and only to its own activity.
+  // A bonus never grows. It loses at most one minute, and only to its own activity.
   claim @bonuses.size == (old @bonuses).size
   claim every at, before in old @bonuses {
     @bonuses[at] == before
-      or (period.counts(uses, before.activity.name) and @bonuses[at].spent == before.spent + 1)
+      or (period.counts(uses, before.activity.name)
+        and @bonuses[at].spent == before.spent + 1
+        and @bonuses[at].minutes == before.minutes)
   }
 
   // An allowance is let off a minute only if a bonus for it really loses one.
