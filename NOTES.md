@@ -28,7 +28,7 @@ SPEC.md is a brief, so these were decided without the owner.
 - Bonus minutes aren't carried, and nor are Saturday's leftovers. Carried minutes end with Sunday.
 - Each allowance carries for itself, so carried minutes for games still need room in the daily total.
 - A day with nothing in the log is a day of no use, so its leftovers are carried.
-- The rules have no history. Changing one recounts the whole week.
+- The rules have no history. Changing one recounts the whole week, so a bonus also pays for any minutes that went over earlier on its day.
 - An activity with no allowance of its own has only those around it. A child with no school dates has only days off.
 - Without `school_night_bedtime`, `bedtime` holds every night. Without `bedtime`, other nights have none.
 - A bedtime has to include `day_starts`, and free hours can't cross it.

@@ -69,13 +69,13 @@ test "--week shows where each minute went" with scenarios {
   stdout = """
     Leo on Tuesday 5 January 2027, 12:00
 
-    Day        Allowance  Limit  Used  Usual  Bonus  Carried  Over  Left  For weekend
-    Mon 4 Jan  screen        45     0      0      0        0     0    45            0
-    Tue 5 Jan  screen        45     0      0      0        0     0    45            0
+    Day        Allowance  Limit  Used  Usual  Bonus  Carried  Over  Usual left  For weekend
+    Mon 4 Jan  screen        45     0      0      0        0     0          45            0
+    Tue 5 Jan  screen        45     0      0      0        0     0          45            0
 
     """
   ending = """
-    Sat 9 Jan  games         90   100     90      0       10     0     0           20
+    Sat 9 Jan  games         90   100     90      0       10     0           0           20
 
     Wed 6 Jan: 10 min at bedtime without permission
     Thu 7 Jan: spent 5 of 15 bonus minutes for games
@@ -88,8 +88,8 @@ test "--week shows where each minute went" with scenarios {
     statement = run_command("rules log Maya --week --at 2027-01-09T15:00").stdout
     expect statement.ends_with(ending)
     for row in [
-      "Tue 5 Jan  games         45    50     45      0        0     5     0           10",
-      "Thu 7 Jan  fun           90    50     45      5        0     0    45           60",
+      "Tue 5 Jan  games         45    50     45      0        0     5           0           10",
+      "Thu 7 Jan  fun           90    50     45      5        0     0          45           60",
     ] {
       expect statement.contains(row)
     }

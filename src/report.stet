@@ -1,6 +1,6 @@
 // A standing in words that a child can check.
 import printf
-import unicode
+import unicode { Align }
 import zone
 import ./account { Account }
 import ./activity { Use }
@@ -69,7 +69,7 @@ fn when(standing: Standing, moment: Moment) -> Text {
 pub fn statement(standing: Standing) -> Text {
   var rows: List<List<Text>> = [
     [
-      "Day", "Allowance", "Limit", "Used", "Usual", "Bonus", "Carried", "Over", "Left",
+      "Day", "Allowance", "Limit", "Used", "Usual", "Bonus", "Carried", "Over", "Usual left",
       "For weekend",
     ],
   ]
@@ -85,18 +85,7 @@ pub fn statement(standing: Standing) -> Text {
     }
   }
 
-  columns = unicode.format_table(rows, [
-    :left,
-    :left,
-    :right,
-    :right,
-    :right,
-    :right,
-    :right,
-    :right,
-    :right,
-    :right,
-  ])
+  columns = unicode.format_table(rows, List.filled(2, Align.left) + List.filled(8, Align.right))
   heading(standing) + columns + if notes.is_empty() { "" } else { "\n{notes}" }
 }
 
