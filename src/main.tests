@@ -44,6 +44,8 @@ test "it answers for one activity" with scenarios {
       == "video  no  the screen allowance is used up; back at 07:00 on Fri 8 Jan"
     expect answer("Maya video --at 2027-01-08T21:45")
       == "video  yes  30 min, until 22:15, when it's bedtime (Dad allowed a bonus past bedtime)"
+    expect answer("Maya video --at 2027-01-07T21:00")
+      == "video  no  it's bedtime on a school night; back at 07:00 on Fri 8 Jan"
     expect answer("Maya calls --called Sam --at 2027-01-07T05:00")
       == "calls  no  it's bedtime on a school night; back at 07:00"
     expect answer("Maya calls --called Mum --at 2027-01-07T05:00")
@@ -95,6 +97,101 @@ test "--week shows where each minute went" with scenarios {
     }
 
     expect run_command("rules log Maya games --week").exit_code == 2
+  })
+}
+
+// Maya has a daily total and bedtimes, and Dad lets her watch video past bedtime on Friday the 8th.
+const late_film_rules: Str = `
+  {"time_zone": "Europe/London", "parents": ["Mum", "Dad"], "activities": [{"name": "video"}],
+   "children": [{"name": "Maya",
+    "allowances": [{"activity": "screen", "school_day": 120, "day_off": 180}],
+    "school": {"terms": [{"first": "2027-01-04", "last": "2027-03-25"}]},
+    "bedtime": {"from": "21:30", "until": "08:00"},
+    "school_night_bedtime": {"from": "20:30", "until": "07:00"},
+    "bonuses": [{"date": "2027-01-08", "activity": "video", "minutes": 45, "past_bedtime_by": "Dad"}]}]}
+  `
+
+fn with_late_film(scene: fn()) {
+  with_example(() => {
+    write_file("rules", late_film_rules)
+    write_file("log", "child,device,activity,called,start,end\n")
+    scene()
+  })
+}
+
+fn log_video_on_friday(start: Str, end: Str) {
+  write_file(
+    "log",
+    "child,device,activity,called,start,end\nMaya,tv,video,,2027-01-08 {start},2027-01-08 {end}\n",
+  )
+}
+
+test "Friday's late film doesn't cover what remains of Thursday night" with scenarios {
+  with_late_film(() => {
+    expect answer("Maya video --at 2027-01-07T21:00")
+      == "video  no  it's bedtime on a school night; back at 07:00 on Fri 8 Jan"
+    expect answer("Maya video --at 2027-01-08T04:00")
+      == "video  no  it's bedtime on a school night; back at 07:00"
+  })
+}
+
+test "a late film doesn't cover the night before when the day starts at midnight" with scenarios {
+  with_late_film(() => {
+    write_file("rules", late_film_rules.replace(`"parents"`, `"day_starts": "00:00", "parents"`))
+    expect answer("Maya video --at 2027-01-08T00:00")
+      == "video  no  it's bedtime on a school night; back at 07:00"
+  })
+}
+
+test "a late film ends with the family's day, and the next date's doesn't take over"
+    with scenarios {
+  saturday = `{"date": "2027-01-09", "activity": "video", "minutes": 60, "past_bedtime_by": "Mum"}`
+  with_late_film(() => {
+    write_file("rules", late_film_rules.replace(`"Dad"}`, `"Dad"}, ` + saturday))
+    expect answer("Maya video --at 2027-01-09T03:40")
+      == "video  yes  20 min, until 04:00, when it's bedtime (Dad allowed a bonus past bedtime)"
+  })
+}
+
+test "early use leaves the late film's minutes for the evening" with scenarios {
+  with_late_film(() => {
+    log_video_on_friday("06:00", "06:30")
+    expect answer("Maya video --at 2027-01-08T21:30")
+      == "video  yes  45 min, until 22:15, when it's bedtime (Dad allowed a bonus past bedtime)"
+  })
+}
+
+test "early use is reported, and the bonus pays only when nothing else is left" with scenarios {
+  until_friday = """
+    Maya on Friday 8 January 2027, 12:00
+
+    Day        Allowance  Limit  Used  Usual  Bonus  Carried  Over  Usual left  For weekend
+    Mon 4 Jan  screen       120     0      0      0        0     0         120            0
+    Tue 5 Jan  screen       120     0      0      0        0     0         120            0
+    Wed 6 Jan  screen       120     0      0      0        0     0         120            0
+    Thu 7 Jan  screen       120     0      0      0        0     0         120            0
+
+    """
+  within_allowance = """
+    Fri 8 Jan  screen       120    30     30      0        0     0          90            0
+
+    Fri 8 Jan: spent 0 of 45 bonus minutes for video, which Dad allowed past bedtime
+    Fri 8 Jan: 30 min at bedtime without permission
+
+    """
+  beyond_allowance = """
+    Fri 8 Jan  screen       120   130    120     10        0     0           0            0
+
+    Fri 8 Jan: spent 10 of 45 bonus minutes for video, which Dad allowed past bedtime
+    Fri 8 Jan: 130 min at bedtime without permission
+
+    """
+  (start, end, friday) =
+    each(("06:00", "06:30", within_allowance), ("04:30", "06:40", beyond_allowance))
+  with_late_film(() => {
+    log_video_on_friday(start, end)
+    expect run_command("rules log Maya --week --at 2027-01-08T12:00")
+      == CommandResult { stdout: until_friday + friday }
   })
 }
 
