@@ -64,7 +64,7 @@ fn random_world(edit rng: Rng) -> World {
     extras.push(if rng.below(2) == 0 { extra } else { none })
     for _ in 0..rng.below(7) {
       kind = Kind.all[rng.below(5)]
-      start = today * day + 600 + rng.below(800)
+      start = today * day + if rng.below(4) == 0 { rng.below(600) } else { 600 + rng.below(800) }
       is_family_call = kind is :calls and rng.below(2) == 0
       log.push(Stretch { kind, start, end: start + rng.below(240), is_family_call })
     }
@@ -166,13 +166,18 @@ fn World.is_bedtime(self, minute: Int) -> Bool {
   not @night_before(minute / day).from <= minute % day < @night_before(minute / day + 1).until
 }
 
+// A parent's word holds from the bedtime that begins on its date until the day ends.
+fn World.is_past_tonights_bedtime(self, minute: Int) -> Bool {
+  minute % day >= @night_before(minute / day + 1).until
+}
+
 fn World.is_free(self, kind: Kind, minute: Int) -> Bool {
   kind.is_in(@free.kind) and @free.start <= minute % day < @free.end and not @is_bedtime(minute)
 }
 
 // What's left of each limit, as a child would count it down on paper.
 data Jar { usual: Int = 0, weekend: Int = 0, used: Int = 0, over: Int = 0 }
-data Tally { minute: Int = 0, jars: List<Jar>, extra: Int = 0 }
+data Tally { minute: Int = 0, jars: List<Jar>, extra: Int = 0, without_permission: Int = 0 }
 
 fn World.refill(self, edit tally: Tally) {
   today = tally.minute / day
@@ -189,6 +194,7 @@ fn World.refill(self, edit tally: Tally) {
   }
 
   tally.extra = @extras[today]?.minutes else 0
+  tally.without_permission = 0
 }
 
 fn Tally.spare(self, at: Int) -> Int {
@@ -204,7 +210,8 @@ fn World.extra_for(self, tally: Tally, kinds: [Kind]) -> Extra? {
 fn World.objection(self, tally: Tally, kind: Kind) -> Text? {
   if @is_free(kind, tally.minute) { return none }
   extra = @extra_for(tally, [kind])
-  if @is_bedtime(tally.minute) and not (extra?.is_late else false) { return "bedtime" }
+  may_stay_up = (extra?.is_late else false) and @is_past_tonights_bedtime(tally.minute)
+  if @is_bedtime(tally.minute) and not may_stay_up { return "bedtime" }
   for at, limit in @limits {
     is_covered = extra is some(bonus) and bonus.kind.is_in(limit.kind)
     if kind.is_in(limit.kind) and tally.jars[at].usual + tally.spare(at) == 0 and not is_covered {
@@ -217,9 +224,11 @@ fn World.objection(self, tally: Tally, kind: Kind) -> Text? {
 
 fn World.tick(self, edit tally: Tally, doing: [Kind]) {
   kinds = doing.filter(kind => not @is_free(kind, tally.minute))
+  if kinds.any(kind => @objection(tally, kind) == "bedtime") { tally.without_permission += 1 }
+
   var paid: Kind? = none
   if @extra_for(tally, kinds) is some(extra) {
-    if extra.is_late and @is_bedtime(tally.minute) { paid = extra.kind }
+    if extra.is_late and @is_past_tonights_bedtime(tally.minute) { paid = extra.kind }
     for at, limit in @limits {
       left = tally.jars[at].usual + if extra.is_late { tally.spare(at) } else { 0 }
       if extra.kind.is_in(limit.kind) and left == 0 { paid = extra.kind }
@@ -297,6 +306,9 @@ test "the library agrees with a plain model" (seed: u64) {
     expect (account.drawn.total(), account.drawn.over) == (jar.used, jar.over)
     expect (account.usual_left(), account.carried_left()) == (jar.usual, tally.spare(at))
   }
+
+  expect standing.ledger.bedtime_broken == tally.without_permission
+  expect standing.ledger.bonuses.sum(bonus => bonus.minutes - bonus.spent) == tally.extra
 
   for kind in Kind.all {
     expect summary(standing.outlook(family.use(kind.name))) == world.forecast(tally, kind)

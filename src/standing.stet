@@ -86,6 +86,9 @@ fn Standing.verdict(self, use: Use) -> Verdict { @ledger.verdict(use, @today.per
 pub fn Standing.outlook(self, use: Use) -> Outlook {
   claim if use is :family_call { result == :allowed(:family_call, none) }
 
+  // Whatever the bonuses, nothing else is allowed until this morning's bedtime is over.
+  claim if use is :activity(_) and @now < @today.wake { result is :refused(:bedtime(_), _) }
+
   match @verdict(use) {
     :allowed(grounds) => :allowed(grounds, @find_stop(use))
     :refused(reason) => :refused(reason, @find_resumption(use))

@@ -1,5 +1,8 @@
+import time { TimeOfDay }
 import ./example { example_family, family_with }
+import ./timetable { DateRange, School }
 import ./usage { read_csv }
+import ./written_rules { BedtimeRule, BonusRule, ChildRules, Rules }
 
 // Times are in January 2027, when the 4th is a Monday, and London is on UTC.
 fn january(text: Str) -> Moment {
@@ -107,4 +110,74 @@ test "a family call goes on all night and costs nothing" {
   standing = Standing(family, "Maya", spans, january("04 23:00"))
   expect standing.outlook(:family_call) == :allowed(:family_call, none)
   expect standing.ledger == Standing(family, "Maya", [], january("04 23:00")).ledger
+}
+
+type MinuteOfDay = Int where 0 <= it < minutes_per_day
+type DayNumber = Int where 0 <= it <= 8  // Monday the 4th is day 1.
+
+// A night begins on one of the family's days, and ends on the next. Both count from the day's
+// start.
+data Sleep { begins: Int, ends: Int }
+
+// Any bedtime that a family may have. It can begin or end just as the day turns.
+fn sleep_between(one: MinuteOfDay, other: MinuteOfDay) -> Sleep {
+  Sleep { begins: max(one, other) + 1, ends: min(one, other) }
+}
+
+data Gift { day: DayNumber, minutes: u16, is_late: Bool }
+
+test "a parent's word covers its own night until the day ends, and no other" (
+  day_starts: MinuteOfDay,
+  school_times: (MinuteOfDay, MinuteOfDay),
+  other_times: (MinuteOfDay, MinuteOfDay),
+  gifts: List<Gift>,
+) {
+  school_night = sleep_between(school_times.0, school_times.1)
+  other_night = sleep_between(other_times.0, other_times.1)
+  origin = january("03 00:00") + 1m * day_starts
+  bedtimes = [school_night, other_night].map(sleep => BedtimeRule {
+    from: time.time_of_day(origin + 1m * sleep.begins),
+    until: time.time_of_day(origin + 1m * sleep.ends),
+  })
+
+  sunday = time.date(origin)
+  maya = ChildRules {
+    name: "Maya",
+    school: School { terms: [DateRange { first: sunday, last: days_after(sunday, 30) }] },
+    school_night_bedtime: bedtimes[0],
+    bedtime: bedtimes[1],
+    bonuses: gifts.map(gift => BonusRule {
+      date: days_after(sunday, gift.day),
+      minutes: gift.minutes,
+      past_bedtime_by: if gift.is_late { "Dad" } else { none },
+    }),
+  }
+
+  family = Family.new(Rules {
+    time_zone: "UTC",
+    day_starts: time.time_of_day(origin),
+    parents: ["Dad"],
+    children: [maya],
+  })
+
+  // Maya has no allowances and spends nothing, so only bedtime can stop her.
+  screen = family.use("screen")
+  var standing = Standing(family, "Maya", [], origin)
+  for minute in 0..9 * minutes_per_day {
+    today = minute / minutes_per_day
+    var is_allowed = true
+    for night in today - 1..=today {
+      sleep = if night.floor_mod(7) <= 4 { school_night } else { other_night }
+      day_ends = (night + 1) * minutes_per_day
+      if not day_ends - minutes_per_day + sleep.begins <= minute < day_ends + sleep.ends {
+        continue
+      }
+
+      has_word = gifts.any(gift => gift.day == night and gift.is_late and gift.minutes > 0)
+      if not (has_word and minute < day_ends) { is_allowed = false }
+    }
+
+    expect (standing.verdict(screen) is :allowed(_)) == is_allowed
+    standing.pass_minute([])
+  }
 }

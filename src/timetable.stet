@@ -83,13 +83,14 @@ fn Timetable.bedtime(self, night: Night) -> Bedtime {
 
 data FreeMinutes { activity: Text, start: Minute, end: Minute }
 
-// One of the family's days, in real minutes. `end` is the first minute of the next.
+// One of the family's days, in real minutes. Last night's bedtime ends at `wake`, and tonight's
+// begins at `bed`. `end` is the first minute of the next day.
 pub type Day {
   pub readonly date: Date,
   pub readonly kind: DayKind,
   pub readonly end: Minute,
   last_night: Night,
-  wake: Minute,
+  pub readonly wake: Minute,
   tonight: Night,
   bed: Minute,
   free: List<FreeMinutes>,
