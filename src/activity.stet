@@ -23,10 +23,13 @@ pub type Use = family_call | activity(Activity)
 
 pub type Night = school_night | other_night
 
-// The rules that are in force during one minute. `free` names the activities in their free hours.
-pub data Period { bedtime: Night? = none, free: List<Text> = [] }
+// A family's day begins in what remains of last night's bedtime, and ends in tonight's.
+pub type Phase = last_night(Night) | daytime | tonight(Night)
 
-pub fn Period.is_bedtime(self) -> Bool { @bedtime is not none }
+// The rules that are in force during one minute. `free` names the activities in their free hours.
+pub data Period { phase: Phase = :daytime, free: List<Text> = [] }
+
+pub fn Period.is_bedtime(self) -> Bool { @phase is not :daytime }
 
 // Bedtime comes before free hours.
 pub fn Period.is_free(self, activity: Activity) -> Bool {
@@ -39,7 +42,7 @@ pub fn Period.counts(self, uses: [Use], kind: Str) -> Bool {
   claim result == any use in uses {
     use is :activity(activity)
       and (activity.name == kind or activity.enclosing.has(kind))
-      and (@bedtime is not none
+      and (@phase is not :daytime
         or not any free in @free { activity.name == free or activity.enclosing.has(free) })
   }
 

@@ -3,7 +3,8 @@ import ./account { Account, Minutes }
 import ./activity { Activity, Period, Use }
 
 // A bonus minute pays for its activity's allowance and for those around it. Allowances inside the
-// activity still apply. `past_bedtime_by` is the parent who said that it may be spent at bedtime.
+// activity still apply. `past_bedtime_by` is the parent who said that it may be spent past the
+// bedtime that begins on its day.
 pub type Bonus {
   pub readonly activity: Activity,
   pub readonly minutes: Minutes,
@@ -30,8 +31,9 @@ pub fn Bonus.is_open_to(self, activity: Activity) -> Bool {
   @spent < @minutes and activity.falls_under(@activity.name)
 }
 
-pub fn Bonus.lifts_bedtime_for(self, activity: Activity) -> Bool {
-  @past_bedtime_by is not none and @is_open_to(activity)
+// A parent's word is for tonight, and never for what remains of last night.
+pub fn Bonus.lifts_bedtime_for(self, activity: Activity, period: Period) -> Bool {
+  period.phase is :tonight(_) and @past_bedtime_by is not none and @is_open_to(activity)
 }
 
 pub fn Bonus.pays_for(self, account: Account) -> Bool {
@@ -57,10 +59,17 @@ pub fn is_paid(account: Account, bonuses: [Bonus], chosen: [Bool]) -> Bool {
   any at in 0..bonuses.size { chosen[at] and bonuses[at].pays_for(account) }
 }
 
-pub fn is_bedtime_lifted(activity: Activity, bonuses: [Bonus], chosen: [Bool]) -> Bool {
+pub fn is_bedtime_lifted(
+  activity: Activity,
+  period: Period,
+  bonuses: [Bonus],
+  chosen: [Bool],
+) -> Bool {
   require chosen.size == bonuses.size
 
-  any at in 0..bonuses.size { chosen[at] and bonuses[at].lifts_bedtime_for(activity) }
+  any at in 0..bonuses.size {
+    chosen[at] and bonuses[at].lifts_bedtime_for(activity, period)
+  }
 }
 
 // Returns, for each bonus, whether this minute spends it. It starts from all that could be spent,
@@ -86,10 +95,10 @@ pub fn choose(bonuses: [Bonus], accounts: [Account], uses: [Use], period: Period
       bonus.pays_for(account) and bonus.is_due(account) and not is_paid(account, bonuses, chosen)
     })
 
-    is_needed_to_stay_up = period.is_bedtime() and uses.any(use => {
+    is_needed_to_stay_up = uses.any(use => {
       use is :activity(activity)
-        and bonus.lifts_bedtime_for(activity)
-        and not is_bedtime_lifted(activity, bonuses, chosen)
+        and bonus.lifts_bedtime_for(activity, period)
+        and not is_bedtime_lifted(activity, period, bonuses, chosen)
     })
 
     chosen[at] = is_needed_to_pay or is_needed_to_stay_up
@@ -119,10 +128,8 @@ spec fn meets_the_same_needs(
       }
     }
     and every use in uses {
-      if period.is_bedtime()
-          and use is :activity(activity)
-          and is_bedtime_lifted(activity, bonuses, more) {
-        is_bedtime_lifted(activity, bonuses, fewer)
+      if use is :activity(activity) and is_bedtime_lifted(activity, period, bonuses, more) {
+        is_bedtime_lifted(activity, period, bonuses, fewer)
       }
     }
 }

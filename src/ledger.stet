@@ -51,10 +51,12 @@ fn Ledger.stops(self, activity: Activity, account: Account) -> Bool {
 pub fn Ledger.verdict(self, use: Use, period: Period) -> Verdict {
   claim if use is :family_call { result == :allowed(:family_call) }
 
-  // Bedtime stops all else, unless a parent said so of a bonus for it that has minutes left.
+  // Bedtime stops all else, unless it's tonight's and a parent said so of a bonus for the use that
+  // has minutes left.
   claim (result is :refused(:bedtime(_)))
     == (period.is_bedtime() and use is :activity(activity) and not any bonus in @bonuses {
-      bonus.past_bedtime_by is not none
+      period.phase is :tonight(_)
+        and bonus.past_bedtime_by is not none
         and bonus.spent < bonus.minutes
         and activity.falls_under(bonus.activity.name)
     })
@@ -73,8 +75,8 @@ pub fn Ledger.verdict(self, use: Use, period: Period) -> Verdict {
   if period.is_free(activity) { return :allowed(:free_hours) }
 
   var grounds = Grounds.time_left
-  if period.bedtime is some(night) {
-    bonus = @bonuses.first_where(bonus => bonus.lifts_bedtime_for(activity))
+  if period.phase is :last_night(night) | :tonight(night) {
+    bonus = @bonuses.first_where(bonus => bonus.lifts_bedtime_for(activity, period))
     grounds = :past_bedtime(bonus?.past_bedtime_by else return :refused(:bedtime(night)))
   }
 
@@ -134,7 +136,7 @@ pub fn Ledger.record(edit self, uses: [Use], period: Period) {
         and use is :activity(activity)
         and (old self).verdict(use, period) is :allowed(_) {
       any at, before in old @bonuses {
-        before.lifts_bedtime_for(activity) and @bonuses[at].spent == before.spent + 1
+        before.lifts_bedtime_for(activity, period) and @bonuses[at].spent == before.spent + 1
       }
     }
   }

@@ -1,4 +1,5 @@
 import ./account { Carry, Drawn }
+import ./activity { Phase }
 
 const screen = Activity.screen()
 const fun = screen.subkind("fun")
@@ -6,7 +7,8 @@ const games: Use = :activity(fun.subkind("games"))
 const video: Use = :activity(fun.subkind("video"))
 const homework: Use = :activity(screen.subkind("homework"))
 const daytime = Period {}
-const bedtime = Period { bedtime: :school_night }
+const bedtime = Period { phase: :tonight(:school_night) }
+const before_dawn = Period { phase: :last_night(:school_night) }
 
 // 120 minutes in all, of which 90 may be fun, of which 30 may be games.
 fn monday(bonuses: [Bonus] = []) -> Ledger {
@@ -51,10 +53,10 @@ test "an empty allowance stops what's inside it, and nothing else" {
 
 test "a call to family is free, and doesn't hide what goes on beside it" {
   var ledger = monday()
-  ledger.spend(500, [:family_call], each(daytime, bedtime))
+  ledger.spend(500, [:family_call], each(before_dawn, daytime, bedtime))
   ledger.spend(120, [:family_call, homework])
   expect ledger.used() == [120, 0, 0]
-  expect ledger.verdict(:family_call, each(daytime, bedtime)) == :allowed(:family_call)
+  expect ledger.verdict(:family_call, each(before_dawn, daytime, bedtime)) == :allowed(:family_call)
 }
 
 test "free hours cover only their own activity" {
@@ -67,7 +69,7 @@ test "free hours cover only their own activity" {
 }
 
 test "use at bedtime is refused and counted, even in free hours" {
-  period = Period { bedtime: :school_night, free: ["screen"] }
+  period = Period { ..each(before_dawn, bedtime), free: ["screen"] }
   var ledger = monday()
   expect ledger.verdict(games, period) == :refused(:bedtime(:school_night))
   ledger.spend(5, [games], period)
@@ -123,6 +125,17 @@ test "a parent's word lifts bedtime for that bonus's activity and minutes" {
   expect ledger.bedtime_broken == 0
 }
 
+test "a parent's word doesn't lift last night's bedtime, and the bonus pays last there" {
+  var ledger = monday()
+  ledger.begin_day(:weekend, [late_video(20)])
+  expect ledger.verdict(video, before_dawn) == :refused(:bedtime(:school_night))
+
+  ledger.spend(103, [video], before_dawn)
+  expect ledger.accounts[1].drawn == Drawn { usual: 90, carried: 10, bonus: 3 }
+  expect ledger.bedtime_broken == 103
+  expect ledger.verdict(video, daytime) == :allowed(:time_left)
+}
+
 test "a bonus goes before carried minutes, unless it's good past bedtime" {
   var ledger = monday()
   ledger.begin_day(:weekend, [late_video(20), Bonus(fun, 5)])
@@ -152,7 +165,7 @@ fn Kind.activity(self) -> Activity {
 }
 
 data Grant { kind: Kind, minutes: u8, is_late: Bool }
-data Sitting { kinds: List<Kind>, minutes: u8, is_bedtime: Bool }
+data Sitting { kinds: List<Kind>, minutes: u8, phase: Phase }
 
 // The proofs show that enough bonuses are spent. This shows that no more are.
 test "no bonus minute is wasted" (grants: List<Grant>, sittings: List<Sitting>) {
@@ -163,9 +176,10 @@ test "no bonus minute is wasted" (grants: List<Grant>, sittings: List<Sitting>) 
   for sitting in sittings {
     activities = sitting.kinds.map(kind => kind.activity())
     uses = activities.map(activity => Use.activity(activity))
+    period = Period { phase: sitting.phase }
     for _ in 0..sitting.minutes {
       before = copy ledger
-      ledger.record(uses, if sitting.is_bedtime { bedtime } else { daytime })
+      ledger.record(uses, period)
       var spent = List<Bonus>()
       for at, bonus in before.bonuses {
         if ledger.bonuses[at] != bonus { spent.push(bonus) }
@@ -178,9 +192,9 @@ test "no bonus minute is wasted" (grants: List<Grant>, sittings: List<Sitting>) 
             and spent.count(other => other.pays_for(account)) == 1
         })
 
-        alone_lifts = sitting.is_bedtime and activities.any(activity => {
-          bonus.lifts_bedtime_for(activity)
-            and spent.count(other => other.lifts_bedtime_for(activity)) == 1
+        alone_lifts = sitting.phase is :tonight(_) and activities.any(activity => {
+          bonus.lifts_bedtime_for(activity, period)
+            and spent.count(other => other.lifts_bedtime_for(activity, period)) == 1
         })
 
         expect alone_pays or alone_lifts

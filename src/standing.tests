@@ -63,6 +63,10 @@ test "a parent can let a bonus run past bedtime" {
     == until("08 22:25", 45, :bedtime(:other_night), :past_bedtime("Dad"))
 }
 
+test "a bonus that's good past bedtime works in the daytime too" {
+  expect ask("video", "08 07:00") == until("08 09:15", 135, :used_up("fun"))
+}
+
 test "the week's leftovers are spent once, and are gone by Monday" {
   expect ask("games", "09 12:00") == until("09 14:00", 120, :used_up("games"))
   expect ask("games", "10 12:00", [("games", "09 12:00", 110)])

@@ -120,7 +120,13 @@ pub fn Timetable.day(self, calendar: Calendar, date: Date) -> Day {
 // Returns the rules in force during one of this day's minutes.
 pub fn Day.period(self, minute: Minute) -> Period {
   Period {
-    bedtime: if minute < @wake { @last_night } else if minute >= @bed { @tonight } else { none },
+    phase: if minute < @wake {
+      :last_night(@last_night)
+    } else if minute >= @bed {
+      :tonight(@tonight)
+    } else {
+      :daytime
+    },
     free: @free.filter(free => free.start <= minute < free.end).map(free => free.activity),
   }
 }

@@ -50,28 +50,30 @@ fn Timetable.at(self, text: Str) -> Period {
 }
 
 test "a school night runs from its bedtime until the morning of a school day" {
-  expect spring().at(each("2027-01-10 20:29", "2027-01-11 07:00")).bedtime is none
-  expect spring().at(each("2027-01-10 20:30", "2027-01-11 03:59", "2027-01-11 06:59")).bedtime
-    == :school_night
+  expect spring().at(each("2027-01-10 20:29", "2027-01-11 07:00")).phase is :daytime
+  expect spring().at(each("2027-01-10 20:30", "2027-01-11 03:59")).phase == :tonight(:school_night)
+  expect spring().at(each("2027-01-11 04:00", "2027-01-11 06:59")).phase
+    == :last_night(:school_night)
 }
 
 test "Friday's bedtime can be after midnight" {
-  expect spring().at(each("2027-01-08 20:30", "2027-01-09 00:29", "2027-01-09 08:00")).bedtime
-    is none
-  expect spring().at(each("2027-01-09 00:30", "2027-01-09 07:59")).bedtime == :other_night
+  expect spring().at(each("2027-01-08 20:30", "2027-01-09 00:29", "2027-01-09 08:00")).phase
+    is :daytime
+  expect spring().at("2027-01-09 00:30").phase == :tonight(:other_night)
+  expect spring().at("2027-01-09 07:59").phase == :last_night(:other_night)
 }
 
 test "school nights follow the terms and holidays" {
-  expect spring().at(each("2027-01-03 21:00", "2027-01-13 21:00", "2027-04-04 21:00")).bedtime
-    is none
-  expect spring().at(each("2027-01-04 21:00", "2027-01-14 21:00", "2027-04-01 21:00")).bedtime
-    == :school_night
+  expect spring().at(each("2027-01-03 21:00", "2027-01-13 21:00", "2027-04-04 21:00")).phase
+    is :daytime
+  expect spring().at(each("2027-01-04 21:00", "2027-01-14 21:00", "2027-04-01 21:00")).phase
+    == :tonight(:school_night)
 }
 
 test "bedtime keeps to the clock when the clocks change" {
-  expect spring().at("2027-03-28 07:59").bedtime == :other_night
-  expect spring().at(each("2027-03-28 08:00", "2027-03-28 20:29")).bedtime is none
-  expect spring().at("2027-03-28 20:30").bedtime == :school_night
+  expect spring().at("2027-03-28 07:59").phase == :last_night(:other_night)
+  expect spring().at(each("2027-03-28 08:00", "2027-03-28 20:29")).phase is :daytime
+  expect spring().at("2027-03-28 20:30").phase == :tonight(:school_night)
 }
 
 test "without a bedtime, the night is open" {
