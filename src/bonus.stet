@@ -27,6 +27,13 @@ pub fn Bonus.spend_minute(edit self) {
   @spent += 1
 }
 
+// The two differ at most in how much has been spent.
+pub spec fn Bonus.has_terms_of(self, other: Bonus) -> Bool {
+  @activity == other.activity
+    and @minutes == other.minutes
+    and @past_bedtime_by == other.past_bedtime_by
+}
+
 pub fn Bonus.is_open_to(self, activity: Activity) -> Bool {
   @spent < @minutes and activity.falls_under(@activity.name)
 }

@@ -17,6 +17,7 @@ pub type Ledger {
 // Opens the ledger on a Monday.
 pub fn Ledger.new(allowances: [Allowance], day: DayKind, bonuses: [Bonus]) -> Ledger {
   claim every account in result.accounts { account.saved == 0 }
+  claim is_permutation(result.bonuses, bonuses)
 
   Ledger {
     accounts: allowances.map(allowance => Account.new(allowance, day)),
@@ -105,7 +106,7 @@ pub fn Ledger.record(edit self, uses: [Use], period: Period) {
     @bonuses[at] == before
       or (period.counts(uses, before.activity.name)
         and @bonuses[at].spent == before.spent + 1
-        and @bonuses[at].minutes == before.minutes)
+        and @bonuses[at].has_terms_of(before))
   }
 
   // An allowance is let off a minute only if a bonus for it really loses one.

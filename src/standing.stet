@@ -27,6 +27,10 @@ pub type Standing {
   pub readonly ledger: Ledger,
   past_days: List<DayRecord> = [],  // Since Monday.
 }
+  // No other date's bonus is ever in force.
+  claim every bonus in @ledger.bonuses {
+    any given in @child.bonuses_on(@today.date) { bonus.has_terms_of(given) }
+  }
 
 // Counts the child's use from the start of the week until `now`. Nothing older can matter, and use
 // after `now` is left out, so the same log can answer for any moment.
@@ -88,6 +92,13 @@ pub fn Standing.outlook(self, use: Use) -> Outlook {
 
   // Whatever the bonuses, nothing else is allowed until this morning's bedtime is over.
   claim if use is :activity(_) and @now < @today.wake { result is :refused(:bedtime(_), _) }
+
+  // Staying up tonight takes a parent's word for this date, and not for any other.
+  claim if use is :activity(activity) and @now >= @today.bed and result is :allowed(_, _) {
+    any given in @child.bonuses_on(@today.date) {
+      given.past_bedtime_by is not none and activity.falls_under(given.activity.name)
+    }
+  }
 
   match @verdict(use) {
     :allowed(grounds) => :allowed(grounds, @find_stop(use))

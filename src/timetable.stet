@@ -92,7 +92,7 @@ pub type Day {
   last_night: Night,
   pub readonly wake: Minute,
   tonight: Night,
-  bed: Minute,
+  pub readonly bed: Minute,
   free: List<FreeMinutes>,
 }
 
