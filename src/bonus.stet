@@ -91,6 +91,13 @@ pub fn choose(bonuses: [Bonus], accounts: [Account], uses: [Use], period: Period
 
   claim meets_the_same_needs(bonuses, could_spend, result, accounts, uses, period)
 
+  // Until tonight's bedtime, a bonus is spent only if it's due.
+  claim every at, bonus in bonuses {
+    if result[at] and period.phase is not :tonight(_) {
+      any account in accounts { bonus.pays_for(account) and bonus.is_due(account) }
+    }
+  }
+
   var chosen = bonuses.map(bonus => bonus.can_be_spent(uses, period))
   for at, bonus in reverse bonuses {
     // A bonus is put back only if the rest still cover for it.

@@ -142,6 +142,22 @@ pub fn Ledger.record(edit self, uses: [Use], period: Period) {
     }
   }
 
+  // Until tonight's bedtime, such a bonus pays only for an allowance that has nothing else left.
+  claim every at, before in old @bonuses {
+    if period.phase is not :tonight(_)
+        and before.past_bedtime_by is not none
+        and @bonuses[at] != before {
+      any account in old @accounts {
+        before.pays_for(account) and account.usual_left() == 0 and account.carried_left() == 0
+      }
+    }
+  }
+
+  // Any use in what remains of last night, but a family call, is without permission.
+  claim if period.phase is :last_night(_) and uses.any(use => use is :activity(_)) {
+    @bedtime_broken == old @bedtime_broken + 1
+  }
+
   if uses.any(use => @verdict(use, period) is :refused(:bedtime(_))) { @bedtime_broken += 1 }
 
   chosen = choose(@bonuses, @accounts, uses, period)
