@@ -61,6 +61,11 @@ field. [NOTES.md](NOTES.md) has the finer points.
   dates, on `school_days` or on `days_off`.
 - **Bonuses** last for one date, and are spent when the usual minutes run out. One works at bedtime
   only if `past_bedtime_by` names a parent.
+- **A parent's word** covers only the bedtime that begins on the bonus's date, and ends with the
+  family's day, even in mid-film. So Friday's covers Friday night until 04:00 on Saturday, and
+  Saturday's doesn't take over then. It never covers what remains of Thursday night: use then is
+  without permission. The bonus still works in the daytime, and until that evening's bedtime it pays
+  only when nothing else is left.
 - **Days** run from `day_starts`, which is 04:00 by default, in the family's `time_zone`.
 
 The log has the columns of [example/usage.csv](example/usage.csv). Times are local unless they have
@@ -74,15 +79,20 @@ Proved, for every minute that the ledger counts:
 - Merging spans loses no use and makes none up, however they overlap.
 - A minute counts exactly once toward each allowance that it falls under, and toward no other.
 - A family call is always allowed, is never given an end, and costs nothing.
-- At bedtime, anything else needs a bonus for it that's marked with a parent's word, and each minute
-  that's allowed costs a minute of such a bonus. No bonus gives more minutes than it has.
+- Until the morning's bedtime ends, nothing else is allowed, whatever the bonuses. Any other use then
+  is counted as without permission.
+- At the evening's bedtime, anything else needs a bonus for it, of that day's date, that's marked with
+  a parent's word. Each minute that's allowed costs a minute of such a bonus. Earlier in the day, that
+  bonus is spent only if an allowance that it pays for has no usual or carried minutes left.
+- No bonus gives more minutes than it has.
 - An allowance carries only a weekday's unused minutes, within its limits. They're spent only at the
   weekend, and at most once.
 - A minute in which everything is allowed never goes over an allowance.
 - A refusal's reason is true: it's bedtime, or the named allowance has nothing left for that activity.
 
-Only tested: reading the rules and the log, including who's family and who's a parent; rounding to
-minutes; which minutes are bedtime or free, and on which day, through clock changes; taking the
-ledger through the week and starting afresh on Monday; the times at which an activity ends or
-resumes; that no bonus minute is wasted; and the printed words. Much of that is compared with a plain
-model on random families. A log of a million spans takes a few seconds.
+Only tested: reading the rules and the log, including who's family, who's a parent and each bonus's
+date; rounding to minutes; when each bedtime begins and ends, which minutes are free, and which day a
+minute is in, through clock changes; taking the ledger through the week and starting afresh on
+Monday; the times at which an activity ends or resumes; that no bonus minute is wasted; and the
+printed words. Much of that is compared with a plain model on random families. A log of a million
+spans takes a few seconds.
