@@ -47,6 +47,27 @@ fn Ledger.stops(self, activity: Activity, account: Account) -> Bool {
     and not @bonuses.any(bonus => bonus.is_open_to(activity) and bonus.pays_for(account))
 }
 
+// The allowance has usual, carried or bonus minutes left for the activity.
+spec fn Ledger.can_pay(self, account: Account, activity: Activity) -> Bool {
+  account.usual_left() > 0 or account.carried_left() > 0 or any bonus in @bonuses {
+    bonus.spent < bonus.minutes
+      and activity.falls_under(bonus.activity.name)
+      and bonus.activity.falls_under(account.allowance.activity)
+  }
+}
+
+// The use would count toward this allowance, which has nothing left for it.
+spec fn Ledger.is_short(self, account: Account, use: Use, period: Period) -> Bool {
+  use is :activity(activity)
+    and period.counts([use], account.allowance.activity)
+    and not @can_pay(account, activity)
+}
+
+// Each allowance that the use would count toward has a minute left for it.
+pub spec fn Ledger.has_minute_for(self, use: Use, period: Period) -> Bool {
+  every account in @accounts { not @is_short(account, use, period) }
+}
+
 // Says whether one more minute of this use is allowed, and why. Bedtime is named before any
 // allowance, and an allowance before those inside it.
 pub fn Ledger.verdict(self, use: Use, period: Period) -> Verdict {
@@ -62,13 +83,32 @@ pub fn Ledger.verdict(self, use: Use, period: Period) -> Verdict {
         and activity.falls_under(bonus.activity.name)
     })
 
+  claim if result is :refused(:bedtime(night)) {
+    period.phase == :last_night(night) or period.phase == :tonight(night)
+  }
+
   // An allowance that's given as the reason is one that the use counts toward, and has no usual,
-  // carried or bonus minutes left for it.
+  // carried or bonus minutes left for it. It's the first such.
   claim if result is :refused(:used_up(kind)) {
-    period.counts([use], kind) and any account in @accounts {
+    any at, account in @accounts {
       account.allowance.activity == kind
-        and account.usual_left() == 0
-        and account.carried_left() == 0
+        and @is_short(account, use, period)
+        and every earlier in 0..at { not @is_short(@accounts[earlier], use, period) }
+    }
+  }
+
+  // What's allowed has a minute left, and the grounds that are given are true.
+  claim if result is :allowed(_) { @has_minute_for(use, period) }
+  claim if result is :allowed(grounds) and use is :activity(activity) {
+    match grounds {
+      :family_call => false
+      :free_hours => not period.counts([use], activity.name)
+      :time_left => period.phase is :daytime and period.counts([use], activity.name)
+      :past_bedtime(parent) => period.phase is :tonight(_) and any bonus in @bonuses {
+        bonus.past_bedtime_by == parent
+          and bonus.spent < bonus.minutes
+          and activity.falls_under(bonus.activity.name)
+      }
     }
   }
 
