@@ -19,7 +19,13 @@ pub type DayKind = school_day | holiday | weekend
 // One day's minutes of use, by what paid for them. Nothing paid for those that are `over`.
 pub data Drawn { usual: Minutes = 0, bonus: Minutes = 0, carried: Minutes = 0, over: Minutes = 0 }
 
-pub fn Drawn.total(self) -> Int { @usual + @bonus + @carried + @over }
+pub spec fn Drawn.minutes(self) -> Int { @usual + @bonus + @carried + @over }
+
+pub fn Drawn.total(self) -> Int {
+  claim result == @minutes()
+
+  @usual + @bonus + @carried + @over
+}
 
 pub type Account {
   pub readonly allowance: Allowance,
@@ -33,10 +39,16 @@ pub type Account {
   // No carried minute is spent twice, or before the weekend.
   claim @spent_earlier + @drawn.carried <= @saved
   claim @day is :weekend or @drawn.carried == 0
+  // The usual minutes go first, so any that are left were really unused. Going over comes last.
+  claim if @drawn.carried > 0 or @drawn.over > 0 {
+    @drawn.usual == if @day is :school_day { @allowance.school_day } else { @allowance.day_off }
+  }
+  claim if @drawn.over > 0 and @day is :weekend { @spent_earlier + @drawn.carried == @saved }
 
 // Opens the account on a Monday, with nothing kept from the week before.
 pub fn Account.new(take allowance: Allowance, day: DayKind) -> Account {
   claim result.saved == 0 and result.drawn == Drawn {}
+  claim result.allowance == allowance and result.day == day
 
   Account { allowance, day }
 }
@@ -71,7 +83,8 @@ pub fn Account.is_used_up(self) -> Bool { @usual_left() == 0 and @carried_left()
 
 // Counts one minute of use. Today's minutes go before the carried ones, which last longer.
 pub fn Account.draw(edit self, is_paid_by_bonus: Bool) {
-  claim @drawn.total() == (old self).drawn.total() + 1
+  claim @drawn.minutes() == (old self).drawn.minutes() + 1
+  claim @drawn.bonus == old @drawn.bonus + Int(is_paid_by_bonus)
   claim (@drawn.over > old @drawn.over) == ((old self).is_used_up() and not is_paid_by_bonus)
   claim identical(self, Account { ..old self, drawn: @drawn })
 
@@ -92,6 +105,18 @@ pub fn Account.draw(edit self, is_paid_by_bonus: Bool) {
   }
 }
 
+// The usual minutes that a weekday left unused, up to the limit for one day.
+pub spec fn Account.spare(self) -> Int {
+  if @day is :weekend { 0 } else { min(@usual_left(), @allowance.carry.per_day) }
+}
+
+// This account is for the day after `before`, and has just what that day left to it.
+pub spec fn Account.follows(self, before: Account) -> Bool {
+  @allowance == before.allowance
+    and @saved == min(before.saved + before.spare(), @allowance.carry.per_week)
+    and @spent_earlier == before.spent_earlier + before.drawn.carried
+}
+
 // Returns the minutes that would be put aside for the weekend if the day ended now.
 fn Account.leftover(self) -> Minutes {
   if @day is :weekend { return 0 }
@@ -101,6 +126,10 @@ fn Account.leftover(self) -> Minutes {
 
 // Returns the carried minutes that the rest of the weekend would have if the day ended now.
 pub fn Account.for_weekend(self) -> Minutes {
+  claim every next: Account {
+    if next.follows(self) { result == next.saved - next.spent_earlier }
+  }
+
   @saved - @spent_earlier - @drawn.carried + @leftover()
 }
 
@@ -118,7 +147,7 @@ pub fn Account.begin_day(edit self, day: DayKind) {
 
   // What Saturday spent doesn't come back on Sunday, and what it didn't spend is still there.
   claim if old @day is :weekend and day is :weekend { @carried_left() == (old self).carried_left() }
-  claim @drawn == Drawn {} and @day == day and @allowance == old @allowance
+  claim @drawn == Drawn {} and @day == day and @follows(old self)
 
   self = Account {
     allowance: @allowance,

@@ -14,10 +14,29 @@ pub type Ledger {
   pub readonly bedtime_broken: Minutes = 0,  // Today's use at bedtime that no parent allowed.
 }
 
+// There's one account for each of these allowances, on this kind of day.
+pub spec fn Ledger.is_for(self, allowances: [Allowance], day: DayKind) -> Bool {
+  @accounts.size == allowances.size and every at, account in @accounts {
+    account.allowance == allowances[at] and account.day == day
+  }
+}
+
+// Nothing has been counted today.
+pub spec fn Ledger.is_unused(self) -> Bool {
+  @bedtime_broken == 0 and every account in @accounts { account.drawn.minutes() == 0 }
+}
+
+// This ledger is for the day after `before`.
+pub spec fn Ledger.follows(self, before: Ledger) -> Bool {
+  @accounts.size == before.accounts.size
+    and every at, account in @accounts { account.follows(before.accounts[at]) }
+}
+
 // Opens the ledger on a Monday.
 pub fn Ledger.new(allowances: [Allowance], day: DayKind, bonuses: [Bonus]) -> Ledger {
   claim every account in result.accounts { account.saved == 0 }
   claim is_permutation(result.bonuses, bonuses)
+  claim result.is_for(allowances, day) and result.is_unused()
 
   Ledger {
     accounts: allowances.map(allowance => Account.new(allowance, day)),
@@ -28,6 +47,8 @@ pub fn Ledger.new(allowances: [Allowance], day: DayKind, bonuses: [Bonus]) -> Le
 // Ends today, and begins the next day of the same week. What's left of today's bonuses is lost.
 pub fn Ledger.begin_day(edit self, day: DayKind, bonuses: [Bonus]) {
   claim is_permutation(@bonuses, bonuses)
+  claim @follows(old self) and @is_unused()
+  claim every account in @accounts { account.day == day }
 
   // A new day gives back no carried minute that was spent, and adds only what was left unused.
   claim @accounts.size == (old @accounts).size
@@ -134,7 +155,7 @@ pub fn Ledger.record(edit self, uses: [Use], period: Period) {
   claim @accounts.size == (old @accounts).size
   claim every at, before in old @accounts {
     if period.counts(uses, before.allowance.activity) {
-      @accounts[at].drawn.total() == before.drawn.total() + 1
+      @accounts[at].drawn.minutes() == before.drawn.minutes() + 1
     } else {
       @accounts[at] == before
     }
@@ -161,6 +182,12 @@ pub fn Ledger.record(edit self, uses: [Use], period: Period) {
   // Counting a minute never adds carried minutes, or gives back any that were spent.
   claim every at, before in old @accounts {
     @accounts[at].saved == before.saved and @accounts[at].carried_left() <= before.carried_left()
+  }
+
+  claim every at, before in old @accounts {
+    @accounts[at].allowance == before.allowance
+      and @accounts[at].day == before.day
+      and @accounts[at].spent_earlier == before.spent_earlier
   }
 
   // Calls to family cost nothing.
@@ -197,6 +224,11 @@ pub fn Ledger.record(edit self, uses: [Use], period: Period) {
   claim if period.phase is :last_night(_) and uses.any(use => use is :activity(_)) {
     @bedtime_broken == old @bedtime_broken + 1
   }
+
+  // A minute is reported just if bedtime forbade some use in it.
+  claim @bedtime_broken
+    == old @bedtime_broken
+      + Int(uses.any(use => (old self).verdict(use, period) is :refused(:bedtime(_))))
 
   if uses.any(use => @verdict(use, period) is :refused(:bedtime(_))) { @bedtime_broken += 1 }
 
