@@ -1,17 +1,28 @@
 // The family's days, in its own time zone. Everything else counts real minutes, so only this module
 // deals with clock changes.
-import time { Date, TimeOfDay }
+import time { Date, TimeOfDay, epoch_day }
 import zone { LocalTime, Zone }
 
 // A minute of real time, counted from the start of 1970 in UTC.
 pub type Minute = Int
 
-pub fn minute_of(moment: Moment) -> Minute { moment.micros().floor_div(60_000_000) }
+// When a minute begins, in microseconds from the start of 1970.
+pub spec fn micros_at(minute: Int) -> Int { minute * 60 * 1_000_000 }
+
+pub fn minute_of(moment: Moment) -> Minute {
+  claim micros_at(result) <= moment.micros() < micros_at(result + 1)
+
+  moment.micros().floor_div(60_000_000)
+}
 
 // Returns the first minute that begins at or after the moment.
 pub fn minute_from(moment: Moment) -> Minute { moment.micros().ceil_div(60_000_000) }
 
-pub fn start_of(minute: Minute) -> Moment { Moment.from_seconds(minute * 60) }
+pub fn start_of(minute: Minute) -> Moment {
+  claim result.micros() == micros_at(minute)
+
+  Moment.from_seconds(minute * 60)
+}
 
 pub const minutes_per_day = 24 * 60
 
@@ -54,6 +65,8 @@ pub fn Calendar.reaches(self, date: Date, time: DayTime) -> Minute {
 // Returns the family's day that a minute belongs to. The first and last years of the calendar are
 // refused, which leaves room for the days around it.
 pub fn Calendar.date_of(self, minute: Minute) -> Date {
+  claim if succeeds { minute < @reaches(result, minutes_per_day) }
+
   var date = @zone.to_local(start_of(minute)).date
   if not 1 <= date.year <= 9998 { fail TimeError.out_of_range }
   while minute < @reaches(date, 0) { date = days_after(date, -1) }
@@ -62,6 +75,8 @@ pub fn Calendar.date_of(self, minute: Minute) -> Date {
 }
 
 pub fn days_after(date: Date, days: Int) -> Date {
+  claim epoch_day(result) == epoch_day(date) + days
+
   date.plus_days(days) else panic("`date_of` leaves room")
 }
 

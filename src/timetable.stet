@@ -1,7 +1,7 @@
 // School dates, bedtimes and free hours, and the day that they make of each date.
 import time { Date }
 import ./account { DayKind }
-import ./activity { Night, Period }
+import ./activity { Night, Period, Use }
 import ./calendar { Calendar, DayTime, Minute, days_after, minutes_per_day }
 
 pub data DateRange { first: Date, last: Date } where first <= last, "ends before it begins"
@@ -12,6 +12,12 @@ fn DateRange.has(self, date: Date) -> Bool { @first <= date <= @last }
 pub data School { terms: List<DateRange> = [], holidays: List<DateRange> = [] }
 
 pub fn School.day_kind(self, date: Date) -> DayKind {
+  claim (result is :weekend) == (date.weekday() is 6 | 7)
+  claim (result is :school_day)
+    == (date.weekday() <= 5
+      and (any term in @terms { term.first <= date <= term.last })
+      and every holiday in @holidays { date < holiday.first or holiday.last < date })
+
   if date.weekday() >= 6 {
     :weekend
   } else if @terms.any(term => term.has(date)) and not @holidays.any(holiday => holiday.has(date)) {
@@ -96,7 +102,19 @@ pub type Day {
   free: List<FreeMinutes>,
 }
 
+spec fn Timetable.bedtime_before(self, date: Date) -> Bedtime? {
+  if @school.day_kind(date) is :school_day { @school_night } else { @other_night }
+}
+
 pub fn Timetable.day(self, calendar: Calendar, date: Date) -> Day {
+  claim result.date == date and result.kind == @school.day_kind(date)
+  claim result.end == calendar.reaches(date, minutes_per_day)
+
+  // Each night has the bedtime that suits the day after it.
+  claim result.wake == calendar.reaches(date, @bedtime_before(date)?.until else 0)
+  claim result.bed
+    == calendar.reaches(date, @bedtime_before(days_after(date, 1))?.from else minutes_per_day)
+
   kind = @school.day_kind(date)
   last_night = @night_before(date)
   tonight = @night_before(days_after(date, 1))
@@ -117,8 +135,25 @@ pub fn Timetable.day(self, calendar: Calendar, date: Date) -> Day {
   }
 }
 
+// In this minute, the use counts toward this kind of activity. A family call never does.
+pub spec fn Day.counts(self, minute: Int, use: Use, kind: Text) -> Bool {
+  use is :activity(activity)
+    and activity.falls_under(kind)
+    and not (@wake <= minute < @bed and any hours in @free {
+      hours.start <= minute < hours.end and activity.falls_under(hours.activity)
+    })
+}
+
 // Returns the rules in force during one of this day's minutes.
 pub fn Day.period(self, minute: Minute) -> Period {
+  claim (result.phase is :last_night(_)) == (minute < @wake)
+  claim (result.phase is :daytime) == (@wake <= minute < @bed)
+  claim every uses: List<Use> {
+    every kind: Text {
+      result.counts(uses, kind) == any use in uses { @counts(minute, use, kind) }
+    }
+  }
+
   Period {
     phase: if minute < @wake {
       :last_night(@last_night)

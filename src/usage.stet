@@ -1,7 +1,7 @@
 // Spans of use from the devices, and the one timeline that they merge into.
 import csv
 import ./activity { Use }
-import ./calendar { Minute, TimeError, minute_from, minute_of }
+import ./calendar { Minute, TimeError, micros_at, minute_from, minute_of }
 import ./family { Child, Family, Mistake }
 
 // The minutes that a use touches, on whichever device. One with no `end` is still going on.
@@ -12,8 +12,21 @@ pub type Span {
   pub readonly end: Minute?,
 }
 
+pub spec fn Span.covers(self, minute: Int) -> Bool {
+  @start <= minute and if @end is some(end) { minute < end }
+}
+
 // A minute counts if any part of it is used. Returns none if the span ends before it starts.
 pub fn Span.of(child: Child, take use: Use, start: Moment, end: Moment?) -> Span? {
+  claim (result is none) == (end is some(stop) and stop < start)
+  claim if result is some(span) {
+    span.child == child.name and span.use == use and every minute: Minute {
+      span.covers(minute)
+        == (start.micros() < micros_at(minute + 1)
+          and if end is some(stop) { start < stop and micros_at(minute) < stop.micros() })
+    }
+  }
+
   first = minute_of(start)
   stop = end else return Span { child: child.name, use, start: first, end: none }
   if stop < start { return none }
@@ -49,10 +62,7 @@ pub fn merge(spans: [Span], child: Str, first: Minute, end: Minute) -> List<List
 }
 
 spec fn shows(span: Span, child: Str, use: Use, minute: Minute) -> Bool {
-  span.child == child
-    and span.use == use
-    and span.start <= minute
-    and if span.end is some(end) { minute < end }
+  span.child == child and span.use == use and span.covers(minute)
 }
 
 // Other columns, such as the device, make no difference to the count.
