@@ -1,7 +1,9 @@
 // Where a child stands at one moment: what's been used this week, what's allowed now, when that
 // ends and why. The past and the future go through the same ledger, a minute at a time, so a
 // forecast can't disagree with the count that follows it.
-import time { Date }
+part standing_week
+
+import time { Date, epoch_day }
 import ./activity { Use }
 import ./calendar { Calendar, Minute, days_after, minute_of, minutes_per_day, start_of }
 import ./family { Child, Family }
@@ -27,6 +29,15 @@ pub type Standing {
   pub readonly ledger: Ledger,
   past_days: List<DayRecord> = [],  // Since Monday.
 }
+  claim @today == @child.timetable.day(@calendar, @today.date)
+  claim is_week_of(@child, @past_days + [DayRecord { date: @today.date, ledger: @ledger }])
+
+  // None of today's bonuses is lost.
+  claim @ledger.bonuses.size == @child.bonuses_on(@today.date).size
+  claim every given in @child.bonuses_on(@today.date) {
+    any bonus in @ledger.bonuses { bonus.has_terms_of(given) }
+  }
+
   // No other date's bonus is ever in force.
   claim every bonus in @ledger.bonuses {
     any given in @child.bonuses_on(@today.date) { bonus.has_terms_of(given) }
@@ -37,7 +48,8 @@ pub type Standing {
 pub fn Standing.new(family: Family, child_name: Str, spans: [Span], now: Moment) -> Standing {
   calendar = family.calendar
   child = family.child(child_name)
-  monday = child.timetable.day(calendar, calendar.date_of(minute_of(now)).monday())
+  date = calendar.date_of(minute_of(now))
+  monday = child.timetable.day(calendar, days_after(date, 1 - date.weekday()))
   var standing = Standing {
     calendar,
     child,
@@ -64,22 +76,36 @@ fn Standing.pass_minute(edit self, uses: [Use]) {
 
 // This loops because a change of zone can leave a day with no minutes.
 fn Standing.turn_finished_days(edit self) {
-  while @now >= @today.end {
-    next = @child.timetable.day(@calendar, days_after(@today.date, 1))
-    if next.date.weekday() == 1 {
-      @past_days.clear()
-      @ledger = open_ledger(@child, next)
-    } else {
-      @past_days.push(DayRecord { date: @today.date, ledger: @ledger })
-      @ledger.begin_day(next.kind, @child.bonuses_on(next.date))
-    }
+  while @now >= @today.end { @turn_day() }
+}
 
-    @today = next
+fn Standing.turn_day(edit self) {
+  next = @child.timetable.day(@calendar, days_after(@today.date, 1))
+  if next.date.weekday() == 1 {
+    @past_days.clear()
+    @ledger = open_ledger(@child, next)
+  } else {
+    @past_days.push(DayRecord { date: @today.date, ledger: @ledger })
+    @ledger.begin_day(next.kind, @child.bonuses_on(next.date))
   }
+
+  @today = next
 }
 
 // Returns each day since Monday, ending with today so far.
 pub fn Standing.week(self) -> List<DayRecord> {
+  claim result == @days()
+
+  // Carried minutes can be spent only on Saturday and Sunday. Those that are spent and those that
+  // are left add up to what this week's weekdays left unused, within the limits.
+  claim every at, allowance in @child.allowances {
+    carried = min(left_unused(result, at), allowance.carry.per_week)
+    carried_spent(result, at) + @ledger.accounts[at].carried_left()
+      == if @today.date.weekday() <= 5 { 0 } else { carried }
+  } by {
+    carried_minutes_balance(@child, result, at)
+  }
+
   @past_days + [DayRecord { date: @today.date, ledger: @ledger }]
 }
 

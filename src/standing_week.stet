@@ -1,0 +1,59 @@
+// What a standing's claims mean by a week that's rightly kept. None of this is built.
+part of standing
+
+// Each day since Monday, ending with today so far.
+spec fn Standing.days(self) -> [DayRecord] {
+  @past_days + [DayRecord { date: @today.date, ledger: @ledger }]
+}
+
+// The days run from a Monday with no gaps, and each has the child's allowances for its date.
+// Monday has nothing carried, and each other day has just what the one before left to it.
+spec fn is_week_of(child: Child, days: [DayRecord]) -> Bool {
+  every at, day in days {
+    day.date.weekday() == at + 1
+      and epoch_day(day.date) == epoch_day(days[0].date) + at
+      and day.ledger.is_for(child.allowances, child.timetable.school.day_kind(day.date))
+      and if at == 0 {
+        every account in day.ledger.accounts { account.saved == 0 }
+      } else {
+        day.ledger.follows(days[at - 1].ledger)
+      }
+  }
+}
+
+// The carried minutes that these days spent, of the child's allowance at this position.
+spec fn carried_spent(days: [DayRecord], at: Int) -> Int {
+  days.sum(day => day.ledger.accounts.get(at)?.drawn.carried else 0)
+}
+
+// The minutes of that allowance that their weekdays left unused, up to the limit for each day.
+spec fn left_unused(days: [DayRecord], at: Int) -> Int {
+  days.sum(day => day.ledger.accounts.get(at)?.spare() else 0)
+}
+
+proof fn carrying_adds_up(child: Child, days: [DayRecord], at: Int, count: Int) {
+  require is_week_of(child, days), 0 <= at < child.allowances.size, 0 <= count < days.size
+  decreases count
+
+  spec account = days[count].ledger.accounts[at]
+  claim account.spent_earlier == carried_spent(days[..count], at)
+  claim if count <= 5 { account.spent_earlier == 0 }
+  claim account.saved == min(left_unused(days[..count], at), child.allowances[at].carry.per_week)
+
+  if count > 0 { carrying_adds_up(child, days, at, count - 1) }
+}
+
+proof fn carried_minutes_balance(child: Child, days: [DayRecord], at: Int) {
+  require is_week_of(child, days), 0 <= at < child.allowances.size, days.size > 0
+
+  spec last = days.size - 1
+  spec account = days[last].ledger.accounts[at]
+  spec carried = min(left_unused(days, at), child.allowances[at].carry.per_week)
+  claim carried_spent(days, at) + account.carried_left()
+    == if days[last].date.weekday() <= 5 { 0 } else { carried }
+
+  carrying_adds_up(child, days, at, last)
+  prove carried_spent(days, at) == carried_spent(days[..last], at) + account.drawn.carried
+  prove left_unused(days, at) == left_unused(days[..last], at) + account.spare()
+  prove (account.day is :weekend) == (days[last].date.weekday() > 5)
+}
