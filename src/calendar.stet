@@ -80,6 +80,15 @@ pub fn days_after(date: Date, days: Int) -> Date {
   date.plus_days(days) else panic("`date_of` leaves room")
 }
 
+// Weeks begin on Mondays, and day 0 was a Thursday.
+pub spec fn week_number(date: Date) -> Int { (epoch_day(date) + 3).floor_div(7) }
+
+pub fn monday_of(date: Date) -> Date {
+  claim result.weekday() == 1 and epoch_day(result) == week_number(date) * 7 - 3
+
+  days_after(date, 1 - date.weekday())
+}
+
 // Reads a date and a time, which are local unless they have an offset from UTC.
 pub fn Calendar.read(self, text: Str) -> Moment {
   // ISO 8601 would take a date alone for midnight.

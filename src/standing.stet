@@ -1,15 +1,17 @@
 // Where a child stands at one moment: what's been used this week, what's allowed now, when that
 // ends and why. The past and the future go through the same ledger, a minute at a time, so a
 // forecast can't disagree with the count that follows it.
-part standing_week
+part standing_counts, standing_week
 
 import time { Date, epoch_day }
 import ./activity { Use }
-import ./calendar { Calendar, Minute, days_after, minute_of, minutes_per_day, start_of }
+import ./calendar {
+  Calendar, Minute, days_after, minute_of, minutes_per_day, monday_of, start_of, week_number,
+}
 import ./family { Child, Family }
 import ./ledger { Grounds, Ledger, Refusal, Verdict }
 import ./timetable { Day }
-import ./usage { Span, merge }
+import ./usage { Span, are_uses_at, merge }
 
 pub const days_ahead = 7
 
@@ -29,6 +31,8 @@ pub type Standing {
   pub readonly ledger: Ledger,
   past_days: List<DayRecord> = [],  // Since Monday.
 }
+  // Today has its own date's rules, and the week so far has every day since Monday.
+  claim @child.timetable.day(@calendar, @today.date) returns _
   claim @today == @child.timetable.day(@calendar, @today.date)
   claim is_week_of(@child, @past_days + [DayRecord { date: @today.date, ledger: @ledger }])
 
@@ -46,10 +50,25 @@ pub type Standing {
 // Counts the child's use from the start of the week until `now`. Nothing older can matter, and use
 // after `now` is left out, so the same log can answer for any moment.
 pub fn Standing.new(family: Family, child_name: Str, spans: [Span], now: Moment) -> Standing {
+  claim succeeds
+    == (family.child(child_name) succeeds and family.calendar.date_of(minute_of(now)) succeeds)
+  claim if succeeds {
+    identical(result.child, family.child(child_name))
+      and identical(result.calendar, family.calendar)
+      and result.now == minute_of(now) < result.today.end
+  }
+
+  // No minute since the start of Monday is skipped, repeated or put in another day.
+  claim if succeeds {
+    monday = monday_of(family.calendar.date_of(minute_of(now)))
+    result.days()[0].date == monday
+      and result.has_counted(spans, family.calendar.reaches(monday, 0))
+  }
+
   calendar = family.calendar
   child = family.child(child_name)
   date = calendar.date_of(minute_of(now))
-  monday = child.timetable.day(calendar, days_after(date, 1 - date.weekday()))
+  monday = child.timetable.day(calendar, monday_of(date))
   var standing = Standing {
     calendar,
     child,
@@ -58,10 +77,28 @@ pub fn Standing.new(family: Family, child_name: Str, spans: [Span], now: Moment)
     ledger: open_ledger(child, monday),
   }
 
-  standing.turn_finished_days()
-  for uses in merge(spans, child.name, standing.now, minute_of(now)) { standing.pass_minute(uses) }
+  spec first = standing.now
+  prove standing.has_counted(spans, first)
+  standing.count_until(minute_of(now), spans)
 
+  prove epoch_day(standing.today.date) <= epoch_day(date)
+  proof week_begins_on(standing, monday_of(date))
   standing
+}
+
+fn Standing.count_until(edit self, end: Minute, spans: [Span]) {
+  proved require @has_counted(spans, @now)
+  claim @now == end < @today.end and @comes_after(old self)
+  claim if @is_in_week_of(old self) { @has_counted(spans, old @now) }
+
+  @turn_finished_days()
+  for passed, uses in merge(spans, @child.name, @now, end) {
+    invariant @now == old @now + passed < @today.end and @comes_after(old self)
+    invariant if @is_in_week_of(old self) { @has_counted(spans, old @now) }
+
+    prove are_uses_at(uses, spans, @child.name, @now)
+    @pass_minute(uses)
+  }
 }
 
 fn open_ledger(child: Child, monday: Day) -> Ledger {
@@ -69,17 +106,59 @@ fn open_ledger(child: Child, monday: Day) -> Ledger {
 }
 
 fn Standing.pass_minute(edit self, uses: [Use]) {
+  claim @now == old @now + 1 < @today.end and @comes_after(old self)
+  claim every spans: List<Span> {
+    every first: Minute {
+      if (old self).has_counted(spans, first)
+          and old @now < old @today.end
+          and are_uses_at(uses, spans, @child.name, old @now)
+          and @is_in_week_of(old self) {
+        @has_counted(spans, first)
+      }
+    }
+  }
+
+  @count_minute(uses)
+  @turn_finished_days()
+}
+
+fn Standing.count_minute(edit self, uses: [Use]) {
+  claim @now == old @now + 1 and @today == old @today and @past_days == old @past_days
+  claim @comes_after(old self)
+  claim every spans: List<Span> {
+    every first: Minute {
+      if (old self).has_counted(spans, first)
+          and old @now < old @today.end
+          and are_uses_at(uses, spans, @child.name, old @now) {
+        @has_counted(spans, first)
+      }
+    }
+  }
+
   @ledger.record(uses, @today.period(@now))
   @now += 1
-  @turn_finished_days()
+  proof minute_keeps_counts(old self, self, uses)
 }
 
 // This loops because a change of zone can leave a day with no minutes.
 fn Standing.turn_finished_days(edit self) {
-  while @now >= @today.end { @turn_day() }
+  claim @now == old @now < @today.end and @comes_after(old self)
+  claim @keeps_counts_of(old self)
+
+  while @now >= @today.end {
+    invariant @now == old @now and @comes_after(old self)
+    invariant @keeps_counts_of(old self)
+
+    @turn_day()
+  }
 }
 
 fn Standing.turn_day(edit self) {
+  proved require @now >= @today.end
+  claim epoch_day(@today.date) == epoch_day(old @today.date) + 1
+  claim @now == old @now and @comes_after(old self)
+  claim @keeps_counts_of(old self)
+
   next = @child.timetable.day(@calendar, days_after(@today.date, 1))
   if next.date.weekday() == 1 {
     @past_days.clear()
@@ -90,6 +169,17 @@ fn Standing.turn_day(edit self) {
   }
 
   @today = next
+  prove every spans: List<Span> {
+    every first: Minute {
+      if (old self).has_counted(spans, first) and @today.date.weekday() != 1 {
+        @has_counted(spans, first)
+      }
+    }
+  } by {
+    if (old self).has_counted(spans, first) and @today.date.weekday() != 1 {
+      new_day_keeps_counts(old self, self, spans, first)
+    }
+  }
 }
 
 // Returns each day since Monday, ending with today so far.

@@ -44,11 +44,7 @@ pub fn merge(spans: [Span], child: Str, first: Minute, end: Minute) -> List<List
 
   // Nothing is lost or made up, however the spans overlap and in whatever order they come.
   claim result.size == end - first
-  claim every at in 0..result.size {
-    every use: Use {
-      result[at].has(use) == spans.any(span => shows(span, child, use, first + at))
-    }
-  }
+  claim every at in 0..result.size { are_uses_at(result[at], spans, child, first + at) }
 
   var minutes = List.filled(end - first, List<Use>())
   for span in spans {
@@ -63,6 +59,14 @@ pub fn merge(spans: [Span], child: Str, first: Minute, end: Minute) -> List<List
 
 spec fn shows(span: Span, child: Str, use: Use, minute: Minute) -> Bool {
   span.child == child and span.use == use and span.covers(minute)
+}
+
+// These are just the uses that the child's spans show in this minute.
+pub spec fn are_uses_at(uses: [Use], spans: [Span], child: Str, minute: Minute) -> Bool {
+  opaque
+  every use: Use {
+    uses.has(use) == spans.any(span => shows(span, child, use, minute))
+  }
 }
 
 // Other columns, such as the device, make no difference to the count.
