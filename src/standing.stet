@@ -1,12 +1,13 @@
 // Where a child stands at one moment: what's been used this week, what's allowed now, when that
 // ends and why. The past and the future go through the same ledger, a minute at a time, so a
 // forecast can't disagree with the count that follows it.
-part standing_counts, standing_week
+part standing_counts, standing_forecast, standing_week
 
 import time { Date, epoch_day }
 import ./activity { Use }
 import ./calendar {
-  Calendar, Minute, days_after, minute_of, minutes_per_day, monday_of, start_of, week_number,
+  Calendar, Minute, days_after, micros_at, minute_of, minutes_per_day, monday_of, start_of,
+  week_number,
 }
 import ./family { Child, Family }
 import ./ledger { Grounds, Ledger, Refusal, Verdict }
@@ -199,7 +200,12 @@ pub fn Standing.week(self) -> List<DayRecord> {
   @past_days + [DayRecord { date: @today.date, ledger: @ledger }]
 }
 
-fn Standing.verdict(self, use: Use) -> Verdict { @ledger.verdict(use, @today.period(@now)) }
+fn Standing.verdict(self, use: Use) -> Verdict {
+  // The forecast's claims lean on this function, so it has one of its own.
+  claim result == @ledger.verdict(use, @today.period(@now))
+
+  @ledger.verdict(use, @today.period(@now))
+}
 
 // Says whether a use is allowed now. If so, it says when it would be stopped if the child did only
 // that from now on. If not, it says when it could resume if the child did nothing until then.
@@ -216,6 +222,16 @@ pub fn Standing.outlook(self, use: Use) -> Outlook {
     }
   }
 
+  // What's allowed has a minute left in each allowance that it counts toward.
+  claim if result is :allowed(_, _) { @ledger.has_minute_for(use, @today.period(@now)) }
+
+  // The answer is the ledger's for this minute, and changes just when it says.
+  claim match result {
+    :allowed(grounds, stop) => @verdict(use) == :allowed(grounds) and @is_true_stop(use, stop)
+    :refused(reason, resumes) =>
+      @verdict(use) == :refused(reason) and @is_true_resumption(use, resumes)
+  }
+
   match @verdict(use) {
     :allowed(grounds) => :allowed(grounds, @find_stop(use))
     :refused(reason) => :refused(reason, @find_resumption(use))
@@ -223,11 +239,17 @@ pub fn Standing.outlook(self, use: Use) -> Outlook {
 }
 
 fn Standing.find_stop(self, use: Use) -> Stop? {
+  proved require @verdict(use) is :allowed(_)
   claim if use is :family_call { result is none }
+  claim @is_true_stop(use, result)
 
   uses = [use]
   var future = copy self
   for minutes_left in 1..=days_ahead * minutes_per_day {
+    invariant identical(some(future), @after(minutes_left - 1, [use]))
+      and future.now == @now + minutes_left - 1
+    invariant @allows_for(minutes_left, use)
+
     future.pass_minute(uses)
     if future.verdict(use) is :refused(reason) {
       return Stop { at: start_of(future.now), minutes_left, reason }
@@ -238,8 +260,14 @@ fn Standing.find_stop(self, use: Use) -> Stop? {
 }
 
 fn Standing.find_resumption(self, use: Use) -> Moment? {
+  proved require @verdict(use) is :refused(_)
+  claim @is_true_resumption(use, result)
+
   var future = copy self
-  for _ in 1..=days_ahead * minutes_per_day {
+  for wait in 1..=days_ahead * minutes_per_day {
+    invariant identical(some(future), @after(wait - 1, [])) and future.now == @now + wait - 1
+    invariant @refuses_for(wait, use)
+
     future.pass_minute([])
     if future.verdict(use) is :allowed(_) { return start_of(future.now) }
   }
