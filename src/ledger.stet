@@ -251,3 +251,10 @@ pub fn Ledger.record(edit self, uses: [Use], period: Period) {
     if chosen[at] { @bonuses[at].spent == before.spent + 1 }
   }
 }
+
+// Only claims call this, since they can't make a call that edits.
+pub fn Ledger.after_minute(self, uses: [Use], period: Period) -> Ledger? {
+  var later = copy self
+  later.record(uses, period)
+  later
+}

@@ -91,6 +91,9 @@ fn Standing.count_until(edit self, end: Minute, spans: [Span]) {
   proved require @has_counted(spans, @now)
   claim @now == end < @today.end and @comes_after(old self)
   claim if @is_in_week_of(old self) { @has_counted(spans, old @now) }
+  claim before Standing.pass_minute(standing, uses) {
+    are_uses_at(uses, spans, standing.child.name, standing.now)
+  }
 
   @turn_finished_days()
   for passed, uses in merge(spans, @child.name, @now, end) {
@@ -119,6 +122,21 @@ fn Standing.pass_minute(edit self, uses: [Use]) {
     }
   }
 
+  // The ledger records the minute once, under that minute's rules, and then days only turn. So
+  // what's claimed of `Ledger.record` holds for each minute of the week, and of a forecast.
+  claim (old @ledger).after_minute(uses, (old @today).period(old @now)) is some(ledger)
+    and @only_adds_days_to(
+      if @is_in_week_of(old self) {
+        old @past_days + [DayRecord { date: old @today.date, ledger }]
+      } else {
+        []
+      }
+    )
+
+  claim if uses.all(use => (old self).verdict(use) is :allowed(_)) {
+    @is_no_further_over_than(old self)
+  }
+
   @count_minute(uses)
   @turn_finished_days()
 }
@@ -136,6 +154,8 @@ fn Standing.count_minute(edit self, uses: [Use]) {
     }
   }
 
+  claim (old @ledger).after_minute(uses, (old @today).period(old @now)) == @ledger
+
   @ledger.record(uses, @today.period(@now))
   @now += 1
   proof minute_keeps_counts(old self, self, uses)
@@ -145,10 +165,12 @@ fn Standing.count_minute(edit self, uses: [Use]) {
 fn Standing.turn_finished_days(edit self) {
   claim @now == old @now < @today.end and @comes_after(old self)
   claim @keeps_counts_of(old self)
+  claim @has_only_turned_since(old self)
 
   while @now >= @today.end {
     invariant @now == old @now and @comes_after(old self)
     invariant @keeps_counts_of(old self)
+    invariant @has_only_turned_since(old self)
 
     @turn_day()
   }
@@ -159,6 +181,7 @@ fn Standing.turn_day(edit self) {
   claim epoch_day(@today.date) == epoch_day(old @today.date) + 1
   claim @now == old @now and @comes_after(old self)
   claim @keeps_counts_of(old self)
+  claim @has_only_turned_since(old self)
 
   next = @child.timetable.day(@calendar, days_after(@today.date, 1))
   if next.date.weekday() == 1 {
@@ -232,6 +255,11 @@ pub fn Standing.outlook(self, use: Use) -> Outlook {
       @verdict(use) == :refused(reason) and @is_true_resumption(use, resumes)
   }
 
+  // Going on until the stop, or all week if there's none, puts the child over no allowance.
+  claim if result is :allowed(_, stop) {
+    @is_safe_for(stop?.minutes_left else minutes_ahead(), use)
+  }
+
   match @verdict(use) {
     :allowed(grounds) => :allowed(grounds, @find_stop(use))
     :refused(reason) => :refused(reason, @find_resumption(use))
@@ -242,6 +270,7 @@ fn Standing.find_stop(self, use: Use) -> Stop? {
   proved require @verdict(use) is :allowed(_)
   claim if use is :family_call { result is none }
   claim @is_true_stop(use, result)
+  claim @is_safe_for(result?.minutes_left else minutes_ahead(), use)
 
   uses = [use]
   var future = copy self
@@ -249,6 +278,8 @@ fn Standing.find_stop(self, use: Use) -> Stop? {
     invariant identical(some(future), @after(minutes_left - 1, [use]))
       and future.now == @now + minutes_left - 1
     invariant @allows_for(minutes_left, use)
+    invariant future.comes_after(self) and future.is_no_further_over_than(self)
+    invariant @is_safe_for(minutes_left - 1, use)
 
     future.pass_minute(uses)
     if future.verdict(use) is :refused(reason) {

@@ -21,6 +21,22 @@ spec fn is_week_of(child: Child, days: [DayRecord]) -> Bool {
   }
 }
 
+// It has these days just as they are, and any that follow them have nothing counted or spent.
+spec fn Standing.only_adds_days_to(self, earlier: [DayRecord]) -> Bool {
+  earlier.size <= @days().size and every at, day in @days() {
+    if at < earlier.size {
+      day == earlier[at]
+    } else {
+      day.ledger.is_unused() and is_permutation(day.ledger.bonuses, @child.bonuses_on(day.date))
+    }
+  }
+}
+
+// Nothing has happened since `before`, except that days have turned. A new week keeps none of them.
+spec fn Standing.has_only_turned_since(self, before: Standing) -> Bool {
+  @only_adds_days_to(if @is_in_week_of(before) { before.days() } else { [] })
+}
+
 // The carried minutes that these days spent, of the child's allowance at this position.
 spec fn carried_spent(days: [DayRecord], at: Int) -> Int {
   days.sum(day => day.ledger.accounts.get(at)?.drawn.carried else 0)
