@@ -109,6 +109,18 @@ pub fn Family.activity(self, name: Str) -> read Activity {
 
 // Says what an activity counts as. For a call, `called` is who it's with, if that's known.
 pub fn Family.use(self, activity_name: Str, called: Str? = none) -> Use {
+  // A call with one of the family is always a family call, and nothing else is.
+  claim if @activity(activity_name) returns activity and @activity(calls) returns any_call {
+    if called is some(person) {
+      succeeds == activity.falls_under(any_call.name)
+        and if succeeds {
+          result == if @members.has(name_key(person)) { :family_call } else { :activity(activity) }
+        }
+    } else {
+      succeeds and result == :activity(activity)
+    }
+  }
+
   activity = @activity(activity_name)
   person = called else return :activity(activity)
   if not activity.falls_under(@activity(calls).name) { fail Mistake.not_a_call(activity.name) }
@@ -121,6 +133,12 @@ pub fn Family.uses(self) -> List<Use> {
 }
 
 fn Family.check_child(self, rules: ChildRules) -> Child {
+  claim if succeeds {
+    every date: Date {
+      @are_as_written(result.bonuses_on(date), rules.bonuses, date)
+    }
+  }
+
   var allowances = Map<Text, Allowance>()
   for allowance in rules.allowances {
     activity = @activity(allowance.activity).name
@@ -128,11 +146,7 @@ fn Family.check_child(self, rules: ChildRules) -> Child {
     allowances[activity] = Allowance { ..allowance, activity }
   }
 
-  var bonuses = Map<Date, List<Bonus>>()
-  for rule in rules.bonuses {
-    bonuses.get_or_insert(rule.date, []).push(@check_bonus(rule))
-  }
-
+  bonuses = @check_bonuses(rules.bonuses)
   Child {
     name: rules.name,
     allowances: @activities.filter_map((_, activity) => allowances.get(activity.name)),
@@ -146,7 +160,43 @@ fn Family.check_child(self, rules: ChildRules) -> Child {
   }
 }
 
+fn Family.check_bonuses(self, rules: [BonusRule]) -> Map<Date, List<Bonus>> {
+  claim if succeeds {
+    every date: Date { @are_as_written(result.get(date) else [], rules, date) }
+  }
+
+  var bonuses = Map<Date, List<Bonus>>()
+  for at, rule in rules {
+    invariant every date: Date {
+      @are_as_written(bonuses.get(date) else [], rules[..at], date)
+    }
+
+    bonuses.get_or_insert(rule.date, []).push(@check_bonus(rule))
+  }
+
+  bonuses
+}
+
+// There's one bonus for each rule of this date, and no other.
+spec fn Family.are_as_written(self, bonuses: [Bonus], rules: [BonusRule], date: Date) -> Bool {
+  written = rules.filter(rule => rule.date == date)
+  bonuses.size == written.size and every at, bonus in bonuses { @is_as_written(bonus, written[at]) }
+}
+
+// The bonus is whole, and is good past bedtime just if its rule names one of the parents.
+spec fn Family.is_as_written(self, bonus: Bonus, rule: BonusRule) -> Bool {
+  @activities.get(name_key(rule.activity)) == bonus.activity
+    and bonus.minutes == rule.minutes
+    and bonus.spent == 0
+    and (bonus.past_bedtime_by is none) == (rule.past_bedtime_by is none)
+    and if rule.past_bedtime_by is some(name) {
+      bonus.past_bedtime_by == @parents.get(name_key(name))
+    }
+}
+
 fn Family.check_bonus(self, rule: BonusRule) -> Bonus {
+  claim if succeeds { @is_as_written(result, rule) }
+
   activity = @activity(rule.activity)
   name = rule.past_bedtime_by else return Bonus(activity, rule.minutes)
   parent = @parents.get(name_key(name)) else fail Mistake.not_a_parent(name)
