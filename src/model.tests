@@ -32,15 +32,15 @@ data World {
   is_holiday: List<Bool>,
   school_night: Awake,
   other_night: Awake,
-  free: Stretch,         // Every day.
-  extras: List<Extra?>,  // At most one a day. ledger.tests covers the choice among several.
+  free: Stretch,              // Every day.
+  extras: List<List<Extra>>,  // For each day.
   log: List<Stretch>,
 }
 
 fn random_world(edit rng: Rng) -> World {
   var limits = List<Limit>()
   var is_holiday = List<Bool>()
-  var extras = List<Extra?>()
+  var extras = List.filled(days, List<Extra>())
   var log = List<Stretch>()
   for kind in Kind.all {
     if rng.below(4) == 0 { continue }
@@ -55,13 +55,14 @@ fn random_world(edit rng: Rng) -> World {
 
   for today in 0..days {
     is_holiday.push(rng.below(4) == 0)
-    extra = Extra {
-      kind: Kind.all[rng.below(5)],
-      minutes: rng.below(90),
-      is_late: rng.below(2) == 0,
+    for _ in 0..rng.below(5) {
+      extras[today].push(Extra {
+        kind: Kind.all[rng.below(5)],
+        minutes: rng.below(90),
+        is_late: rng.below(2) == 0,
+      })
     }
 
-    extras.push(if rng.below(2) == 0 { extra } else { none })
     for _ in 0..rng.below(7) {
       kind = Kind.all[rng.below(5)]
       start = today * day + if rng.below(4) == 0 { rng.below(600) } else { 600 + rng.below(800) }
@@ -106,13 +107,14 @@ fn World.rules(self) -> Text {
       holidays.push(object([("first", date(today)), ("last", date(today))]))
     }
 
-    extra = @extras[today] else continue
-    bonuses.push(object([
-      ("date", date(today)),
-      ("activity", extra.kind.json()),
-      ("minutes", "{extra.minutes}"),
-      ("past_bedtime_by", if extra.is_late { `"Mum"` } else { "null" }),
-    ]))
+    for extra in @extras[today] {
+      bonuses.push(object([
+        ("date", date(today)),
+        ("activity", extra.kind.json()),
+        ("minutes", "{extra.minutes}"),
+        ("past_bedtime_by", if extra.is_late { `"Mum"` } else { "null" }),
+      ]))
+    }
   }
 
   allowances = @limits.reversed().map(limit => object([
@@ -177,7 +179,13 @@ fn World.is_free(self, kind: Kind, minute: Int) -> Bool {
 
 // What's left of each limit, as a child would count it down on paper.
 data Jar { usual: Int = 0, weekend: Int = 0, used: Int = 0, over: Int = 0 }
-data Tally { minute: Int = 0, jars: List<Jar>, extra: Int = 0, without_permission: Int = 0 }
+
+data Tally {
+  minute: Int = 0,
+  jars: List<Jar>,
+  extras: List<Extra> = [],
+  without_permission: Int = 0,
+}
 
 fn World.refill(self, edit tally: Tally) {
   today = tally.minute / day
@@ -193,7 +201,8 @@ fn World.refill(self, edit tally: Tally) {
     }
   }
 
-  tally.extra = @extras[today]?.minutes else 0
+  // An ordinary bonus goes first, and then the one for the narrower activity.
+  tally.extras = @extras[today].sorted_by(extra => (extra.is_late, -extra.kind.path.size))
   tally.without_permission = 0
 }
 
@@ -201,19 +210,21 @@ fn Tally.spare(self, at: Int) -> Int {
   if @minute / day % 7 >= 5 { @jars[at].weekend } else { 0 }
 }
 
-fn World.extra_for(self, tally: Tally, kinds: [Kind]) -> Extra? {
-  extra = try @extras[tally.minute / day]
-  if tally.extra > 0 and kinds.any(kind => kind.is_in(extra.kind)) { extra } else { none }
+fn Extra.is_for(self, kind: Kind) -> Bool { @minutes > 0 and kind.is_in(@kind) }
+
+fn World.may_stay_up(self, minute: Int, kind: Kind, extras: [Extra]) -> Bool {
+  @is_past_tonights_bedtime(minute) and extras.any(extra => extra.is_late and extra.is_for(kind))
 }
 
 // Returns "bedtime", or the name of the outermost empty allowance, or none if the kind is allowed.
 fn World.objection(self, tally: Tally, kind: Kind) -> Text? {
   if @is_free(kind, tally.minute) { return none }
-  extra = @extra_for(tally, [kind])
-  may_stay_up = (extra?.is_late else false) and @is_past_tonights_bedtime(tally.minute)
-  if @is_bedtime(tally.minute) and not may_stay_up { return "bedtime" }
+  if @is_bedtime(tally.minute) and not @may_stay_up(tally.minute, kind, tally.extras) {
+    return "bedtime"
+  }
+
   for at, limit in @limits {
-    is_covered = extra is some(bonus) and bonus.kind.is_in(limit.kind)
+    is_covered = tally.extras.any(extra => extra.is_for(kind) and extra.kind.is_in(limit.kind))
     if kind.is_in(limit.kind) and tally.jars[at].usual + tally.spare(at) == 0 and not is_covered {
       return limit.kind.name
     }
@@ -222,26 +233,49 @@ fn World.objection(self, tally: Tally, kind: Kind) -> Text? {
   none
 }
 
+// Says whether spending `chosen` does all that the `usable` bonuses are due to do in this minute.
+fn World.is_enough(self, tally: Tally, kinds: [Kind], usable: [Extra], chosen: [Extra]) -> Bool {
+  for at, limit in @limits {
+    is_due = tally.jars[at].usual == 0
+      and usable.any(
+        extra => extra.kind.is_in(limit.kind) and (not extra.is_late or tally.spare(at) == 0)
+      )
+    if is_due and not chosen.any(extra => extra.kind.is_in(limit.kind)) { return false }
+  }
+
+  kinds.all(
+    kind => @may_stay_up(tally.minute, kind, chosen) == @may_stay_up(tally.minute, kind, usable)
+  )
+}
+
+// Tries every set of bonuses, and returns the positions of the first that's enough. Counting in
+// binary tries a bonus only when no set of those before it would do.
+fn World.extras_to_spend(self, tally: Tally, kinds: [Kind]) -> List<Int> {
+  positions = List
+    .filled_by(tally.extras.size, at => Int(at))
+    .filter(at => kinds.any(kind => tally.extras[at].is_for(kind)))
+  usable = positions.map(at => tally.extras[at])
+  for set in 0..(1 << tally.extras.size) {
+    chosen = positions.filter(at => ((set >> at) & 1) == 1)
+    if @is_enough(tally, kinds, usable, chosen.map(at => tally.extras[at])) { return chosen }
+  }
+
+  panic("all of them together are enough")
+}
+
 fn World.tick(self, edit tally: Tally, doing: [Kind]) {
   kinds = doing.filter(kind => not @is_free(kind, tally.minute))
   if kinds.any(kind => @objection(tally, kind) == "bedtime") { tally.without_permission += 1 }
 
-  var paid: Kind? = none
-  if @extra_for(tally, kinds) is some(extra) {
-    if extra.is_late and @is_past_tonights_bedtime(tally.minute) { paid = extra.kind }
-    for at, limit in @limits {
-      left = tally.jars[at].usual + if extra.is_late { tally.spare(at) } else { 0 }
-      if extra.kind.is_in(limit.kind) and left == 0 { paid = extra.kind }
-    }
-  }
-
-  if paid is not none { tally.extra -= 1 }
+  spent = @extras_to_spend(tally, kinds)
+  paid = spent.map(at => tally.extras[at].kind)
+  for at in spent { tally.extras[at].minutes -= 1 }
   for at, limit in @limits {
     if not kinds.any(kind => kind.is_in(limit.kind)) { continue }
     spare = tally.spare(at)
     edit jar = tally.jars[at]
     jar.used += 1
-    if paid is some(kind) and kind.is_in(limit.kind) { continue }
+    if paid.any(kind => kind.is_in(limit.kind)) { continue }
     if jar.usual > 0 {
       jar.usual -= 1
     } else if spare > 0 {
@@ -308,7 +342,11 @@ test "the library agrees with a plain model" (seed: u64) {
   }
 
   expect standing.ledger.bedtime_broken == tally.without_permission
-  expect standing.ledger.bonuses.sum(bonus => bonus.minutes - bonus.spent) == tally.extra
+  expect tally.extras == standing.ledger.bonuses.map(bonus => Extra {
+    kind: Kind.from_name(bonus.activity.name) else panic("that's a kind"),
+    minutes: bonus.minutes - bonus.spent,
+    is_late: bonus.past_bedtime_by is not none,
+  })
 
   for kind in Kind.all {
     expect summary(standing.outlook(family.use(kind.name))) == world.forecast(tally, kind)
