@@ -1,15 +1,14 @@
 // Compares the library with a plain model of the README's rules, on random families. The model
 // calls nothing of the library's, which gets each family as JSON and CSV.
 import random { Rng }
-import time
 import ./family { Family }
 import ./standing { Outlook, Standing }
 import ./usage { read_csv }
+import ./wall_clock { WallClock }
 
-// The model counts minutes and days from 04:00 UTC on Monday, January 4, 2027.
-const origin = Moment.from_seconds(1_799_035_200)
+// The model counts minutes and days from the start of a Monday, as its WallClock does.
 const day = 1440
-const days = 24
+const days = 25
 
 // An activity is inside those whose paths begin its own.
 table Kind | path: Str {
@@ -28,6 +27,8 @@ data Stretch { kind: Kind, start: Int, end: Int, is_family_call: Bool = false }
 data Awake { from: Int, until: Int }
 
 data World {
+  clock: WallClock,
+  readings: List<Int>,  // The clock's, for each minute.
   limits: List<Limit>,
   is_holiday: List<Bool>,
   school_night: Awake,
@@ -73,24 +74,46 @@ fn random_world(edit rng: Rng) -> World {
 
   rng.shuffle(edit log)
   free_from = rng.below(1200)
+  free = Stretch {
+    kind: Kind.all[rng.below(5)],
+    start: free_from,
+    end: free_from + 1 + rng.below(200),
+  }
+
+  school_night = Awake { from: rng.below(4) * 60, until: 900 + rng.below(200) }
+  other_night = Awake { from: rng.below(4) * 90, until: day - rng.below(4) * 120 }
+  clock = WallClock.random(edit rng, [
+    0,
+    free.start,
+    free.end,
+    school_night.from,
+    school_night.until,
+    other_night.from,
+    other_night.until,
+  ])
+
+  // Something is always on while the clocks change.
+  log.push(Stretch {
+    kind: Kind.all[rng.below(5)],
+    start: clock.changes_at() - rng.below(120),
+    end: clock.changes_at() + 1 + rng.below(120),
+  })
+
   World {
+    clock,
+    readings: clock.readings(days),
     limits,
     is_holiday,
-    school_night: Awake { from: rng.below(4) * 60, until: 900 + rng.below(200) },
-    other_night: Awake { from: rng.below(4) * 90, until: day - rng.below(4) * 120 },
-    free: Stretch {
-      kind: Kind.all[rng.below(5)],
-      start: free_from,
-      end: free_from + 1 + rng.below(200),
-    },
+    school_night,
+    other_night,
+    free,
     extras,
     log,
   }
 }
 
-fn moment(minute: Int) -> Moment { origin + 1m * minute }
-fn date(number: Int) -> Text { "\"{time.date(moment(number * day))}\"" }
-fn clock(minute: Int) -> Text { "\"{time.time_of_day(moment(minute))}\"" }
+fn World.date(self, number: Int) -> Text { "\"{@clock.date(number)}\"" }
+fn World.time(self, reading: Int) -> Text { "\"{@clock.time(reading)}\"" }
 
 fn object(fields: [(Str, Text)]) -> Text {
   "\{" + fields.map(((name, value)) => "\"{name}\": {value}").join(", ") + "}"
@@ -98,18 +121,21 @@ fn object(fields: [(Str, Text)]) -> Text {
 
 fn array(items: [Text]) -> Text { "[{items.join(", ")}]" }
 fn Kind.json(self) -> Text { "\"{@name}\"" }
-fn Awake.json(self) -> Text { object([("from", clock(@until)), ("until", clock(@from))]) }
+
+fn World.bedtime(self, awake: Awake) -> Text {
+  object([("from", @time(awake.until)), ("until", @time(awake.from))])
+}
 
 fn World.rules(self) -> Text {
   var holidays = List<Text>(), bonuses = List<Text>()
   for today in 0..days {
     if @is_holiday[today] {
-      holidays.push(object([("first", date(today)), ("last", date(today))]))
+      holidays.push(object([("first", @date(today)), ("last", @date(today))]))
     }
 
     for extra in @extras[today] {
       bonuses.push(object([
-        ("date", date(today)),
+        ("date", @date(today)),
         ("activity", extra.kind.json()),
         ("minutes", "{extra.minutes}"),
         ("past_bedtime_by", if extra.is_late { `"Mum"` } else { "null" }),
@@ -126,22 +152,23 @@ fn World.rules(self) -> Text {
   free = object([
     ("activity", @free.kind.json()),
     ("on", `["school_days", "days_off"]`),
-    ("from", clock(@free.start)),
-    ("until", clock(@free.end)),
+    ("from", @time(@free.start)),
+    ("until", @time(@free.end)),
   ])
-  term = object([("first", date(0)), ("last", date(days))])
+  term = object([("first", @date(0)), ("last", @date(days))])
   child = object([
     ("name", `"Ada"`),
     ("allowances", array(allowances)),
     ("school", object([("terms", array([term])), ("holidays", array(holidays))])),
-    ("bedtime", @other_night.json()),
-    ("school_night_bedtime", @school_night.json()),
+    ("bedtime", @bedtime(@other_night)),
+    ("school_night_bedtime", @bedtime(@school_night)),
     ("free_hours", array([free])),
     ("bonuses", array(bonuses)),
   ])
   inside_fun = ["games", "video"].map(name => object([("name", "\"{name}\""), ("inside", `"fun"`)]))
   object([
-    ("time_zone", `"UTC"`),
+    ("time_zone", "\"{@clock.change.zone}\""),
+    ("day_starts", @time(0)),
     ("parents", `["Mum"]`),
     ("activities", array([object([("name", `"fun"`)])] + inside_fun)),
     ("children", array([child])),
@@ -152,12 +179,16 @@ fn World.csv(self) -> Text {
   var text = "child,activity,called,start,end\n"
   for span in @log {
     called = if span.is_family_call { "Mum" } else if span.kind is :calls { "Sam" } else { "" }
-    text.add("Ada,{span.kind.name},{called},{moment(span.start)},{moment(span.end)}\n")
+    text.add(
+      "Ada,{span.kind.name},{called},{@clock.moment(span.start)},{@clock.moment(span.end)}\n"
+    )
   }
 
   text
 }
 
+fn World.day_of(self, minute: Int) -> Int { @readings[minute] / day }
+fn World.time_of(self, minute: Int) -> Int { @readings[minute] % day }
 fn World.is_school_day(self, today: Int) -> Bool { today % 7 < 5 and not @is_holiday[today] }
 
 fn World.night_before(self, today: Int) -> Awake {
@@ -165,16 +196,18 @@ fn World.night_before(self, today: Int) -> Awake {
 }
 
 fn World.is_bedtime(self, minute: Int) -> Bool {
-  not @night_before(minute / day).from <= minute % day < @night_before(minute / day + 1).until
+  not @night_before(@day_of(minute)).from
+    <= @time_of(minute)
+    < @night_before(@day_of(minute) + 1).until
 }
 
 // A parent's word holds from the bedtime that begins on its date until the day ends.
 fn World.is_past_tonights_bedtime(self, minute: Int) -> Bool {
-  minute % day >= @night_before(minute / day + 1).until
+  @time_of(minute) >= @night_before(@day_of(minute) + 1).until
 }
 
 fn World.is_free(self, kind: Kind, minute: Int) -> Bool {
-  kind.is_in(@free.kind) and @free.start <= minute % day < @free.end and not @is_bedtime(minute)
+  kind.is_in(@free.kind) and @free.start <= @time_of(minute) < @free.end and not @is_bedtime(minute)
 }
 
 // What's left of each limit, as a child would count it down on paper.
@@ -182,13 +215,14 @@ data Jar { usual: Int = 0, weekend: Int = 0, used: Int = 0, over: Int = 0 }
 
 data Tally {
   minute: Int = 0,
+  today: Int = 0,
   jars: List<Jar>,
   extras: List<Extra> = [],
   without_permission: Int = 0,
 }
 
 fn World.refill(self, edit tally: Tally) {
-  today = tally.minute / day
+  today = tally.today
   for at, limit in @limits {
     jar = tally.jars[at]
     tally.jars[at] = Jar {
@@ -207,7 +241,7 @@ fn World.refill(self, edit tally: Tally) {
 }
 
 fn Tally.spare(self, at: Int) -> Int {
-  if @minute / day % 7 >= 5 { @jars[at].weekend } else { 0 }
+  if @today % 7 >= 5 { @jars[at].weekend } else { 0 }
 }
 
 fn Extra.is_for(self, kind: Kind) -> Bool { @minutes > 0 and kind.is_in(@kind) }
@@ -286,7 +320,10 @@ fn World.tick(self, edit tally: Tally, doing: [Kind]) {
   }
 
   tally.minute += 1
-  if tally.minute % day == 0 { @refill(edit tally) }
+  while tally.today < @day_of(tally.minute) {
+    tally.today += 1
+    @refill(edit tally)
+  }
 }
 
 fn World.tally_at(self, now: Int) -> Tally {
@@ -308,7 +345,7 @@ fn World.forecast(self, now: Tally, kind: Kind) -> (Text?, Moment?, Text?) {
   for _ in 0..7 * day {
     @tick(edit tally, doing)
     later = @objection(tally, kind)
-    if (later is none) != (first is none) { return (first, moment(tally.minute), later) }
+    if (later is none) != (first is none) { return (first, @clock.moment(tally.minute), later) }
   }
 
   (first, none, none)
@@ -324,13 +361,18 @@ fn summary(outlook: Outlook) -> (Text?, Moment?, Text?) {
   }
 }
 
+// Half are within three hours of the clocks' change.
+fn World.random_minute(self, edit rng: Rng) -> Int {
+  if rng.below(2) == 0 { rng.below(14 * day) } else { @clock.changes_at() - 180 + rng.below(360) }
+}
+
 test "the library agrees with a plain model" (seed: u64) {
   set_time_limit(120s)
   var rng = random.new(seed)
   world = random_world(edit rng)
   family = Family.read(world.rules())
-  now = rng.below(14 * day)
-  standing = Standing(family, "Ada", read_csv(family, world.csv()), moment(now))
+  now = world.random_minute(edit rng)
+  standing = Standing(family, "Ada", read_csv(family, world.csv()), world.clock.moment(now))
   tally = world.tally_at(now)
 
   names = standing.ledger.accounts.map(account => account.allowance.activity)
