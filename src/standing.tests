@@ -1,7 +1,7 @@
-import time { TimeOfDay }
 import ./example { example_family, family_with }
 import ./timetable { DateRange, School }
 import ./usage { read_csv }
+import ./wall_clock { Change, WallClock }
 import ./written_rules { BedtimeRule, BonusRule, ChildRules, Rules }
 
 // Times are in January 2027, when the 4th is a Monday, and London is on UTC.
@@ -117,7 +117,7 @@ test "a family call goes on all night and costs nothing" {
 }
 
 type MinuteOfDay = Int where 0 <= it < minutes_per_day
-type DayNumber = Int where 0 <= it <= 8  // Monday the 4th is day 1.
+type DayNumber = Int where 0 <= it <= 11  // Day 0 is a Monday.
 
 // A night begins on one of the family's days, and ends on the next. Both count from the day's
 // start.
@@ -130,58 +130,77 @@ fn sleep_between(one: MinuteOfDay, other: MinuteOfDay) -> Sleep {
 
 data Gift { day: DayNumber, minutes: u16, is_late: Bool }
 
-test "a parent's word covers its own night until the day ends, and no other" (
-  day_starts: MinuteOfDay,
-  school_times: (MinuteOfDay, MinuteOfDay),
-  other_times: (MinuteOfDay, MinuteOfDay),
-  gifts: List<Gift>,
-) {
-  school_night = sleep_between(school_times.0, school_times.1)
-  other_night = sleep_between(other_times.0, other_times.1)
-  origin = january("03 00:00") + 1m * day_starts
+fn check_words(clock: WallClock, school_night: Sleep, other_night: Sleep, gifts: [Gift]) {
   bedtimes = [school_night, other_night].map(sleep => BedtimeRule {
-    from: time.time_of_day(origin + 1m * sleep.begins),
-    until: time.time_of_day(origin + 1m * sleep.ends),
+    from: clock.time(sleep.begins),
+    until: clock.time(sleep.ends),
   })
 
-  sunday = time.date(origin)
   maya = ChildRules {
     name: "Maya",
-    school: School { terms: [DateRange { first: sunday, last: days_after(sunday, 30) }] },
+    school: School { terms: [DateRange { first: clock.date(0), last: clock.date(30) }] },
     school_night_bedtime: bedtimes[0],
     bedtime: bedtimes[1],
     bonuses: gifts.map(gift => BonusRule {
-      date: days_after(sunday, gift.day),
+      date: clock.date(gift.day),
       minutes: gift.minutes,
       past_bedtime_by: if gift.is_late { "Dad" } else { none },
     }),
   }
 
   family = Family.new(Rules {
-    time_zone: "UTC",
-    day_starts: time.time_of_day(origin),
+    time_zone: clock.change.zone,
+    day_starts: clock.time(0),
     parents: ["Dad"],
     children: [maya],
   })
 
   // Maya has no allowances and spends nothing, so only bedtime can stop her.
   screen = family.use("screen")
-  var standing = Standing(family, "Maya", [], origin)
-  for minute in 0..9 * minutes_per_day {
-    today = minute / minutes_per_day
+  var standing = Standing(family, "Maya", [], clock.moment(0))
+  for reading in clock.readings(13) {
+    today = reading / minutes_per_day
     var is_allowed = true
     for night in today - 1..=today {
-      sleep = if night.floor_mod(7) <= 4 { school_night } else { other_night }
+      sleep = if (night + 1) % 7 <= 4 { school_night } else { other_night }
       day_ends = (night + 1) * minutes_per_day
-      if not day_ends - minutes_per_day + sleep.begins <= minute < day_ends + sleep.ends {
+      if not day_ends - minutes_per_day + sleep.begins <= reading < day_ends + sleep.ends {
         continue
       }
 
       has_word = gifts.any(gift => gift.day == night and gift.is_late and gift.minutes > 0)
-      if not (has_word and minute < day_ends) { is_allowed = false }
+      if not (has_word and reading < day_ends) { is_allowed = false }
     }
 
     expect (standing.verdict(screen) is :allowed(_)) == is_allowed
     standing.pass_minute([])
+  }
+}
+
+test "a parent's word covers its own night until the day ends, and no other" (
+  change: Change,
+  lead: MinuteOfDay,
+  school_times: (MinuteOfDay, MinuteOfDay),
+  other_times: (MinuteOfDay, MinuteOfDay),
+  gifts: List<Gift>,
+) {
+  school_night = sleep_between(school_times.0, school_times.1)
+  other_night = sleep_between(other_times.0, other_times.1)
+  check_words(WallClock(change, lead), school_night, other_night, gifts)
+}
+
+test "a parent's word holds when the clocks change at bedtime, at waking or as the day turns" {
+  set_time_limit(120s)
+  sleep = Sleep { begins: 17 * 60, ends: 3 * 60 }
+  for change in Change.all {
+    for edge in [0, sleep.begins, sleep.ends] {
+      for gap in [-60, -10, 0, 10, 60] {
+        // Every other night has a word, so each is tried with one and without.
+        for first in 0..2 {
+          gifts = List.filled_by(6, at => Gift { day: first + 2 * at, minutes: 1, is_late: true })
+          check_words(WallClock(change, edge + gap), sleep, sleep, gifts)
+        }
+      }
+    }
   }
 }
