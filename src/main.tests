@@ -215,6 +215,28 @@ test "bad input gets a message and no answer" with scenarios {
   })
 }
 
+test "a log that can't be read isn't taken for a week of no use" with scenarios {
+  with_example(() => {
+    expect run_command("rules x Maya") == refusal(`"x": no such file or folder`)
+
+    for row in [`Maya,tv,"video`, "Maya,tv,video"] {
+      write_file("log", concat([example_usage, row]))
+      result = run_command("rules log Maya")
+      expect result.exit_code == 2 and result.stdout == ""
+      expect result.stderr.starts_with("screentime: in the usage log: ")
+      expect result.stderr.contains("line 13")
+    }
+  })
+}
+
+test "a child who signs their own late night gets no answer" with scenarios {
+  with_example(() => {
+    write_file("rules", example_rules.replace(`by": "Dad"`, `by": "Maya"`))
+    expect run_command("rules log Maya")
+      == refusal(`in the rules: "Maya" isn't a parent, so can't override bedtime`)
+  })
+}
+
 // Changes one byte of a valid input, or cuts the input short there.
 fn damage(input: [u8], position: u16, new_byte: u8?) -> List<u8> {
   var damaged = copy input

@@ -1,8 +1,9 @@
 // Compares the library with a plain model of the README's rules, on random families. The model
 // calls nothing of the library's, which gets each family as JSON and CSV.
 import random { Rng }
+import time { Date }
 import ./family { Family }
-import ./standing { Outlook, Standing }
+import ./standing { Outlook, Standing, Stop }
 import ./usage { read_csv }
 import ./wall_clock { WallClock }
 
@@ -393,4 +394,85 @@ test "the library agrees with a plain model" (seed: u64) {
   for kind in Kind.all {
     expect summary(standing.outlook(family.use(kind.name))) == world.forecast(tally, kind)
   }
+}
+
+// What was on before `start` stops there, and the child then does only this until `end`.
+fn World.doing_only(self, kinds: [Kind], start: Int, end: Int) -> World {
+  past = @log
+    .filter(span => span.start < start)
+    .map(span => Stretch { ..span, end: min(span.end, start) })
+  World { ..self, log: past + kinds.map(kind => Stretch { kind, start, end }) }
+}
+
+fn World.standing(self, family: Family, minute: Int) -> Standing {
+  Standing(family, "Ada", read_csv(family, @csv()), @clock.moment(minute))
+}
+
+// The minutes that went over an allowance or broke bedtime, on each day of the week that had any.
+fn faults(standing: Standing) -> List<(Date, Int)> {
+  standing.week()
+    .map(record => {
+      (
+        record.date,
+        record.ledger.bedtime_broken + record.ledger.accounts.sum(account => account.drawn.over),
+      )
+    })
+    .filter(((_, minutes)) => minutes > 0)
+}
+
+// This needs no model. The proofs are about one standing, and this makes a new one from a longer
+// log.
+fn check_forecasts(world: World, now: Int) {
+  family = Family.read(world.rules())
+  standing = world.standing(family, now)
+  for kind in Kind.all {
+    use = family.use(kind.name)
+    match standing.outlook(use) {
+      :allowed(_, stop) => {
+        end = now + (stop?.minutes_left else (7 * day))
+        later = world.doing_only([kind], now, end)
+        at_end = later.standing(family, end)
+        expect faults(at_end).all(fault => faults(standing).has(fault))
+        if stop is some(told) {
+          expect later.standing(family, end - 1).outlook(use) is :allowed(_, last)
+            and last == Stop { ..told, minutes_left: 1 }
+          expect at_end.outlook(use) is :refused(reason, _) and reason == told.reason
+        } else {
+          expect at_end.outlook(use) is :allowed(_, _)
+        }
+      }
+      :refused(_, some(told)) => {
+        end = (told - world.clock.moment(0)).seconds() / 60
+        later = world.doing_only([], now, end)
+        expect later.standing(family, end - 1).outlook(use) is :refused(_, last) and last == told
+        expect later.standing(family, end).outlook(use) is :allowed(_, _)
+      }
+      :refused(_, none) => {
+        end = now + 7 * day
+        expect world.doing_only([], now, end).standing(family, end).outlook(use) is :refused(_, _)
+      }
+    }
+  }
+}
+
+test "a child who logs what was forecast is stopped and let back when they were told" (seed: u64) {
+  set_time_limit(120s)
+  var rng = random.new(seed)
+  world = random_world(edit rng)
+  check_forecasts(world, world.random_minute(edit rng))
+}
+
+// Random families always meet a bedtime or a limit within the week.
+test "a child who's told of no end can log the whole week" {
+  var rng = random.new(1)
+  world = World {
+    ..random_world(edit rng),
+    limits: [Limit { kind: :screen, school_day: 0, day_off: 2 * day, per_day: 0, per_week: 0 }],
+    is_holiday: List.filled(days, true),
+    other_night: Awake { from: 0, until: day },
+  }
+
+  family = Family.read(world.rules())
+  expect world.standing(family, day).outlook(family.use("games")) is :allowed(_, none)
+  check_forecasts(world, day)
 }

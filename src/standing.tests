@@ -204,3 +204,41 @@ test "a parent's word holds when the clocks change at bedtime, at waking or as t
     }
   }
 }
+
+test "free hours with no times last the whole day, but don't beat bedtime" {
+  family = family_with(`, "from": "09:00", "until": "10:00"`, "")
+  expect ask("video", "09 07:59", [], family)
+    == :refused(:bedtime(:other_night), january("09 08:00"))
+  expect ask("video", "09 08:00", [], family)
+    == until("09 21:30", 810, :bedtime(:other_night), :free_hours)
+}
+
+test "the first and last days that can be asked about have a week behind and ahead" {
+  family = family_with("Europe/London", each("UTC", "Pacific/Kiritimati", "America/Adak"))
+  now = family.calendar.read(each("0001-01-01 00:01", "9998-12-31 23:59"))
+  standing = Standing(family, "Maya", [], now)
+  expect standing.outlook(:family_call) == :allowed(:family_call, none)
+  expect standing.outlook(family.use("games")) is :refused(:bedtime(:other_night), some(_))
+}
+
+// Kiritimati's offset was then -10:29:20, so its midnight fell 20 seconds into a minute.
+test "the first midnight can be asked about only if its minute begins in the year 1" {
+  utc = family_with("Europe/London", "UTC")
+  expect Standing(utc, "Maya", [], utc.calendar.read("0001-01-01 00:00")).outlook(utc.use("games"))
+    is :refused(:bedtime(:other_night), some(_))
+
+  island = family_with("Europe/London", "Pacific/Kiritimati")
+  expect Standing(island, "Maya", [], island.calendar.read("0001-01-01 00:00")) fails :out_of_range
+}
+
+test "the largest numbers of minutes don't overflow" {
+  family = Family.read(
+    `
+      {"time_zone": "UTC", "children": [{"name": "Maya", "allowances": [{"activity": "screen",
+        "school_day": MOST, "day_off": MOST, "carry": {"per_day": MOST, "per_week": MOST}}],
+        "bonuses": [{"date": "2027-01-09", "minutes": MOST}]}]}
+      `.replace("MOST", "{Int.max_value()}")
+  )
+  expect ask("screen", "09 12:00", [("screen", "08 12:00", 2000)], family)
+    == :allowed(:time_left, none)
+}

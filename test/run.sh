@@ -26,3 +26,10 @@ code=0
 test "$code" = 2
 test ! -s out
 grep -q 'no such file or folder' err
+
+if [ -w /dev/full ]; then
+  code=0
+  "$PROGRAM" rules.json usage.csv Ada > /dev/full 2> err || code=$?
+  test "$code" = 3
+  grep -q 'output was lost' err
+fi
