@@ -98,9 +98,10 @@ fn Standing.count_until(edit self, end: Minute, spans: [Span]) {
   @turn_finished_days()
   for passed, uses in merge(spans, @child.name, @now, end) {
     invariant @now == old @now + passed < @today.end and @comes_after(old self)
+
+    // The counts are right for every minute so far.
     invariant if @is_in_week_of(old self) { @has_counted(spans, old @now) }
 
-    prove are_uses_at(uses, spans, @child.name, @now)
     @pass_minute(uses)
   }
 }

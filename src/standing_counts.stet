@@ -83,28 +83,6 @@ proof fn week_begins_on(standing: Standing, monday: Date) {
 
   prove standing.days()[standing.past_days.size].date == standing.today.date
   prove epoch_day(standing.days()[0].date) == epoch_day(monday)
-
-  time.epoch_day_round_trip(standing.days()[0].date)
-  time.epoch_day_round_trip(monday)
-}
-
-proof fn uses_count_as_spans_do(
-  uses: [Use],
-  spans: [Span],
-  child: Text,
-  day: Day,
-  kind: Text,
-  minute: Minute,
-) {
-  require are_uses_at(uses, spans, child, minute)
-  claim is_used(spans, child, day, kind, minute)
-    == any use in uses { day.counts(minute, use, kind) }
-
-  unfold are_uses_at(uses, spans, child, minute)
-  prove every use in uses { uses.has(use) }
-  prove every span in spans {
-    if span.child == child and span.covers(minute) { uses.has(span.use) }
-  }
 }
 
 proof fn count_grows(
@@ -125,8 +103,6 @@ proof fn count_grows(
     account.drawn.minutes()
       == before.accounts[at].drawn.minutes()
         + Int(is_used(spans, child, day, account.allowance.activity, minute))
-  } by {
-    uses_count_as_spans_do(uses, spans, child, day, account.allowance.activity, minute)
   }
 }
 
@@ -155,8 +131,6 @@ proof fn minute_keeps_counts(before: Standing, after: Standing, uses: [Use]) {
       }
     }
   } by {
-    unfold before.has_counted(spans, first)
-    unfold after.has_counted(spans, first)
     count_grows(
       before.ledger,
       after.ledger,

@@ -69,7 +69,4 @@ proof fn carried_minutes_balance(child: Child, days: [DayRecord], at: Int) {
     == if days[last].date.weekday() <= 5 { 0 } else { carried }
 
   carrying_adds_up(child, days, at, last)
-  prove carried_spent(days, at) == carried_spent(days[..last], at) + account.drawn.carried
-  prove left_unused(days, at) == left_unused(days[..last], at) + account.spare()
-  prove (account.day is :weekend) == (days[last].date.weekday() > 5)
 }
