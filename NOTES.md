@@ -23,7 +23,7 @@
 - A clock minute counts whole if any part of it is used. The minute that's asked about isn't counted yet, and nor is anything after it.
 - A time of ending assumes that the child does only that activity from now on, and a time of resuming that they do nothing. Both look 7 days ahead, and say so if nothing changes by then.
 - If there are several reasons to stop, bedtime is named first, and then the outermost allowance.
-- Use that wasn't allowed is still counted. At bedtime, it's also reported by `--week`, and is drawn from the allowances as in the daytime, though no hours are free.
+- Use that wasn't allowed is still counted. If bedtime forbade it, it's also reported by `--week`, and is drawn from the allowances as in the daytime, though no hours are free.
 - Minutes are spent in this order: usual, bonus, carried, and last a bonus that's good past bedtime. Where either of two bonuses would do, an ordinary one goes first, and then the one for the narrower activity.
 - A minute that a bonus pays for is paid in the allowances around it, even if another device is on too. That other activity still draws on its own allowances, and the bonus doesn't make it allowed.
 - Bonus minutes aren't carried, and nor are Saturday's leftovers. Carried minutes end with Sunday.
@@ -37,4 +37,4 @@
 - A bedtime or other rule at a time that the clocks skip takes effect at the jump, and at a time that they repeat, the first time. In the log or `--at`, such a time is refused unless it has an offset.
 - Names match in any case. An unknown child, activity or field of the rules is refused, and one bad row refuses the whole log. The `device` column and any extra ones are ignored.
 - Whoever can edit the rules file is trusted to speak for the parent that it names.
-- The time that's asked about has to be in the years 1 to 9998.
+- The minute that's asked about has to begin in the years 1 to 9998.

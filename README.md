@@ -74,25 +74,53 @@ an offset, and an empty `end` means that it's still going on. A row for `calls` 
 
 ## What's proved, and what's tested
 
-Proved, for every minute that the ledger counts:
+The proofs cover every call that gives an answer. That a call never panics or hangs is only tested.
 
-- Merging spans loses no use and makes none up, however they overlap.
-- A minute counts exactly once toward each allowance that it falls under, and toward no other.
-- A family call is always allowed, is never given an end, and costs nothing.
-- Until the morning's bedtime ends, nothing else is allowed, whatever the bonuses. Any other use then
-  is counted as without permission.
-- At the evening's bedtime, anything else needs a bonus for it, of that day's date, that's marked with
-  a parent's word. Each minute that's allowed costs a minute of such a bonus. Earlier in the day, that
-  bonus is spent only if an allowance that it pays for has no usual or carried minutes left.
-- No bonus gives more minutes than it has.
-- An allowance carries only a weekday's unused minutes, within its limits. They're spent only at the
-  weekend, and at most once.
-- A minute in which everything is allowed never goes over an allowance.
-- A refusal's reason is true: it's bedtime, or the named allowance has nothing left for that activity.
+Proved of the count:
 
-Only tested: reading the rules and the log, including who's family, who's a parent and each bonus's
-date; rounding to minutes; when each bedtime begins and ends, which minutes are free, and which day a
-minute is in, through clock changes; taking the ledger through the week and starting afresh on
-Monday; the times at which an activity ends or resumes; that no bonus minute is wasted; and the
-printed words. Much of that is compared with a plain model on random families. A log of a million
-spans takes a few seconds.
+- A span covers just the minutes that it touches. Merging spans loses no use and makes none up.
+- On each day since Monday, an allowance's count is the number of minutes in which some span of the
+  child's fell under it, outside free hours. No minute is skipped or counted twice, however many
+  devices were on.
+- A call is a family call just if it's with someone on the family's list. It's always allowed, is
+  never given an end, and costs nothing.
+- Carried minutes can be spent only on Saturday and Sunday. Then, those spent and those left add up
+  to what that week's weekdays left unused, within the limits. Each Monday starts with none.
+
+Proved of bedtimes and bonuses:
+
+- School days follow the terms and holidays, and each night has the bedtime for the day after it.
+- Each date has just the bonuses that were written for it, and none gives more minutes than it has.
+  One has a parent's word just if its rule names someone on the list of parents.
+- Until the morning's bedtime ends, only family calls are allowed, whatever the bonuses.
+- At the evening's bedtime, anything else needs a bonus for it, of that day's date, with a parent's
+  word. Each minute that's allowed costs a minute of such a bonus. Earlier in the day, that bonus is
+  spent only if an allowance that it pays for has no usual or carried minutes left.
+- A minute is counted as without permission just if bedtime forbade something that was on.
+
+Proved of the answer:
+
+- An activity is refused just if bedtime forbids it, or an allowance that it counts toward has no
+  usual, carried or bonus minutes left for it. The reason that's given is one of those that hold.
+- The time of ending is the first minute that would be refused if the child did only that activity,
+  and has that minute's reason. Going on until then adds no minute over any allowance.
+- The time of resuming is the first minute that would be allowed if the child did nothing.
+- Either time is left out only if the answer doesn't change within 7 days.
+
+The proofs stop at these jobs, which are only tested:
+
+- **The clock.** The proofs take as given the real minutes at which each day, bedtime and free hour
+  begins and ends, and which days have which free hours. Finding the date, and so the week, that's
+  asked about is also only tested.
+- **Reading the rules and the log.** That includes making the lists of family and parents, nesting the
+  activities, and giving each child their own rules, with the outermost allowance first.
+- **Asking again.** A forecast counts its minutes by the same step as the log's. That a new question,
+  with those minutes in the log, agrees with the forecast is only tested.
+- **Which bonus pays** when several could, that an ordinary one goes before carried minutes, and that
+  no bonus minute is wasted.
+- **The printed words,** including whether a bedtime is called a school night's.
+
+Much of that is compared with a plain model on random families, with up to four bonuses a day and any
+start of day. The model, and the tests of a parent's word, run in UTC and through the 13 real clock
+changes in src/wall_clock.tests, which include a skipped day and a repeated one. A log of a million
+spans takes a few seconds at most.
