@@ -143,6 +143,20 @@ test "a late film doesn't cover the night before when the day starts at midnight
   })
 }
 
+test "dates keep their meaning when the day starts in the evening" with scenarios {
+  with_late_film(() => {
+    write_file("rules", late_film_rules.replace(`"parents"`, `"day_starts": "22:00", "parents"`))
+    expect answer("Maya video --at 2027-01-08T21:35")
+      == "video  yes  25 min, until 22:00, when it's bedtime (Dad allowed a bonus past bedtime)"
+    expect answer("Maya video --at 2027-01-09T21:35")
+      == "video  no  it's bedtime; back at 08:00 on Sun 10 Jan"
+    expect answer("Maya video --at 2027-01-10T21:00")
+      == "video  no  it's bedtime on a school night; back at 07:00 on Mon 11 Jan"
+    expect answer("Maya video --at 2027-01-11T16:00")
+      == "video  yes  120 min, until 18:00, when the screen allowance is used up"
+  })
+}
+
 test "a late film ends with the family's day, and the next date's doesn't take over"
     with scenarios {
   saturday = `{"date": "2027-01-09", "activity": "video", "minutes": 60, "past_bedtime_by": "Mum"}`
