@@ -1,3 +1,4 @@
+import ./account { Allowance }
 import ./example { example_family, family_with }
 import ./timetable { DateRange, School }
 import ./usage { read_csv }
@@ -201,6 +202,69 @@ test "a parent's word holds when the clocks change at bedtime, at waking or as t
           check_words(WallClock(change, edge + gap), sleep, sleep, gifts)
         }
       }
+    }
+  }
+}
+
+// These count minutes from midnight.
+type Evening = Int where 18 * 60 <= it < 24 * 60
+type Morning = Int where 0 <= it < 12 * 60
+
+data Curfew { from: Evening, until: Morning }
+
+fn time_at(minute: Int) -> time.TimeOfDay { time.time_of_day(Moment.epoch() + 1m * minute) }
+
+fn Curfew.rule(self) -> BedtimeRule { BedtimeRule { from: time_at(@from), until: time_at(@until) } }
+
+// This knows only the calendar on the wall, and nothing of how the family's days are named.
+test "rules fall on their calendar dates, wherever in the night the day starts" (
+  school_night: Curfew,
+  other_night: Curfew,
+  lag: MinuteOfDay,
+  word_day: DayNumber,
+) {
+  all_asleep = max(school_night.from, other_night.from)
+  first_awake = minutes_per_day + min(school_night.until, other_night.until)
+  day_starts = all_asleep + lag % (first_awake - all_asleep + 1)
+  monday = january("04 00:00")
+  maya = ChildRules {
+    name: "Maya",
+    allowances: [Allowance { activity: "screen", school_day: 1, day_off: 2 }],
+    school: School {
+      terms: [DateRange { first: time.date(monday), last: time.date(monday + 720h) }],
+    },
+    school_night_bedtime: school_night.rule(),
+    bedtime: other_night.rule(),
+    bonuses: [
+      BonusRule { date: time.date(monday + 24h * word_day), minutes: 1, past_bedtime_by: "Dad" },
+    ],
+  }
+
+  family = Family.new(Rules {
+    time_zone: "UTC",
+    day_starts: time_at(day_starts),
+    parents: ["Dad"],
+    children: [maya],
+  })
+
+  screen = family.use("screen")
+  var standing = Standing(family, "Maya", [], monday)
+  for today in 0..13 {
+    is_school_day = today % 7 < 5
+    last_night = if is_school_day { school_night } else { other_night }
+    tonight = if (today + 1) % 7 < 5 { school_night } else { other_night }
+    for minute in 0..minutes_per_day {
+      is_allowed = standing.verdict(screen) is :allowed(_)
+      if minute < last_night.until {
+        expect is_allowed == (word_day == today - 1 and minutes_per_day + minute < day_starts)
+      } else if minute >= tonight.from {
+        expect is_allowed == (word_day == today and minute < day_starts)
+      } else {
+        expect is_allowed
+          and standing.ledger.accounts[0].usual() == if is_school_day { 1 } else { 2 }
+      }
+
+      standing.pass_minute([])
     }
   }
 }
