@@ -1,7 +1,7 @@
 # Notes
 
 ## Open questions
-- **What should a date mean if `day_starts` is in the evening?** For now, as ever, it's the family's day that starts on that date. With 22:00, Friday runs until 22:00 on Saturday, so a parent's word for Friday covers the bedtime that begins on Saturday evening. School days shift in the same way.
+- **Is 18:00 the right place for "evening" to begin?** A day that starts then or later has the next date, so that bedtimes, school days and a parent's word fall on their calendar dates. One that starts earlier has the date that it starts on.
 
 ## What must always hold
 1. A minute on two devices counts once toward my daily total, and once toward each other allowance that it falls under.

@@ -66,7 +66,8 @@ field. [NOTES.md](NOTES.md) has the finer points.
   Saturday's doesn't take over then. It never covers what remains of Thursday night: use then is
   without permission. The bonus still works in the daytime, and until that evening's bedtime it pays
   only when nothing else is left.
-- **Days** run from `day_starts`, which is 04:00 by default, in the family's `time_zone`.
+- **Days** run from `day_starts`, which is 04:00 by default, in the family's `time_zone`. A day
+  that starts at 18:00 or later has the next date, so with 22:00, Friday begins on Thursday evening.
 
 The log has the columns of [example/usage.csv](example/usage.csv). Times are local unless they have
 an offset, and an empty `end` means that it's still going on. A row for `calls` is a family call if

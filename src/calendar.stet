@@ -52,10 +52,15 @@ pub fn Calendar.closing(self, time: ClockTime) -> DayTime {
   if time == @day_starts { minutes_per_day } else { @opening(time) }
 }
 
+// A day that starts in the evening is named for the next date, which has its waking hours.
+fn Calendar.starts_on_the_eve(self) -> Bool { @day_starts.hour >= 18 }
+
 // Returns the first minute at which the clock has reached this time of the family's day. So a time
 // that's repeated comes only once, and one that's skipped comes as the clocks jump.
 pub fn Calendar.reaches(self, date: Date, time: DayTime) -> Minute {
-  wall = LocalTime { date, time: @day_starts }.plus(1m * time) else panic("`date_of` leaves room")
+  first = if @starts_on_the_eve() { days_after(date, -1) } else { date }
+  wall =
+    LocalTime { date: first, time: @day_starts }.plus(1m * time) else panic("`date_of` leaves room")
   minute_from(match @zone.to_moment(wall) {
     :unique(moment) | :ambiguous(moment, _) => moment
     :skipped(earlier, _) => @zone.next_change(earlier) else panic("a change skipped this time")

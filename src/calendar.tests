@@ -20,6 +20,12 @@ test "the small hours belong to the day before" {
   expect new_york.date_of(utc("2027-01-09 09:00")) == date("2027-01-09")
 }
 
+test "a day that starts in the evening is named for the next date" {
+  expect calendar_in("UTC", "17:59").date_of(utc("2027-01-08 18:00")) == date("2027-01-08")
+  expect calendar_in("UTC", "18:00").date_of(utc("2027-01-08 18:00")) == date("2027-01-09")
+  expect calendar_in("UTC", "18:00").date_of(utc("2027-01-08 17:59")) == date("2027-01-08")
+}
+
 test "a day is shorter or longer when the clocks change" {
   london = calendar_in("Europe/London")
   expect london.day_length("2027-03-27") == 23 * 60

@@ -295,6 +295,14 @@ test "the first midnight can be asked about only if its minute begins in the yea
   expect Standing(island, "Maya", [], island.calendar.read("0001-01-01 00:00")) fails :out_of_range
 }
 
+test "the first and last days can be asked about when the day starts in the evening" {
+  family =
+    Family.read(`{"time_zone": "UTC", "day_starts": "18:00", "children": [{"name": "Maya"}]}`)
+  now = family.calendar.read(each("0001-01-01 00:00", "9998-12-31 23:59"))
+  expect Standing(family, "Maya", [], now).outlook(family.use("screen"))
+    == :allowed(:time_left, none)
+}
+
 test "the largest numbers of minutes don't overflow" {
   family = Family.read(
     `

@@ -30,13 +30,16 @@ fn Change.moment(self) -> Moment { time.parse(@at) else panic("that's a time") }
 
 // Its minutes are real ones, and its readings are how far the hands have moved. Both count from the
 // start of the family's day on a Monday, a few days before the change.
-pub type WallClock { pub readonly change: Change, first_reading: Moment }
+pub type WallClock { pub readonly change: Change, monday: Date, first_reading: Moment }
 
 // The family's day starts this many minutes before the clocks change.
 pub fn WallClock.new(change: Change, lead: Int) -> WallClock {
   reading = change.moment() + 1m * change.before
   monday = time.date(reading - 72h).monday()
-  WallClock { change, first_reading: monday.at(time.time_of_day(reading - 1m * lead)) }
+
+  // Monday starts between 18:00 on Sunday and 17:59 on Monday.
+  start = monday.at(time.time_of_day(reading - 1m * lead + 6h)) - 6h
+  WallClock { change, monday, first_reading: start }
 }
 
 // Usually puts the change near one of these times of the family's day, where it matters most.
@@ -50,7 +53,9 @@ pub fn WallClock.moment(self, minute: Int) -> Moment {
   @first_reading + 1m * (minute - @change.before)
 }
 
-pub fn WallClock.date(self, number: Int) -> Date { time.date(@first_reading + 24h * number) }
+pub fn WallClock.date(self, number: Int) -> Date {
+  time.date(@monday.start_of_day() + 24h * number)
+}
 
 pub fn WallClock.time(self, reading: Int) -> TimeOfDay {
   time.time_of_day(@first_reading + 1m * reading)
