@@ -67,6 +67,21 @@ test "it says when an answer doesn't change, and reads the clock without --at" w
   })
 }
 
+test "a time that the clocks repeat says which one is meant" with scenarios {
+  with_example(() => {
+    write_file(
+      "rules",
+      `{"time_zone": "Europe/London", "children": [{"name": "Ada", "allowances":`
+        + ` [{"activity": "screen", "school_day": 90, "day_off": 90}]}]}`,
+    )
+    write_file("log", "")
+    expect answer("Ada screen --at 2027-10-31T00:40")
+      == "screen  yes  90 min, until 01:10 after the clocks go back, when the screen allowance is used up"
+    expect answer("Ada screen --at 2027-10-30T23:40")
+      == "screen  yes  90 min, until 01:10 on Sun 31 Oct before the clocks go back, when the screen allowance is used up"
+  })
+}
+
 test "--week shows where each minute went" with scenarios {
   stdout = """
     Leo on Tuesday 5 January 2027, 12:00
