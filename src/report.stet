@@ -1,7 +1,7 @@
 // A standing in words that a child can check.
 import printf
 import unicode { Align }
-import zone
+import zone { Zone }
 import ./account { Account }
 import ./activity { Use }
 import ./calendar { start_of }
@@ -14,7 +14,7 @@ pub fn answers(standing: Standing, uses: [Use]) -> Text {
 }
 
 fn heading(standing: Standing) -> Text {
-  now = standing.calendar.zone.format("%A %-d %B %Y, %H:%M", start_of(standing.now))
+  now = tell_time(standing.calendar.zone, "%A %-d %B %Y, %H:%M", start_of(standing.now))
   "{printf.replace_control_chars(standing.child.name)} on {now}\n\n"
 }
 
@@ -62,7 +62,14 @@ fn remark(grounds: Grounds) -> Text {
 fn when(standing: Standing, moment: Moment) -> Text {
   local = standing.calendar.zone
   is_today = local.to_local(moment).date == local.to_local(start_of(standing.now)).date
-  local.format(if is_today { "%H:%M" } else { "%H:%M on %a %-d %b" }, moment)
+  tell_time(local, if is_today { "%H:%M" } else { "%H:%M on %a %-d %b" }, moment)
+}
+
+// If the clocks show this time twice, it says which is meant.
+fn tell_time(local: Zone, pattern: Str, moment: Moment) -> Text {
+  time = local.format(pattern, moment)
+  :ambiguous(first, _) = local.to_moment(local.to_local(moment)) else return time
+  "{time} {if moment == first { "before" } else { "after" }} the clocks go back"
 }
 
 // Shows the working: where each minute since Monday was drawn from, and what's put aside.
