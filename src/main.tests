@@ -266,6 +266,18 @@ test "a child who signs their own late night gets no answer" with scenarios {
   })
 }
 
+test "a child is never told that family calls aren't allowed" with scenarios {
+  with_example(() => {
+    write_file(
+      "rules",
+      example_rules.replace(`"name": "homework"`, `"name": "homework"}, {"name": "Family calls"`),
+    )
+    expect run_command("rules log Maya --at 2027-01-07T21:00") == refusal(
+      `in the rules: "Family calls" is built in, as any call that's with one of the family`
+    )
+  })
+}
+
 // Changes one byte of a valid input, or cuts the input short there.
 fn damage(input: [u8], position: u16, new_byte: u8?) -> List<u8> {
   var damaged = copy input
