@@ -1,4 +1,5 @@
-import ./family { Family }
+import ./example { example_family, family_with }
+import ./family { Family, Mistake }
 import ./wall_clock { Change, WallClock }
 import ./written_rules { ChildRules, Rules }
 
@@ -27,4 +28,23 @@ test "a time of ending or resuming names just one minute, however the clocks cha
 test "the heading names just one minute, however the clocks change" {
   clock = WallClock(each(Change.all), 0)
   check_wording(clock, minute => heading(standing_at(clock, minute)))
+}
+
+fn row_names(family: Family) -> List<Text> {
+  table = answers(Standing(family, "Maya", [], Moment.epoch()), family.uses())
+  table.lines()[2..].map(line => unicode.name_key(line.cut_text("  ").0))
+}
+
+// A child couldn't tell which of two rows with one name to believe.
+test "an activity can't take the name of another row, built in or not" {
+  name = each(row_names(example_family()))
+  written = each(name, name.upper_ascii(), "{name} ")
+  family = family_with(
+    `{"name": "fun"}`,
+    `{"name": "fun"}, {"name": "` + written + `"}`,
+  ) catch Mistake(_) {
+    return
+  }
+
+  expect row_names(family).count(row => row == name) == 1
 }
