@@ -71,7 +71,8 @@ field. [NOTES.md](NOTES.md) has the finer points.
 
 The log has the columns of [example/usage.csv](example/usage.csv). Times are local unless they have
 an offset, and an empty `end` means that it's still going on. A row for `calls` is a family call if
-`called` is a parent, a child or one of the `relatives`.
+`called` is a parent, a child or one of the `relatives`. That's the only way to log one, and no
+activity may be called `family calls`.
 
 ## What's proved, and what's tested
 

@@ -3,6 +3,9 @@
 // The activity that all others are inside. Its allowance is the daily total.
 pub const all_screen_time: Str = "screen"
 
+// What calls with the family are shown as. No activity may have this name.
+pub const family_calls: Str = "family calls"
+
 // A kind of activity. `enclosing` names all the kinds that it's inside, outermost first.
 pub data Activity { name: Text, enclosing: List<Text> = [] }
 

@@ -4,7 +4,7 @@ import time { Date }
 import tzdata
 import unicode { name_key }
 import ./account { Allowance }
-import ./activity { Activity, Use }
+import ./activity { Activity, Use, family_calls }
 import ./bonus { Bonus }
 import ./calendar { Calendar }
 import ./timetable { Bedtime, FreeHours, Timetable }
@@ -20,6 +20,7 @@ pub type Mistake =
   | not_a_parent(Text)
   | not_a_call(activity: Text)
   | listed_twice(Text)
+  | lists_family_calls(name: Text)
   | two_allowances(child: Text, activity: Text)
   | bedtime_misses_day_start(child: Text)
   | free_hours_backward(child: Text)
@@ -32,6 +33,7 @@ pub fn Mistake.message(self) -> Text {
     :not_a_parent(name) => "\"{name}\" isn't a parent, so can't override bedtime"
     :not_a_call(activity) => "only a call can be with someone, and \"{activity}\" isn't one"
     :listed_twice(name) => "\"{name}\" is listed twice"
+    :lists_family_calls(name) => "\"{name}\" is built in, as any call that's with one of the family"
     :two_allowances(child, activity) => "{child} has two allowances for \"{activity}\""
     :bedtime_misses_day_start(child) =>
       "{child}'s bedtime must run from one day into the next (see day_starts)"
@@ -91,6 +93,7 @@ fn nest(rules: [ActivityRule]) -> Map<Text, Activity> {
 
   for rule in rules {
     key = name_key(rule.name)
+    if key == family_calls { fail Mistake.lists_family_calls(rule.name) }
     if activities.has(key) { fail Mistake.listed_twice(rule.name) }
     outer = activities.get(name_key(rule.inside)) else fail Mistake.unknown_activity(rule.inside)
     activities[key] = outer.subkind(rule.name)

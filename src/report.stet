@@ -3,7 +3,7 @@ import printf
 import unicode { Align }
 import zone { Zone }
 import ./account { Account }
-import ./activity { Use }
+import ./activity { Use, family_calls }
 import ./calendar { start_of }
 import ./ledger { Grounds, Refusal }
 import ./standing { DayRecord, Standing, days_ahead }
@@ -19,7 +19,7 @@ fn heading(standing: Standing) -> Text {
 }
 
 fn answer(standing: Standing, use: Use) -> List<Text> {
-  :activity(activity) = use else return ["family calls", "yes", "always allowed, and never counted"]
+  :activity(activity) = use else return [family_calls, "yes", "always allowed, and never counted"]
   match standing.outlook(use) {
     :allowed(grounds, stop) => {
       ending: Text = if stop is some(end) {
