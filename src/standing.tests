@@ -303,6 +303,11 @@ test "the first and last days can be asked about when the day starts in the even
     == :allowed(:time_left, none)
 }
 
+test "the earliest moment that there is gets a refusal" {
+  earliest = Moment.epoch() - Duration.from_ms(Int.max_value())
+  expect Standing(example_family(), "Maya", [], earliest) fails :out_of_range
+}
+
 test "the largest numbers of minutes don't overflow" {
   family = Family.read(
     `
