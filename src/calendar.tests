@@ -72,3 +72,13 @@ test "around any zone's clock change, each minute is in one day, and days never 
     previous = day
   }
 }
+
+test "any minute at all is put in its day, or is refused for its year" (minute: Int) {
+  calendar = calendar_in("UTC", each("04:00", "22:00"))
+  if utc("0001-01-01 00:00") <= minute <= utc("9998-12-31 23:59") {
+    day = calendar.date_of(minute)
+    expect calendar.reaches(day, 0) <= minute < calendar.reaches(day, minutes_per_day)
+  } else {
+    expect calendar.date_of(minute) fails :out_of_range
+  }
+}
