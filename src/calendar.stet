@@ -72,7 +72,9 @@ pub fn Calendar.reaches(self, date: Date, time: DayTime) -> Minute {
 pub fn Calendar.date_of(self, minute: Minute) -> Date {
   claim if succeeds { minute < @reaches(result, minutes_per_day) }
 
-  var date = @zone.to_local(start_of(minute)).date
+  seconds = minute.checked_mul(60) else fail TimeError.out_of_range
+  start = Moment.checked_from_seconds(seconds) else fail TimeError.out_of_range
+  var date = @zone.to_local(start).date
   if not 1 <= date.year <= 9998 { fail TimeError.out_of_range }
   while minute < @reaches(date, 0) { date = days_after(date, -1) }
   while minute >= @reaches(date, minutes_per_day) { date = days_after(date, 1) }
