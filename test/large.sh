@@ -18,3 +18,14 @@ awk 'BEGIN {
 # Saturday has 10 minutes of its own left, and 10 from each weekday.
 "$PROGRAM" rules.json usage.csv Ada screen --at '2027-01-09 15:00' > out
 grep -qF 'yes  60 min, until 16:00, when the screen allowance is used up' out
+
+# Devices that log only when use starts leave every span open, so each covers the whole week.
+awk 'BEGIN {
+  print "child,device,activity,called,start,end"
+  for (n = 0; n < 1000000; n++) {
+    printf "Ada,device%d,screen,,%d-12-%02d 10:%02d,\n", n % 7, 2017 + n % 10, 1 + n % 31, n % 60
+  }
+}' > usage.csv
+
+timeout 60 "$PROGRAM" rules.json usage.csv Ada --week --at '2027-01-10 15:00' > out
+grep -qE '^Sat 9 Jan +screen +130 +1440 ' out
