@@ -46,12 +46,55 @@ pub fn merge(spans: [Span], child: Str, first: Minute, end: Minute) -> List<List
   claim result.size == end - first
   claim every at in 0..result.size { are_uses_at(result[at], spans, child, first + at) }
 
-  var minutes = List.filled(end - first, List<Use>())
-  for span in spans {
-    if span.child != child { continue }
-    for minute in max(span.start, first)..min(span.end else end, end) {
-      minutes[minute - first].push_unique(span.use)
+  var in_order =
+    spans.filter(span => span.child == child and span.start < end and (span.end else end) > first)
+  in_order.sort_by_int(span => span.start)
+  prove every span in in_order { span.child == child }
+  prove every at in 0..end - first {
+    every use: Use {
+      in_order.any(span => shows(span, child, use, first + at))
+        == spans.any(span => shows(span, child, use, first + at))
     }
+  }
+
+  // Each span takes up where its use's earlier ones left off, so no minute is walked twice for it.
+  var minutes = List.filled(end - first, List<Use>()), listed_until = Map<Use, Minute>()
+  for done, span in in_order {
+    invariant minutes.size == end - first and every at in 0..minutes.size {
+      every use: Use {
+        minutes[at].has(use)
+          == in_order[..done].any(earlier => shows(earlier, child, use, first + at))
+      }
+    }
+
+    invariant every use: Use {
+      if listed_until.get(use) is some(minute) {
+        first <= minute and any earlier in in_order[..done] {
+          earlier.use == use and minute <= (earlier.end else end)
+        }
+      }
+    }
+
+    from = max(span.start, listed_until.get(span.use) else first)
+    until = min(span.end else end, end)
+    prove every minute in max(span.start, first)..min(from, end) {
+      minutes[minute - first].has(span.use)
+    }
+
+    if until <= from { continue }
+    spec before = minutes
+    for minute in from..until {
+      invariant minutes.size == before.size and every at in 0..minutes.size {
+        every use: Use {
+          minutes[at].has(use)
+            == (before[at].has(use) or (use == span.use and from <= first + at < minute))
+        }
+      }
+
+      minutes[minute - first].push(span.use)
+    }
+
+    listed_until[span.use] = until
   }
 
   minutes

@@ -21,7 +21,7 @@ test "spans from several devices merge, in any order" {
     Maya,tablet,Games,,2027-01-07T11:01-05:00,2027-01-07T16:03Z
     Leo,tablet,video,,2027-01-07 16:00,2027-01-07 16:05
     """
-  expect merged(rows) == ["games", "games", "video+games", "video", ""]
+  expect merged(rows) == ["games", "games", "games+video", "video", ""]
 }
 
 test "a span with no end is still going on" {
