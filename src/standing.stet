@@ -82,7 +82,6 @@ pub fn Standing.new(family: Family, child_name: Str, spans: [Span], now: Moment)
   prove standing.has_counted(spans, first)
   standing.count_until(minute_of(now), spans)
 
-  prove epoch_day(standing.today.date) <= epoch_day(date)
   proof week_begins_on(standing, monday_of(date))
   standing
 }
@@ -202,6 +201,7 @@ fn Standing.turn_day(edit self) {
     }
   } by {
     if (old self).has_counted(spans, first) and @today.date.weekday() != 1 {
+      // The day that ended keeps its minutes, and the new one begins with none.
       new_day_keeps_counts(old self, self, spans, first)
     }
   }

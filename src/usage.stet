@@ -67,6 +67,7 @@ pub fn merge(spans: [Span], child: Str, first: Minute, end: Minute) -> List<List
       }
     }
 
+    // Some span that began no later than this one lasts until there.
     invariant every use: Use {
       if listed_until.get(use) is some(minute) {
         first <= minute and any earlier in in_order[..done] {
@@ -77,6 +78,8 @@ pub fn merge(spans: [Span], child: Str, first: Minute, end: Minute) -> List<List
 
     from = max(span.start, listed_until.get(span.use) else first)
     until = min(span.end else end, end)
+
+    // So the minutes that this span skips are already listed.
     prove every minute in max(span.start, first)..min(from, end) {
       minutes[minute - first].has(span.use)
     }
