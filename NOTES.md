@@ -2,6 +2,13 @@
 
 ## Open questions
 - **Is 18:00 the right place for "evening" to begin?** A day that starts then or later has the next date, so that bedtimes, school days and a parent's word fall on their calendar dates. One that starts earlier has the date that it starts on.
+- **Should going over eat a bonus?** For now it does. A child who is 15 minutes over on games and is then given 15 gets none, and 45 minutes too much video in the afternoon uses up that evening's late film. The alternative is to give a bonus a time from which it counts.
+- **Should a forecast count what's still on?** For now it doesn't. With the TV on, a child is told that homework can go on until 20:00, and is refused it at 18:00. The alternative is to assume that open spans go on.
+- **Should a span with no end ever lapse?** For now it doesn't, even if a later row repeats it with an end, so one forgotten row uses up every day after it. The alternative is to end it with its day, or at that later row.
+- **Should a bad row from another week or another child refuse the log?** For now it does, even for a question about a family call. One row at 01:30 on the night that the clocks go back is enough. The alternative is to refuse only rows that could change the answer.
+- **Is a call with the child's own name a family call?** For now it is, so Maya's calls to a friend called Maya are free all night. The alternative is to count them.
+- **Is use past an inner limit at bedtime "without permission"?** For now, under a parent's word for all screen time, games past their own limit show only as over, and spend the word's minutes. The alternative is to report them as both.
+- **Should other projects be able to add the library?** For now they have to copy src/, and must make their spans again whenever the rules change. The alternative is a package with a public interface, whose spans keep the names as they were logged.
 
 ## What must always hold
 1. A minute on two devices counts once toward my daily total, and once toward each other allowance that it falls under.
@@ -32,10 +39,10 @@
 - The rules have no history. Changing one recounts the whole week, so a bonus also pays for any minutes that went over earlier on its day.
 - An activity with no allowance of its own has only those around it. A child with no school dates has only days off.
 - Without `school_night_bedtime`, `bedtime` holds every night. Without `bedtime`, other nights have none.
-- A bedtime has to include `day_starts`, and free hours can't cross it.
+- A bedtime has to include `day_starts`, and free hours can't cross it. One that both begins and ends at `day_starts` is no bedtime at all, though such free hours last all day.
 - A bedtime that begins exactly at `day_starts` leaves a parent's word nothing to cover. If tonight's bedtime begins before this morning's has ended, the word waits until it has.
 - A bedtime or other rule at a time that the clocks skip takes effect at the jump, and at a time that they repeat, the first time. In the log or `--at`, such a time is refused unless it has an offset.
 - A printed time that the clocks repeat says whether it's before or after they go back.
-- Names match in any case. An unknown child, activity or field of the rules is refused, and one bad row refuses the whole log. The `device` column and any extra ones are ignored.
+- The names of people and activities match in any case. Weekdays, time zones and the log's columns have to be written exactly. An unknown child, activity or field of the rules is refused, and one bad row refuses the whole log. The `device` column and any extra ones are ignored.
 - Whoever can edit the rules file is trusted to speak for the parent that it names.
 - The minute that's asked about has to begin in the years 1 to 9998.

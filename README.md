@@ -45,6 +45,9 @@ The answer is `:allowed(grounds, stop)`, where the stop has a time, the minutes 
 or `:refused(reason, resumes)`. `Standing.week` gives the working. To do without JSON and CSV, call
 `Family.new` and `Span.of`. Only src/main.stet touches files or the clock.
 
+Spans and uses belong to the `Family` that made them, so make them again when the rules change. Old
+ones aren't refused, and can be miscounted if a name, the nesting or the list of family has changed.
+
 ## The rules
 
 [example/family.json](example/family.json) shows the format, and src/written_rules.stet lists every
@@ -125,4 +128,4 @@ The proofs stop at these jobs, which are only tested:
 Much of that is compared with a plain model on random families, with up to four bonuses a day and any
 start of day. The model, and the tests of a parent's word, run in UTC and through the 13 real clock
 changes in src/wall_clock.tests, which include a skipped day and a repeated one. A log of a million
-spans takes a few seconds at most.
+spans takes a few seconds at most, however they overlap.
