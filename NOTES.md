@@ -1,14 +1,10 @@
 # Notes
 
 ## Open questions
-- **Is 18:00 the right place for "evening" to begin?** A day that starts then or later has the next date, so that bedtimes, school days and a parent's word fall on their calendar dates. One that starts earlier has the date that it starts on.
-- **Should going over eat a bonus?** For now it does. A child who is 15 minutes over on games and is then given 15 gets none, and 45 minutes too much video in the afternoon uses up that evening's late film. The alternative is to give a bonus a time from which it counts.
 - **Should a forecast count what's still on?** For now it doesn't. With the TV on, a child is told that homework can go on until 20:00, and is refused it at 18:00. The alternative is to assume that open spans go on.
 - **Should a span with no end ever lapse?** For now it doesn't, even if a later row repeats it with an end, so one forgotten row uses up every day after it. The alternative is to end it with its day, or at that later row.
 - **Should a bad row from another week or another child refuse the log?** For now it does, even for a question about a family call. One row at 01:30 on the night that the clocks go back is enough. The alternative is to refuse only rows that could change the answer.
 - **Is a call with the child's own name a family call?** For now it is, so Maya's calls to a friend called Maya are free all night. The alternative is to count them.
-- **Is use past an inner limit at bedtime "without permission"?** For now, under a parent's word for all screen time, games past their own limit show only as over, and spend the word's minutes. The alternative is to report them as both.
-- **Should other projects be able to add the library?** For now they have to copy src/, and must make their spans again whenever the rules change. The alternative is a package with a public interface, whose spans keep the names as they were logged.
 
 ## What must always hold
 1. A minute on two devices counts once toward my daily total, and once toward each other allowance that it falls under.
@@ -22,8 +18,10 @@
 
 ## Other rules
 - A day ends at 04:00 unless the family says otherwise, so that midnight doesn't hand out a fresh allowance or cut a late film short.
+- Evening begins at 18:00. A day that starts then or later has the next date, and one that starts earlier has the date that it starts on.
 - A bonus for games pays for games and for the allowances around games, and no other activity can spend it. A bonus for all screen time doesn't lift the limit on games.
 - A parent's word at bedtime allows only that bonus's minutes, for that bonus's activity, from the bedtime that begins on its date until the family's day ends. It doesn't move bedtime.
+- Use past an inner limit under a parent's word shows only as over, and not as without permission. It spends the word's minutes.
 - Free hours don't beat bedtime.
 - Going over isn't punished. It's counted and shown, but never taken from another day.
 - Family is the parents, the children and the listed relatives. Any other call is ordinary screen time.
@@ -36,7 +34,8 @@
 - Bonus minutes aren't carried, and nor are Saturday's leftovers. Carried minutes end with Sunday.
 - Each allowance carries for itself, so carried minutes for games still need room in the daily total.
 - A day with nothing in the log is a day of no use, so its leftovers are carried.
-- The rules have no history. Changing one recounts the whole week, so a bonus also pays for any minutes that went over earlier on its day.
+- The rules have no history. Changing one recounts the whole week.
+- A bonus pays for minutes that went over earlier on its day, so one who is 15 minutes over and is then given 15 has none left.
 - An activity with no allowance of its own has only those around it. A child with no school dates has only days off.
 - Without `school_night_bedtime`, `bedtime` holds every night. Without `bedtime`, other nights have none.
 - A bedtime has to include `day_starts`, and free hours can't cross it. One that both begins and ends at `day_starts` is no bedtime at all, though such free hours last all day.

@@ -29,6 +29,8 @@ weekend. It exits with 0 for any answer, 2 for bad input, and 3 if the output wa
 
 ## The library
 
+To use it in another project, copy src/.
+
 ```stet
 import ./family { Family }
 import ./standing { Outlook, Standing }
