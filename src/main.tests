@@ -300,3 +300,20 @@ test "damaged input is answered or refused, without a panic" (
     expect report.answers(standing, family.uses()).contains("family calls")
   } catch _ {}
 }
+
+const header: Str = "child,device,activity,called,start,end\n"
+
+const yes_to_family: Str = """
+  Maya on Thursday 7 January 2027, 21:00
+
+  family calls  yes  always allowed, and never counted
+
+  """
+
+test "a half-written row doesn't stop Maya calling Mum" with scenarios {
+  with_example(() => {
+    write_file("log", header + "Maya,tv,vid")
+    expect run_command("rules log Maya calls --called Mum --at 2027-01-07T21:00")
+      == CommandResult { stdout: yes_to_family }
+  })
+}
