@@ -317,3 +317,33 @@ test "a half-written row doesn't stop Maya calling Mum" with scenarios {
       == CommandResult { stdout: yes_to_family }
   })
 }
+
+type Log = missing | bytes(List<u8>) | damaged(position: u16, new_byte: u8?)
+type Relative = mum | dad | grandma | leo
+
+test "a family call gets its yes whatever the log holds" (log: Log, relative: Relative)
+    with scenarios {
+  with_example(() => {
+    match log {
+      :missing => scenarios.remove_file("log")
+      :bytes(bytes) => write_file("log", bytes)
+      :damaged(position, new_byte) => write_file("log", damage(example_usage, position, new_byte))
+    }
+
+    expect run_command("rules log Maya calls --called {relative.name} --at 2027-01-07T21:00")
+      == CommandResult { stdout: yes_to_family }
+  })
+}
+
+test "a question about a family call still needs good rules and arguments" with scenarios {
+  with_example(() => {
+    expect run_command("x log Maya calls --called Mum") == refusal(`"x": no such file or folder`)
+    expect run_command("rules log Mia calls --called Mum")
+      == refusal(`"Mia" isn't one of the children`)
+    expect run_command("rules log Maya games --called Mum")
+      == refusal(`only a call can be with someone, and "games" isn't one`)
+    expect run_command("rules log Maya calls --called Mum --at 9999-12-31T12:00")
+      == refusal("the time must be in the years 1 to 9998")
+    expect run_command("rules x Maya calls --called Sam") == refusal(`"x": no such file or folder`)
+  })
+}

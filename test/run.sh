@@ -27,6 +27,15 @@ test "$code" = 2
 test ! -s out
 grep -q 'no such file or folder' err
 
+# A family call doesn't wait for the log, even if it's a pipe that nobody writes to.
+mkdir folder
+mkfifo pipe
+ln -s loop loop
+for log in missing.csv folder pipe loop; do
+  timeout 30 "$PROGRAM" rules.json "$log" Ada calls --called Mom > out
+  grep -qx 'family calls  yes  always allowed, and never counted' out
+done
+
 if [ -w /dev/full ]; then
   code=0
   "$PROGRAM" rules.json usage.csv Ada > /dev/full 2> err || code=$?
