@@ -3,7 +3,7 @@
 ## Open questions
 - **Should a forecast count what's still on?** For now it doesn't. With the TV on, a child is told that homework can go on until 20:00, and is refused it at 18:00. The alternative is to assume that open spans go on.
 - **Should a span with no end ever lapse?** For now it doesn't, even if a later row repeats it with an end, so one forgotten row uses up every day after it. The alternative is to end it with its day, or at that later row.
-- **Should a bad row from another week or another child refuse the log?** For now it does, even for a question about a family call. One row at 01:30 on the night that the clocks go back is enough. The alternative is to refuse only rows that could change the answer.
+- **Should a bad row from another week or another child refuse the log?** For now it does. One row at 01:30 on the night that the clocks go back is enough. The alternative is to refuse only rows that could change the answer.
 - **Is a call with the child's own name a family call?** For now it is, so Maya's calls to a friend called Maya are free all night. The alternative is to count them.
 
 ## What must always hold
@@ -15,6 +15,7 @@
 6. I'm never stopped without a true reason, and the time that I'm told is the time that I'm stopped.
 7. When a parent lets me stay up on one night, that gets me past bedtime on no other night.
 8. Whatever bonuses I have, only calls to family are allowed between the start of the family's day and the end of that morning's bedtime.
+9. Nothing in the log can stop me calling my family.
 
 ## Other rules
 - A day ends at 04:00 unless the family says otherwise, so that midnight doesn't hand out a fresh allowance or cut a late film short.
@@ -43,5 +44,6 @@
 - A bedtime or other rule at a time that the clocks skip takes effect at the jump, and at a time that they repeat, the first time. In the log or `--at`, such a time is refused unless it has an offset.
 - A printed time that the clocks repeat says whether it's before or after they go back.
 - The names of people and activities match in any case. Weekdays, time zones and the log's columns have to be written exactly. An unknown child, activity or field of the rules is refused, and one bad row refuses the whole log. The `device` column and any extra ones are ignored.
+- The full table isn't a question about a family call, so a bad log refuses all of it.
 - Whoever can edit the rules file is trusted to speak for the parent that it names.
 - The minute that's asked about has to begin in the years 1 to 9998.

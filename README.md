@@ -27,25 +27,26 @@ Without `--at`, it answers for now. `--week` shows the working for each day sinc
 minutes used, whether usual, bonus or carried minutes paid for them, and what's put aside for the
 weekend. It exits with 0 for any answer, 2 for bad input, and 3 if the output was lost.
 
+A question about a family call gets its yes without the log, which may be damaged or missing.
+
 ## The library
 
 To use it in another project, copy src/.
 
 ```stet
 import ./family { Family }
-import ./standing { Outlook, Standing }
-import ./usage
+import ./question { Answer, ask }
 
-fn may_maya_play(rules_json: [u8], log_csv: Str, now: Moment) -> Outlook {
+fn may_maya_play(rules_json: [u8], log_csv: Str, now: Moment) -> Answer {
   family = Family.read(rules_json)
-  spans = usage.read_csv(family, log_csv)
-  Standing(family, "Maya", spans, now).outlook(family.use("games"))
+  ask(family, "Maya", [family.use("games")], now, () => log_csv)
 }
 ```
 
-The answer is `:allowed(grounds, stop)`, where the stop has a time, the minutes left and a reason,
-or `:refused(reason, resumes)`. `Standing.week` gives the working. To do without JSON and CSV, call
-`Family.new` and `Span.of`. Only src/main.stet touches files or the clock.
+Each use's outlook is `:allowed(grounds, stop)`, where the stop has a time, the minutes left and a
+reason, or `:refused(reason, resumes)`. `ask` calls for the log only if it needs it.
+`question.read_standing` gives a `Standing`, whose `week` has the working. To do without JSON and
+CSV, call `Family.new`, `Span.of` and `Standing.new`. Only src/main.stet touches files or the clock.
 
 Spans and uses belong to the `Family` that made them, so make them again when the rules change. Old
 ones aren't refused, and can be miscounted if a name, the nesting or the list of family has changed.
@@ -90,7 +91,8 @@ Proved of the count:
   child's fell under it, outside free hours. No minute is skipped or counted twice, however many
   devices were on.
 - A call is a family call just if it's with someone on the family's list. It's always allowed, is
-  never given an end, and costs nothing.
+  never given an end, and costs nothing. `ask` says so whatever the log holds, and even if reading it
+  would fail.
 - Carried minutes can be spent only on Saturday and Sunday. Then, those spent and those left add up
   to what that week's weekdays left unused, within the limits. Each Monday starts with none.
 

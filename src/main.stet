@@ -6,9 +6,9 @@ import json
 import system
 import ./calendar { TimeError }
 import ./family { Family, Mistake }
+import ./question { ask, read_standing }
 import ./report
-import ./standing { Standing }
-import ./usage { BadRow, Span }
+import ./usage { BadRow }
 
 // Says what a child may do now, until when and why.
 data Options {
@@ -46,30 +46,21 @@ fn read_family(file: cli.File) -> Family {
   }
 }
 
-fn read_spans(family: Family, file: cli.File) -> List<Span> {
-  usage.read_csv(family, io.read_text(file.path())) catch e {
-    fail BadInput {
-      message: match e {
-        io.Error(error) => "{error}"
-        csv.ParseError(error) => "in the usage log: {error}"
-        csv.RecordError(error) => "in the usage log: {error}"
-        BadRow(row) => "in the usage log: line {row.line}: {row.reason}"
-      },
-    }
-  }
-}
-
 fn run(options: Options) -> Text {
   family = read_family(options.rules)
-  spans = read_spans(family, options.usage)
   now = if options.at is some(text) { family.calendar.read(text) } else { Clock.now() }
-  standing = Standing(family, options.child, spans, now)
-  if options.week { return report.statement(standing) }
-  if options.activity is some(name) {
-    return report.answers(standing, [family.use(name, options.called)])
+  log = options.usage.path()
+  if options.week {
+    return report.statement(read_standing(family, options.child, io.read_text(log), now))
   }
 
-  report.answers(standing, family.uses())
+  uses = if options.activity is some(name) {
+    [family.use(name, options.called)]
+  } else {
+    family.uses()
+  }
+
+  report.answers(ask(family, options.child, uses, now, () => io.read_text(log)))
 }
 
 fn main() -> u8 {
@@ -79,6 +70,10 @@ fn main() -> u8 {
       BadInput(input) => input.message
       Mistake(mistake) => mistake.message()
       TimeError(error) => "the time {error.message}"
+      io.Error(error) => "{error}"
+      csv.ParseError(error) => "in the usage log: {error}"
+      csv.RecordError(error) => "in the usage log: {error}"
+      BadRow(row) => "in the usage log: line {row.line}: {row.reason}"
     }
 
     return io.report(2, "screentime: {system.unquoted_line(message)}")

@@ -295,9 +295,9 @@ test "damaged input is answered or refused, without a panic" (
   log = if is_in_rules { copy example_usage } else { damage(example_usage, position, new_byte) }
   {
     family = Family.read(rules)
-    spans = usage.read_csv(family, log.utf8_lossy())
-    standing = Standing(family, "Maya", spans, family.calendar.read("2027-01-05 19:30"))
-    expect report.answers(standing, family.uses()).contains("family calls")
+    now = family.calendar.read("2027-01-05 19:30")
+    reply = ask(family, "Maya", family.uses(), now, () => log.utf8_lossy())
+    expect report.answers(reply).contains("family calls")
   } catch _ {}
 }
 

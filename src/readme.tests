@@ -2,18 +2,16 @@
 import time
 import ./example { example_rules, example_usage }
 import ./family { Family }
-import ./standing { Outlook, Standing }
-import ./usage
+import ./question { Answer, ask }
 
-fn may_maya_play(rules_json: [u8], log_csv: Str, now: Moment) -> Outlook {
+fn may_maya_play(rules_json: [u8], log_csv: Str, now: Moment) -> Answer {
   family = Family.read(rules_json)
-  spans = usage.read_csv(family, log_csv)
-  Standing(family, "Maya", spans, now).outlook(family.use("games"))
+  ask(family, "Maya", [family.use("games")], now, () => log_csv)
 }
 
 test "the README's example" {
   now = time.parse("2027-01-07T16:30:00Z") else panic("that's a time")
-  expect may_maya_play(example_rules, example_usage.utf8_lossy(), now)
-      is :allowed(:time_left, some(stop))
+  expect may_maya_play(example_rules, example_usage.utf8_lossy(), now).outlooks
+      is [(_, :allowed(:time_left, some(stop)))]
     and stop.minutes_left == 10
 }

@@ -6,24 +6,26 @@ import ./account { Account }
 import ./activity { Use, family_calls }
 import ./calendar { start_of }
 import ./ledger { Grounds, Refusal }
-import ./standing { DayRecord, Standing, days_ahead }
+import ./question { Answer }
+import ./standing { DayRecord, Outlook, Standing, days_ahead }
 
 // Gives a line to each use: whether it's allowed, until when and why.
-pub fn answers(standing: Standing, uses: [Use]) -> Text {
-  heading(standing) + unicode.format_table(uses.map(use => answer(standing, use)), [])
+pub fn answers(answer: Answer) -> Text {
+  rows = answer.outlooks.map(((use, outlook)) => row(answer, use, outlook))
+  heading(answer.child, answer.zone, answer.now) + unicode.format_table(rows, [])
 }
 
-fn heading(standing: Standing) -> Text {
-  now = tell_time(standing.calendar.zone, "%A %-d %B %Y, %H:%M", start_of(standing.now))
-  "{printf.replace_control_chars(standing.child.name)} on {now}\n\n"
+fn heading(child: Str, local: Zone, now: Moment) -> Text {
+  time = tell_time(local, "%A %-d %B %Y, %H:%M", now)
+  "{printf.replace_control_chars(child)} on {time}\n\n"
 }
 
-fn answer(standing: Standing, use: Use) -> List<Text> {
+fn row(answer: Answer, use: Use, outlook: Outlook) -> List<Text> {
   :activity(activity) = use else return [family_calls, "yes", "always allowed, and never counted"]
-  match standing.outlook(use) {
+  match outlook {
     :allowed(grounds, stop) => {
       ending: Text = if stop is some(end) {
-        "{end.minutes_left} min, until {when(standing, end.at)}, when {explain(end.reason)}"
+        "{end.minutes_left} min, until {when(answer, end.at)}, when {explain(end.reason)}"
       } else {
         "no end in the next {days_ahead} days"
       }
@@ -32,7 +34,7 @@ fn answer(standing: Standing, use: Use) -> List<Text> {
     }
     :refused(reason, resumes) => {
       ending: Text = if resumes is some(moment) {
-        "back at {when(standing, moment)}"
+        "back at {when(answer, moment)}"
       } else {
         "not back in the next {days_ahead} days"
       }
@@ -59,9 +61,9 @@ fn remark(grounds: Grounds) -> Text {
 }
 
 // Leaves out the date if it's today's.
-fn when(standing: Standing, moment: Moment) -> Text {
-  local = standing.calendar.zone
-  is_today = local.to_local(moment).date == local.to_local(start_of(standing.now)).date
+fn when(answer: Answer, moment: Moment) -> Text {
+  local = answer.zone
+  is_today = local.to_local(moment).date == local.to_local(answer.now).date
   tell_time(local, if is_today { "%H:%M" } else { "%H:%M on %a %-d %b" }, moment)
 }
 
@@ -93,7 +95,9 @@ pub fn statement(standing: Standing) -> Text {
   }
 
   columns = unicode.format_table(rows, List.filled(2, Align.left) + List.filled(8, Align.right))
-  heading(standing) + columns + if notes.is_empty() { "" } else { "\n{notes}" }
+  heading(standing.child.name, standing.calendar.zone, start_of(standing.now))
+    + columns
+    + if notes.is_empty() { "" } else { "\n{notes}" }
 }
 
 fn figures(account: Account) -> List<Text> {

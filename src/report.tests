@@ -1,12 +1,13 @@
 import ./example { example_family, family_with }
 import ./family { Family, Mistake }
+import ./question { ask }
 import ./wall_clock { Change, WallClock }
 import ./written_rules { ChildRules, Rules }
 
-fn standing_at(clock: WallClock, minute: Int) -> Standing {
+fn answer_at(clock: WallClock, minute: Int) -> Answer {
   family =
     Family.new(Rules { time_zone: clock.change.zone, children: [ChildRules { name: "Ada" }] })
-  Standing(family, "Ada", [], clock.moment(minute))
+  ask(family, "Ada", [], clock.moment(minute), () => "")
 }
 
 // No two of the minutes around a change are told in the same words, or put on its wrong side.
@@ -21,17 +22,17 @@ fn check_wording(clock: WallClock, words_for: fn(Int) -> Text) {
 
 test "a time of ending or resuming names just one minute, however the clocks change" {
   clock = WallClock(each(Change.all), 0)
-  standing = standing_at(clock, clock.changes_at() + each(-1500, -1, 0))
-  check_wording(clock, minute => when(standing, clock.moment(minute)))
+  answer = answer_at(clock, clock.changes_at() + each(-1500, -1, 0))
+  check_wording(clock, minute => when(answer, clock.moment(minute)))
 }
 
 test "the heading names just one minute, however the clocks change" {
   clock = WallClock(each(Change.all), 0)
-  check_wording(clock, minute => heading(standing_at(clock, minute)))
+  check_wording(clock, minute => answers(answer_at(clock, minute)))
 }
 
 fn row_names(family: Family) -> List<Text> {
-  table = answers(Standing(family, "Maya", [], Moment.epoch()), family.uses())
+  table = answers(ask(family, "Maya", family.uses(), Moment.epoch(), () => ""))
   table.lines()[2..].map(line => unicode.name_key(line.cut_text("  ").0))
 }
 

@@ -1,0 +1,49 @@
+// Puts a question to a log in CSV. The command asks through here, so it has the library's rules.
+import zone { Zone }
+import ./activity { Use }
+import ./calendar { minute_of, start_of }
+import ./family { Family }
+import ./standing { Outlook, Standing }
+import ./usage
+
+// `now` is the start of the minute that was asked about.
+pub data Answer { child: Text, zone: Zone, now: Moment, outlooks: List<(Use, Outlook)> }
+
+// Gives the outlook for each use. If they're only family calls, the log isn't even read, so that
+// nothing in it can stop one.
+pub fn ask<E>(
+  family: Family,
+  child_name: Str,
+  uses: [Use],
+  now: Moment,
+  read_log: fn() -> Text fails E,
+) -> Answer {
+  // Only an unknown child, or a time that's out of range, gets no yes to a family call.
+  claim if uses.all(use => use is :family_call) {
+    succeeds
+      == (family.child(child_name) succeeds and family.calendar.date_of(minute_of(now)) succeeds)
+  }
+
+  claim if succeeds {
+    result.outlooks.size == uses.size and every at, (use, outlook) in result.outlooks {
+      use == uses[at] and if use is :family_call { outlook == :allowed(:family_call, none) }
+    }
+  }
+
+  standing = if uses.all(use => use is :family_call) {
+    Standing(family, child_name, [], now)
+  } else {
+    read_standing(family, child_name, read_log(), now)
+  }
+
+  Answer {
+    child: standing.child.name,
+    zone: family.calendar.zone,
+    now: start_of(standing.now),
+    outlooks: uses.map(use => (use, standing.outlook(use))),
+  }
+}
+
+pub fn read_standing(family: Family, child_name: Str, log: Str, now: Moment) -> Standing {
+  Standing(family, child_name, usage.read_csv(family, log), now)
+}
