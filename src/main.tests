@@ -347,3 +347,11 @@ test "a question about a family call still needs good rules and arguments" with 
     expect run_command("rules x Maya calls --called Sam") == refusal(`"x": no such file or folder`)
   })
 }
+
+test "a row from December that was never ended takes nothing from January" with scenarios {
+  with_example(() => {
+    write_file("log", header + "Maya,tv,video,,2026-12-20 10:00,\n")
+    expect answer("Maya games --at 2027-01-07T16:30")
+      == "games  yes  60 min, until 17:30, when the games allowance is used up"
+  })
+}
