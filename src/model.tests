@@ -24,7 +24,8 @@ fn Kind.is_in(self, outer: Kind) -> Bool { @path.starts_with(outer.path) }
 
 data Limit { kind: Kind, school_day: Int, day_off: Int, per_day: Int, per_week: Int }
 data Extra { kind: Kind, minutes: Int, is_late: Bool }
-data Stretch { kind: Kind, start: Int, end: Int, is_family_call: Bool = false }
+data Stretch { kind: Kind, start: Int, end: Int }
+data Row { kind: Kind, start: Int, end: Int?, is_family_call: Bool = false }
 data Awake { from: Int, until: Int }
 
 data World {
@@ -36,14 +37,14 @@ data World {
   other_night: Awake,
   free: Stretch,              // Every day.
   extras: List<List<Extra>>,  // For each day.
-  log: List<Stretch>,
+  log: List<Row>,
 }
 
 fn random_world(edit rng: Rng) -> World {
   var limits = List<Limit>()
   var is_holiday = List<Bool>()
   var extras = List.filled(days, List<Extra>())
-  var log = List<Stretch>()
+  var log = List<Row>()
   for kind in Kind.all {
     if rng.below(4) == 0 { continue }
     limits.push(Limit {
@@ -69,8 +70,12 @@ fn random_world(edit rng: Rng) -> World {
       kind = Kind.all[rng.below(5)]
       start = today * day + if rng.below(4) == 0 { rng.below(600) } else { 600 + rng.below(800) }
       is_family_call = kind is :calls and rng.below(2) == 0
-      log.push(Stretch { kind, start, end: start + rng.below(240), is_family_call })
+      log.push(Row { kind, start, end: start + rng.below(240), is_family_call })
     }
+  }
+
+  for _ in 0..rng.below(6) {
+    log.push(Row { kind: Kind.all[rng.below(5)], start: rng.below(14 * day), end: none })
   }
 
   rng.shuffle(edit log)
@@ -94,7 +99,7 @@ fn random_world(edit rng: Rng) -> World {
   ])
 
   // Something is always on while the clocks change.
-  log.push(Stretch {
+  log.push(Row {
     kind: Kind.all[rng.below(5)],
     start: clock.changes_at() - rng.below(120),
     end: clock.changes_at() + 1 + rng.below(120),
@@ -180,9 +185,8 @@ fn World.csv(self) -> Text {
   var text = "child,activity,called,start,end\n"
   for span in @log {
     called = if span.is_family_call { "Mum" } else if span.kind is :calls { "Sam" } else { "" }
-    text.add(
-      "Ada,{span.kind.name},{called},{@clock.moment(span.start)},{@clock.moment(span.end)}\n"
-    )
+    end: Text = if span.end is some(minute) { "{@clock.moment(minute)}" } else { "" }
+    text.add("Ada,{span.kind.name},{called},{@clock.moment(span.start)},{end}\n")
   }
 
   text
@@ -191,6 +195,12 @@ fn World.csv(self) -> Text {
 fn World.day_of(self, minute: Int) -> Int { @readings[minute] / day }
 fn World.time_of(self, minute: Int) -> Int { @readings[minute] % day }
 fn World.is_school_day(self, today: Int) -> Bool { today % 7 < 5 and not @is_holiday[today] }
+
+// A row with no end lasts until the end of the day in which it began.
+fn World.is_on(self, row: Row, minute: Int) -> Bool {
+  if minute < row.start { return false }
+  if row.end is some(end) { minute < end } else { @day_of(minute) == @day_of(row.start) }
+}
 
 fn World.night_before(self, today: Int) -> Awake {
   if @is_school_day(today) { @school_night } else { @other_night }
@@ -331,7 +341,7 @@ fn World.tally_at(self, now: Int) -> Tally {
   var tally = Tally { jars: @limits.map(_ => Jar {}) }
   @refill(edit tally)
   for minute in 0..now {
-    spans = @log.filter(span => span.start <= minute < span.end and not span.is_family_call)
+    spans = @log.filter(span => @is_on(span, minute) and not span.is_family_call)
     @tick(edit tally, spans.map(span => span.kind))
   }
 
@@ -400,8 +410,8 @@ test "the library agrees with a plain model" (seed: u64) {
 fn World.doing_only(self, kinds: [Kind], start: Int, end: Int) -> World {
   past = @log
     .filter(span => span.start < start)
-    .map(span => Stretch { ..span, end: min(span.end, start) })
-  World { ..self, log: past + kinds.map(kind => Stretch { kind, start, end }) }
+    .map(span => if @is_on(span, start) { Row { ..span, end: start } } else { span })
+  World { ..self, log: past + kinds.map(kind => Row { kind, start, end }) }
 }
 
 fn World.standing(self, family: Family, minute: Int) -> Standing {

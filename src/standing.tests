@@ -319,3 +319,31 @@ test "the largest numbers of minutes don't overflow" {
   expect ask("screen", "09 12:00", [("screen", "08 12:00", 2000)], family)
     == :allowed(:time_left, none)
 }
+
+test "a row that was never ended counts for the rest of its day, and on no other" (
+  change: Change,
+  lead: MinuteOfDay,
+  start_day: DayNumber,
+  start_time: MinuteOfDay,
+) {
+  clock = WallClock(change, lead)
+  allowances = [Allowance { activity: "screen", school_day: 0, day_off: 0 }]
+  family = Family.new(Rules {
+    time_zone: change.zone,
+    day_starts: clock.time(0),
+    children: [ChildRules { name: "Maya", allowances }],
+  })
+
+  start = start_day * minutes_per_day + start_time
+  spans = read_csv(family, "child,activity,called,start,end\nMaya,screen,,{clock.moment(start)},\n")
+  days = clock.readings(23).map(reading => reading / minutes_per_day)
+  rest_of_day = days[start..].count(day => day == days[start])
+  for week in 0..3 {
+    now = days.partition_point(day => day < (week + 1) * 7) - 1
+    for record in Standing(family, "Maya", spans, clock.moment(now)).week() {
+      is_its_day = record.date == clock.date(days[start])
+      expect record.ledger.accounts[0].drawn.total()
+        == if is_its_day { min(rest_of_day, now - start) } else { 0 }
+    }
+  }
+}
