@@ -2,7 +2,6 @@
 
 ## Open questions
 - **Should a forecast count what's still on?** For now it doesn't. With the TV on, a child is told that homework can go on until 20:00, and is refused it at 18:00. The alternative is to assume that open spans go on.
-- **Should a span with no end ever lapse?** For now it doesn't, even if a later row repeats it with an end, so one forgotten row uses up every day after it. The alternative is to end it with its day, or at that later row.
 - **Should a bad row from another week or another child refuse the log?** For now it does. One row at 01:30 on the night that the clocks go back is enough. The alternative is to refuse only rows that could change the answer.
 - **Is a call with the child's own name a family call?** For now it is, so Maya's calls to a friend called Maya are free all night. The alternative is to count them.
 
@@ -16,6 +15,7 @@
 7. When a parent lets me stay up on one night, that gets me past bedtime on no other night.
 8. Whatever bonuses I have, only calls to family are allowed between the start of the family's day and the end of that morning's bedtime.
 9. Nothing in the log can stop me calling my family.
+10. A row that was never ended counts on no day but its own.
 
 ## Other rules
 - A day ends at 04:00 unless the family says otherwise, so that midnight doesn't hand out a fresh allowance or cut a late film short.

@@ -76,9 +76,12 @@ field. [NOTES.md](NOTES.md) has the finer points.
   that starts at 18:00 or later has the next date, so with 22:00, Friday begins on Thursday evening.
 
 The log has the columns of [example/usage.csv](example/usage.csv). Times are local unless they have
-an offset, and an empty `end` means that it's still going on. A row for `calls` is a family call if
-`called` is a parent, a child or one of the `relatives`. That's the only way to log one, and no
-activity may be called `family calls`.
+an offset. A row for `calls` is a family call if `called` is a parent, a child or one of the
+`relatives`. That's the only way to log one, and no activity may be called `family calls`.
+
+- **A row with no end** is still going on, but only until the end of the family's day in which it
+  began. So use that really goes on into the next day isn't counted there until its end is logged.
+  Rows with an end are counted in full.
 
 ## What's proved, and what's tested
 
@@ -86,7 +89,8 @@ The proofs cover every call that gives an answer. That a call never panics or ha
 
 Proved of the count:
 
-- A span covers just the minutes that it touches. Merging spans loses no use and makes none up.
+- A span covers just the minutes that it touches. One with no end covers the rest of the day in which
+  it began, and nothing after it. Merging spans loses no use and makes none up.
 - On each day since Monday, an allowance's count is the number of minutes in which some span of the
   child's fell under it, outside free hours. No minute is skipped or counted twice, however many
   devices were on.

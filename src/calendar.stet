@@ -72,10 +72,30 @@ pub fn Calendar.reaches(self, date: Date, time: DayTime) -> Minute {
 pub fn Calendar.date_of(self, minute: Minute) -> Date {
   claim if succeeds { minute < @reaches(result, minutes_per_day) }
 
-  seconds = minute.checked_mul(60) else fail TimeError.out_of_range
-  start = Moment.checked_from_seconds(seconds) else fail TimeError.out_of_range
-  var date = @zone.to_local(start).date
+  date = @wall_date(minute) else fail TimeError.out_of_range
   if not 1 <= date.year <= 9998 { fail TimeError.out_of_range }
+  @find_day(minute, date)
+}
+
+// Returns the first minute after the family's day that this one belongs to. It's none from the
+// calendar's first and last months outward, which are far from any week that can be asked about.
+pub fn Calendar.end_of_day(self, minute: Minute) -> Minute? {
+  claim if @date_of(minute) returns date { result == @reaches(date, minutes_per_day) }
+
+  date = try @wall_date(minute)
+  month: (Int, Int) = (date.year, date.month)
+  if not (0, 1) < month < (9999, 12) { return none }
+  @reaches(@find_day(minute, date), minutes_per_day)
+}
+
+fn Calendar.wall_date(self, minute: Minute) -> Date? {
+  @zone.to_local(try Moment.checked_from_seconds(try minute.checked_mul(60))).date
+}
+
+fn Calendar.find_day(self, minute: Minute, near: Date) -> Date {
+  claim minute < @reaches(result, minutes_per_day)
+
+  var date = near
   while minute < @reaches(date, 0) { date = days_after(date, -1) }
   while minute >= @reaches(date, minutes_per_day) { date = days_after(date, 1) }
   date

@@ -82,3 +82,12 @@ test "any minute at all is put in its day, or is refused for its year" (minute: 
     expect calendar.date_of(minute) fails :out_of_range
   }
 }
+
+test "any minute's day has an end within a day of it, unless it's far out of range" (minute: Int) {
+  calendar = calendar_in("UTC", each("04:00", "22:00"))
+  if utc("0000-02-01 00:00") <= minute <= utc("9999-11-30 23:59") {
+    expect calendar.end_of_day(minute) is some(end) and minute < end <= minute + minutes_per_day
+  } else {
+    expect calendar.end_of_day(minute) is none
+  }
+}

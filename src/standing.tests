@@ -18,8 +18,13 @@ fn ask(
   family: Family = example_family(),
 ) -> Outlook {
   spans = done.map(((name, start, minutes)) => {
-    Span.of(family.child("Maya"), family.use(name), january(start), january(start) + 1m * minutes)
-      else panic("that's a span")
+    Span.of(
+      family.calendar,
+      family.child("Maya"),
+      family.use(name),
+      january(start),
+      january(start) + 1m * minutes,
+    ) else panic("that's a span")
   })
 
   Standing(family, "Maya", spans, january(now)).outlook(family.use(activity))
@@ -346,4 +351,17 @@ test "a row that was never ended counts for the rest of its day, and on no other
         == if is_its_day { min(rest_of_day, now - start) } else { 0 }
     }
   }
+}
+
+test "a row with no end is counted as any other at the ends of the calendar" {
+  family = example_family()
+  (start, now, minutes) = each(
+    ("0000-01-01 00:00", "0001-01-01 00:30", 0),
+    ("0000-12-31 23:00", "0001-01-01 00:30", 90),
+    ("9998-12-31 23:00", "9998-12-31 23:59", 59),
+    ("9999-12-31 23:59", "9998-12-31 23:59", 0),
+  )
+  spans = read_csv(family, "child,activity,called,start,end\nLeo,video,,{start},\n")
+  standing = Standing(family, "Leo", spans, family.calendar.read(now))
+  expect standing.ledger.accounts[0].drawn.total() == minutes
 }

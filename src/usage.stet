@@ -1,41 +1,60 @@
 // Spans of use from the devices, and the one timeline that they merge into.
 import csv
 import ./activity { Use }
-import ./calendar { Minute, TimeError, micros_at, minute_from, minute_of }
+import ./calendar {
+  Calendar, Minute, TimeError, micros_at, minute_from, minute_of, minutes_per_day,
+}
 import ./family { Child, Family, Mistake }
 
-// The minutes that a use touches, on whichever device. One with no `end` is still going on.
+// The minutes that a use touches, on whichever device.
 pub type Span {
   pub readonly child: Text,
   pub readonly use: Use,
   pub readonly start: Minute,
-  pub readonly end: Minute?,
+  pub readonly end: Minute,
 }
 
-pub spec fn Span.covers(self, minute: Int) -> Bool {
-  @start <= minute and if @end is some(end) { minute < end }
-}
+pub spec fn Span.covers(self, minute: Int) -> Bool { @start <= minute < @end }
 
-// A minute counts if any part of it is used. Returns none if the span ends before it starts.
-pub fn Span.of(child: Child, take use: Use, start: Moment, end: Moment?) -> Span? {
+// A minute counts if any part of it is used. With no `end`, the use lasts until the end of the
+// family's day in which it began. Returns none if the span ends before it starts.
+pub fn Span.of(
+  calendar: Calendar,
+  child: Child,
+  take use: Use,
+  start: Moment,
+  end: Moment?,
+) -> Span? {
   claim (result is none) == (end is some(stop) and stop < start)
-  claim if result is some(span) {
-    span.child == child.name and span.use == use and every minute: Minute {
+  claim if result is some(span) { span.child == child.name and span.use == use }
+  claim if result is some(span) and end is some(stop) {
+    every minute: Minute {
       span.covers(minute)
         == (start.micros() < micros_at(minute + 1)
-          and if end is some(stop) { start < stop and micros_at(minute) < stop.micros() })
+          and start < stop
+          and micros_at(minute) < stop.micros())
+    }
+  }
+
+  // A use that was never ended counts for the rest of its own day, and on no other.
+  claim if result is some(span)
+      and end is none
+      and calendar.date_of(minute_of(start)) returns date {
+    every minute: Minute {
+      span.covers(minute)
+        == (start.micros() < micros_at(minute + 1)
+          and minute < calendar.reaches(date, minutes_per_day))
     }
   }
 
   first = minute_of(start)
-  stop = end else return Span { child: child.name, use, start: first, end: none }
-  if stop < start { return none }
-  Span {
-    child: child.name,
-    use,
-    start: first,
-    end: if stop == start { first } else { minute_from(stop) },
+  until = match end {
+    none => calendar.end_of_day(first) else first
+    some(stop) if stop < start => return none
+    some(stop) => if stop == start { first } else { minute_from(stop) }
   }
+
+  Span { child: child.name, use, start: first, end: until }
 }
 
 // Lists what the child did in each minute from `first` until `end`, with each use only once.
@@ -46,8 +65,7 @@ pub fn merge(spans: [Span], child: Str, first: Minute, end: Minute) -> List<List
   claim result.size == end - first
   claim every at in 0..result.size { are_uses_at(result[at], spans, child, first + at) }
 
-  var in_order =
-    spans.filter(span => span.child == child and span.start < end and (span.end else end) > first)
+  var in_order = spans.filter(span => span.child == child and span.start < end and span.end > first)
   in_order.sort_by_int(span => span.start)
   prove every span in in_order { span.child == child }
   prove every at in 0..end - first {
@@ -70,14 +88,13 @@ pub fn merge(spans: [Span], child: Str, first: Minute, end: Minute) -> List<List
     // Some span that began no later than this one lasts until there.
     invariant every use: Use {
       if listed_until.get(use) is some(minute) {
-        first <= minute and any earlier in in_order[..done] {
-          earlier.use == use and minute <= (earlier.end else end)
-        }
+        first <= minute
+          and any earlier in in_order[..done] { earlier.use == use and minute <= earlier.end }
       }
     }
 
     from = max(span.start, listed_until.get(span.use) else first)
-    until = min(span.end else end, end)
+    until = min(span.end, end)
 
     // So the minutes that this span skips are already listed.
     prove every minute in max(span.start, first)..min(from, end) {
@@ -151,5 +168,5 @@ pub fn read_csv(family: Family, text: Str) -> List<Span> {
 fn Row.span(self, family: Family) -> Span? {
   start = family.calendar.read(@start)
   end = @end.map(text => family.calendar.read(text))
-  Span.of(family.child(@child), family.use(@activity, @called), start, end)
+  Span.of(family.calendar, family.child(@child), family.use(@activity, @called), start, end)
 }

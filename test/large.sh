@@ -19,11 +19,11 @@ awk 'BEGIN {
 "$PROGRAM" rules.json usage.csv Ada screen --at '2027-01-09 15:00' > out
 grep -qF 'yes  60 min, until 16:00, when the screen allowance is used up' out
 
-# Devices that log only when use starts leave every span open, so each covers the whole week.
+# Devices that log only when use starts leave every span open, so each covers the rest of its day.
 awk 'BEGIN {
   print "child,device,activity,called,start,end"
   for (n = 0; n < 1000000; n++) {
-    printf "Ada,device%d,screen,,%d-12-%02d 10:%02d,\n", n % 7, 2017 + n % 10, 1 + n % 31, n % 60
+    printf "Ada,device%d,screen,,2027-01-%02d 04:%02d,\n", n % 11, 4 + n % 7, n % 60
   }
 }' > usage.csv
 
