@@ -355,3 +355,33 @@ test "a row from December that was never ended takes nothing from January" with 
       == "games  yes  60 min, until 17:30, when the games allowance is used up"
   })
 }
+
+test "a row with no end is dropped once its own device has logged the finish" with scenarios {
+  rows = """
+    Maya,tv,video,,2027-01-04 16:00,
+    Maya,TV,video,,2027-01-04 16:00,2027-01-04 16:20
+    Maya,tablet,games,,2027-01-05 20:00,
+    Maya,phone,games,,2027-01-05 20:00,2027-01-05 20:10
+    """
+  stdout = """
+    Maya on Wednesday 6 January 2027, 08:00
+
+    Day        Allowance  Limit  Used  Usual  Bonus  Carried  Over  Usual left  For weekend
+    Mon 4 Jan  screen       120    20     20      0        0     0         100           20
+    Mon 4 Jan  fun           90    20     20      0        0     0          70           20
+    Mon 4 Jan  games         45     0      0      0        0     0          45           10
+    Tue 5 Jan  screen       120   480    120      0        0   360           0           20
+    Tue 5 Jan  fun           90   480     90      0        0   390           0           20
+    Tue 5 Jan  games         45   480     45      0        0   435           0           10
+    Wed 6 Jan  screen       120     0      0      0        0     0         120           40
+    Wed 6 Jan  fun           90     0      0      0        0     0          90           40
+    Wed 6 Jan  games         45     0      0      0        0     0          45           20
+
+    Tue 5 Jan: 450 min at bedtime without permission
+
+    """
+  with_example(() => {
+    write_file("log", header + rows)
+    expect run_command("rules log Maya --week --at 2027-01-06T08:00") == CommandResult { stdout }
+  })
+}
