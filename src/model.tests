@@ -25,7 +25,7 @@ fn Kind.is_in(self, outer: Kind) -> Bool { @path.starts_with(outer.path) }
 data Limit { kind: Kind, school_day: Int, day_off: Int, per_day: Int, per_week: Int }
 data Extra { kind: Kind, minutes: Int, is_late: Bool }
 data Stretch { kind: Kind, start: Int, end: Int }
-data Row { kind: Kind, start: Int, end: Int?, is_family_call: Bool = false }
+data Row { kind: Kind, start: Int, end: Int?, is_family_call: Bool = false, device: Int = 0 }
 data Awake { from: Int, until: Int }
 
 data World {
@@ -76,6 +76,13 @@ fn random_world(edit rng: Rng) -> World {
 
   for _ in 0..rng.below(6) {
     log.push(Row { kind: Kind.all[rng.below(5)], start: rng.below(14 * day), end: none })
+  }
+
+  // Some uses were also logged as they began, though not always by the same device.
+  for row in copy log {
+    if rng.below(4) == 0 {
+      log.push(Row { ..row, end: none, device: Int(rng.below(8) == 0) })
+    }
   }
 
   rng.shuffle(edit log)
@@ -182,11 +189,11 @@ fn World.rules(self) -> Text {
 }
 
 fn World.csv(self) -> Text {
-  var text = "child,activity,called,start,end\n"
+  var text = "child,device,activity,called,start,end\n"
   for span in @log {
     called = if span.is_family_call { "Mum" } else if span.kind is :calls { "Sam" } else { "" }
     end: Text = if span.end is some(minute) { "{@clock.moment(minute)}" } else { "" }
-    text.add("Ada,{span.kind.name},{called},{@clock.moment(span.start)},{end}\n")
+    text.add("Ada,tv{span.device},{span.kind.name},{called},{@clock.moment(span.start)},{end}\n")
   }
 
   text
@@ -196,10 +203,12 @@ fn World.day_of(self, minute: Int) -> Int { @readings[minute] / day }
 fn World.time_of(self, minute: Int) -> Int { @readings[minute] % day }
 fn World.is_school_day(self, today: Int) -> Bool { today % 7 < 5 and not @is_holiday[today] }
 
-// A row with no end lasts until the end of the day in which it began.
+// A row with no end lasts until the end of the day in which it began, unless another finishes it.
 fn World.is_on(self, row: Row, minute: Int) -> Bool {
   if minute < row.start { return false }
-  if row.end is some(end) { minute < end } else { @day_of(minute) == @day_of(row.start) }
+  if row.end is some(end) { return minute < end }
+  @day_of(minute) == @day_of(row.start)
+    and not @log.any(other => other.end is not none and Row { ..other, end: none } == row)
 }
 
 fn World.night_before(self, today: Int) -> Awake {
