@@ -43,7 +43,8 @@
 - A bedtime that begins exactly at `day_starts` leaves a parent's word nothing to cover. If tonight's bedtime begins before this morning's has ended, the word waits until it has.
 - A bedtime or other rule at a time that the clocks skip takes effect at the jump, and at a time that they repeat, the first time. In the log or `--at`, such a time is refused unless it has an offset.
 - A printed time that the clocks repeat says whether it's before or after they go back.
-- The names of people and activities match in any case. Weekdays, time zones and the log's columns have to be written exactly. An unknown child, activity or field of the rules is refused, and one bad row refuses the whole log. The `device` column and any extra ones are ignored.
+- The names of people and activities match in any case. Weekdays, time zones and the log's columns have to be written exactly. An unknown child, activity or field of the rules is refused, and one bad row refuses the whole log. Extra columns are ignored.
+- A finish drops its row even if it ends after the minute that's asked about, or as soon as it starts.
 - The full table isn't a question about a family call, so a bad log refuses all of it.
 - Whoever can edit the rules file is trusted to speak for the parent that it names.
 - The minute that's asked about has to begin in the years 1 to 9998.

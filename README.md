@@ -82,6 +82,9 @@ an offset. A row for `calls` is a family call if `called` is a parent, a child o
 - **A row with no end** is still going on, but only until the end of the family's day in which it
   began. So use that really goes on into the next day isn't counted there until its end is logged.
   Rows with an end are counted in full.
+- **A finish** is a row with an end and the same child, device, activity, `called` and start as a row
+  with none, which is then dropped. It can be anywhere in the log. Names and devices match in any
+  case, and starts match if they're the same instant. A log with no `device` column has one device.
 
 ## What's proved, and what's tested
 
@@ -91,6 +94,8 @@ Proved of the count:
 
 - A span covers just the minutes that it touches. One with no end covers the rest of the day in which
   it began, and nothing after it. Merging spans loses no use and makes none up.
+- A span is dropped just if it has no end and its finish is in the log. The rest of this is about the
+  spans that are kept. Which rows match as a use and its finish is only tested.
 - On each day since Monday, an allowance's count is the number of minutes in which some span of the
   child's fell under it, outside free hours. No minute is skipped or counted twice, however many
   devices were on.

@@ -12,7 +12,7 @@ import ./calendar {
 import ./family { Child, Family }
 import ./ledger { Grounds, Ledger, Refusal, Verdict }
 import ./timetable { Day }
-import ./usage { Span, are_uses_at, merge }
+import ./usage { Span, are_uses_at, merge, without_finished }
 
 pub const days_ahead = 7
 
@@ -50,7 +50,12 @@ pub type Standing {
 
 // Counts the child's use from the start of the week until `now`. Nothing older can matter, and use
 // after `now` is left out, so the same log can answer for any moment.
-pub fn Standing.new(family: Family, child_name: Str, spans: [Span], now: Moment) -> Standing {
+pub fn Standing.new(
+  family: Family,
+  child_name: Str,
+  take log: List<Span>,
+  now: Moment,
+) -> Standing {
   claim succeeds
     == (family.child(child_name) succeeds and family.calendar.date_of(minute_of(now)) succeeds)
   claim if succeeds {
@@ -63,13 +68,14 @@ pub fn Standing.new(family: Family, child_name: Str, spans: [Span], now: Moment)
   claim if succeeds {
     monday = monday_of(family.calendar.date_of(minute_of(now)))
     result.days()[0].date == monday
-      and result.has_counted(spans, family.calendar.reaches(monday, 0))
+      and result.has_counted(without_finished(old log), family.calendar.reaches(monday, 0))
   }
 
   calendar = family.calendar
   child = family.child(child_name)
   date = calendar.date_of(minute_of(now))
   monday = child.timetable.day(calendar, monday_of(date))
+  spans = without_finished(log)
   var standing = Standing {
     calendar,
     child,

@@ -1,7 +1,7 @@
 import ./account { Allowance }
 import ./example { example_family, family_with }
 import ./timetable { DateRange, School }
-import ./usage { read_csv }
+import ./usage { Entry, read_csv }
 import ./wall_clock { Change, WallClock }
 import ./written_rules { BedtimeRule, BonusRule, ChildRules, Rules }
 
@@ -18,13 +18,9 @@ fn ask(
   family: Family = example_family(),
 ) -> Outlook {
   spans = done.map(((name, start, minutes)) => {
-    Span.of(
-      family.calendar,
-      family.child("Maya"),
-      family.use(name),
-      january(start),
-      january(start) + 1m * minutes,
-    ) else panic("that's a span")
+    end = january(start) + 1m * minutes
+    entry = Entry { child: "Maya", activity: name, start: january(start), end }
+    Span.of(family, entry) else panic("that's a span")
   })
 
   Standing(family, "Maya", spans, january(now)).outlook(family.use(activity))

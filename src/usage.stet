@@ -1,10 +1,32 @@
 // Spans of use from the devices, and the one timeline that they merge into.
 import csv
+import unicode { name_key }
 import ./activity { Use }
-import ./calendar {
-  Calendar, Minute, TimeError, micros_at, minute_from, minute_of, minutes_per_day,
+import ./calendar { Minute, TimeError, micros_at, minute_from, minute_of, minutes_per_day }
+import ./family { Family, Mistake }
+
+// What a device reports of one use. It leaves out `end` if the use is still going on.
+pub data Entry {
+  child: Text,
+  device: Text = "",
+  activity: Text,
+  called: Text? = none,
+  start: Moment,
+  end: Moment? = none,
 }
-import ./family { Child, Family, Mistake }
+
+// What all reports of one use have in common. The names are made by `name_key`.
+data Origin { child: Text, device: Text, activity: Text, called: Text?, start: Moment }
+
+fn Entry.origin(self) -> Origin {
+  Origin {
+    child: name_key(@child),
+    device: name_key(@device),
+    activity: name_key(@activity),
+    called: @called.map(name => name_key(name)),
+    start: @start,
+  }
+}
 
 // The minutes that a use touches, on whichever device.
 pub type Span {
@@ -12,49 +34,91 @@ pub type Span {
   pub readonly use: Use,
   pub readonly start: Minute,
   pub readonly end: Minute,
+  pub readonly is_open: Bool,  // It was reported with no end.
+  origin: Origin,
 }
 
 pub spec fn Span.covers(self, minute: Int) -> Bool { @start <= minute < @end }
 
 // A minute counts if any part of it is used. With no `end`, the use lasts until the end of the
 // family's day in which it began. Returns none if the span ends before it starts.
-pub fn Span.of(
-  calendar: Calendar,
-  child: Child,
-  take use: Use,
-  start: Moment,
-  end: Moment?,
-) -> Span? {
-  claim (result is none) == (end is some(stop) and stop < start)
-  claim if result is some(span) { span.child == child.name and span.use == use }
-  claim if result is some(span) and end is some(stop) {
+pub fn Span.of(family: Family, entry: Entry) -> Span? {
+  claim succeeds
+    == (family.child(entry.child) succeeds and family.use(entry.activity, entry.called) succeeds)
+  claim if succeeds {
+    (result is none) == (entry.end is some(stop) and stop < entry.start)
+  }
+
+  claim if succeeds and result is some(span) {
+    span.child == family.child(entry.child).name
+      and span.use == family.use(entry.activity, entry.called)
+      and span.is_open == (entry.end is none)
+      and span.origin == entry.origin()
+  }
+
+  claim if succeeds and result is some(span) and entry.end is some(stop) {
     every minute: Minute {
       span.covers(minute)
-        == (start.micros() < micros_at(minute + 1)
-          and start < stop
+        == (entry.start.micros() < micros_at(minute + 1)
+          and entry.start < stop
           and micros_at(minute) < stop.micros())
     }
   }
 
   // A use that was never ended counts for the rest of its own day, and on no other.
-  claim if result is some(span)
-      and end is none
-      and calendar.date_of(minute_of(start)) returns date {
+  claim if succeeds
+      and result is some(span)
+      and entry.end is none
+      and family.calendar.date_of(minute_of(entry.start)) returns date {
     every minute: Minute {
       span.covers(minute)
-        == (start.micros() < micros_at(minute + 1)
-          and minute < calendar.reaches(date, minutes_per_day))
+        == (entry.start.micros() < micros_at(minute + 1)
+          and minute < family.calendar.reaches(date, minutes_per_day))
     }
   }
 
-  first = minute_of(start)
-  until = match end {
-    none => calendar.end_of_day(first) else first
-    some(stop) if stop < start => return none
-    some(stop) => if stop == start { first } else { minute_from(stop) }
+  child = family.child(entry.child).name
+  use = family.use(entry.activity, entry.called)
+  start = minute_of(entry.start)
+  end = match entry.end {
+    none => family.calendar.end_of_day(start) else start
+    some(stop) if stop < entry.start => return none
+    some(stop) => if stop == entry.start { start } else { minute_from(stop) }
   }
 
-  Span { child: child.name, use, start: first, end: until }
+  Span { child, use, start, end, is_open: entry.end is none, origin: entry.origin() }
+}
+
+// A device reports a finish by logging the same use again, with its end.
+pub spec fn Span.is_finished_in(self, spans: [Span]) -> Bool {
+  @is_open and any other in spans { not other.is_open and other.origin == @origin }
+}
+
+// Drops each span with no end whose finish is anywhere in the list, and no other.
+pub fn without_finished(take spans: List<Span>) -> List<Span> {
+  claim result == (old spans).filter(span => not span.is_finished_in(old spans))
+
+  var unfinished = Set<Origin>()
+  for done, span in spans {
+    invariant every seen in spans[..done] {
+      if seen.is_open { unfinished.has(seen.origin) }
+    }
+
+    if span.is_open { unfinished.add(span.origin) }
+  }
+
+  for done, span in spans {
+    invariant every open in spans {
+      if open.is_open {
+        unfinished.has(open.origin) == not open.is_finished_in(spans[..done])
+      }
+    }
+
+    if not span.is_open { unfinished.swap_remove(span.origin) }
+  }
+
+  spans.retain(span => not span.is_open or unfinished.has(span.origin))
+  spans
 }
 
 // Lists what the child did in each minute from `first` until `end`, with each use only once.
@@ -132,7 +196,7 @@ pub spec fn are_uses_at(uses: [Use], spans: [Span], child: Str, minute: Minute) 
   }
 }
 
-// Other columns, such as the device, make no difference to the count.
+// The columns that a log must have. It may also have `device`, and any others are ignored.
 data Row is csv.Csv { child: Text, activity: Text, called: Text?, start: Text, end: Text? }
 
 pub data BadRow { line: Int, reason: Text }
@@ -150,7 +214,7 @@ pub fn read_csv(family: Family, text: Str) -> List<Span> {
 
   while reader.next() {
     row = reader.decode<Row>(csv.RecordOptions { trim_cells: true })
-    span = row.span(family) catch e {
+    span = row.span(family, reader.get("device") else "") catch e {
       reason: Text = match e {
         Mistake(mistake) => mistake.message()
         TimeError(error) => "a time {error.message}"
@@ -165,8 +229,8 @@ pub fn read_csv(family: Family, text: Str) -> List<Span> {
   spans
 }
 
-fn Row.span(self, family: Family) -> Span? {
+fn Row.span(self, family: Family, device: Str) -> Span? {
   start = family.calendar.read(@start)
   end = @end.map(text => family.calendar.read(text))
-  Span.of(family.calendar, family.child(@child), family.use(@activity, @called), start, end)
+  Span.of(family, Entry { child: @child, device, activity: @activity, called: @called, start, end })
 }

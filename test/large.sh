@@ -29,3 +29,15 @@ awk 'BEGIN {
 
 timeout 60 "$PROGRAM" rules.json usage.csv Ada --week --at '2027-01-10 15:00' > out
 grep -qE '^Sat 9 Jan +screen +130 +1440 ' out
+
+# Devices that log each use twice, as it begins and as it ends, with all the finishes at the end.
+awk 'BEGIN {
+  print "child,device,activity,called,start,end"
+  for (n = 0; n < 1000000; n++) {
+    date = sprintf("2027-01-%02d", 4 + n % 500000 % 7)
+    printf "Ada,device%d,screen,,%s 10:00,%s\n", n % 500000, date, n < 500000 ? "" : date " 12:00"
+  }
+}' > usage.csv
+
+timeout 60 "$PROGRAM" rules.json usage.csv Ada --week --at '2027-01-10 15:00' > out
+grep -qE '^Sat 9 Jan +screen +130 +120 ' out
