@@ -385,3 +385,33 @@ test "a row with no end is dropped once its own device has logged the finish" wi
     expect run_command("rules log Maya --week --at 2027-01-06T08:00") == CommandResult { stdout }
   })
 }
+
+test "bad rows of Leo's, or from before the week, don't refuse Maya's question" with scenarios {
+  rows = """
+    Leo,tv,minecraft,,2027-01-07 15:00,2027-01-07 15:30
+    Maya,tv,video,,2026-10-25 01:30,2026-10-25 01:40
+    Maya,tv,minecraft,,2027-01-04 03:50,2027-01-04 04:00
+    Maya,tablet,games,,2027-01-07 16:00,2027-01-07 16:20
+    """
+  with_example(() => {
+    write_file("log", header + rows)
+    expect answer("Maya games --at 2027-01-07T16:30")
+      == "games  yes  40 min, until 17:10, when the games allowance is used up"
+    expect run_command("rules log Maya --week --at 2027-01-07T16:30").exit_code == 0
+    expect run_command("rules log Leo --at 2027-01-07T16:30")
+      == refusal(`in the usage log: line 2: no activity called "minecraft" has been listed`)
+  })
+}
+
+test "a bad row that reaches one minute into the week is the one that's named" with scenarios {
+  rows = """
+    Leo,tv,minecraft,,2027-01-07 15:00,2027-01-07 15:30
+    Maya,tv,minecraft,,2027-01-04 03:50,2027-01-04 04:01
+    Mia,tv,video,,2027-01-07 15:00,2027-01-07 15:30
+    """
+  with_example(() => {
+    write_file("log", header + rows)
+    expect run_command("rules log Maya games --at 2027-01-07T16:30")
+      == refusal(`in the usage log: line 3: no activity called "minecraft" has been listed`)
+  })
+}
