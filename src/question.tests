@@ -1,4 +1,10 @@
+import csv
+import ./account { Allowance }
+import ./calendar { minutes_per_day }
 import ./example { example_family }
+import ./usage { BadRow }
+import ./wall_clock { Change, WallClock }
+import ./written_rules { ChildRules, Rules }
 
 const header: Str = "child,device,activity,called,start,end\n"
 
@@ -47,4 +53,96 @@ test "a finish can come at once" {
 test "a log with no device column has one device" {
   open = "Maya,video,,2027-01-07 16:00,"
   expect minutes_used("child,activity,called,start,end\n{open}\n{open}2027-01-07 16:10\n") == 10
+}
+
+const good_row: Str = "Maya,tv,video,,2027-01-07 16:00,2027-01-07 16:10\n"
+
+// The week begins at 04:00 on 4 January.
+test "a bad row is passed over only if it's another listed child's, or hers from before the week" {
+  child = each("Maya", " MAYA", "Leo", "leo", "Mia", "Mum", "")
+  use = each("minecraft,", "video,Dad", ",")
+  (start, end, is_before_week) = each(
+    ("2027-01-04 03:59:59", "", true),
+    ("2027-01-04 03:59", "2027-01-04T05:00+01:00", true),
+    ("2027-01-03 12:00", "2027-01-03 11:00", true),
+    ("2026-10-25 01:30", "", true),
+    ("2026-03-29 01:10", "2026-03-29 01:30", true),
+    ("2027-01-04 04:00", "", false),
+    ("2027-01-04 04:00", "2027-01-04 04:00", false),
+    ("2027-01-04 04:00", "2027-01-03 11:00", false),
+    ("2026-12-01 12:00", "2027-01-04 04:00:01", false),
+    ("2026-12-01 12:00", "2027-10-31 01:30", false),
+    ("2026-12-01 12:00", "2026-12-01", false),
+    ("2026-12-01", "2026-12-01 12:00", false),
+    ("", "", false),
+    ("2027-02-01 12:00", "2027-02-01 13:00", false),
+  )
+  log = header + good_row + "{child},tv,{use},{start},{end}\n"
+  if child is "Leo" | "leo" or (child is "Maya" | " MAYA" and is_before_week) {
+    expect minutes_used(log) == 10
+  } else {
+    expect minutes_used(log) fails BadRow { line: 3, .. }
+  }
+}
+
+test "broken CSV is refused, whoever's row it is and however old" {
+  child = each("Maya", "Leo")
+  rest = each("", ",,", `,"2026-12-01 13:00`)
+  expect minutes_used(
+    header + "{child},tv,video,,2026-12-01 12:00{rest}\n" + good_row
+  ) fails csv.ParseError { .. }
+}
+
+// A row whose times are readings of the wall clock, near the start of that clock's second week.
+data NearMonday { clock: WallClock, start: Int, end: Int? }
+
+const week = 7 * minutes_per_day
+
+// Tehran's clocks changed as a week began.
+fn each_row_near_monday() -> NearMonday {
+  near = [-61, -60, -30, -1, 0, 1, 30, 60]
+  NearMonday {
+    clock: WallClock(each(Change.unchanged, :tehran_forward, :tehran_back), each(near)),
+    start: week + each(near),
+    end: if each(false, true) { week + each(near) } else { none },
+  }
+}
+
+// The minutes that Maya has used, three hours into the week. It's none if the row is refused.
+fn NearMonday.minutes_used(self, activity: Str, start: Str, end: Str) -> Int? {
+  allowances = [Allowance { activity: "screen", school_day: 0, day_off: 0 }]
+  family = Family.new(Rules {
+    time_zone: @clock.change.zone,
+    day_starts: @clock.time(0),
+    children: [ChildRules { name: "Maya", allowances }],
+  })
+
+  log = header + "Maya,tv,{activity},,{start},{end}\n"
+  standing = read_standing(family, "Maya", log, @clock.moment(week + 180)) catch BadRow(_) {
+    return none
+  }
+
+  standing.ledger.accounts[0].drawn.total()
+}
+
+fn NearMonday.is_passed_over(self) -> Bool {
+  end = @end.map(reading => @clock.written(reading)) else ""
+  @minutes_used("minecraft", @clock.written(@start), end) is not none
+}
+
+test "a bad row is before the week just if it's so by the latest meaning of its times" {
+  row = each_row_near_monday()
+  monday = row.clock.readings(8).partition_point(reading => reading < week)
+  expect row.is_passed_over()
+    == (row.clock.meanings(row.start).all(start => start < monday)
+      and (row.end is not some(reading) or row.clock.meanings(reading).all(end => end <= monday)))
+}
+
+test "a row that's passed over would have cost no minute, however it was mended" {
+  row = each_row_near_monday()
+  if not row.is_passed_over() { return }
+  start = row.clock.moment(each(row.clock.meanings(row.start)))
+  end = row.end.map(reading => row.clock.moment(each(row.clock.meanings(reading))))
+  written = end.map(moment => "{max(start, moment)}") else ""
+  expect row.minutes_used("screen", "{start}", written) == 0
 }

@@ -63,6 +63,19 @@ pub fn WallClock.time(self, reading: Int) -> TimeOfDay {
 
 pub fn WallClock.changes_at(self) -> Int { (@change.moment() - @moment(0)).seconds() / 60 }
 
+// A reading as a log has it, with no offset.
+pub fn WallClock.written(self, reading: Int) -> Text {
+  "{time.date(@first_reading + 1m * reading)} {@time(reading)}"
+}
+
+// The minutes that a reading could mean. There are two if the clocks repeat it or skip it.
+pub fn WallClock.meanings(self, reading: Int) -> List<Int> {
+  after_change = reading - (@change.after - @change.before)
+  if max(reading, after_change) < @changes_at() { return [reading] }
+  if min(reading, after_change) >= @changes_at() { return [after_change] }
+  [reading, after_change]
+}
+
 // Lists, for each minute of about this many days, the furthest reading so far. A rule takes effect
 // when the hands first reach or pass its time, so while they repeat an hour, nothing moves on.
 pub fn WallClock.readings(self, days: Int) -> List<Int> {
