@@ -2,7 +2,6 @@
 
 ## Open questions
 - **Should a forecast count what's still on?** For now it doesn't. With the TV on, a child is told that homework can go on until 20:00, and is refused it at 18:00. The alternative is to assume that open spans go on.
-- **Should a bad row from another week or another child refuse the log?** For now it does. One row at 01:30 on the night that the clocks go back is enough. The alternative is to refuse only rows that could change the answer.
 - **Is a call with the child's own name a family call?** For now it is, so Maya's calls to a friend called Maya are free all night. The alternative is to count them.
 
 ## What must always hold
@@ -16,6 +15,7 @@
 8. Whatever bonuses I have, only calls to family are allowed between the start of the family's day and the end of that morning's bedtime.
 9. Nothing in the log can stop me calling my family.
 10. A row that was never ended counts on no day but its own.
+11. Passing over a row never gives me a minute.
 
 ## Other rules
 - A day ends at 04:00 unless the family says otherwise, so that midnight doesn't hand out a fresh allowance or cut a late film short.
@@ -41,10 +41,11 @@
 - Without `school_night_bedtime`, `bedtime` holds every night. Without `bedtime`, other nights have none.
 - A bedtime has to include `day_starts`, and free hours can't cross it. One that both begins and ends at `day_starts` is no bedtime at all, though such free hours last all day.
 - A bedtime that begins exactly at `day_starts` leaves a parent's word nothing to cover. If tonight's bedtime begins before this morning's has ended, the word waits until it has.
-- A bedtime or other rule at a time that the clocks skip takes effect at the jump, and at a time that they repeat, the first time. In the log or `--at`, such a time is refused unless it has an offset.
+- A bedtime or other rule at a time that the clocks skip takes effect at the jump, and at a time that they repeat, the first time. In the log or `--at`, such a time is refused unless it has an offset, or its row is passed over.
 - A printed time that the clocks repeat says whether it's before or after they go back.
-- The names of people and activities match in any case. Weekdays, time zones and the log's columns have to be written exactly. An unknown child, activity or field of the rules is refused, and one bad row refuses the whole log. Extra columns are ignored.
+- The names of people and activities match in any case. Weekdays, time zones and the log's columns have to be written exactly. An unknown child, activity or field of the rules is refused. Extra columns are ignored.
 - A finish drops its row even if it ends after the minute that's asked about, or as soon as it starts.
+- A row with too few or too many cells is broken CSV, so it refuses the log whoever it names.
 - The full table isn't a question about a family call, so a bad log refuses all of it.
 - Whoever can edit the rules file is trusted to speak for the parent that it names.
 - The minute that's asked about has to begin in the years 1 to 9998.

@@ -85,6 +85,11 @@ an offset. A row for `calls` is a family call if `called` is a parent, a child o
 - **A finish** is a row with an end and the same child, device, activity, `called` and start as a row
   with none, which is then dropped. It can be anywhere in the log. Names and devices match in any
   case, and starts match if they're the same instant. A log with no `device` column has one device.
+- **A bad row** is passed over, silently, if it names another of the listed children. So is one of
+  this child's whose times can be read, if it starts before the week that's asked about, and has no
+  end or ends by that week's start. For this, a time that the clocks repeat or skip has its latest
+  meaning. Any other bad row, a bad header or broken CSV refuses the question, naming the first such
+  line.
 
 ## What's proved, and what's tested
 
@@ -131,7 +136,8 @@ The proofs stop at these jobs, which are only tested:
   begins and ends, and which days have which free hours. Finding the date, and so the week, that's
   asked about is also only tested.
 - **Reading the rules and the log.** That includes making the lists of family and parents, nesting the
-  activities, and giving each child their own rules, with the outermost allowance first.
+  activities, and giving each child their own rules, with the outermost allowance first. It also
+  includes which rows are passed over, and that none of them could have cost a minute.
 - **Asking again.** A forecast counts its minutes by the same step as the log's. That a new question,
   with those minutes in the log, agrees with the forecast is only tested.
 - **Which bonus pays** when several could, that an ordinary one goes before carried minutes, and that

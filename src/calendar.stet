@@ -1,7 +1,7 @@
 // The family's days, in its own time zone. Everything else counts real minutes, so only this module
 // deals with clock changes.
 import time { Date, TimeOfDay, epoch_day }
-import zone { LocalTime, Zone }
+import zone { LocalResult, LocalTime, Zone }
 
 // A minute of real time, counted from the start of 1970 in UTC.
 pub type Minute = Int
@@ -118,12 +118,25 @@ pub fn monday_of(date: Date) -> Date {
 
 // Reads a date and a time, which are local unless they have an offset from UTC.
 pub fn Calendar.read(self, text: Str) -> Moment {
-  // ISO 8601 would take a date alone for midnight.
-  if not text.has(':') { fail TimeError.malformed }
-  parsed = zone.parse_iso8601(text) else fail TimeError.malformed
-  match parsed.moment_in(@zone) {
+  meanings = @meanings(text) else fail TimeError.malformed
+  match meanings {
     :unique(moment) => moment
     :ambiguous(_, _) => fail TimeError.repeated
     :skipped(_, _) => fail TimeError.skipped
   }
+}
+
+// Like `read`, but a time that the clocks repeat or skip has the later of its two meanings.
+pub fn Calendar.read_latest(self, text: Str) -> Moment? {
+  claim if @read(text) returns moment { result == moment }
+
+  match try @meanings(text) {
+    :unique(moment) | :ambiguous(_, moment) | :skipped(_, moment) => moment
+  }
+}
+
+fn Calendar.meanings(self, text: Str) -> LocalResult? {
+  // ISO 8601 would take a date alone for midnight.
+  if not text.has(':') { return none }
+  zone.parse_iso8601(text).map(parsed => parsed.moment_in(@zone))
 }

@@ -3,8 +3,8 @@
 import random { Rng }
 import time { Date }
 import ./family { Family }
+import ./question { read_standing }
 import ./standing { Outlook, Standing, Stop }
-import ./usage { read_csv }
 import ./wall_clock { WallClock }
 
 // The model counts minutes and days from the start of a Monday, as its WallClock does.
@@ -392,7 +392,7 @@ test "the library agrees with a plain model" (seed: u64) {
   world = random_world(edit rng)
   family = Family.read(world.rules())
   now = world.random_minute(edit rng)
-  standing = Standing(family, "Ada", read_csv(family, world.csv()), world.clock.moment(now))
+  standing = world.standing(family, now)
   tally = world.tally_at(now)
 
   names = standing.ledger.accounts.map(account => account.allowance.activity)
@@ -424,7 +424,7 @@ fn World.doing_only(self, kinds: [Kind], start: Int, end: Int) -> World {
 }
 
 fn World.standing(self, family: Family, minute: Int) -> Standing {
-  Standing(family, "Ada", read_csv(family, @csv()), @clock.moment(minute))
+  read_standing(family, "Ada", @csv(), @clock.moment(minute))
 }
 
 // The minutes that went over an allowance or broke bedtime, on each day of the week that had any.

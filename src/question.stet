@@ -45,5 +45,5 @@ pub fn ask<E>(
 }
 
 pub fn read_standing(family: Family, child_name: Str, log: Str, now: Moment) -> Standing {
-  Standing(family, child_name, usage.read_csv(family, log), now)
+  Standing(family, child_name, usage.read_csv(family, child_name, log, now), now)
 }

@@ -112,7 +112,8 @@ test "the minutes left are real minutes when the clocks go back" {
 
 test "a family call goes on all night and costs nothing" {
   family = example_family()
-  spans = read_csv(family, "child,activity,called,start,end\nMaya,calls,Mum,2027-01-04 05:00,\n")
+  log = "child,activity,called,start,end\nMaya,calls,Mum,2027-01-04 05:00,\n"
+  spans = read_csv(family, "Maya", log, january("04 23:00"))
   standing = Standing(family, "Maya", spans, january("04 23:00"))
   expect standing.outlook(:family_call) == :allowed(:family_call, none)
   expect standing.ledger == Standing(family, "Maya", [], january("04 23:00")).ledger
@@ -336,7 +337,8 @@ test "a row that was never ended counts for the rest of its day, and on no other
   })
 
   start = start_day * minutes_per_day + start_time
-  spans = read_csv(family, "child,activity,called,start,end\nMaya,screen,,{clock.moment(start)},\n")
+  log = "child,activity,called,start,end\nMaya,screen,,{clock.moment(start)},\n"
+  spans = read_csv(family, "Maya", log, clock.moment(0))
   days = clock.readings(23).map(reading => reading / minutes_per_day)
   rest_of_day = days[start..].count(day => day == days[start])
   for week in 0..3 {
@@ -357,7 +359,8 @@ test "a row with no end is counted as any other at the ends of the calendar" {
     ("9998-12-31 23:00", "9998-12-31 23:59", 59),
     ("9999-12-31 23:59", "9998-12-31 23:59", 0),
   )
-  spans = read_csv(family, "child,activity,called,start,end\nLeo,video,,{start},\n")
-  standing = Standing(family, "Leo", spans, family.calendar.read(now))
+  entry = Entry { child: "Leo", activity: "video", start: family.calendar.read(start) }
+  span = Span.of(family, entry) else panic("that's a span")
+  standing = Standing(family, "Leo", [span], family.calendar.read(now))
   expect standing.ledger.accounts[0].drawn.total() == minutes
 }

@@ -2,7 +2,9 @@
 import csv
 import unicode { name_key }
 import ./activity { Use }
-import ./calendar { Minute, TimeError, micros_at, minute_from, minute_of, minutes_per_day }
+import ./calendar {
+  Minute, TimeError, micros_at, minute_from, minute_of, minutes_per_day, monday_of, start_of,
+}
 import ./family { Family, Mistake }
 
 // What a device reports of one use. It leaves out `end` if the use is still going on.
@@ -201,8 +203,13 @@ data Row is csv.Csv { child: Text, activity: Text, called: Text?, start: Text, e
 
 pub data BadRow { line: Int, reason: Text }
 
-// Reads a log in CSV. One bad row fails it all, since skipping a row would give away its minutes.
-pub fn read_csv(family: Family, text: Str) -> List<Span> {
+// Reads from a log in CSV what a child's standing at `now` needs. Rows that can't matter to that
+// are passed over, good or bad. Any other bad row fails it all, since it may hold some of their
+// minutes.
+pub fn read_csv(family: Family, child_name: Str, text: Str, now: Moment) -> List<Span> {
+  child = family.child(child_name).name
+  monday = monday_of(family.calendar.date_of(minute_of(now)))
+  week_start = start_of(family.calendar.reaches(monday, 0))
   var reader = csv.named_reader(text, ','), spans = List<Span>()
 
   // Without this, a log of one row and no header would pass for an empty one.
@@ -214,6 +221,7 @@ pub fn read_csv(family: Family, text: Str) -> List<Span> {
 
   while reader.next() {
     row = reader.decode<Row>(csv.RecordOptions { trim_cells: true })
+    if row.cannot_matter(family, child, week_start) { continue }
     span = row.span(family, reader.get("device") else "") catch e {
       reason: Text = match e {
         Mistake(mistake) => mistake.message()
@@ -227,6 +235,17 @@ pub fn read_csv(family: Family, text: Str) -> List<Span> {
   }
 
   spans
+}
+
+// It's another listed child's, or is over by the start of the week. One with no end that began
+// before then ended with its own day.
+fn Row.cannot_matter(self, family: Family, child: Str, week_start: Moment) -> Bool {
+  owner = family.child(@child) catch _ { return false }
+  if owner.name != child { return true }
+  start = family.calendar.read_latest(@start) else return false
+  if start >= week_start { return false }
+  written_end = @end else return true
+  family.calendar.read_latest(written_end) is some(end) and end <= week_start
 }
 
 fn Row.span(self, family: Family, device: Str) -> Span? {

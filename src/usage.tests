@@ -2,7 +2,12 @@ import ./example { example_family }
 
 const header: Str = "child,device,activity,called,start,end\n"
 
-fn read(rows: Str) -> List<Span> { read_csv(example_family(), header + rows) }
+fn read_log(log: Str) -> List<Span> {
+  family = example_family()
+  read_csv(family, "Maya", log, family.calendar.read("2027-01-07 16:00"))
+}
+
+fn read(rows: Str) -> List<Span> { read_log(header + rows) }
 
 // Shows what Maya did in the five minutes from 16:00.
 fn merged(rows: Str) -> List<Text> {
@@ -53,19 +58,11 @@ test "a bad row is refused by its line" {
 
 test "a log needs every column, so that a misspelled one can't make family calls count" {
   log = "child,activity,caled,start,end\nMaya,calls,Mum,2027-01-07 16:00,\n"
-  expect read_csv(example_family(), log) fails BadRow {
-    line: 1,
-    reason: `the header has no "called" column`,
-  }
+  expect read_log(log) fails BadRow { line: 1, reason: `the header has no "called" column` }
 }
 
 test "a row isn't taken for the header" {
-  expect read_csv(
-    example_family(),
-    "Maya,tv,video,,2027-01-07 16:00,2027-01-07 17:00\n",
-  ) fails BadRow { line: 1, .. }
+  expect read_log("Maya,tv,video,,2027-01-07 16:00,2027-01-07 17:00\n") fails BadRow { line: 1, .. }
 }
 
-test "an empty log has no spans" {
-  expect read_csv(example_family(), each("", header)).is_empty()
-}
+test "an empty log has no spans" { expect read_log(each("", header)).is_empty() }
