@@ -415,3 +415,18 @@ test "a bad row that reaches one minute into the week is the one that's named" w
       == refusal(`in the usage log: line 3: no activity called "minecraft" has been listed`)
   })
 }
+
+test "a time of ending warns that the TV is still on" with scenarios {
+  stdout = """
+    Maya on Thursday 7 January 2027, 16:00
+
+    homework  yes  240 min, until 20:00, when the screen allowance is used up (free hours now)
+
+    Still on: video. Each time above assumes that nothing else is on.
+
+    """
+  with_example(() => {
+    write_file("log", header + "Maya,tv,video,,2027-01-07 16:00,\n")
+    expect run_command("rules log Maya homework --at 2027-01-07T16:00") == CommandResult { stdout }
+  })
+}
