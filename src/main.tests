@@ -430,3 +430,38 @@ test "a time of ending warns that the TV is still on" with scenarios {
     expect run_command("rules log Maya homework --at 2027-01-07T16:00") == CommandResult { stdout }
   })
 }
+
+// Each row is marked with the activity that it has on at 16:30, if that's to be named.
+const rows_around_now: List<(Text, Text?)> = [
+  ("Maya,laptop,homework,,2027-01-07 16:30:59,", "homework"),
+  ("Maya,laptop,homework,,2027-01-07 16:31,", none),
+  ("Maya,tv,Video,,2027-01-07 04:00,", "video"),
+  ("Maya,phone,video,,2027-01-07 16:25,", "video"),
+  ("Maya,tablet,games,,2027-01-07 16:20,", "games"),
+  ("Maya,tablet,games,,2027-01-07 03:59,", none),
+  ("Maya,tablet,fun,,2027-01-07 16:00,2027-01-07 17:00", none),
+  ("Maya,tv,fun,,2027-01-07 16:10,\nMaya,TV,fun,,2027-01-07 16:10,2027-01-07 17:00", none),
+  ("Maya,phone,calls,Sam,2027-01-07 16:00,", "calls"),
+  ("Maya,phone,calls,Grandma,2027-01-07 16:00,", none),
+  ("Leo,tv,screen,,2027-01-07 16:00,", none),
+]
+
+test "an answer names just what's on, once each and in the table's order" (picks: List<u8>)
+    with scenarios {
+  rows = picks.map(pick => copy rows_around_now[Int(pick) % rows_around_now.size])
+  table_order: List<Text> = ["screen", "calls", "fun", "games", "video", "homework"]
+  names = table_order.filter(name => rows.any(((_, on)) => on == name))
+  warning = "Still on: {names.join(", ")}. Each time above assumes that nothing else is on."
+  with_example(() => {
+    write_file("log", header + rows.map(((row, _)) => row).join("\n"))
+    for (question, size) in [("", 9), (" games", 3), (" calls --called Sam", 3)] {
+      lines = run_command("rules log Maya{question} --at 2027-01-07T16:30").stdout.lines()
+      expect lines[size..].join("\n") == if names.is_empty() { "" } else { "\n{warning}" }
+    }
+
+    for question in ["--week", "calls --called Mum"] {
+      result = run_command("rules log Maya {question} --at 2027-01-07T16:30")
+      expect result.exit_code == 0 and not result.stdout.contains("Still on")
+    }
+  })
+}
