@@ -1,7 +1,6 @@
 # Notes
 
 ## Open questions
-- **Should a forecast count what's still on?** For now it doesn't. With the TV on, a child is told that homework can go on until 20:00, and is refused it at 18:00. The alternative is to assume that open spans go on.
 - **Is a call with the child's own name a family call?** For now it is, so Maya's calls to a friend called Maya are free all night. The alternative is to count them.
 
 ## What must always hold
@@ -28,6 +27,7 @@
 - Family is the parents, the children and the listed relatives. Any other call is ordinary screen time.
 - A clock minute counts whole if any part of it is used. The minute that's asked about isn't counted yet, and nor is anything after it.
 - A time of ending assumes that the child does only that activity from now on, and a time of resuming that they do nothing. Both look 7 days ahead, and say so if nothing changes by then.
+- A row that has an end isn't named as still on, even if that end is after the minute that's asked about.
 - If there are several reasons to stop, bedtime is named first, and then the outermost allowance.
 - Use that wasn't allowed is still counted. If bedtime forbade it, it's also reported by `--week`, and is drawn from the allowances as in the daytime, though no hours are free.
 - Minutes are spent in this order: usual, bonus, carried, and last a bonus that's good past bedtime. Where either of two bonuses would do, an ordinary one goes first, and then the one for the narrower activity.

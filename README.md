@@ -27,6 +27,12 @@ Without `--at`, it answers for now. `--week` shows the working for each day sinc
 minutes used, whether usual, bonus or carried minutes paid for them, and what's put aside for the
 weekend. It exits with 0 for any answer, 2 for bad input, and 3 if the output was lost.
 
+Each time assumes that nothing else is on. So if the child has a row with no end that's still going
+on in that minute, the answer ends with a blank line and a warning. It names each activity once, in
+the table's order, and never a family call. `--week` and a question about a family call don't have it.
+
+    Still on: games, video. Each time above assumes that nothing else is on.
+
 A question about a family call gets its yes without the log, which may be damaged or missing.
 
 ## The library
@@ -44,9 +50,10 @@ fn may_maya_play(rules_json: [u8], log_csv: Str, now: Moment) -> Answer {
 ```
 
 Each use's outlook is `:allowed(grounds, stop)`, where the stop has a time, the minutes left and a
-reason, or `:refused(reason, resumes)`. `ask` calls for the log only if it needs it.
-`question.read_standing` gives a `Standing`, whose `week` has the working. To do without JSON and
-CSV, call `Family.new`, `Span.of` and `Standing.new`. Only src/main.stet touches files or the clock.
+reason, or `:refused(reason, resumes)`. The answer's `still_on` lists the activities to warn of.
+`ask` calls for the log only if it needs it. `question.read_standing` gives a `Standing`, whose
+`week` has the working. To do without JSON and CSV, call `Family.new`, `Span.of` and `Standing.new`.
+Only src/main.stet touches files or the clock.
 
 Spans and uses belong to the `Family` that made them, so make them again when the rules change. Old
 ones aren't refused, and can be miscounted if a name, the nesting or the list of family has changed.
@@ -129,6 +136,8 @@ Proved of the answer:
   and has that minute's reason. Going on until then adds no minute over any allowance.
 - The time of resuming is the first minute that would be allowed if the child did nothing.
 - Either time is left out only if the answer doesn't change within 7 days.
+- An activity is found to be still on just if a span of the child's for it has no end and covers the
+  minute. That the answer then names each once, and in order, is only tested.
 
 The proofs stop at these jobs, which are only tested:
 

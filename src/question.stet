@@ -1,13 +1,18 @@
 // Puts a question to a log in CSV. The command asks through here, so it has the library's rules.
 import zone { Zone }
-import ./activity { Use }
+import ./activity { Activity, Use }
 import ./calendar { minute_of, start_of }
 import ./family { Family }
 import ./standing { Outlook, Standing }
 import ./usage
 
-// `now` is the start of the minute that was asked about.
-pub data Answer { child: Text, zone: Zone, now: Moment, outlooks: List<(Use, Outlook)> }
+pub data Answer {
+  child: Text,
+  zone: Zone,
+  now: Moment,  // The start of the minute that was asked about.
+  outlooks: List<(Use, Outlook)>,
+  still_on: List<Activity>,  // Each outlook assumes that nothing else is on.
+}
 
 // Gives the outlook for each use. If they're only family calls, the log isn't even read, so that
 // nothing in it can stop one.
@@ -41,6 +46,7 @@ pub fn ask<E>(
     zone: family.calendar.zone,
     now: start_of(standing.now),
     outlooks: uses.map(use => (use, standing.outlook(use))),
+    still_on: standing.still_on,
   }
 }
 

@@ -3,7 +3,7 @@ import printf
 import unicode { Align }
 import zone { Zone }
 import ./account { Account }
-import ./activity { Use, family_calls }
+import ./activity { Activity, Use, family_calls }
 import ./calendar { start_of }
 import ./ledger { Grounds, Refusal }
 import ./question { Answer }
@@ -12,7 +12,15 @@ import ./standing { DayRecord, Outlook, Standing, days_ahead }
 // Gives a line to each use: whether it's allowed, until when and why.
 pub fn answers(answer: Answer) -> Text {
   rows = answer.outlooks.map(((use, outlook)) => row(answer, use, outlook))
-  heading(answer.child, answer.zone, answer.now) + unicode.format_table(rows, [])
+  heading(answer.child, answer.zone, answer.now)
+    + unicode.format_table(rows, [])
+    + warning(answer.still_on)
+}
+
+fn warning(still_on: [Activity]) -> Text {
+  if still_on.is_empty() { return "" }
+  names = still_on.map(activity => printf.replace_control_chars(activity.name)).join(", ")
+  "\nStill on: {names}. Each time above assumes that nothing else is on.\n"
 }
 
 fn heading(child: Str, local: Zone, now: Moment) -> Text {

@@ -4,7 +4,7 @@
 part standing_counts, standing_forecast, standing_week
 
 import time { Date, epoch_day }
-import ./activity { Use }
+import ./activity { Activity, Use }
 import ./calendar {
   Calendar, Minute, days_after, micros_at, minute_of, minutes_per_day, monday_of, start_of,
   week_number,
@@ -12,7 +12,7 @@ import ./calendar {
 import ./family { Child, Family }
 import ./ledger { Grounds, Ledger, Refusal, Verdict }
 import ./timetable { Day }
-import ./usage { Span, are_uses_at, merge, without_finished }
+import ./usage { Span, are_uses_at, merge, still_on, without_finished }
 
 pub const days_ahead = 7
 
@@ -30,7 +30,8 @@ pub type Standing {
   pub readonly now: Minute,  // The first minute that hasn't been counted.
   pub readonly today: Day,
   pub readonly ledger: Ledger,
-  past_days: List<DayRecord> = [],  // Since Monday.
+  pub readonly still_on: List<Activity>,  // Outlooks assume that these are turned off.
+  past_days: List<DayRecord> = [],        // Since Monday.
 }
   // Today has its own date's rules, and the week so far has every day since Monday.
   claim @child.timetable.day(@calendar, @today.date) returns _
@@ -71,6 +72,10 @@ pub fn Standing.new(
       and result.has_counted(without_finished(old log), family.calendar.reaches(monday, 0))
   }
 
+  claim if succeeds {
+    result.still_on == still_on(family, without_finished(old log), result.child.name, result.now)
+  }
+
   calendar = family.calendar
   child = family.child(child_name)
   date = calendar.date_of(minute_of(now))
@@ -82,6 +87,7 @@ pub fn Standing.new(
     now: calendar.reaches(monday.date, 0),
     today: monday,
     ledger: open_ledger(child, monday),
+    still_on: still_on(family, spans, child.name, minute_of(now)),
   }
 
   spec first = standing.now

@@ -1,7 +1,7 @@
 // Spans of use from the devices, and the one timeline that they merge into.
 import csv
 import unicode { name_key }
-import ./activity { Use }
+import ./activity { Activity, Use }
 import ./calendar {
   Minute, TimeError, micros_at, minute_from, minute_of, minutes_per_day, monday_of, start_of,
 }
@@ -121,6 +121,27 @@ pub fn without_finished(take spans: List<Span>) -> List<Span> {
 
   spans.retain(span => not span.is_open or unfinished.has(span.origin))
   spans
+}
+
+// Lists the activities of the child's open spans in this minute, in the order of `Family.uses`.
+pub fn still_on(family: Family, spans: [Span], child: Str, minute: Minute) -> List<Activity> {
+  claim every activity: Activity {
+    result.has(activity)
+      == (family.uses().has(:activity(activity))
+        and spans.any(span => span.is_open and shows(span, child, :activity(activity), minute)))
+  }
+
+  var on = Set<Use>()
+  for done, span in spans {
+    invariant every use: Use {
+      on.has(use) == spans[..done].any(seen => seen.is_open and shows(seen, child, use, minute))
+    }
+
+    if span.is_open and span.child == child and span.start <= minute < span.end { on.add(span.use) }
+  }
+
+  family.uses()
+    .filter_map(use => if use is :activity(activity) and on.has(use) { activity } else { none })
 }
 
 // Lists what the child did in each minute from `first` until `end`, with each use only once.
