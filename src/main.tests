@@ -465,3 +465,37 @@ test "an answer names just what's on, once each and in the table's order" (picks
     }
   })
 }
+
+test "Maya can't call a friend called Maya at bedtime" with scenarios {
+  with_example(() => {
+    write_file("log", header)
+    expect answer("Maya calls --called maya --at 2027-01-07T23:00")
+      == "calls  no  it's bedtime on a school night; back at 07:00 on Fri 8 Jan"
+    expect answer("Leo calls --called maya --at 2027-01-07T23:00")
+      == "family calls  yes  always allowed, and never counted"
+  })
+}
+
+test "Maya's logged call with Maya is counted, and her call with Leo isn't" with scenarios {
+  rows = """
+    Maya,phone,calls,Maya,2027-01-07 07:30,2027-01-07 08:00
+    Maya,phone,calls,Leo,2027-01-07 08:00,2027-01-07 08:15
+    Maya,tv,video,,2027-01-07 16:10,
+    Maya,tablet,games,,2027-01-07 16:20,
+    Maya,laptop,video,,2027-01-07 16:25,
+    Maya,phone,calls,Grandma,2027-01-07 16:00,
+    Maya,laptop,homework,,2027-01-07 16:31,
+    """
+  stdout = """
+    Maya on Thursday 7 January 2027, 16:30
+
+    screen  yes  70 min, until 17:40, when the screen allowance is used up
+
+    Still on: games, video. Each time above assumes that nothing else is on.
+
+    """
+  with_example(() => {
+    write_file("log", header + rows)
+    expect run_command("rules log Maya screen --at 2027-01-07T16:30") == CommandResult { stdout }
+  })
+}
