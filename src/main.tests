@@ -499,3 +499,22 @@ test "Maya's logged call with Maya is counted, and her call with Leo isn't" with
     expect run_command("rules log Maya screen --at 2027-01-07T16:30") == CommandResult { stdout }
   })
 }
+
+test "a call is with family just if it's with someone else on the list" with scenarios {
+  child = each("Maya", "LEO")
+  called = each("Maya", "mAYA", "Leo", "leo", "Mum", "Grandma", "Sam")
+  is_family = called != "Sam" and not called.equals_no_case_ascii(child)
+  with_example(() => {
+    write_file("log", header + "{child},phone,calls, {called} ,2027-01-07 23:00,\n")
+    week = run_command("rules log {child} --week --at 2027-01-07T23:10").stdout
+    expect week.contains("10 min at bedtime without permission") == not is_family
+
+    reply = run_command("rules log {child} calls --called {called} --at 2027-01-07T23:10").stdout
+    expect reply.lines()[2].starts_with(if is_family { "family calls  yes" } else { "calls  no" })
+    expect reply.contains("Still on: calls.") == not is_family
+
+    write_file("log", header + "Maya,tv,vid")
+    expect run_command("rules log {child} calls --called {called}").exit_code
+      == if is_family { 0 } else { 2 }
+  })
+}

@@ -191,7 +191,8 @@ fn World.rules(self) -> Text {
 fn World.csv(self) -> Text {
   var text = "child,device,activity,called,start,end\n"
   for span in @log {
-    called = if span.is_family_call { "Mum" } else if span.kind is :calls { "Sam" } else { "" }
+    friend = if span.start % 2 == 0 { "Sam" } else { "Ada" }  // One has the child's own name.
+    called = if span.is_family_call { "Mum" } else if span.kind is :calls { friend } else { "" }
     end: Text = if span.end is some(minute) { "{@clock.moment(minute)}" } else { "" }
     text.add("Ada,tv{span.device},{span.kind.name},{called},{@clock.moment(span.start)},{end}\n")
   }
