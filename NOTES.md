@@ -1,7 +1,7 @@
 # Notes
 
 ## Open questions
-- **Is a call with the child's own name a family call?** For now it is, so Maya's calls to a friend called Maya are free all night. The alternative is to count them.
+None.
 
 ## What must always hold
 1. A minute on two devices counts once toward my daily total, and once toward each other allowance that it falls under.
@@ -24,7 +24,7 @@
 - Use past an inner limit under a parent's word shows only as over, and not as without permission. It spends the word's minutes.
 - Free hours don't beat bedtime.
 - Going over isn't punished. It's counted and shown, but never taken from another day.
-- Family is the parents, the children and the listed relatives. Any other call is ordinary screen time.
+- A child's family is the parents, the other children and the listed relatives. Any other call is ordinary screen time.
 - A clock minute counts whole if any part of it is used. The minute that's asked about isn't counted yet, and nor is anything after it.
 - A time of ending assumes that the child does only that activity from now on, and a time of resuming that they do nothing. Both look 7 days ahead, and say so if nothing changes by then.
 - A row that has an end isn't named as still on, even if that end is after the minute that's asked about.

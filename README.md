@@ -45,7 +45,8 @@ import ./question { Answer, ask }
 
 fn may_maya_play(rules_json: [u8], log_csv: Str, now: Moment) -> Answer {
   family = Family.read(rules_json)
-  ask(family, "Maya", [family.use("games")], now, () => log_csv)
+  games = family.use(family.child("Maya"), "games")
+  ask(family, "Maya", [games], now, () => log_csv)
 }
 ```
 
@@ -57,6 +58,7 @@ Only src/main.stet touches files or the clock.
 
 Spans and uses belong to the `Family` that made them, so make them again when the rules change. Old
 ones aren't refused, and can be miscounted if a name, the nesting or the list of family has changed.
+A use also belongs to its child, since Leo's call with Maya is a family call and Maya's isn't.
 
 ## The rules
 
@@ -83,8 +85,9 @@ field. [NOTES.md](NOTES.md) has the finer points.
   that starts at 18:00 or later has the next date, so with 22:00, Friday begins on Thursday evening.
 
 The log has the columns of [example/usage.csv](example/usage.csv). Times are local unless they have
-an offset. A row for `calls` is a family call if `called` is a parent, a child or one of the
-`relatives`. That's the only way to log one, and no activity may be called `family calls`.
+an offset. A row for `calls` is a family call if `called` is a parent, another child or one of the
+`relatives`. That's the only way to log one, and no activity may be called `family calls`. A call
+with the child's own name is an ordinary call, in the log and in a question.
 
 - **A row with no end** is still going on, but only until the end of the family's day in which it
   began. So use that really goes on into the next day isn't counted there until its end is logged.
@@ -111,9 +114,9 @@ Proved of the count:
 - On each day since Monday, an allowance's count is the number of minutes in which some span of the
   child's fell under it, outside free hours. No minute is skipped or counted twice, however many
   devices were on.
-- A call is a family call just if it's with someone on the family's list. It's always allowed, is
-  never given an end, and costs nothing. `ask` says so whatever the log holds, and even if reading it
-  would fail.
+- A call is a family call just if it's with someone on the family's list, other than the child who
+  makes it. It's always allowed, is never given an end, and costs nothing. `ask` says so whatever the
+  log holds, and even if reading it would fail.
 - Carried minutes can be spent only on Saturday and Sunday. Then, those spent and those left add up
   to what that week's weekdays left unused, within the limits. Each Monday starts with none.
 

@@ -110,14 +110,15 @@ pub fn Family.activity(self, name: Str) -> read Activity {
   @activities.get(name_key(name)) else fail Mistake.unknown_activity(name)
 }
 
-// Says what an activity counts as. For a call, `called` is who it's with, if that's known.
-pub fn Family.use(self, activity_name: Str, called: Str? = none) -> Use {
-  // A call with one of the family is always a family call, and nothing else is.
+// Says what a child's activity counts as. For a call, `called` is who it's with, if that's known.
+pub fn Family.use(self, child: Child, activity_name: Str, called: Str? = none) -> Use {
+  // A call with another of the family is always a family call, and nothing else is.
   claim if @activity(activity_name) returns activity and @activity(calls) returns any_call {
     if called is some(person) {
+      is_family = @members.has(name_key(person)) and name_key(person) != name_key(child.name)
       succeeds == activity.falls_under(any_call.name)
         and if succeeds {
-          result == if @members.has(name_key(person)) { :family_call } else { :activity(activity) }
+          result == if is_family { :family_call } else { :activity(activity) }
         }
     } else {
       succeeds and result == :activity(activity)
@@ -127,7 +128,10 @@ pub fn Family.use(self, activity_name: Str, called: Str? = none) -> Use {
   activity = @activity(activity_name)
   person = called else return :activity(activity)
   if not activity.falls_under(@activity(calls).name) { fail Mistake.not_a_call(activity.name) }
-  if @members.has(name_key(person)) { :family_call } else { :activity(activity) }
+
+  // Nobody calls themselves, so the child's own name is a friend's.
+  key = name_key(person)
+  if @members.has(key) and key != name_key(child.name) { :family_call } else { :activity(activity) }
 }
 
 // Lists all that a child might ask to do.

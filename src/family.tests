@@ -16,10 +16,12 @@ test "allowances are put outermost first, under their activities' own names" {
 
 test "only a call with a member of the family is a family call" {
   family = example_family()
-  expect family.use("calls", each("Mum", "grandma", "Leo")) == :family_call
-  expect family.use("calls", each("Sam", "Grandma and Sam")) == :activity(family.activity("calls"))
-  expect family.use("calls") == :activity(family.activity("calls"))
-  expect family.use("games", "Dad") fails :not_a_call("games")
+  maya = family.child("Maya")
+  expect family.use(maya, "calls", each("Mum", "grandma", "Leo")) == :family_call
+  expect family.use(maya, "calls", each("Sam", "Grandma and Sam", " maya"))
+    == :activity(family.activity("calls"))
+  expect family.use(maya, "calls") == :activity(family.activity("calls"))
+  expect family.use(maya, "games", "Dad") fails :not_a_call("games")
 }
 
 test "calls can be nested like any other activity" {
@@ -28,7 +30,7 @@ test "calls can be nested like any other activity" {
     `{"name": "homework"}, {"name": "Calls", "inside": "fun"}, {"name": "video calls", "inside": "calls"}`,
   )
   expect family.activity("video calls").enclosing == ["screen", "fun", "Calls"]
-  expect family.use("video calls", "Dad") == :family_call
+  expect family.use(family.child("Maya"), "video calls", "Dad") == :family_call
 }
 
 test "one bedtime holds for every night" {

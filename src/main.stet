@@ -55,7 +55,7 @@ fn run(options: Options) -> Text {
   }
 
   uses = if options.activity is some(name) {
-    [family.use(name, options.called)]
+    [family.use(family.child(options.child), name, options.called)]
   } else {
     family.uses()
   }

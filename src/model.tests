@@ -412,7 +412,8 @@ test "the library agrees with a plain model" (seed: u64) {
   })
 
   for kind in Kind.all {
-    expect summary(standing.outlook(family.use(kind.name))) == world.forecast(tally, kind)
+    expect summary(standing.outlook(family.use(standing.child, kind.name)))
+      == world.forecast(tally, kind)
   }
 }
 
@@ -446,7 +447,7 @@ fn check_forecasts(world: World, now: Int) {
   family = Family.read(world.rules())
   standing = world.standing(family, now)
   for kind in Kind.all {
-    use = family.use(kind.name)
+    use = family.use(standing.child, kind.name)
     match standing.outlook(use) {
       :allowed(_, stop) => {
         end = now + (stop?.minutes_left else (7 * day))
@@ -493,6 +494,7 @@ test "a child who's told of no end can log the whole week" {
   }
 
   family = Family.read(world.rules())
-  expect world.standing(family, day).outlook(family.use("games")) is :allowed(_, none)
+  standing = world.standing(family, day)
+  expect standing.outlook(family.use(standing.child, "games")) is :allowed(_, none)
   check_forecasts(world, day)
 }

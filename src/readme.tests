@@ -6,7 +6,8 @@ import ./question { Answer, ask }
 
 fn may_maya_play(rules_json: [u8], log_csv: Str, now: Moment) -> Answer {
   family = Family.read(rules_json)
-  ask(family, "Maya", [family.use("games")], now, () => log_csv)
+  games = family.use(family.child("Maya"), "games")
+  ask(family, "Maya", [games], now, () => log_csv)
 }
 
 test "the README's example" {

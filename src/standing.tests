@@ -23,7 +23,7 @@ fn ask(
     Span.of(family, entry) else panic("that's a span")
   })
 
-  Standing(family, "Maya", spans, january(now)).outlook(family.use(activity))
+  Standing(family, "Maya", spans, january(now)).outlook(family.use(family.child("Maya"), activity))
 }
 
 fn until(end: Str, minutes_left: Int, reason: Refusal, grounds: Grounds = :time_left) -> Outlook {
@@ -106,7 +106,7 @@ test "an answer may not change within a week" {
 test "the minutes left are real minutes when the clocks go back" {
   family = family_with(`"21:30"`, `"02:30"`)
   standing = Standing(family, "Maya", [], family.calendar.read("2027-10-31 00:00"))
-  expect standing.outlook(family.use("calls"))
+  expect standing.outlook(family.use(family.child("Maya"), "calls"))
     is :allowed(_, some(Stop { minutes_left: 210, reason: :bedtime(:other_night), .. }))
 }
 
@@ -159,7 +159,7 @@ fn check_words(clock: WallClock, school_night: Sleep, other_night: Sleep, gifts:
   })
 
   // Maya has no allowances and spends nothing, so only bedtime can stop her.
-  screen = family.use("screen")
+  screen = family.use(family.child("Maya"), "screen")
   var standing = Standing(family, "Maya", [], clock.moment(0))
   for reading in clock.readings(13) {
     today = reading / minutes_per_day
@@ -249,7 +249,7 @@ test "rules fall on their calendar dates, wherever in the night the day starts" 
     children: [maya],
   })
 
-  screen = family.use("screen")
+  screen = family.use(family.child("Maya"), "screen")
   var standing = Standing(family, "Maya", [], monday)
   for today in 0..13 {
     is_school_day = today % 7 < 5
@@ -284,13 +284,15 @@ test "the first and last days that can be asked about have a week behind and ahe
   now = family.calendar.read(each("0001-01-01 00:01", "9998-12-31 23:59"))
   standing = Standing(family, "Maya", [], now)
   expect standing.outlook(:family_call) == :allowed(:family_call, none)
-  expect standing.outlook(family.use("games")) is :refused(:bedtime(:other_night), some(_))
+  expect standing.outlook(family.use(family.child("Maya"), "games"))
+    is :refused(:bedtime(:other_night), some(_))
 }
 
 // Kiritimati's offset was then -10:29:20, so its midnight fell 20 seconds into a minute.
 test "the first midnight can be asked about only if its minute begins in the year 1" {
   utc = family_with("Europe/London", "UTC")
-  expect Standing(utc, "Maya", [], utc.calendar.read("0001-01-01 00:00")).outlook(utc.use("games"))
+  expect Standing(utc, "Maya", [], utc.calendar.read("0001-01-01 00:00"))
+      .outlook(utc.use(utc.child("Maya"), "games"))
     is :refused(:bedtime(:other_night), some(_))
 
   island = family_with("Europe/London", "Pacific/Kiritimati")
@@ -301,7 +303,7 @@ test "the first and last days can be asked about when the day starts in the even
   family =
     Family.read(`{"time_zone": "UTC", "day_starts": "18:00", "children": [{"name": "Maya"}]}`)
   now = family.calendar.read(each("0001-01-01 00:00", "9998-12-31 23:59"))
-  expect Standing(family, "Maya", [], now).outlook(family.use("screen"))
+  expect Standing(family, "Maya", [], now).outlook(family.use(family.child("Maya"), "screen"))
     == :allowed(:time_left, none)
 }
 

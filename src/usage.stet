@@ -46,14 +46,15 @@ pub spec fn Span.covers(self, minute: Int) -> Bool { @start <= minute < @end }
 // family's day in which it began. Returns none if the span ends before it starts.
 pub fn Span.of(family: Family, entry: Entry) -> Span? {
   claim succeeds
-    == (family.child(entry.child) succeeds and family.use(entry.activity, entry.called) succeeds)
+    == (family.child(entry.child) returns child
+      and family.use(child, entry.activity, entry.called) succeeds)
   claim if succeeds {
     (result is none) == (entry.end is some(stop) and stop < entry.start)
   }
 
   claim if succeeds and result is some(span) {
     span.child == family.child(entry.child).name
-      and span.use == family.use(entry.activity, entry.called)
+      and span.use == family.use(family.child(entry.child), entry.activity, entry.called)
       and span.is_open == (entry.end is none)
       and span.origin == entry.origin()
   }
@@ -79,8 +80,8 @@ pub fn Span.of(family: Family, entry: Entry) -> Span? {
     }
   }
 
-  child = family.child(entry.child).name
-  use = family.use(entry.activity, entry.called)
+  child = family.child(entry.child)
+  use = family.use(child, entry.activity, entry.called)
   start = minute_of(entry.start)
   end = match entry.end {
     none => family.calendar.end_of_day(start) else start
@@ -88,7 +89,7 @@ pub fn Span.of(family: Family, entry: Entry) -> Span? {
     some(stop) => if stop == entry.start { start } else { minute_from(stop) }
   }
 
-  Span { child, use, start, end, is_open: entry.end is none, origin: entry.origin() }
+  Span { child: child.name, use, start, end, is_open: entry.end is none, origin: entry.origin() }
 }
 
 // A device reports a finish by logging the same use again, with its end.
