@@ -15,6 +15,9 @@ None.
 9. Nothing in the log can stop me calling my family.
 10. A row that was never ended counts on no day but its own.
 11. Passing over a row never gives me a minute.
+12. While a pause or off hours cover something, no minutes of any kind let me do it.
+13. Neither a pause nor off hours ever stops a call to my family, or makes it count.
+14. An allowance that's paused in the daytime saves me nothing from that day.
 
 ## Other rules
 - A day ends at 04:00 unless the family says otherwise, so that midnight doesn't hand out a fresh allowance or cut a late film short.
@@ -28,20 +31,25 @@ None.
 - A clock minute counts whole if any part of it is used. The minute that's asked about isn't counted yet, and nor is anything after it.
 - A time of ending assumes that the child does only that activity from now on, and a time of resuming that they do nothing. Both look 7 days ahead, and say so if nothing changes by then.
 - A row that has an end isn't named as still on, even if that end is after the minute that's asked about.
-- If there are several reasons to stop, bedtime is named first, and then the outermost allowance.
+- If there are several reasons to stop, a pause is named first, then bedtime, then off hours, and then the outermost allowance. Of several pauses, or several off hours, it's the first listed.
 - Use that wasn't allowed is still counted. If bedtime forbade it, it's also reported by `--week`, and is drawn from the allowances as in the daytime, though no hours are free.
+- Use that a pause or off hours cover is never free, and is paid for like any other, by bonuses too. So past bedtime it spends a parent's word, and then isn't without permission.
+- `--week` counts a minute once as during a pause, and once as in off hours, if something that they cover was on. One minute can be in both notes, and in bedtime's.
 - Minutes are spent in this order: usual, bonus, carried, and last a bonus that's good past bedtime. Where either of two bonuses would do, an ordinary one goes first, and then the one for the narrower activity.
 - A minute that a bonus pays for is paid in the allowances around it, even if another device is on too. That other activity still draws on its own allowances, and the bonus doesn't make it allowed.
 - Bonus minutes aren't carried, and nor are Saturday's leftovers. Carried minutes end with Sunday.
 - Each allowance carries for itself, so carried minutes for games still need room in the daily total.
+- An allowance puts nothing aside on a weekday if a pause covers its own activity in any minute outside bedtime. So a pause of `fun` stops `games` carrying too, unless that's an exception, but not `screen`. Time under a parent's word is still bedtime.
 - A day with nothing in the log is a day of no use, so its leftovers are carried.
 - The rules have no history. Changing one recounts the whole week.
 - A bonus pays for minutes that went over earlier on its day, so one who is 15 minutes over and is then given 15 has none left.
 - An activity with no allowance of its own has only those around it. A child with no school dates has only days off.
 - Without `school_night_bedtime`, `bedtime` holds every night. Without `bedtime`, other nights have none.
-- A bedtime has to include `day_starts`, and free hours can't cross it. One that both begins and ends at `day_starts` is no bedtime at all, though such free hours last all day.
+- A bedtime has to include `day_starts`, and free hours and off hours can't cross it. One that both begins and ends at `day_starts` is no bedtime at all, though such free hours or off hours last all day.
 - A bedtime that begins exactly at `day_starts` leaves a parent's word nothing to cover. If tonight's bedtime begins before this morning's has ended, the word waits until it has.
 - A bedtime or other rule at a time that the clocks skip takes effect at the jump, and at a time that they repeat, the first time. In the log or `--at`, such a time is refused unless it has an offset, or its row is passed over.
+- A pause has to end after it begins as its times are written. One that the clocks skip altogether is accepted, covers nothing and doesn't stop carrying.
+- `family calls` isn't an activity, so a pause or off hours that name it, even as an exception, are refused.
 - A printed time that the clocks repeat says whether it's before or after they go back.
 - The names of people and activities match in any case. Weekdays, time zones and the log's columns have to be written exactly. An unknown child, activity or field of the rules is refused. Extra columns are ignored.
 - A finish drops its row even if it ends after the minute that's asked about, or as soon as it starts.
