@@ -24,19 +24,33 @@ pub fn Activity.falls_under(self, kind: Str) -> Bool { @name == kind or @enclosi
 
 pub type Use = family_call | activity(Activity)
 
+// What off hours rule out. `source` is their name.
+pub data Ban { activity: Text, except: List<Text> = [], source: Text }
+
+pub fn Ban.covers(self, activity: Activity) -> Bool {
+  // Other claims lean on this function, so it has one that doesn't lean on any other.
+  claim result
+    == ((activity.name == @activity or activity.enclosing.has(@activity))
+      and every kind in @except { activity.name != kind and not activity.enclosing.has(kind) })
+
+  activity.falls_under(@activity) and not @except.any(kind => activity.falls_under(kind))
+}
+
 pub type Night = school_night | other_night
 
 // A family's day begins in what remains of last night's bedtime, and ends in tonight's.
 pub type Phase = last_night(Night) | daytime | tonight(Night)
 
 // The rules that are in force during one minute. `free` names the activities in their free hours.
-pub data Period { phase: Phase = :daytime, free: List<Text> = [] }
+pub data Period { phase: Phase = :daytime, free: List<Text> = [], off_hours: List<Ban> = [] }
 
 pub fn Period.is_bedtime(self) -> Bool { @phase is not :daytime }
 
-// Bedtime comes before free hours.
+pub fn Period.bans(self, activity: Activity) -> Bool { @off_hours.any(ban => ban.covers(activity)) }
+
+// Bedtime and bans come before free hours.
 pub fn Period.is_free(self, activity: Activity) -> Bool {
-  not @is_bedtime() and @free.any(kind => activity.falls_under(kind))
+  not @is_bedtime() and @free.any(kind => activity.falls_under(kind)) and not @bans(activity)
 }
 
 // Returns true if a minute with these uses, on any devices, counts toward this kind of activity.
@@ -46,6 +60,7 @@ pub fn Period.counts(self, uses: [Use], kind: Str) -> Bool {
     use is :activity(activity)
       and (activity.name == kind or activity.enclosing.has(kind))
       and (@phase is not :daytime
+        or (any ban in @off_hours { ban.covers(activity) })
         or not any free in @free { activity.name == free or activity.enclosing.has(free) })
   }
 

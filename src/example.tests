@@ -12,3 +12,8 @@ pub fn family_with(before: Str, after: Str) -> Family {
 
   Family.read(example_rules.replace(before, after))
 }
+
+// Returns the example rules with more fields for Maya.
+pub fn rules_adding(fields: Str) -> List<u8> {
+  example_rules.replace(`"bonuses"`, fields + `, "bonuses"`)
+}

@@ -4,11 +4,13 @@ import time { Date }
 import tzdata
 import unicode { name_key }
 import ./account { Allowance }
-import ./activity { Activity, Use, family_calls }
+import ./activity { Activity, Ban, Use, family_calls }
 import ./bonus { Bonus }
-import ./calendar { Calendar }
-import ./timetable { Bedtime, FreeHours, Timetable }
-import ./written_rules { ActivityRule, BedtimeRule, BonusRule, ChildRules, FreeHoursRule, Rules }
+import ./calendar { Calendar, ClockTime, DayTime }
+import ./timetable { Bedtime, FreeHours, OffHours, Timetable }
+import ./written_rules {
+  ActivityRule, BedtimeRule, BonusRule, ChildRules, FreeHoursRule, OffHoursRule, Rules,
+}
 
 // Every family has this activity. It's for calls to anyone outside the family.
 const calls: Str = "calls"
@@ -24,6 +26,8 @@ pub type Mistake =
   | two_allowances(child: Text, activity: Text)
   | bedtime_misses_day_start(child: Text)
   | free_hours_backward(child: Text)
+  | off_hours_backward(child: Text, name: Text)
+  | exception_not_inside(exception: Text, activity: Text)
 
 pub fn Mistake.message(self) -> Text {
   match self {
@@ -39,6 +43,9 @@ pub fn Mistake.message(self) -> Text {
       "{child}'s bedtime must run from one day into the next (see day_starts)"
     :free_hours_backward(child) =>
       "{child}'s free hours must end after they begin, within one day (see day_starts)"
+    :off_hours_backward(child, name) => "{child}'s off hours for \"{name}\" must end after they begin, within one day (see day_starts)"
+    :exception_not_inside(exception, activity) =>
+      "\"{exception}\" isn't inside \"{activity}\", so can't be an exception to it"
   }
 }
 
@@ -162,6 +169,7 @@ fn Family.check_child(self, rules: ChildRules) -> Child {
       school_night: @check_bedtime(rules.name, rules.school_night_bedtime else rules.bedtime),
       other_night: @check_bedtime(rules.name, rules.bedtime),
       free_hours: rules.free_hours.map(rule => @check_free_hours(rules.name, rule)),
+      off_hours: rules.off_hours.map(rule => @check_off_hours(rules.name, rule)),
     },
     bonuses,
   }
@@ -217,9 +225,31 @@ fn Family.check_bedtime(self, child: Str, written: BedtimeRule?) -> Bedtime? {
   bedtime
 }
 
+// Returns none unless the hours end after they begin, within one of the family's days.
+fn Family.place_hours(self, from: ClockTime?, until: ClockTime?) -> (DayTime, DayTime)? {
+  opens = @calendar.opening(from else @calendar.day_starts)
+  closes = @calendar.closing(until else @calendar.day_starts)
+  if opens < closes { (opens, closes) } else { none }
+}
+
 fn Family.check_free_hours(self, child: Str, rule: FreeHoursRule) -> FreeHours {
-  from = @calendar.opening(rule.from else @calendar.day_starts)
-  until = @calendar.closing(rule.until else @calendar.day_starts)
-  if until <= from { fail Mistake.free_hours_backward(child) }
+  (from, until) = @place_hours(rule.from, rule.until) else fail Mistake.free_hours_backward(child)
   FreeHours { activity: @activity(rule.activity).name, on: rule.on, from, until }
+}
+
+fn Family.check_off_hours(self, child: Str, rule: OffHoursRule) -> OffHours {
+  (from, until) =
+    @place_hours(rule.from, rule.until) else fail Mistake.off_hours_backward(child, rule.name)
+  OffHours { ban: @check_ban(rule.activity, rule.except, rule.name), on: rule.on, from, until }
+}
+
+fn Family.check_ban(self, activity_name: Str, exceptions: [Text], source: Str) -> Ban {
+  activity = @activity(activity_name).name
+  except = exceptions.map(name => {
+    inner = @activity(name)
+    if not inner.enclosing.has(activity) { fail Mistake.exception_not_inside(inner.name, activity) }
+    inner.name
+  })
+
+  Ban { activity, except, source }
 }

@@ -1,4 +1,4 @@
-import ./example { example_family, family_with }
+import ./example { example_family, family_with, rules_adding }
 
 test "activities nest, and names match in any case" {
   family = example_family()
@@ -70,4 +70,36 @@ test "a bad value or a misspelled field is refused" {
     (`"Leo"`, `" "`),
   )
   expect family_with(before, after) fails json.Error { .. }
+}
+
+fn with_off_hours(fields: Str) -> Family {
+  Family.read(rules_adding(`"off_hours": [{` + fields + "}]"))
+}
+
+test "off hours need a name and days, and take nothing unknown" {
+  expect with_off_hours(
+    each(
+      `"on": ["monday"]`,
+      `"name": " ", "on": ["monday"]`,
+      `"name": "tea"`,
+      `"name": "tea", "on": ["monday"], "by": "Mum"`,
+      `"name": "tea", "on": ["monday"], "from": "5pm"`,
+    )
+  ) fails json.Error { .. }
+}
+
+test "off hours end after they begin, within one day" {
+  until = each(`"17:00"`, `"16:00"`, `"04:01"`)
+  fields = `"name": "tea", "on": ["monday"], "from": "17:00", "until": ` + until
+  expect with_off_hours(fields) fails Mistake.off_hours_backward("Maya", "tea")
+}
+
+test "an exception is a listed activity that's strictly inside its entry's" {
+  tea = `"name": "tea", "on": ["monday"], "activity": `
+  expect with_off_hours(tea + `"chess"`) fails Mistake.unknown_activity("chess")
+  expect with_off_hours(tea + `"fun", "except": ["chess"]`) fails Mistake.unknown_activity("chess")
+  expect with_off_hours(tea + `"family calls"`) fails Mistake.unknown_activity("family calls")
+
+  fields = tea + `"Fun", "except": ["games", "` + each("FUN", "screen", "homework") + `"]`
+  expect with_off_hours(fields) fails Mistake.exception_not_inside(_, "fun")
 }

@@ -6,7 +6,7 @@ import ./bonus { Bonus, choose, in_spending_order, is_paid }
 
 pub type Verdict = allowed(Grounds) | refused(Refusal)
 pub type Grounds = family_call | free_hours | time_left | past_bedtime(parent: Text)
-pub type Refusal = bedtime(Night) | used_up(activity: Text)
+pub type Refusal = bedtime(Night) | off_hours(name: Text) | used_up(activity: Text)
 
 pub type Ledger {
   pub readonly accounts: List<Account>,      // Each comes before those that are inside it.
@@ -89,8 +89,8 @@ pub spec fn Ledger.has_minute_for(self, use: Use, period: Period) -> Bool {
   every account in @accounts { not @is_short(account, use, period) }
 }
 
-// Says whether one more minute of this use is allowed, and why. Bedtime is named before any
-// allowance, and an allowance before those inside it.
+// Says whether one more minute of this use is allowed, and why. Bedtime is named first, then off
+// hours, and then an allowance, before those inside it.
 pub fn Ledger.verdict(self, use: Use, period: Period) -> Verdict {
   claim if use is :family_call { result == :allowed(:family_call) }
 
@@ -106,6 +106,16 @@ pub fn Ledger.verdict(self, use: Use, period: Period) -> Verdict {
 
   claim if result is :refused(:bedtime(night)) {
     period.phase == :last_night(night) or period.phase == :tonight(night)
+  }
+
+  // No minutes of any kind get past off hours, and those that are named really cover the use.
+  claim if use is :activity(activity) and period.off_hours.any(ban => ban.covers(activity)) {
+    result is :refused(:bedtime(_) | :off_hours(_))
+  }
+
+  claim if result is :refused(:off_hours(name)) {
+    use is :activity(activity)
+      and period.off_hours.first_where(ban => ban.covers(activity))?.source == name
   }
 
   // An allowance that's given as the reason is one that the use counts toward, and has no usual,
@@ -140,6 +150,10 @@ pub fn Ledger.verdict(self, use: Use, period: Period) -> Verdict {
   if period.phase is :last_night(night) | :tonight(night) {
     bonus = @bonuses.first_where(bonus => bonus.lifts_bedtime_for(activity, period))
     grounds = :past_bedtime(bonus?.past_bedtime_by else return :refused(:bedtime(night)))
+  }
+
+  if period.off_hours.first_where(ban => ban.covers(activity)) is some(ban) {
+    return :refused(:off_hours(ban.source))
   }
 
   if @accounts.first_where(account => @stops(activity, account)) is some(account) {

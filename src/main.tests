@@ -1,6 +1,6 @@
 // These tests run the real main on a simulated machine.
 import server/scenarios { CommandResult, run_command, write_file }
-import ./example { example_rules, example_usage }
+import ./example { example_rules, example_usage, rules_adding }
 
 fn with_example(scene: fn()) {
   scenarios.run(main, autostart: false, () => {
@@ -516,5 +516,56 @@ test "a call is with family just if it's with someone else on the list" with sce
     write_file("log", header + "Maya,tv,vid")
     expect run_command("rules log {child} calls --called {called}").exit_code
       == if is_family { 0 } else { 2 }
+  })
+}
+
+const lessons_and_dinner: Str = `
+  "off_hours": [
+    {"name": "lessons", "except": ["homework"], "on": ["school_days"], "from": "08:45", "until": "15:15"},
+    {"name": "dinner", "on": ["school_days", "days_off"], "from": "18:00", "until": "18:30"}]
+  `
+
+// Maya has these fields as well as the example's, and the log is empty.
+fn with_added(fields: Str, scene: fn()) {
+  with_example(() => {
+    write_file("rules", rules_adding(fields))
+    write_file("log", header)
+    scene()
+  })
+}
+
+test "only homework and family calls are offered in lessons" with scenarios {
+  stdout = """
+    Maya on Tuesday 5 January 2027, 10:30
+
+    screen        no   it's off hours for lessons; back at 15:15
+    calls         no   it's off hours for lessons; back at 15:15
+    fun           no   it's off hours for lessons; back at 15:15
+    games         no   it's off hours for lessons; back at 15:15
+    video         no   it's off hours for lessons; back at 15:15
+    homework      yes  120 min, until 12:30, when the screen allowance is used up
+    family calls  yes  always allowed, and never counted
+
+    """
+  with_added(lessons_and_dinner, () => {
+    expect run_command("rules log Maya --at 2027-01-05T10:30") == CommandResult { stdout }
+  })
+}
+
+test "bad off hours get a message that suits them" with scenarios {
+  (before, after, message) = each(
+    (
+      `"except"`,
+      `"activity": "fun", "except"`,
+      `"homework" isn't inside "fun", so can't be an exception to it`,
+    ),
+    (
+      "18:30",
+      "18:00",
+      `Maya's off hours for "dinner" must end after they begin, within one day (see day_starts)`,
+    ),
+  )
+  with_added(lessons_and_dinner.replace(before, after), () => {
+    expect run_command("rules log Maya --at 2027-01-06T16:40") == refusal("in the rules: {message}")
   })
 }

@@ -56,6 +56,7 @@ fn explain(reason: Refusal) -> Text {
   match reason {
     :bedtime(:school_night) => "it's bedtime on a school night"
     :bedtime(:other_night) => "it's bedtime"
+    :off_hours(name) => "it's off hours for {name}"
     :used_up(activity) => "the {activity} allowance is used up"
   }
 }

@@ -1,5 +1,5 @@
 import ./account { Allowance }
-import ./example { example_family, family_with }
+import ./example { example_family, family_with, rules_adding }
 import ./timetable { DateRange, School }
 import ./usage { Entry, read_csv }
 import ./wall_clock { Change, WallClock }
@@ -365,4 +365,47 @@ test "a row with no end is counted as any other at the ends of the calendar" {
   span = Span.of(family, entry) else panic("that's a span")
   standing = Standing(family, "Leo", [span], family.calendar.read(now))
   expect standing.ledger.accounts[0].drawn.total() == minutes
+}
+
+fn off_hours(entries: Str) -> Family { Family.read(rules_adding(`"off_hours": [` + entries + "]")) }
+
+test "off hours include their start and not their end" {
+  family = off_hours(`{"name": "tea", "on": ["monday"], "from": "17:00", "until": "17:30"}`)
+  expect ask("games", "04 16:59", [], family) == until("04 17:00", 1, :off_hours("tea"))
+  expect ask("games", each("04 17:00", "04 17:29"), [], family)
+    == :refused(:off_hours("tea"), january("04 17:30"))
+  expect ask("games", "05 17:00", [], family) == until("05 17:45", 45, :used_up("games"))
+}
+
+// Maya has free hours, a bonus, a parent's word and carried minutes.
+const well_provided: List<(Text, Text)> = [
+  ("homework", "04 16:30"),
+  ("games", "07 16:00"),
+  ("video", "08 21:40"),
+  ("games", "09 12:00"),
+]
+
+test "no minutes of any kind get past off hours" {
+  family = off_hours(`{"name": "Lent", "on": ["school_days", "days_off"]}`)
+  (activity, now) = each(well_provided)
+  expect ask(activity, now, [], family) == :refused(:off_hours("Lent"), none)
+  expect ask(activity, "07 21:00", [], family) == :refused(:bedtime(:school_night), none)
+}
+
+test "an exception is for its own off hours, and the first that cover are named" {
+  family = off_hours(`
+    {"name": "chores", "except": ["FUN"], "on": ["monday"], "from": "10:30", "until": "11:00"},
+    {"name": "art", "activity": "fun", "except": ["video"], "on": ["monday"], "until": "12:00"},
+    {"name": "band", "except": ["video"], "on": ["2027-01-04"], "from": "10:00", "until": "13:00"}
+    `)
+  (activity, name) =
+    each(("screen", "chores"), ("calls", "chores"), ("fun", "art"), ("games", "art"))
+  expect ask(activity, "04 10:45", [], family) == :refused(:off_hours(name), january("04 13:00"))
+  expect ask("video", "04 10:45", [], family) == until("04 12:15", 90, :used_up("fun"))
+}
+
+test "use in off hours is never free" {
+  family = off_hours(`{"name": "tea", "on": ["monday"], "from": "17:00", "until": "17:30"}`)
+  expect ask("calls", "04 18:00", [("homework", "04 16:00", 120)], family)
+    == until("04 19:30", 90, :used_up("screen"))
 }

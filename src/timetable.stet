@@ -1,7 +1,7 @@
-// School dates, bedtimes and free hours, and the day that they make of each date.
+// School dates, bedtimes, free hours and off hours, and the day that they make of each date.
 import time { Date }
 import ./account { DayKind }
-import ./activity { Night, Period, Use }
+import ./activity { Activity, Ban, Night, Period, Use }
 import ./calendar { Calendar, DayTime, Minute, days_after, minutes_per_day }
 
 pub data DateRange { first: Date, last: Date } where first <= last, "ends before it begins"
@@ -65,12 +65,14 @@ fn Days.has(self, date: Date, kind: DayKind) -> Bool {
 }
 
 pub data FreeHours { activity: Text, on: List<Days>, from: DayTime, until: DayTime }
+pub data OffHours { ban: Ban, on: List<Days>, from: DayTime, until: DayTime }
 
 pub data Timetable {
   school: School = School {},
   school_night: Bedtime? = none,
   other_night: Bedtime? = none,
   free_hours: List<FreeHours> = [],
+  off_hours: List<OffHours> = [],
 }
 
 // A school night is the night before a school day.
@@ -88,6 +90,22 @@ fn Timetable.bedtime(self, night: Night) -> Bedtime {
 }
 
 data FreeMinutes { activity: Text, start: Minute, end: Minute }
+pub data BanMinutes { ban: Ban, start: Minute, end: Minute }
+
+// One of these rules out the activity in this minute.
+pub spec fn is_covered(bans: [BanMinutes], minute: Int, activity: Activity) -> Bool {
+  any entry in bans {
+    entry.start <= minute < entry.end and entry.ban.covers(activity)
+  }
+}
+
+fn in_force(bans: [BanMinutes], minute: Minute) -> List<Ban> {
+  claim every activity: Activity {
+    result.any(ban => ban.covers(activity)) == is_covered(bans, minute, activity)
+  }
+
+  bans.filter_map(entry => if entry.start <= minute < entry.end { entry.ban } else { none })
+}
 
 // One of the family's days, in real minutes. Last night's bedtime ends at `wake`, and tonight's
 // begins at `bed`. `end` is the first minute of the next day.
@@ -100,6 +118,7 @@ pub type Day {
   tonight: Night,
   pub readonly bed: Minute,
   free: List<FreeMinutes>,
+  pub readonly off_hours: List<BanMinutes>,
 }
 
 spec fn Timetable.bedtime_before(self, date: Date) -> Bedtime? {
@@ -119,6 +138,7 @@ pub fn Timetable.day(self, calendar: Calendar, date: Date) -> Day {
   last_night = @night_before(date)
   tonight = @night_before(days_after(date, 1))
   free_today = @free_hours.filter(hours => hours.on.any(days => days.has(date, kind)))
+  off_today = @off_hours.filter(hours => hours.on.any(days => days.has(date, kind)))
   Day {
     date,
     kind,
@@ -132,6 +152,11 @@ pub fn Timetable.day(self, calendar: Calendar, date: Date) -> Day {
       start: calendar.reaches(date, hours.from),
       end: calendar.reaches(date, hours.until),
     }),
+    off_hours: off_today.map(hours => BanMinutes {
+      ban: hours.ban,
+      start: calendar.reaches(date, hours.from),
+      end: calendar.reaches(date, hours.until),
+    }),
   }
 }
 
@@ -139,9 +164,11 @@ pub fn Timetable.day(self, calendar: Calendar, date: Date) -> Day {
 pub spec fn Day.counts(self, minute: Int, use: Use, kind: Text) -> Bool {
   use is :activity(activity)
     and activity.falls_under(kind)
-    and not (@wake <= minute < @bed and any hours in @free {
-      hours.start <= minute < hours.end and activity.falls_under(hours.activity)
-    })
+    and not (@wake <= minute < @bed
+      and not is_covered(@off_hours, minute, activity)
+      and any hours in @free {
+        hours.start <= minute < hours.end and activity.falls_under(hours.activity)
+      })
 }
 
 // Returns the rules in force during one of this day's minutes.
@@ -163,5 +190,6 @@ pub fn Day.period(self, minute: Minute) -> Period {
       :daytime
     },
     free: @free.filter(free => free.start <= minute < free.end).map(free => free.activity),
+    off_hours: in_force(@off_hours, minute),
   }
 }

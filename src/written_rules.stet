@@ -28,6 +28,7 @@ pub data ChildRules {
   school_night_bedtime: BedtimeRule? = none,  // Without this, `bedtime` holds for every night.
   free_hours: List<FreeHoursRule> = [],
   bonuses: List<BonusRule> = [],
+  off_hours: List<OffHoursRule> = [],
 }
 
 pub data BedtimeRule { from: ClockTime, until: ClockTime }
@@ -45,4 +46,14 @@ pub data BonusRule {
   activity: Text = all_screen_time,
   minutes: Minutes,
   past_bedtime_by: Text? = none,
+}
+
+// `on`, `from` and `until` are as for free hours. Each exception is strictly inside `activity`.
+pub data OffHoursRule {
+  name: Name,
+  activity: Text = all_screen_time,
+  except: List<Text> = [],
+  on: List<Days>,
+  from: ClockTime? = none,
+  until: ClockTime? = none,
 }
