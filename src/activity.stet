@@ -24,7 +24,7 @@ pub fn Activity.falls_under(self, kind: Str) -> Bool { @name == kind or @enclosi
 
 pub type Use = family_call | activity(Activity)
 
-// What off hours rule out. `source` is their name.
+// What a pause or off hours rule out. `source` is the parent who paused it, or the hours' name.
 pub data Ban { activity: Text, except: List<Text> = [], source: Text }
 
 pub fn Ban.covers(self, activity: Activity) -> Bool {
@@ -42,11 +42,18 @@ pub type Night = school_night | other_night
 pub type Phase = last_night(Night) | daytime | tonight(Night)
 
 // The rules that are in force during one minute. `free` names the activities in their free hours.
-pub data Period { phase: Phase = :daytime, free: List<Text> = [], off_hours: List<Ban> = [] }
+pub data Period {
+  phase: Phase = :daytime,
+  free: List<Text> = [],
+  off_hours: List<Ban> = [],
+  pauses: List<Ban> = [],
+}
 
 pub fn Period.is_bedtime(self) -> Bool { @phase is not :daytime }
 
-pub fn Period.bans(self, activity: Activity) -> Bool { @off_hours.any(ban => ban.covers(activity)) }
+pub fn Period.bans(self, activity: Activity) -> Bool {
+  @off_hours.any(ban => ban.covers(activity)) or @pauses.any(ban => ban.covers(activity))
+}
 
 // Bedtime and bans come before free hours.
 pub fn Period.is_free(self, activity: Activity) -> Bool {
@@ -61,6 +68,7 @@ pub fn Period.counts(self, uses: [Use], kind: Str) -> Bool {
       and (activity.name == kind or activity.enclosing.has(kind))
       and (@phase is not :daytime
         or (any ban in @off_hours { ban.covers(activity) })
+        or (any ban in @pauses { ban.covers(activity) })
         or not any free in @free { activity.name == free or activity.enclosing.has(free) })
   }
 

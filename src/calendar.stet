@@ -28,6 +28,27 @@ pub const minutes_per_day = 24 * 60
 
 pub type ClockTime = TimeOfDay where it.second == 0 and it.ms == 0, "must be a whole minute"
 
+// A date and a time on the family's clocks. It's written in just one way, as 2027-01-07 16:30.
+pub data WallTime { date: Date, time: ClockTime }
+
+pub WallTime is Ordered
+
+pub WallTime is Shown {
+  fn text(self) -> Text {
+    "{@date} {@time.hour.zero_pad(2)}:{@time.minute.zero_pad(2)}"
+  }
+}
+
+pub WallTime is FromText {
+  misfit = "must be a local date and time, written like 2027-01-07 16:30"
+
+  fn read(text: Str) -> WallTime? {
+    (date, some(time)) = text.cut(' ') else return none
+    if time.size != "HH:MM".size { return none }
+    WallTime { date: try Date.parse(date), time: try TimeOfDay.parse(time) }
+  }
+}
+
 // How far the clock's hands have moved since the family's day began.
 pub type DayTime = Int where 0 <= it <= minutes_per_day
 
@@ -55,12 +76,20 @@ pub fn Calendar.closing(self, time: ClockTime) -> DayTime {
 // A day that starts in the evening is named for the next date, which has its waking hours.
 fn Calendar.starts_on_the_eve(self) -> Bool { @day_starts.hour >= 18 }
 
-// Returns the first minute at which the clock has reached this time of the family's day. So a time
-// that's repeated comes only once, and one that's skipped comes as the clocks jump.
+// Returns the first minute at which the clock has reached this time of the family's day.
 pub fn Calendar.reaches(self, date: Date, time: DayTime) -> Minute {
   first = if @starts_on_the_eve() { days_after(date, -1) } else { date }
   wall =
     LocalTime { date: first, time: @day_starts }.plus(1m * time) else panic("`date_of` leaves room")
+  @reaches_local(wall)
+}
+
+pub fn Calendar.reaches_wall(self, wall: WallTime) -> Minute {
+  @reaches_local(LocalTime { date: wall.date, time: wall.time })
+}
+
+// A time that's repeated comes only once, and one that's skipped comes as the clocks jump.
+fn Calendar.reaches_local(self, wall: LocalTime) -> Minute {
   minute_from(match @zone.to_moment(wall) {
     :unique(moment) | :ambiguous(moment, _) => moment
     :skipped(earlier, _) => @zone.next_change(earlier) else panic("a change skipped this time")

@@ -91,3 +91,36 @@ test "any minute's day has an end within a day of it, unless it's far out of ran
     expect calendar.end_of_day(minute) is none
   }
 }
+
+test "a wall time is read in just one form" {
+  expect WallTime.read(
+    each(
+      "",
+      "2027-01-07",
+      "2027-01-07T16:30",
+      "2027-01-07 16:30:00",
+      "2027-01-07 16:30Z",
+      "2027-01-07 16:30+01:00",
+      "2027-01-07 6:30",
+      "2027-01-07  6:30",
+      " 2027-01-07 16:30",
+      "2027-01-07 16:30 ",
+      "2027-1-7 16:30",
+      "2027-02-30 16:30",
+      "2027-01-07 24:00",
+      "2027-01-07 16:60",
+    )
+  ) is none
+}
+
+test "a wall time reads back as it's written" (day: Date, hour: time.Hour, minute: u8) {
+  wall = WallTime { date: day, time: TimeOfDay { hour, minute: minute % 60, second: 0, ms: 0 } }
+  expect WallTime.read("{wall}") == wall
+}
+
+test "a skipped wall time comes at the jump, and a repeated one the first time" {
+  (text, in_utc) =
+    each(("2027-03-28 01:30", "2027-03-28 01:00"), ("2027-10-31 01:30", "2027-10-31 00:30"))
+  wall = WallTime.read(text) else panic("that's a time")
+  expect calendar_in("Europe/London", each("04:00", "22:00")).reaches_wall(wall) == utc(in_utc)
+}

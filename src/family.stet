@@ -7,9 +7,9 @@ import ./account { Allowance }
 import ./activity { Activity, Ban, Use, family_calls }
 import ./bonus { Bonus }
 import ./calendar { Calendar, ClockTime, DayTime }
-import ./timetable { Bedtime, FreeHours, OffHours, Timetable }
+import ./timetable { BanMinutes, Bedtime, FreeHours, OffHours, Timetable }
 import ./written_rules {
-  ActivityRule, BedtimeRule, BonusRule, ChildRules, FreeHoursRule, OffHoursRule, Rules,
+  ActivityRule, BedtimeRule, BonusRule, ChildRules, FreeHoursRule, OffHoursRule, PauseRule, Rules,
 }
 
 // Every family has this activity. It's for calls to anyone outside the family.
@@ -27,6 +27,8 @@ pub type Mistake =
   | bedtime_misses_day_start(child: Text)
   | free_hours_backward(child: Text)
   | off_hours_backward(child: Text, name: Text)
+  | pause_backward(child: Text, activity: Text)
+  | pause_not_by_parent(Text)
   | exception_not_inside(exception: Text, activity: Text)
 
 pub fn Mistake.message(self) -> Text {
@@ -44,6 +46,8 @@ pub fn Mistake.message(self) -> Text {
     :free_hours_backward(child) =>
       "{child}'s free hours must end after they begin, within one day (see day_starts)"
     :off_hours_backward(child, name) => "{child}'s off hours for \"{name}\" must end after they begin, within one day (see day_starts)"
+    :pause_backward(child, activity) => "{child}'s pause of \"{activity}\" must end after it begins"
+    :pause_not_by_parent(name) => "\"{name}\" isn't a parent, so can't pause anything"
     :exception_not_inside(exception, activity) =>
       "\"{exception}\" isn't inside \"{activity}\", so can't be an exception to it"
   }
@@ -170,6 +174,7 @@ fn Family.check_child(self, rules: ChildRules) -> Child {
       other_night: @check_bedtime(rules.name, rules.bedtime),
       free_hours: rules.free_hours.map(rule => @check_free_hours(rules.name, rule)),
       off_hours: rules.off_hours.map(rule => @check_off_hours(rules.name, rule)),
+      pauses: rules.pauses.map(rule => @check_pause(rules.name, rule)),
     },
     bonuses,
   }
@@ -241,6 +246,17 @@ fn Family.check_off_hours(self, child: Str, rule: OffHoursRule) -> OffHours {
   (from, until) =
     @place_hours(rule.from, rule.until) else fail Mistake.off_hours_backward(child, rule.name)
   OffHours { ban: @check_ban(rule.activity, rule.except, rule.name), on: rule.on, from, until }
+}
+
+fn Family.check_pause(self, child: Str, rule: PauseRule) -> BanMinutes {
+  parent = @parents.get(name_key(rule.by)) else fail Mistake.pause_not_by_parent(rule.by)
+  ban = @check_ban(rule.activity, rule.except, parent)
+  if rule.until <= rule.from { fail Mistake.pause_backward(child, ban.activity) }
+  BanMinutes {
+    ban,
+    start: @calendar.reaches_wall(rule.from),
+    end: @calendar.reaches_wall(rule.until),
+  }
 }
 
 fn Family.check_ban(self, activity_name: Str, exceptions: [Text], source: Str) -> Ban {

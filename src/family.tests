@@ -103,3 +103,33 @@ test "an exception is a listed activity that's strictly inside its entry's" {
   fields = tea + `"Fun", "except": ["games", "` + each("FUN", "screen", "homework") + `"]`
   expect with_off_hours(fields) fails Mistake.exception_not_inside(_, "fun")
 }
+
+fn with_pause(before: Str, after: Str) -> Family {
+  pause =
+    `{"activity": "games", "from": "2027-01-06 17:00", "until": "2027-01-08 07:00", "by": "Mum"}`
+  Family.read(rules_adding(`"pauses": [` + pause.replace(before, after) + "]"))
+}
+
+test "a pause needs its times and a parent, and takes nothing unknown" {
+  (before, after) = each(
+    (`"from": "2027-01-06 17:00", `, ""),
+    (`"until": "2027-01-08 07:00", `, ""),
+    (`, "by": "Mum"`, ""),
+    (`"activity"`, `"name"`),
+    ("06 17:00", "06T17:00"),
+  )
+  expect with_pause(before, after) fails json.Error { .. }
+}
+
+test "only a parent can pause" {
+  name = each("Maya", "Grandma", "Sam", "")
+  expect with_pause("Mum", name) fails Mistake.pause_not_by_parent(_)
+}
+
+test "a pause that doesn't fit together is refused" {
+  expect with_pause("games", "chess") fails Mistake.unknown_activity("chess")
+  expect with_pause(`"by"`, `"except": ["fun"], "by"`) fails Mistake.exception_not_inside(_, _)
+
+  until = each("06 17:00", "06 16:59", "05 18:00")
+  expect with_pause("08 07:00", until) fails Mistake.pause_backward("Maya", "games")
+}

@@ -6,7 +6,12 @@ import ./bonus { Bonus, choose, in_spending_order, is_paid }
 
 pub type Verdict = allowed(Grounds) | refused(Refusal)
 pub type Grounds = family_call | free_hours | time_left | past_bedtime(parent: Text)
-pub type Refusal = bedtime(Night) | off_hours(name: Text) | used_up(activity: Text)
+
+pub type Refusal =
+  | paused(parent: Text, activity: Text)
+  | bedtime(Night)
+  | off_hours(name: Text)
+  | used_up(activity: Text)
 
 pub type Ledger {
   pub readonly accounts: List<Account>,      // Each comes before those that are inside it.
@@ -89,14 +94,10 @@ pub spec fn Ledger.has_minute_for(self, use: Use, period: Period) -> Bool {
   every account in @accounts { not @is_short(account, use, period) }
 }
 
-// Says whether one more minute of this use is allowed, and why. Bedtime is named first, then off
-// hours, and then an allowance, before those inside it.
-pub fn Ledger.verdict(self, use: Use, period: Period) -> Verdict {
-  claim if use is :family_call { result == :allowed(:family_call) }
-
-  // Bedtime stops all else, unless it's tonight's and a parent said so of a bonus for the use that
-  // has minutes left.
-  claim (result is :refused(:bedtime(_)))
+fn Ledger.bedtime_forbids(self, use: Use, period: Period) -> Bool {
+  // Bedtime stops all but family calls, unless it's tonight's and a parent said so of a bonus for
+  // the use that has minutes left.
+  claim result
     == (period.is_bedtime() and use is :activity(activity) and not any bonus in @bonuses {
       period.phase is :tonight(_)
         and bonus.past_bedtime_by is not none
@@ -104,13 +105,37 @@ pub fn Ledger.verdict(self, use: Use, period: Period) -> Verdict {
         and activity.falls_under(bonus.activity.name)
     })
 
+  period.is_bedtime()
+    and use is :activity(activity)
+    and not @bonuses.any(bonus => bonus.lifts_bedtime_for(activity, period))
+}
+
+// Says whether one more minute of this use is allowed, and why. A pause is named first, then
+// bedtime, then off hours, and then an allowance, before those inside it.
+pub fn Ledger.verdict(self, use: Use, period: Period) -> Verdict {
+  claim if use is :family_call { result == :allowed(:family_call) }
+
+  // No minutes of any kind get past a pause, and the one that's named is the first to cover the
+  // use.
+  claim (result is :refused(:paused(_, _)))
+    == (use is :activity(activity) and period.pauses.any(ban => ban.covers(activity)))
+  claim if result is :refused(:paused(parent, kind)) {
+    use is :activity(activity)
+      and period.pauses.first_where(ban => ban.covers(activity)) is some(first)
+      and first.source == parent
+      and first.activity == kind
+  }
+
+  claim (result is :refused(:bedtime(_)))
+    == (@bedtime_forbids(use, period) and result is not :refused(:paused(_, _)))
+
   claim if result is :refused(:bedtime(night)) {
     period.phase == :last_night(night) or period.phase == :tonight(night)
   }
 
-  // No minutes of any kind get past off hours, and those that are named really cover the use.
+  // No minutes of any kind get past off hours, and those that are named are the first to cover it.
   claim if use is :activity(activity) and period.off_hours.any(ban => ban.covers(activity)) {
-    result is :refused(:bedtime(_) | :off_hours(_))
+    result is :refused(:paused(_, _) | :bedtime(_) | :off_hours(_))
   }
 
   claim if result is :refused(:off_hours(name)) {
@@ -144,6 +169,10 @@ pub fn Ledger.verdict(self, use: Use, period: Period) -> Verdict {
   }
 
   :activity(activity) = use else return :allowed(:family_call)
+  if period.pauses.first_where(ban => ban.covers(activity)) is some(ban) {
+    return :refused(:paused(ban.source, ban.activity))
+  }
+
   if period.is_free(activity) { return :allowed(:free_hours) }
 
   var grounds = Grounds.time_left
@@ -239,12 +268,11 @@ pub fn Ledger.record(edit self, uses: [Use], period: Period) {
     @bedtime_broken == old @bedtime_broken + 1
   }
 
-  // A minute is reported just if bedtime forbade some use in it.
+  // A minute is reported just if bedtime forbade some use in it, paused or not.
   claim @bedtime_broken
-    == old @bedtime_broken
-      + Int(uses.any(use => (old self).verdict(use, period) is :refused(:bedtime(_))))
+    == old @bedtime_broken + Int(uses.any(use => (old self).bedtime_forbids(use, period)))
 
-  if uses.any(use => @verdict(use, period) is :refused(:bedtime(_))) { @bedtime_broken += 1 }
+  if uses.any(use => @bedtime_forbids(use, period)) { @bedtime_broken += 1 }
 
   chosen = choose(@bonuses, @accounts, uses, period)
   for edit account in @accounts {

@@ -1,5 +1,5 @@
 import ./account { Carry, Drawn }
-import ./activity { Phase }
+import ./activity { Ban, Phase }
 
 const screen = Activity.screen()
 const fun = screen.subkind("fun")
@@ -151,6 +151,30 @@ test "a bonus ends with its day" {
   ledger.begin_day(:school_day, [])
   ledger.spend(30, [games])
   expect ledger.verdict(games, daytime) == :refused(:used_up("games"))
+}
+
+const no_screens = Ban { activity: "screen", source: "Dad" }
+
+fn Period.banned(self) -> Period {
+  Period { ..self, pauses: [no_screens], off_hours: [no_screens] }
+}
+
+test "banned use is paid for as any other, and breaks bedtime just as it would have" {
+  period = each(before_dawn, daytime, bedtime)
+  var plain = monday([late_video(20), Bonus(fun, 5)])
+  var banned = copy plain
+  plain.spend(130, [video], period)
+  banned.spend(130, [video], Period { ..period.banned(), free: ["video"] })
+  expect banned.accounts == plain.accounts and banned.bonuses == plain.bonuses
+  expect banned.bedtime_broken == plain.bedtime_broken
+}
+
+test "no ban stops a call to family, or makes it count" {
+  period = each(before_dawn, daytime, bedtime).banned()
+  var ledger = monday()
+  ledger.spend(10, [:family_call], period)
+  expect ledger == monday()
+  expect ledger.verdict(:family_call, period) == :allowed(:family_call)
 }
 
 type Kind = screen | fun | games | video | homework

@@ -569,3 +569,83 @@ test "bad off hours get a message that suits them" with scenarios {
     expect run_command("rules log Maya --at 2027-01-06T16:40") == refusal("in the rules: {message}")
   })
 }
+
+// As well as her off hours, Maya has no games from Wednesday evening until Friday.
+fn no_games(more_pauses: Str = "") -> Text {
+  games =
+    `{"activity": "games", "from": "2027-01-06 17:00", "until": "2027-01-08 07:00", "by": "Mum"}`
+  "{lessons_and_dinner}, \"pauses\": [{games}{more_pauses}]"
+}
+
+test "a time of ending allows for a pause and off hours that haven't begun" with scenarios {
+  stdout = """
+    Maya on Wednesday 6 January 2027, 16:40
+
+    screen        yes  80 min, until 18:00, when it's off hours for dinner
+    calls         yes  80 min, until 18:00, when it's off hours for dinner
+    fun           yes  80 min, until 18:00, when it's off hours for dinner
+    games         yes  20 min, until 17:00, when Mum has paused games
+    video         yes  80 min, until 18:00, when it's off hours for dinner
+    homework      yes  80 min, until 18:00, when it's off hours for dinner (free hours now)
+    family calls  yes  always allowed, and never counted
+
+    """
+  with_added(no_games(), () => {
+    expect run_command("rules log Maya --at 2027-01-06T16:40") == CommandResult { stdout }
+  })
+}
+
+test "a pause is named before off hours, and off hours before an allowance" with scenarios {
+  stdout = """
+    Maya on Thursday 7 January 2027, 18:10
+
+    screen        no   it's off hours for dinner; back at 18:30
+    calls         no   it's off hours for dinner; back at 18:30
+    fun           no   it's off hours for dinner; back at 07:00 on Fri 8 Jan
+    games         no   Mum has paused games; back at 07:00 on Fri 8 Jan
+    video         no   it's off hours for dinner; back at 07:00 on Fri 8 Jan
+    homework      no   it's off hours for dinner; back at 18:30
+    family calls  yes  always allowed, and never counted
+
+    """
+  with_added(no_games(), () => {
+    write_file("log", header + "Maya,tv,video,,2027-01-07 16:00,2027-01-07 17:30\n")
+    expect run_command("rules log Maya --at 2027-01-07T18:10") == CommandResult { stdout }
+  })
+}
+
+test "a pause ends a late film, and is named before bedtime" with scenarios {
+  all_but_homework = `, {"except": ["homework"], "from": "2027-01-08 22:00", "until": "2027-01-09 18:10", "by": "Mum"}`
+  stdout = """
+    Maya on Friday 8 January 2027, 22:00
+
+    screen        no   Mum has paused screen; back at 18:30 on Sat 9 Jan
+    calls         no   Mum has paused screen; back at 18:30 on Sat 9 Jan
+    fun           no   Mum has paused screen; back at 18:30 on Sat 9 Jan
+    games         no   Mum has paused screen; back at 18:30 on Sat 9 Jan
+    video         no   Mum has paused screen; back at 18:30 on Sat 9 Jan
+    homework      no   it's bedtime; back at 08:00 on Sat 9 Jan
+    family calls  yes  always allowed, and never counted
+
+    """
+  with_added(no_games(all_but_homework), () => {
+    expect answer("Maya video --at 2027-01-08T21:40")
+      == "video  yes  20 min, until 22:00, when Mum has paused screen (Dad allowed a bonus past bedtime)"
+    expect run_command("rules log Maya --at 2027-01-08T22:00") == CommandResult { stdout }
+  })
+}
+
+test "a bad pause gets a message that suits it" with scenarios {
+  (before, after, message) = each(
+    ("Mum", "Grandma", `"Grandma" isn't a parent, so can't pause anything`),
+    ("08 07:00", "06 17:00", `Maya's pause of "games" must end after it begins`),
+    (
+      "08 07:00",
+      "08",
+      `"children[0].pauses[0].until": must be a local date and time, written like 2027-01-07 16:30`,
+    ),
+  )
+  with_added(no_games().replace(before, after), () => {
+    expect run_command("rules log Maya --at 2027-01-06T16:40") == refusal("in the rules: {message}")
+  })
+}

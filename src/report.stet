@@ -54,6 +54,7 @@ fn row(answer: Answer, use: Use, outlook: Outlook) -> List<Text> {
 
 fn explain(reason: Refusal) -> Text {
   match reason {
+    :paused(parent, activity) => "{parent} has paused {activity}"
     :bedtime(:school_night) => "it's bedtime on a school night"
     :bedtime(:other_night) => "it's bedtime"
     :off_hours(name) => "it's off hours for {name}"

@@ -11,7 +11,7 @@ import ./calendar {
 }
 import ./family { Child, Family }
 import ./ledger { Grounds, Ledger, Refusal, Verdict }
-import ./timetable { Day }
+import ./timetable { Day, is_covered }
 import ./usage { Span, are_uses_at, merge, still_on, without_finished }
 
 pub const days_ahead = 7
@@ -249,7 +249,10 @@ pub fn Standing.outlook(self, use: Use) -> Outlook {
   claim if use is :family_call { result == :allowed(:family_call, none) }
 
   // Whatever the bonuses, nothing else is allowed until this morning's bedtime is over.
-  claim if use is :activity(_) and @now < @today.wake { result is :refused(:bedtime(_), _) }
+  claim if use is :activity(activity) and @now < @today.wake {
+    result is :refused(reason, _)
+      and (reason is :bedtime(_) or is_covered(@today.pauses, @now, activity))
+  }
 
   // Staying up tonight takes a parent's word for this date, and not for any other.
   claim if use is :activity(activity) and @now >= @today.bed and result is :allowed(_, _) {

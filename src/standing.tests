@@ -409,3 +409,44 @@ test "use in off hours is never free" {
   expect ask("calls", "04 18:00", [("homework", "04 16:00", 120)], family)
     == until("04 19:30", 90, :used_up("screen"))
 }
+
+fn pause(activity: Str, from: Str, to: Str, parent: Str = "Mum") -> Text {
+  times = "\"from\": \"2027-01-{from}\", \"until\": \"2027-01-{to}\""
+  "\{\"activity\": \"{activity}\", {times}, \"by\": \"{parent}\"}"
+}
+
+fn pausing(entries: [Text]) -> Family {
+  Family.read(rules_adding("\"pauses\": [{entries.join(", ")}]"))
+}
+
+test "a pause includes its start and not its end, and may cross a week" {
+  family = pausing([pause("FUN", "06 17:00", "12 16:00", "mum")])
+  expect ask("games", "06 16:59", [], family) == until("06 17:00", 1, :paused("Mum", "fun"))
+  expect ask("games", each("06 17:00", "11 04:00", "12 15:59"), [], family)
+    == :refused(:paused("Mum", "fun"), january("12 16:00"))
+  expect ask("screen", "06 17:00", [], family) == until("06 19:00", 120, :used_up("screen"))
+}
+
+test "no minutes of any kind get past a pause" {
+  family = pausing([pause("screen", "01 00:00", "31 00:00")])
+  (activity, now) = each(well_provided)
+  expect ask(activity, now, [], family) == :refused(:paused("Mum", "screen"), none)
+}
+
+test "the first pause that's listed is named, whichever began first" {
+  family =
+    pausing([pause("games", "04 11:00", "04 12:00", "Dad"), pause("fun", "04 10:00", "04 13:00")])
+  expect ask("games", "04 11:30", [], family)
+    == :refused(:paused("Dad", "games"), january("04 13:00"))
+  expect ask("video", "04 11:30", [], family)
+    == :refused(:paused("Mum", "fun"), january("04 13:00"))
+}
+
+test "a pause can run from one end of the calendar to the other" {
+  rules = rules_adding(
+    `"pauses": [{"from": "0000-01-01 00:00", "until": "9999-12-31 23:59", "by": "Dad"}]`
+  )
+  family =
+    Family.read(rules.replace("Europe/London", each("UTC", "Pacific/Kiritimati", "America/Adak")))
+  expect ask("games", "04 12:00", [], family) == :refused(:paused("Dad", "screen"), none)
+}

@@ -1,4 +1,5 @@
-// School dates, bedtimes, free hours and off hours, and the day that they make of each date.
+// School dates, bedtimes, free hours, off hours and pauses, and the day that they make of each
+// date.
 import time { Date }
 import ./account { DayKind }
 import ./activity { Activity, Ban, Night, Period, Use }
@@ -66,6 +67,7 @@ fn Days.has(self, date: Date, kind: DayKind) -> Bool {
 
 pub data FreeHours { activity: Text, on: List<Days>, from: DayTime, until: DayTime }
 pub data OffHours { ban: Ban, on: List<Days>, from: DayTime, until: DayTime }
+pub data BanMinutes { ban: Ban, start: Minute, end: Minute }
 
 pub data Timetable {
   school: School = School {},
@@ -73,6 +75,7 @@ pub data Timetable {
   other_night: Bedtime? = none,
   free_hours: List<FreeHours> = [],
   off_hours: List<OffHours> = [],
+  pauses: List<BanMinutes> = [],
 }
 
 // A school night is the night before a school day.
@@ -90,7 +93,6 @@ fn Timetable.bedtime(self, night: Night) -> Bedtime {
 }
 
 data FreeMinutes { activity: Text, start: Minute, end: Minute }
-pub data BanMinutes { ban: Ban, start: Minute, end: Minute }
 
 // One of these rules out the activity in this minute.
 pub spec fn is_covered(bans: [BanMinutes], minute: Int, activity: Activity) -> Bool {
@@ -119,6 +121,7 @@ pub type Day {
   pub readonly bed: Minute,
   free: List<FreeMinutes>,
   pub readonly off_hours: List<BanMinutes>,
+  pub readonly pauses: List<BanMinutes>,
 }
 
 spec fn Timetable.bedtime_before(self, date: Date) -> Bedtime? {
@@ -135,6 +138,8 @@ pub fn Timetable.day(self, calendar: Calendar, date: Date) -> Day {
     == calendar.reaches(date, @bedtime_before(days_after(date, 1))?.from else minutes_per_day)
 
   kind = @school.day_kind(date)
+  start = calendar.reaches(date, 0)
+  end = calendar.reaches(date, minutes_per_day)
   last_night = @night_before(date)
   tonight = @night_before(days_after(date, 1))
   free_today = @free_hours.filter(hours => hours.on.any(days => days.has(date, kind)))
@@ -142,7 +147,7 @@ pub fn Timetable.day(self, calendar: Calendar, date: Date) -> Day {
   Day {
     date,
     kind,
-    end: calendar.reaches(date, minutes_per_day),
+    end,
     last_night,
     wake: calendar.reaches(date, @bedtime(last_night).until),
     tonight,
@@ -157,6 +162,7 @@ pub fn Timetable.day(self, calendar: Calendar, date: Date) -> Day {
       start: calendar.reaches(date, hours.from),
       end: calendar.reaches(date, hours.until),
     }),
+    pauses: @pauses.filter(pause => pause.start < end and start < pause.end),
   }
 }
 
@@ -166,6 +172,7 @@ pub spec fn Day.counts(self, minute: Int, use: Use, kind: Text) -> Bool {
     and activity.falls_under(kind)
     and not (@wake <= minute < @bed
       and not is_covered(@off_hours, minute, activity)
+      and not is_covered(@pauses, minute, activity)
       and any hours in @free {
         hours.start <= minute < hours.end and activity.falls_under(hours.activity)
       })
@@ -191,5 +198,6 @@ pub fn Day.period(self, minute: Minute) -> Period {
     },
     free: @free.filter(free => free.start <= minute < free.end).map(free => free.activity),
     off_hours: in_force(@off_hours, minute),
+    pauses: in_force(@pauses, minute),
   }
 }

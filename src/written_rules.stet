@@ -3,7 +3,7 @@ import json { Json }
 import time { Date, TimeOfDay }
 import ./account { Allowance, Minutes }
 import ./activity { all_screen_time }
-import ./calendar { ClockTime }
+import ./calendar { ClockTime, WallTime }
 import ./timetable { Days, School }
 
 pub type Name = Text where not it.is_blank(), "can't be blank"
@@ -29,6 +29,7 @@ pub data ChildRules {
   free_hours: List<FreeHoursRule> = [],
   bonuses: List<BonusRule> = [],
   off_hours: List<OffHoursRule> = [],
+  pauses: List<PauseRule> = [],
 }
 
 pub data BedtimeRule { from: ClockTime, until: ClockTime }
@@ -56,4 +57,13 @@ pub data OffHoursRule {
   on: List<Days>,
   from: ClockTime? = none,
   until: ClockTime? = none,
+}
+
+// It happens once, and may cross days and weeks. `by` is a parent.
+pub data PauseRule {
+  activity: Text = all_screen_time,
+  except: List<Text> = [],
+  from: WallTime,
+  until: WallTime,
+  by: Text,
 }
