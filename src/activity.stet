@@ -36,6 +36,11 @@ pub fn Ban.covers(self, activity: Activity) -> Bool {
   activity.falls_under(@activity) and not @except.any(kind => activity.falls_under(kind))
 }
 
+// A family call is never covered.
+pub fn any_covered(bans: [Ban], uses: [Use]) -> Bool {
+  bans.any(ban => uses.any(use => use is :activity(activity) and ban.covers(activity)))
+}
+
 pub type Night = school_night | other_night
 
 // A family's day begins in what remains of last night's bedtime, and ends in tonight's.

@@ -1,7 +1,7 @@
 // One child's allowances through one week. The ledger knows nothing of clocks: it's told of one
 // minute at a time, and says whether the next is allowed.
 import ./account { Account, Allowance, DayKind, Minutes }
-import ./activity { Activity, Night, Period, Use }
+import ./activity { Activity, Night, Period, Use, any_covered }
 import ./bonus { Bonus, choose, in_spending_order, is_paid }
 
 pub type Verdict = allowed(Grounds) | refused(Refusal)
@@ -14,9 +14,11 @@ pub type Refusal =
   | used_up(activity: Text)
 
 pub type Ledger {
-  pub readonly accounts: List<Account>,      // Each comes before those that are inside it.
-  pub readonly bonuses: List<Bonus>,         // Today's.
-  pub readonly bedtime_broken: Minutes = 0,  // Today's use at bedtime that no parent allowed.
+  pub readonly accounts: List<Account>,        // Each comes before those that are inside it.
+  pub readonly bonuses: List<Bonus>,           // Today's.
+  pub readonly bedtime_broken: Minutes = 0,    // Today's use at bedtime that no parent allowed.
+  pub readonly pause_broken: Minutes = 0,      // Today's use that a pause covered.
+  pub readonly off_hours_broken: Minutes = 0,  // Today's use that off hours covered.
 }
 
 // There's one account for each of these allowances, on this kind of day.
@@ -28,7 +30,10 @@ pub spec fn Ledger.is_for(self, allowances: [Allowance], day: DayKind) -> Bool {
 
 // Nothing has been counted today.
 pub spec fn Ledger.is_unused(self) -> Bool {
-  @bedtime_broken == 0 and every account in @accounts { account.drawn.minutes() == 0 }
+  @bedtime_broken == 0
+    and @pause_broken == 0
+    and @off_hours_broken == 0
+    and every account in @accounts { account.drawn.minutes() == 0 }
 }
 
 // This ledger is for the day after `before`.
@@ -65,6 +70,8 @@ pub fn Ledger.begin_day(edit self, day: DayKind, bonuses: [Bonus]) {
   for edit account in @accounts { account.begin_day(day) }
   @bonuses = in_spending_order(bonuses)
   @bedtime_broken = 0
+  @pause_broken = 0
+  @off_hours_broken = 0
 }
 
 fn Ledger.stops(self, activity: Activity, account: Account) -> Bool {
@@ -272,7 +279,20 @@ pub fn Ledger.record(edit self, uses: [Use], period: Period) {
   claim @bedtime_broken
     == old @bedtime_broken + Int(uses.any(use => (old self).bedtime_forbids(use, period)))
 
+  // Likewise for pauses and for off hours, once each however many cover however many uses.
+  claim @pause_broken
+    == old @pause_broken + Int(any use in uses {
+      use is :activity(activity) and any ban in period.pauses { ban.covers(activity) }
+    })
+
+  claim @off_hours_broken
+    == old @off_hours_broken + Int(any use in uses {
+      use is :activity(activity) and any ban in period.off_hours { ban.covers(activity) }
+    })
+
   if uses.any(use => @bedtime_forbids(use, period)) { @bedtime_broken += 1 }
+  if any_covered(period.pauses, uses) { @pause_broken += 1 }
+  if any_covered(period.off_hours, uses) { @off_hours_broken += 1 }
 
   chosen = choose(@bonuses, @accounts, uses, period)
   for edit account in @accounts {

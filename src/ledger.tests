@@ -169,6 +169,18 @@ test "banned use is paid for as any other, and breaks bedtime just as it would h
   expect banned.bedtime_broken == plain.bedtime_broken
 }
 
+test "a banned minute is noted once for each kind of ban, until the day ends" {
+  no_fun = Ban { activity: "fun", except: ["video"], source: "tea" }
+  period = Period { ..bedtime, pauses: [no_screens, no_fun], off_hours: [no_fun, no_fun] }
+  var ledger = monday()
+  ledger.spend(3, [games, video, games], period)
+  ledger.spend(4, [video, homework], period)
+  expect (ledger.bedtime_broken, ledger.pause_broken, ledger.off_hours_broken) == (7, 7, 3)
+
+  ledger.begin_day(:school_day, [])
+  expect ledger.pause_broken == 0 and ledger.off_hours_broken == 0
+}
+
 test "no ban stops a call to family, or makes it count" {
   period = each(before_dawn, daytime, bedtime).banned()
   var ledger = monday()

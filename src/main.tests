@@ -649,3 +649,38 @@ test "a bad pause gets a message that suits it" with scenarios {
     expect run_command("rules log Maya --at 2027-01-06T16:40") == refusal("in the rules: {message}")
   })
 }
+
+const unruly_week: Str = """
+  Maya,tablet,games,,2027-01-04 16:00,2027-01-04 16:45
+  Maya,tv,video,,2027-01-05 17:50,2027-01-05 18:20
+  Maya,tablet,games,,2027-01-05 18:10,2027-01-05 18:25
+  Maya,phone,calls,Grandma,2027-01-05 18:25,2027-01-05 18:30
+  Maya,tablet,games,,2027-01-06 17:55,2027-01-06 18:05
+  Maya,tablet,games,,2027-01-06 20:23,2027-01-06 20:33
+  Maya,tv,video,,2027-01-09 09:00,2027-01-09 10:00
+  """
+
+fn unruly_statement(at: Str) -> CommandResult {
+  video =
+    `, {"activity": "video", "from": "2027-01-09 09:30", "until": "2027-01-09 11:00", "by": "Dad"}`
+  write_file("rules", rules_adding(no_games(video)))
+  write_file("log", header + unruly_week)
+  run_command("rules log Maya --week --at {at}")
+}
+
+const unruly_notes: Str = """
+  Tue 5 Jan: 25 min in off hours
+  Wed 6 Jan: 3 min at bedtime without permission
+  Wed 6 Jan: 20 min during a pause
+  Wed 6 Jan: 5 min in off hours
+  Thu 7 Jan: spent 0 of 15 bonus minutes for games
+  Fri 8 Jan: spent 0 of 45 bonus minutes for video, which Dad allowed past bedtime
+  Sat 9 Jan: 30 min during a pause
+
+  """
+
+test "--week notes use during a pause and in off hours" with scenarios {
+  with_example(() => {
+    expect unruly_statement("2027-01-09T12:00").stdout.ends_with("\n\n{unruly_notes}")
+  })
+}

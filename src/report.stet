@@ -142,5 +142,10 @@ fn remarks(day: DayRecord) -> List<Text> {
     lines.push("{day.ledger.bedtime_broken} min at bedtime without permission")
   }
 
+  if day.ledger.pause_broken > 0 { lines.push("{day.ledger.pause_broken} min during a pause") }
+  if day.ledger.off_hours_broken > 0 {
+    lines.push("{day.ledger.off_hours_broken} min in off hours")
+  }
+
   lines
 }
