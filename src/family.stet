@@ -7,7 +7,7 @@ import ./account { Allowance }
 import ./activity { Activity, Ban, Use, family_calls }
 import ./bonus { Bonus }
 import ./calendar { Calendar, ClockTime, DayTime }
-import ./timetable { BanMinutes, Bedtime, FreeHours, OffHours, Timetable }
+import ./timetable { BanMinutes, Bedtime, Day, FreeHours, OffHours, Timetable }
 import ./written_rules {
   ActivityRule, BedtimeRule, BonusRule, ChildRules, FreeHoursRule, OffHoursRule, PauseRule, Rules,
 }
@@ -58,9 +58,17 @@ pub type Child {
   pub readonly allowances: List<Allowance>,  // Each comes before those that are inside it.
   pub readonly timetable: Timetable,
   bonuses: Map<Date, List<Bonus>>,
+  pub readonly limited: List<Activity>,  // The activities that have allowances.
 }
 
 pub fn Child.bonuses_on(self, date: Date) -> List<Bonus> { @bonuses.get(date) else [] }
+
+// Names the allowances that a pause stops from putting anything aside on this day.
+pub fn Child.paused_on(self, day: Day) -> List<Text> {
+  @limited
+    .filter(activity => @timetable.pauses_in_daytime(day, activity))
+    .map(activity => activity.name)
+}
 
 // The keys are all made by `name_key`.
 pub type Family {
@@ -177,6 +185,7 @@ fn Family.check_child(self, rules: ChildRules) -> Child {
       pauses: rules.pauses.map(rule => @check_pause(rules.name, rule)),
     },
     bonuses,
+    limited: @activities.values().filter(activity => allowances.has(activity.name)),
   }
 }
 

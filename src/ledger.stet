@@ -28,6 +28,11 @@ pub spec fn Ledger.is_for(self, allowances: [Allowance], day: DayKind) -> Bool {
   }
 }
 
+// Just these allowances put nothing aside today.
+pub spec fn Ledger.has_paused(self, names: [Text]) -> Bool {
+  every account in @accounts { account.is_paused == names.has(account.allowance.activity) }
+}
+
 // Nothing has been counted today.
 pub spec fn Ledger.is_unused(self) -> Bool {
   @bedtime_broken == 0
@@ -42,22 +47,30 @@ pub spec fn Ledger.follows(self, before: Ledger) -> Bool {
     and every at, account in @accounts { account.follows(before.accounts[at]) }
 }
 
-// Opens the ledger on a Monday.
-pub fn Ledger.new(allowances: [Allowance], day: DayKind, bonuses: [Bonus]) -> Ledger {
+// Opens the ledger on a Monday. `paused` names the allowances that put nothing aside that day.
+pub fn Ledger.new(
+  allowances: [Allowance],
+  day: DayKind,
+  bonuses: [Bonus],
+  paused: [Text] = [],
+) -> Ledger {
   claim every account in result.accounts { account.saved == 0 }
   claim is_permutation(result.bonuses, bonuses)
   claim result.is_for(allowances, day) and result.is_unused()
+  claim result.has_paused(paused)
 
   Ledger {
-    accounts: allowances.map(allowance => Account.new(allowance, day)),
+    accounts: allowances.map(
+      allowance => Account.new(allowance, day, paused.has(allowance.activity))
+    ),
     bonuses: in_spending_order(bonuses),
   }
 }
 
 // Ends today, and begins the next day of the same week. What's left of today's bonuses is lost.
-pub fn Ledger.begin_day(edit self, day: DayKind, bonuses: [Bonus]) {
+pub fn Ledger.begin_day(edit self, day: DayKind, bonuses: [Bonus], paused: [Text] = []) {
   claim is_permutation(@bonuses, bonuses)
-  claim @follows(old self) and @is_unused()
+  claim @follows(old self) and @is_unused() and @has_paused(paused)
   claim every account in @accounts { account.day == day }
 
   // A new day gives back no carried minute that was spent, and adds only what was left unused.
@@ -67,7 +80,10 @@ pub fn Ledger.begin_day(edit self, day: DayKind, bonuses: [Bonus]) {
       and @accounts[at].saved - before.saved <= before.usual_left()
   }
 
-  for edit account in @accounts { account.begin_day(day) }
+  for edit account in @accounts {
+    account.begin_day(day, paused.has(account.allowance.activity))
+  }
+
   @bonuses = in_spending_order(bonuses)
   @bedtime_broken = 0
   @pause_broken = 0
@@ -237,6 +253,7 @@ pub fn Ledger.record(edit self, uses: [Use], period: Period) {
   claim every at, before in old @accounts {
     @accounts[at].allowance == before.allowance
       and @accounts[at].day == before.day
+      and @accounts[at].is_paused == before.is_paused
       and @accounts[at].spent_earlier == before.spent_earlier
   }
 

@@ -684,3 +684,36 @@ test "--week notes use during a pause and in off hours" with scenarios {
     expect unruly_statement("2027-01-09T12:00").stdout.ends_with("\n\n{unruly_notes}")
   })
 }
+
+test "games carry nothing from the days on which they were paused" with scenarios {
+  figures = """
+    Maya on Saturday 9 January 2027, 12:00
+
+    Day        Allowance  Limit  Used  Usual  Bonus  Carried  Over  Usual left  For weekend
+    Mon 4 Jan  screen       120    45     45      0        0     0          75           20
+    Mon 4 Jan  fun           90    45     45      0        0     0          45           20
+    Mon 4 Jan  games         45    45     45      0        0     0           0            0
+    Tue 5 Jan  screen       120    35     35      0        0     0          85           40
+    Tue 5 Jan  fun           90    35     35      0        0     0          55           40
+    Tue 5 Jan  games         45    15     15      0        0     0          30           10
+    Wed 6 Jan  screen       120    20     20      0        0     0         100           60
+    Wed 6 Jan  fun           90    20     20      0        0     0          70           60
+    Wed 6 Jan  games         45    20     20      0        0     0          25           10
+    Thu 7 Jan  screen       120     0      0      0        0     0         120           60
+    Thu 7 Jan  fun           90     0      0      0        0     0          90           60
+    Thu 7 Jan  games         45     0      0      0        0     0          45           10
+    Fri 8 Jan  screen       120     0      0      0        0     0         120           60
+    Fri 8 Jan  fun           90     0      0      0        0     0          90           60
+    Fri 8 Jan  games         45     0      0      0        0     0          45           20
+    Sat 9 Jan  screen       180    30     30      0        0     0         150           60
+    Sat 9 Jan  fun          150    30     30      0        0     0         120           60
+    Sat 9 Jan  games         90     0      0      0        0     0          90           20
+    """
+  with_example(() => {
+    expect unruly_statement("2027-01-09T12:00")
+      == CommandResult { stdout: "{figures}\n\n{unruly_notes}" }
+    expect unruly_statement("2027-01-06T08:00").stdout.contains(
+      "Wed 6 Jan  games         45     0      0      0        0     0          45           10"
+    )
+  })
+}

@@ -118,7 +118,7 @@ fn Standing.count_until(edit self, end: Minute, spans: [Span]) {
 }
 
 fn open_ledger(child: Child, monday: Day) -> Ledger {
-  Ledger.new(child.allowances, monday.kind, child.bonuses_on(monday.date))
+  Ledger.new(child.allowances, monday.kind, child.bonuses_on(monday.date), child.paused_on(monday))
 }
 
 fn Standing.pass_minute(edit self, uses: [Use]) {
@@ -201,7 +201,7 @@ fn Standing.turn_day(edit self) {
     @ledger = open_ledger(@child, next)
   } else {
     @past_days.push(DayRecord { date: @today.date, ledger: @ledger })
-    @ledger.begin_day(next.kind, @child.bonuses_on(next.date))
+    @ledger.begin_day(next.kind, @child.bonuses_on(next.date), @child.paused_on(next))
   }
 
   @today = next

@@ -450,3 +450,37 @@ test "a pause can run from one end of the calendar to the other" {
     Family.read(rules.replace("Europe/London", each("UTC", "Pacific/Kiritimati", "America/Adak")))
   expect ask("games", "04 12:00", [], family) == :refused(:paused("Dad", "screen"), none)
 }
+
+// What screen, fun and games have for the weekend, if Maya does nothing.
+fn put_aside(family: Family, now: Str) -> List<Int> {
+  Standing(family, "Maya", [], january(now)).ledger.accounts
+    .map(account => Int(account.for_weekend()))
+}
+
+test "a pause stops carrying for what it covers, from the start of the day" {
+  expect put_aside(pausing([pause("fun", "04 20:29", "04 20:30")]), "04 04:00") == [20, 0, 0]
+  expect put_aside(pausing([pause("games", "03 12:00", "04 07:01")]), "04 04:00") == [20, 20, 0]
+  expect put_aside(pausing([pause("video", "04 12:00", "04 13:00")]), "04 04:00") == [20, 20, 10]
+
+  all_but_games = pause("screen", "04 12:00", "04 13:00").replace("}", `, "except": ["games"]}`)
+  expect put_aside(pausing([all_but_games]), "04 04:00") == [0, 0, 10]
+}
+
+test "a pause within bedtime doesn't stop carrying, and nor do off hours" {
+  expect put_aside(pausing([pause("screen", "04 20:30", "05 07:00")]), "05 12:00") == [40, 40, 20]
+  expect put_aside(off_hours(`{"name": "Lent", "on": ["school_days"]}`), "05 12:00") == [40, 40, 20]
+}
+
+// Cairo's clocks went from 00:00 to 01:00 on this Friday.
+test "a pause that the clocks skip covers nothing, and doesn't stop carrying" {
+  family = Family.read(`
+    {"time_zone": "Africa/Cairo", "parents": ["Mum"], "children": [{"name": "Maya",
+      "allowances": [{"activity": "screen", "school_day": 60, "day_off": 60,
+        "carry": {"per_day": 10, "per_week": 50}}],
+      "pauses": [{"from": "2024-04-26 00:10", "until": "2024-04-26 00:50", "by": "Mum"}]}]}
+    `)
+  standing = Standing(family, "Maya", [], family.calendar.read("2024-04-25 23:30"))
+  expect standing.outlook(family.use(standing.child, "screen"))
+    is :allowed(_, some(Stop { minutes_left: 60, .. }))
+  expect standing.ledger.accounts[0].for_weekend() == 40
+}

@@ -166,6 +166,15 @@ pub fn Timetable.day(self, calendar: Calendar, date: Date) -> Day {
   }
 }
 
+// Returns true if a pause covers the activity in any minute of the day outside bedtime.
+pub fn Timetable.pauses_in_daytime(self, day: Day, activity: Activity) -> Bool {
+  claim result == any minute in day.wake..day.bed { is_covered(@pauses, minute, activity) }
+
+  @pauses.any(
+    pause => max(pause.start, day.wake) < min(pause.end, day.bed) and pause.ban.covers(activity)
+  )
+}
+
 // In this minute, the use counts toward this kind of activity. A family call never does.
 pub spec fn Day.counts(self, minute: Int, use: Use, kind: Text) -> Bool {
   use is :activity(activity)
