@@ -3,6 +3,7 @@
 import random { Rng }
 import time { Date }
 import ./family { Family }
+import ./ledger { Refusal }
 import ./question { read_standing }
 import ./standing { Outlook, Standing, Stop }
 import ./wall_clock { WallClock }
@@ -28,6 +29,10 @@ data Stretch { kind: Kind, start: Int, end: Int }
 data Row { kind: Kind, start: Int, end: Int?, is_family_call: Bool = false, device: Int = 0 }
 data Awake { from: Int, until: Int }
 
+// A pause's times are readings of the clock, and it's Mum's. Off hours have times of day.
+data Veto { kind: Kind, except: List<Kind>, start: Int, end: Int }
+data Routine { name: Text, on: Text, veto: Veto }
+
 data World {
   clock: WallClock,
   readings: List<Int>,  // The clock's, for each minute.
@@ -38,6 +43,8 @@ data World {
   free: Stretch,              // Every day.
   extras: List<List<Extra>>,  // For each day.
   log: List<Row>,
+  pauses: List<Veto> = [],
+  off_hours: List<Routine> = [],
 }
 
 fn random_world(edit rng: Rng) -> World {
@@ -125,8 +132,46 @@ fn random_world(edit rng: Rng) -> World {
   }
 }
 
+fn random_veto(edit rng: Rng, start: Int, end: Int) -> Veto {
+  kind = Kind.all[rng.below(5)]
+  except = Kind.all.filter(inner => inner != kind and inner.is_in(kind) and rng.below(4) == 0)
+  Veto { kind, except, start, end }
+}
+
+// Most are within a minute of a bedtime's edge, or near the clocks' change or the minute `now`.
+fn World.random_reading(self, edit rng: Rng, now: Int) -> Int {
+  edges = [0, @school_night.from, @school_night.until, @other_night.from, @other_night.until]
+  match rng.below(4) {
+    0 => (@day_of(now) - rng.below(3)) * day + edges[rng.below(5)] + rng.below(3) - 1
+    1 => @clock.changes_at() + rng.below(180) - 90
+    2 => @readings[now] + rng.below(120) - 60
+    else => rng.below(14 * day)
+  }
+}
+
+fn World.add_vetoes(edit self, edit rng: Rng, now: Int) {
+  for _ in 0..rng.below(6) {
+    edge = @random_reading(edit rng, now)
+    length = 1 + rng.below([30, 600, 9 * day][rng.below(3)])
+    start = edge - length * rng.below(2)
+    @pauses.push(random_veto(edit rng, start, start + length))
+  }
+
+  for number in 0..rng.below(5) {
+    one = @random_reading(edit rng, now).floor_mod(day)
+    other = @random_reading(edit rng, now).floor_mod(day)
+    choices: List<Text> = ["school_days", "days_off", "friday", "{@clock.date(@day_of(now))}"]
+    @off_hours.push(Routine {
+      name: "club {number}",
+      on: choices[rng.below(4)],
+      veto: random_veto(edit rng, min(one, other), max(one, other) + 1),
+    })
+  }
+}
+
 fn World.date(self, number: Int) -> Text { "\"{@clock.date(number)}\"" }
 fn World.time(self, reading: Int) -> Text { "\"{@clock.time(reading)}\"" }
+fn World.date_and_time(self, reading: Int) -> Text { "\"{@clock.written(reading)[..16]}\"" }
 
 fn object(fields: [(Str, Text)]) -> Text {
   "\{" + fields.map(((name, value)) => "\"{name}\": {value}").join(", ") + "}"
@@ -137,6 +182,28 @@ fn Kind.json(self) -> Text { "\"{@name}\"" }
 
 fn World.bedtime(self, awake: Awake) -> Text {
   object([("from", @time(awake.until)), ("until", @time(awake.from))])
+}
+
+fn Veto.json(self, fields: [(Str, Text)]) -> Text {
+  except = array(@except.map(kind => kind.json()))
+  object(fields + [("activity", @kind.json()), ("except", except)])
+}
+
+fn World.pause_rule(self, pause: Veto) -> Text {
+  pause.json([
+    ("from", @date_and_time(pause.start)),
+    ("until", @date_and_time(pause.end)),
+    ("by", `"Mum"`),
+  ])
+}
+
+fn World.off_hours_rule(self, hours: Routine) -> Text {
+  hours.veto.json([
+    ("name", "\"{hours.name}\""),
+    ("on", "[\"{hours.on}\"]"),
+    ("from", @time(hours.veto.start)),
+    ("until", @time(hours.veto.end)),
+  ])
 }
 
 fn World.rules(self) -> Text {
@@ -177,6 +244,8 @@ fn World.rules(self) -> Text {
     ("school_night_bedtime", @bedtime(@school_night)),
     ("free_hours", array([free])),
     ("bonuses", array(bonuses)),
+    ("off_hours", array(@off_hours.map(hours => @off_hours_rule(hours)))),
+    ("pauses", array(@pauses.map(pause => @pause_rule(pause)))),
   ])
   inside_fun = ["games", "video"].map(name => object([("name", "\"{name}\""), ("inside", `"fun"`)]))
   object([
@@ -227,7 +296,40 @@ fn World.is_past_tonights_bedtime(self, minute: Int) -> Bool {
   @time_of(minute) >= @night_before(@day_of(minute) + 1).until
 }
 
+fn Veto.covers(self, kind: Kind, time: Int) -> Bool {
+  @start <= time < @end and kind.is_in(@kind) and @except.all(other => not kind.is_in(other))
+}
+
+fn World.pause_for(self, kind: Kind, minute: Int) -> Kind? {
+  @pauses.first_where(pause => pause.covers(kind, @readings[minute]))?.kind
+}
+
+fn World.off_hours_for(self, kind: Kind, minute: Int) -> Text? {
+  today = @day_of(minute)
+  @off_hours.first_where(
+    hours => hours.veto.covers(kind, @time_of(minute)) and match hours.on {
+      "school_days" => @is_school_day(today)
+      "days_off" => not @is_school_day(today)
+      "friday" => today % 7 == 4
+      else => hours.on == "{@clock.date(today)}"
+    }
+  )?.name
+}
+
+fn World.was_paused(self, kind: Kind, today: Int) -> Bool {
+  first = @readings.partition_point(reading => reading < today * day)
+  for minute in first..@readings.partition_point(reading => reading < (today + 1) * day) {
+    if @pause_for(kind, minute) is not none and not @is_bedtime(minute) { return true }
+  }
+
+  false
+}
+
 fn World.is_free(self, kind: Kind, minute: Int) -> Bool {
+  if @pause_for(kind, minute) is not none or @off_hours_for(kind, minute) is not none {
+    return false
+  }
+
   kind.is_in(@free.kind) and @free.start <= @time_of(minute) < @free.end and not @is_bedtime(minute)
 }
 
@@ -240,18 +342,21 @@ data Tally {
   jars: List<Jar>,
   extras: List<Extra> = [],
   without_permission: Int = 0,
+  in_pause: Int = 0,
+  in_off_hours: Int = 0,
 }
 
 fn World.refill(self, edit tally: Tally) {
   today = tally.today
   for at, limit in @limits {
     jar = tally.jars[at]
+    spare = if @was_paused(limit.kind, today - 1) { 0 } else { min(jar.usual, limit.per_day) }
     tally.jars[at] = Jar {
       usual: if @is_school_day(today) { limit.school_day } else { limit.day_off },
       weekend: match today % 7 {
         0 => 0
         6 => jar.weekend
-        else => min(jar.weekend + min(jar.usual, limit.per_day), limit.per_week)
+        else => min(jar.weekend + spare, limit.per_week)
       },
     }
   }
@@ -259,6 +364,8 @@ fn World.refill(self, edit tally: Tally) {
   // An ordinary bonus goes first, and then the one for the narrower activity.
   tally.extras = @extras[today].sorted_by(extra => (extra.is_late, -extra.kind.path.size))
   tally.without_permission = 0
+  tally.in_pause = 0
+  tally.in_off_hours = 0
 }
 
 fn Tally.spare(self, at: Int) -> Int {
@@ -271,12 +378,16 @@ fn World.may_stay_up(self, minute: Int, kind: Kind, extras: [Extra]) -> Bool {
   @is_past_tonights_bedtime(minute) and extras.any(extra => extra.is_late and extra.is_for(kind))
 }
 
-// Returns "bedtime", or the name of the outermost empty allowance, or none if the kind is allowed.
+fn World.is_sent_to_bed(self, tally: Tally, kind: Kind) -> Bool {
+  @is_bedtime(tally.minute) and not @may_stay_up(tally.minute, kind, tally.extras)
+}
+
+// Names a pause, bedtime, off hours or the outermost empty allowance, unless the kind is allowed.
 fn World.objection(self, tally: Tally, kind: Kind) -> Text? {
   if @is_free(kind, tally.minute) { return none }
-  if @is_bedtime(tally.minute) and not @may_stay_up(tally.minute, kind, tally.extras) {
-    return "bedtime"
-  }
+  if @pause_for(kind, tally.minute) is some(paused) { return "Mum paused {paused.name}" }
+  if @is_sent_to_bed(tally, kind) { return "bedtime" }
+  if @off_hours_for(kind, tally.minute) is some(name) { return name }
 
   for at, limit in @limits {
     is_covered = tally.extras.any(extra => extra.is_for(kind) and extra.kind.is_in(limit.kind))
@@ -320,7 +431,9 @@ fn World.extras_to_spend(self, tally: Tally, kinds: [Kind]) -> List<Int> {
 
 fn World.tick(self, edit tally: Tally, doing: [Kind]) {
   kinds = doing.filter(kind => not @is_free(kind, tally.minute))
-  if kinds.any(kind => @objection(tally, kind) == "bedtime") { tally.without_permission += 1 }
+  if kinds.any(kind => @is_sent_to_bed(tally, kind)) { tally.without_permission += 1 }
+  if doing.any(kind => @pause_for(kind, tally.minute) is not none) { tally.in_pause += 1 }
+  if doing.any(kind => @off_hours_for(kind, tally.minute) is not none) { tally.in_off_hours += 1 }
 
   spent = @extras_to_spend(tally, kinds)
   paid = spent.map(at => tally.extras[at].kind)
@@ -372,13 +485,19 @@ fn World.forecast(self, now: Tally, kind: Kind) -> (Text?, Moment?, Text?) {
   (first, none, none)
 }
 
+fn word_for(reason: Refusal) -> Text {
+  match reason {
+    :paused(parent, activity) => "{parent} paused {activity}"
+    :bedtime(_) => "bedtime"
+    :off_hours(name) | :used_up(name) => name
+  }
+}
+
 fn summary(outlook: Outlook) -> (Text?, Moment?, Text?) {
   match outlook {
     :allowed(_, none) => (none, none, none)
-    :allowed(_, some(stop)) =>
-      (none, stop.at, if stop.reason is :used_up(name) { name } else { "bedtime" })
-    :refused(reason, resumes) =>
-      (if reason is :used_up(name) { name } else { "bedtime" }, resumes, none)
+    :allowed(_, some(stop)) => (none, stop.at, word_for(stop.reason))
+    :refused(reason, resumes) => (word_for(reason), resumes, none)
   }
 }
 
@@ -391,10 +510,29 @@ test "the library agrees with a plain model" (seed: u64) {
   set_time_limit(120s)
   var rng = random.new(seed)
   world = random_world(edit rng)
-  family = Family.read(world.rules())
+  check_against_model(world, world.random_minute(edit rng))
+}
+
+test "the library agrees with the model when there are pauses and off hours" (seed: u64) {
+  set_time_limit(120s)
+  (world, now) = world_with_vetoes(seed)
+  check_against_model(world, now)
+}
+
+fn world_with_vetoes(seed: u64) -> (World, Int) {
+  var rng = random.new(seed)
+  var world = random_world(edit rng)
   now = world.random_minute(edit rng)
+  world.add_vetoes(edit rng, now)
+  (world, now)
+}
+
+fn check_against_model(world: World, now: Int) {
+  family = Family.read(world.rules())
   standing = world.standing(family, now)
   tally = world.tally_at(now)
+  var tomorrow = Tally { ..tally, today: tally.today + 1 }
+  world.refill(edit tomorrow)
 
   names = standing.ledger.accounts.map(account => account.allowance.activity)
   expect names == world.limits.map(limit => copy limit.kind.name)
@@ -402,9 +540,12 @@ test "the library agrees with a plain model" (seed: u64) {
     jar = tally.jars[at]
     expect (account.drawn.total(), account.drawn.over) == (jar.used, jar.over)
     expect (account.usual_left(), account.carried_left()) == (jar.usual, tally.spare(at))
+    if tally.today % 7 < 6 { expect account.for_weekend() == tomorrow.jars[at].weekend }
   }
 
   expect standing.ledger.bedtime_broken == tally.without_permission
+  expect standing.ledger.pause_broken == tally.in_pause
+  expect standing.ledger.off_hours_broken == tally.in_off_hours
   expect tally.extras == standing.ledger.bonuses.map(bonus => Extra {
     kind: Kind.from_name(bonus.activity.name) else panic("that's a kind"),
     minutes: bonus.minutes - bonus.spent,
@@ -429,13 +570,16 @@ fn World.standing(self, family: Family, minute: Int) -> Standing {
   read_standing(family, "Ada", @csv(), @clock.moment(minute))
 }
 
-// The minutes that went over an allowance or broke bedtime, on each day of the week that had any.
+// The minutes that went over an allowance or broke a rule, on each day of the week that had any.
 fn faults(standing: Standing) -> List<(Date, Int)> {
   standing.week()
     .map(record => {
       (
         record.date,
-        record.ledger.bedtime_broken + record.ledger.accounts.sum(account => account.drawn.over),
+        record.ledger.bedtime_broken
+          + record.ledger.pause_broken
+          + record.ledger.off_hours_broken
+          + record.ledger.accounts.sum(account => account.drawn.over),
       )
     })
     .filter(((_, minutes)) => minutes > 0)
@@ -481,6 +625,12 @@ test "a child who logs what was forecast is stopped and let back when they were 
   var rng = random.new(seed)
   world = random_world(edit rng)
   check_forecasts(world, world.random_minute(edit rng))
+}
+
+test "what's forecast comes true when there are pauses and off hours" (seed: u64) {
+  set_time_limit(120s)
+  (world, now) = world_with_vetoes(seed)
+  check_forecasts(world, now)
 }
 
 // Random families always meet a bedtime or a limit within the week.
