@@ -7,7 +7,7 @@ import ./account { Allowance }
 import ./activity { Activity, Ban, Use, family_calls }
 import ./bonus { Bonus }
 import ./calendar { Calendar, ClockTime, DayTime }
-import ./timetable { BanMinutes, Bedtime, Day, FreeHours, OffHours, Timetable }
+import ./timetable { BanMinutes, Bedtime, Day, FreeHours, OffHours, Timetable, is_covered }
 import ./written_rules {
   ActivityRule, BedtimeRule, BonusRule, ChildRules, FreeHoursRule, OffHoursRule, PauseRule, Rules,
 }
@@ -58,13 +58,24 @@ pub type Child {
   pub readonly allowances: List<Allowance>,  // Each comes before those that are inside it.
   pub readonly timetable: Timetable,
   bonuses: Map<Date, List<Bonus>>,
-  pub readonly limited: List<Activity>,  // The activities that have allowances.
+  limited: List<Activity>,  // The activities that have allowances.
 }
 
 pub fn Child.bonuses_on(self, date: Date) -> List<Bonus> { @bonuses.get(date) else [] }
 
+// A pause covers this allowance's own activity in some minute of the day outside bedtime.
+pub spec fn Child.is_paused_on(self, day: Day, kind: Text) -> Bool {
+  opaque
+  any activity in @limited {
+    activity.name == kind
+      and any minute in day.wake..day.bed { is_covered(@timetable.pauses, minute, activity) }
+  }
+}
+
 // Names the allowances that a pause stops from putting anything aside on this day.
 pub fn Child.paused_on(self, day: Day) -> List<Text> {
+  claim every kind: Text { result.has(kind) == @is_paused_on(day, kind) }
+
   @limited
     .filter(activity => @timetable.pauses_in_daytime(day, activity))
     .map(activity => activity.name)

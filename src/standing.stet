@@ -38,6 +38,10 @@ pub type Standing {
   claim @today == @child.timetable.day(@calendar, @today.date)
   claim is_week_of(@child, @past_days + [DayRecord { date: @today.date, ledger: @ledger }])
 
+  // Each day's pauses decide which allowances carry from it.
+  claim every past in @past_days { heeds_pauses(past.ledger, @child, @calendar, past.date) }
+  claim heeds_pauses(@ledger, @child, @calendar, @today.date)
+
   // None of today's bonuses is lost.
   claim @ledger.bonuses.size == @child.bonuses_on(@today.date).size
   claim every given in @child.bonuses_on(@today.date) {
@@ -223,14 +227,38 @@ fn Standing.turn_day(edit self) {
 pub fn Standing.week(self) -> List<DayRecord> {
   claim result == @days()
 
+  // An allowance that's paused in the daytime saves nothing from that day.
+  claim every number, record in result {
+    day = @child.timetable.day(@calendar, record.date)
+    every at, account in record.ledger.accounts {
+      if @child.is_paused_on(day, account.allowance.activity) {
+        account.for_weekend() <= account.saved
+          and if number + 1 < result.size {
+            result[number + 1].ledger.accounts[at].saved == account.saved
+          }
+      }
+    }
+  }
+
   // Carried minutes can be spent only on Saturday and Sunday. Those that are spent and those that
-  // are left add up to what this week's weekdays left unused, within the limits.
+  // are left add up to what this week's unpaused weekdays left unused, within the limits.
   claim every at, allowance in @child.allowances {
     carried = min(left_unused(result, at), allowance.carry.per_week)
     carried_spent(result, at) + @ledger.accounts[at].carried_left()
       == if @today.date.weekday() <= 5 { 0 } else { carried }
   } by {
     carried_minutes_balance(@child, result, at)
+  }
+
+  proof paused_days_save_nothing(@child, @days())
+  prove every record in @days() { heeds_pauses(record.ledger, @child, @calendar, record.date) }
+  prove every record in @days() {
+    day = @child.timetable.day(@calendar, record.date)
+    every account in record.ledger.accounts {
+      account.is_paused == @child.is_paused_on(day, account.allowance.activity)
+    }
+  } by {
+    unfold heeds_pauses(record.ledger, @child, @calendar, record.date)
   }
 
   @past_days + [DayRecord { date: @today.date, ledger: @ledger }]
@@ -252,6 +280,15 @@ pub fn Standing.outlook(self, use: Use) -> Outlook {
   claim if use is :activity(activity) and @now < @today.wake {
     result is :refused(reason, _)
       and (reason is :bedtime(_) or is_covered(@today.pauses, @now, activity))
+  }
+
+  // While a pause or off hours cover something, no minutes of any kind allow it.
+  claim if use is :activity(activity) and is_covered(@today.off_hours, @now, activity) {
+    result is :refused(_, _)
+  }
+
+  claim if use is :activity(activity) and @calendar.reaches(@today.date, 0) <= @now < @today.end {
+    (result is :refused(:paused(_, _), _)) == is_covered(@child.timetable.pauses, @now, activity)
   }
 
   // Staying up tonight takes a parent's word for this date, and not for any other.

@@ -21,6 +21,15 @@ spec fn is_week_of(child: Child, days: [DayRecord]) -> Bool {
   }
 }
 
+// An account is paused just if the child's rules pause its allowance on this day.
+spec fn heeds_pauses(ledger: Ledger, child: Child, calendar: Calendar, date: Date) -> Bool {
+  opaque
+  child.timetable.day(calendar, date) returns _ and every account in ledger.accounts {
+    account.is_paused
+      == child.is_paused_on(child.timetable.day(calendar, date), account.allowance.activity)
+  }
+}
+
 // It has these days just as they are, and any that follow them have nothing counted or spent.
 spec fn Standing.only_adds_days_to(self, earlier: [DayRecord]) -> Bool {
   earlier.size <= @days().size and every at, day in @days() {
@@ -42,7 +51,7 @@ spec fn carried_spent(days: [DayRecord], at: Int) -> Int {
   days.sum(day => day.ledger.accounts.get(at)?.drawn.carried else 0)
 }
 
-// The minutes of that allowance that their weekdays left unused, up to the limit for each day.
+// The minutes of that allowance that their unpaused weekdays left unused, up to each day's limit.
 spec fn left_unused(days: [DayRecord], at: Int) -> Int {
   days.sum(day => day.ledger.accounts.get(at)?.spare() else 0)
 }
@@ -69,4 +78,15 @@ proof fn carried_minutes_balance(child: Child, days: [DayRecord], at: Int) {
     == if days[last].date.weekday() <= 5 { 0 } else { carried }
 
   carrying_adds_up(child, days, at, last)
+}
+
+proof fn paused_days_save_nothing(child: Child, days: [DayRecord]) {
+  require is_week_of(child, days)
+  claim every number, day in days {
+    every at, account in day.ledger.accounts {
+      if account.is_paused and number + 1 < days.size {
+        days[number + 1].ledger.accounts[at].saved == account.saved
+      }
+    }
+  }
 }

@@ -137,6 +137,13 @@ pub fn Timetable.day(self, calendar: Calendar, date: Date) -> Day {
   claim result.bed
     == calendar.reaches(date, @bedtime_before(days_after(date, 1))?.from else minutes_per_day)
 
+  // The day has just the pauses that there are in each of its minutes.
+  claim every minute in calendar.reaches(date, 0)..result.end {
+    every activity: Activity {
+      is_covered(result.pauses, minute, activity) == is_covered(@pauses, minute, activity)
+    }
+  }
+
   kind = @school.day_kind(date)
   start = calendar.reaches(date, 0)
   end = calendar.reaches(date, minutes_per_day)
@@ -170,6 +177,11 @@ pub fn Timetable.day(self, calendar: Calendar, date: Date) -> Day {
 pub fn Timetable.pauses_in_daytime(self, day: Day, activity: Activity) -> Bool {
   claim result == any minute in day.wake..day.bed { is_covered(@pauses, minute, activity) }
 
+  prove every pause in @pauses {
+    first = max(pause.start, day.wake)
+    if first < pause.end and pause.ban.covers(activity) { is_covered(@pauses, first, activity) }
+  }
+
   @pauses.any(
     pause => max(pause.start, day.wake) < min(pause.end, day.bed) and pause.ban.covers(activity)
   )
@@ -191,6 +203,12 @@ pub spec fn Day.counts(self, minute: Int, use: Use, kind: Text) -> Bool {
 pub fn Day.period(self, minute: Minute) -> Period {
   claim (result.phase is :last_night(_)) == (minute < @wake)
   claim (result.phase is :daytime) == (@wake <= minute < @bed)
+  claim every activity: Activity {
+    result.pauses.any(ban => ban.covers(activity)) == is_covered(@pauses, minute, activity)
+      and result.off_hours.any(ban => ban.covers(activity))
+        == is_covered(@off_hours, minute, activity)
+  }
+
   claim every uses: List<Use> {
     every kind: Text {
       result.counts(uses, kind) == any use in uses { @counts(minute, use, kind) }
