@@ -257,8 +257,6 @@ pub fn Standing.week(self) -> List<DayRecord> {
     every account in record.ledger.accounts {
       account.is_paused == @child.is_paused_on(day, account.allowance.activity)
     }
-  } by {
-    unfold heeds_pauses(record.ledger, @child, @calendar, record.date)
   }
 
   @past_days + [DayRecord { date: @today.date, ledger: @ledger }]
