@@ -25,7 +25,8 @@ Build it with `stet build`, which writes tmp/main. It reads two files, and chang
 
 Without `--at`, it answers for now. `--week` shows the working for each day since Monday: the
 minutes used, whether usual, bonus or carried minutes paid for them, and what's put aside for the
-weekend. It exits with 0 for any answer, 2 for bad input, and 3 if the output was lost.
+weekend. It notes any use at bedtime without permission, during a pause or in off hours. The command
+exits with 0 for any answer, 2 for bad input, and 3 if the output was lost.
 
 Each time assumes that nothing else is on. So if the child has a row with no end that's still going
 on in that minute, the answer ends with a blank line and a warning. It names each activity once, in
@@ -84,6 +85,19 @@ field. [NOTES.md](NOTES.md) has the finer points.
 - **Days** run from `day_starts`, which is 04:00 by default, in the family's `time_zone`. A day
   that starts at 18:00 or later has the next date, so with 22:00, Friday begins on Thursday evening.
 
+A child may also have `off_hours` and `pauses`:
+
+    "off_hours": [{"name": "lessons", "except": ["homework"], "on": ["school_days"], "from": "08:45", "until": "15:15"}],
+    "pauses": [{"activity": "games", "from": "2027-01-06 17:00", "until": "2027-01-08 07:00", "by": "Mum"}]
+
+- **Off hours** repeat, and need a `name`. Their `on`, `from` and `until` are as for free hours.
+- **A pause** happens once, and may cross days and weeks. It's `by` a parent, and its times are local,
+  in just the form shown. An allowance that's paused in a weekday's daytime carries nothing from it.
+- **Both** include `from` and exclude `until`. They cover their `activity`, which is `screen` by
+  default, and all inside it, apart from each exception and all inside that. An exception has to be
+  strictly inside the activity, and applies only to its own entry. What's covered is refused, whatever
+  minutes it has. Family calls are never covered.
+
 The log has the columns of [example/usage.csv](example/usage.csv). Times are local unless they have
 an offset. A row for `calls` is a family call if `called` is a parent, another child or one of the
 `relatives`. That's the only way to log one, and no activity may be called `family calls`. A call
@@ -112,13 +126,14 @@ Proved of the count:
 - A span is dropped just if it has no end and its finish is in the log. The rest of this is about the
   spans that are kept. Which rows match as a use and its finish is only tested.
 - On each day since Monday, an allowance's count is the number of minutes in which some span of the
-  child's fell under it, outside free hours. No minute is skipped or counted twice, however many
-  devices were on.
+  child's fell under it and wasn't free. Nothing that a pause or off hours cover is free. No minute is
+  skipped or counted twice, however many devices were on.
 - A call is a family call just if it's with someone on the family's list, other than the child who
-  makes it. It's always allowed, is never given an end, and costs nothing. `ask` says so whatever the
-  log holds, and even if reading it would fail.
+  makes it. It's always allowed, is never given an end, and costs nothing, even during a pause or off
+  hours. `ask` says so whatever the log holds, and even if reading it would fail.
 - Carried minutes can be spent only on Saturday and Sunday. Then, those spent and those left add up
-  to what that week's weekdays left unused, within the limits. Each Monday starts with none.
+  to what that week's weekdays left unused, within the limits, apart from days on which the allowance
+  was paused. Each Monday starts with none.
 
 Proved of bedtimes and bonuses:
 
@@ -129,12 +144,22 @@ Proved of bedtimes and bonuses:
 - At the evening's bedtime, anything else needs a bonus for it, of that day's date, with a parent's
   word. Each minute that's allowed costs a minute of such a bonus. Earlier in the day, that bonus is
   spent only if an allowance that it pays for has no usual or carried minutes left.
-- A minute is counted as without permission just if bedtime forbade something that was on.
+- A minute is counted as without permission just if bedtime forbade something that was on, whether or
+  not it was also paused.
+
+Proved of pauses and off hours:
+
+- What one covers is refused, whatever free hours, bonuses, parent's word or carried minutes it has.
+- A minute is counted once as during a pause just if one covered something that was on, and likewise
+  for off hours.
+- An allowance is paused for a day just if a pause covers its own activity in some minute of that day
+  outside bedtime. It then puts nothing aside at any time that day, and keeps what it had.
 
 Proved of the answer:
 
-- An activity is refused just if bedtime forbids it, or an allowance that it counts toward has no
-  usual, carried or bonus minutes left for it. The reason that's given is one of those that hold.
+- An activity is refused just if a pause covers it, bedtime forbids it, off hours cover it, or an
+  allowance that it counts toward has no usual, carried or bonus minutes left for it. The reason
+  that's given is the first of those that holds.
 - The time of ending is the first minute that would be refused if the child did only that activity,
   and has that minute's reason. Going on until then adds no minute over any allowance.
 - The time of resuming is the first minute that would be allowed if the child did nothing.
@@ -144,19 +169,22 @@ Proved of the answer:
 
 The proofs stop at these jobs, which are only tested:
 
-- **The clock.** The proofs take as given the real minutes at which each day, bedtime and free hour
-  begins and ends, and which days have which free hours. Finding the date, and so the week, that's
-  asked about is also only tested.
+- **The clock.** The proofs take as given the real minutes at which days, bedtimes, free hours, off
+  hours and pauses begin and end, and which days have which free hours and off hours. Finding the
+  date, and so the week, that's asked about is also only tested, as is that no minute is put in a day
+  that hasn't begun.
 - **Reading the rules and the log.** That includes making the lists of family and parents, nesting the
   activities, and giving each child their own rules, with the outermost allowance first. It also
-  includes which rows are passed over, and that none of them could have cost a minute.
+  includes looking up the activities that allowances, pauses and off hours name, which rows are passed
+  over, and that none of them could have cost a minute.
 - **Asking again.** A forecast counts its minutes by the same step as the log's. That a new question,
   with those minutes in the log, agrees with the forecast is only tested.
 - **Which bonus pays** when several could, that an ordinary one goes before carried minutes, and that
   no bonus minute is wasted.
+- **Which is named** of several pauses, or of several off hours.
 - **The printed words,** including whether a bedtime is called a school night's.
 
-Much of that is compared with a plain model on random families, with up to four bonuses a day and any
-start of day. The model, and the tests of a parent's word, run in UTC and through the 13 real clock
-changes in src/wall_clock.tests, which include a skipped day and a repeated one. A log of a million
-spans takes a few seconds at most, however they overlap.
+Much of that is compared with a plain model on random families, with up to four bonuses a day, five
+pauses, four sets of off hours and any start of day. The model, and the tests of a parent's word, run
+in UTC and through the 13 real clock changes in src/wall_clock.tests, which include a skipped day and
+a repeated one. A log of a million spans takes a few seconds at most, however they overlap.
