@@ -1,7 +1,7 @@
 # Notes
 
 ## Open questions
-None.
+- Should a kept bonus with `past_bedtime_by` get a child past bedtime on later nights too? The ticket for `keep` says that on each later day a bonus "works just as on its own date", but rule 7 says that a parent's word is for one night, and the ticket doesn't mention it. So rule 7 stands: the minutes are kept, and the word isn't.
 
 ## What must always hold
 1. A minute on two devices counts once toward my daily total, and once toward each other allowance that it falls under.
@@ -18,12 +18,15 @@ None.
 12. While a pause or off hours cover something, no minutes of any kind let me do it.
 13. Neither a pause nor off hours ever stops a call to my family, or makes it count.
 14. An allowance that's paused in the daytime saves me nothing from that day.
+15. However many days I keep a bonus, it gives me no more minutes in all than I was given.
+16. A kept bonus gives me nothing before its date, or after that week's Sunday.
 
 ## Other rules
 - A day ends at 04:00 unless the family says otherwise, so that midnight doesn't hand out a fresh allowance or cut a late film short.
 - Evening begins at 18:00. A day that starts then or later has the next date, and one that starts earlier has the date that it starts on.
 - A bonus for games pays for games and for the allowances around games, and no other activity can spend it. A bonus for all screen time doesn't lift the limit on games.
 - A parent's word at bedtime allows only that bonus's minutes, for that bonus's activity, from the bedtime that begins on its date until the family's day ends. It doesn't move bedtime.
+- After its own date, a kept bonus that had a parent's word is an ordinary one. It goes before carried minutes, and its notes don't name the parent.
 - Use past an inner limit under a parent's word shows only as over, and not as without permission. It spends the word's minutes.
 - Free hours don't beat bedtime.
 - Going over isn't punished. It's counted and shown, but never taken from another day.
@@ -35,14 +38,15 @@ None.
 - Use that wasn't allowed is still counted. If bedtime forbade it, it's also reported by `--week`, and is drawn from the allowances as in the daytime, though no hours are free.
 - Use that a pause or off hours cover is never free, and is paid for like any other, by bonuses too. So past bedtime it spends a parent's word, and then isn't without permission.
 - `--week` counts a minute once as during a pause, and once as in off hours, if something that they cover was on. One minute can be in both notes, and in bedtime's.
-- Minutes are spent in this order: usual, bonus, carried, and last a bonus that's good past bedtime. Where either of two bonuses would do, an ordinary one goes first, and then the one for the narrower activity.
+- Minutes are spent in this order: usual, bonus, carried, and last a bonus that's good past bedtime. Where either of two bonuses would do, an ordinary one goes first, then one without `keep`, then the one for the narrower activity, then the one with the earlier date, and then the first listed. So of two with a parent's word, the one without `keep` goes first too.
 - A minute that a bonus pays for is paid in the allowances around it, even if another device is on too. That other activity still draws on its own allowances, and the bonus doesn't make it allowed.
 - Bonus minutes aren't carried, and nor are Saturday's leftovers. Carried minutes end with Sunday.
+- What's left of a bonus with `keep` passes to the next day as bonus minutes, until Sunday ends. The limits on carrying don't apply to it, and a pause doesn't take it away.
 - Each allowance carries for itself, so carried minutes for games still need room in the daily total.
 - An allowance puts nothing aside on a weekday if a pause covers its own activity in any minute outside bedtime. So a pause of `fun` stops `games` carrying too, unless that's an exception, but not `screen`. Time under a parent's word is still bedtime.
 - A day with nothing in the log is a day of no use, so its leftovers are carried.
 - The rules have no history. Changing one recounts the whole week.
-- A bonus pays for minutes that went over earlier on its day, so one who is 15 minutes over and is then given 15 has none left.
+- A bonus pays for minutes that went over earlier on its day, so one who is 15 minutes over and is then given 15 has none left. A kept one never pays for a day before its date.
 - An activity with no allowance of its own has only those around it. A child with no school dates has only days off.
 - Without `school_night_bedtime`, `bedtime` holds every night. Without `bedtime`, other nights have none.
 - A bedtime has to include `day_starts`, and free hours and off hours can't cross it. One that both begins and ends at `day_starts` is no bedtime at all, though such free hours or off hours last all day.
