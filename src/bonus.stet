@@ -1,14 +1,19 @@
-// Extra minutes for one day, and the choice of which to spend.
+// Extra minutes for one day or the rest of a week, and the choice of which to spend.
+import time { Date }
 import ./account { Account, Minutes }
 import ./activity { Activity, Period, Use }
 
+// Where a bonus is in a child's rules: its date, and its position among that date's bonuses.
+pub data Origin { date: Date, position: Int }
+
 // A bonus minute pays for its activity's allowance and for those around it. Allowances inside the
 // activity still apply. `past_bedtime_by` is the parent who said that it may be spent past the
-// bedtime that begins on its day.
+// bedtime that begins on its day. `minutes` and `spent` are that day's alone.
 pub type Bonus {
   pub readonly activity: Activity,
   pub readonly minutes: Minutes,
   pub readonly past_bedtime_by: Text?,
+  pub readonly kept_from: Origin?,  // None if it ends with its day.
   pub readonly spent: Minutes = 0,
 }
   claim @spent <= @minutes
@@ -17,8 +22,9 @@ pub fn Bonus.new(
   take activity: Activity,
   minutes: Minutes,
   take past_bedtime_by: Text? = none,
+  kept_from: Origin? = none,
 ) -> Bonus {
-  Bonus { activity, minutes, past_bedtime_by }
+  Bonus { activity, minutes, past_bedtime_by, kept_from }
 }
 
 pub fn Bonus.spend_minute(edit self) {
@@ -27,11 +33,19 @@ pub fn Bonus.spend_minute(edit self) {
   @spent += 1
 }
 
+// Returns what passes to the next day of the same week. A parent's word is for one night, so it
+// doesn't pass with the minutes.
+pub fn Bonus.leftover(self) -> Bonus? {
+  if @kept_from is none or @spent == @minutes { return none }
+  Bonus(@activity, @minutes - @spent, kept_from: @kept_from)
+}
+
 // The two differ at most in how much has been spent.
 pub spec fn Bonus.has_terms_of(self, other: Bonus) -> Bool {
   @activity == other.activity
     and @minutes == other.minutes
     and @past_bedtime_by == other.past_bedtime_by
+    and @kept_from == other.kept_from
 }
 
 pub fn Bonus.is_open_to(self, activity: Activity) -> Bool {
@@ -54,8 +68,8 @@ pub fn in_spending_order(bonuses: [Bonus]) -> List<Bonus> {
   bonuses.sorted_by(bonus => (bonus.past_bedtime_by is not none, -bonus.activity.enclosing.size))
 }
 
-// A bonus ends with the day, so it goes before carried minutes. But one that's good past bedtime is
-// kept until nothing else is left.
+// A bonus goes before carried minutes. But one that's good past bedtime waits until nothing else is
+// left.
 fn Bonus.is_due(self, account: Account) -> Bool {
   if @past_bedtime_by is none { account.usual_left() == 0 } else { account.is_used_up() }
 }

@@ -5,7 +5,7 @@ import tzdata
 import unicode { name_key }
 import ./account { Allowance }
 import ./activity { Activity, Ban, Use, family_calls }
-import ./bonus { Bonus }
+import ./bonus { Bonus, Origin }
 import ./calendar { Calendar, ClockTime, DayTime }
 import ./timetable { BanMinutes, Bedtime, Day, FreeHours, OffHours, Timetable, is_covered }
 import ./written_rules {
@@ -211,7 +211,8 @@ fn Family.check_bonuses(self, rules: [BonusRule]) -> Map<Date, List<Bonus>> {
       @are_as_written(bonuses.get(date) else [], rules[..at], date)
     }
 
-    bonuses.get_or_insert(rule.date, []).push(@check_bonus(rule))
+    edit listed = bonuses.get_or_insert(rule.date, [])
+    listed.push(@check_bonus(rule, listed.size))
   }
 
   bonuses
@@ -234,13 +235,14 @@ spec fn Family.is_as_written(self, bonus: Bonus, rule: BonusRule) -> Bool {
     }
 }
 
-fn Family.check_bonus(self, rule: BonusRule) -> Bonus {
+fn Family.check_bonus(self, rule: BonusRule, position: Int) -> Bonus {
   claim if succeeds { @is_as_written(result, rule) }
 
   activity = @activity(rule.activity)
-  name = rule.past_bedtime_by else return Bonus(activity, rule.minutes)
+  kept_from: Origin? = if rule.keep { Origin { date: rule.date, position } } else { none }
+  name = rule.past_bedtime_by else return Bonus(activity, rule.minutes, none, kept_from)
   parent = @parents.get(name_key(name)) else fail Mistake.not_a_parent(name)
-  Bonus(activity, rule.minutes, parent)
+  Bonus(activity, rule.minutes, parent, kept_from)
 }
 
 fn Family.check_bedtime(self, child: Str, written: BedtimeRule?) -> Bedtime? {

@@ -67,7 +67,8 @@ pub fn Ledger.new(
   }
 }
 
-// Ends today, and begins the next day of the same week. What's left of today's bonuses is lost.
+// Ends today, and begins the next day of the same week. What's left of today's bonuses is lost,
+// unless they're kept.
 pub fn Ledger.begin_day(edit self, day: DayKind, bonuses: [Bonus], paused: [Text] = []) {
   claim is_permutation(@bonuses, bonuses)
   claim @follows(old self) and @is_unused() and @has_paused(paused)
@@ -84,7 +85,7 @@ pub fn Ledger.begin_day(edit self, day: DayKind, bonuses: [Bonus], paused: [Text
     account.begin_day(day, paused.has(account.allowance.activity))
   }
 
-  @bonuses = in_spending_order(bonuses)
+  @bonuses = in_spending_order(@bonuses.filter_map(bonus => bonus.leftover()) + bonuses)
   @bedtime_broken = 0
   @pause_broken = 0
   @off_hours_broken = 0

@@ -717,3 +717,58 @@ test "games carry nothing from the days on which they were paused" with scenario
     )
   })
 }
+
+// Maya has these allowances and bonuses. `others` has her other fields, each followed by a comma.
+fn write_bonuses(allowances: Str, bonuses: Str, others: Str = early_bedtime) {
+  write_file(
+    "rules",
+    `
+      {"time_zone": "Europe/London", "parents": ["Mum", "Dad"],
+        "activities": [{"name": "games"}, {"name": "video"}],
+        "children": [{"name": "Maya", "allowances": [ALLOWANCES], "bonuses": [BONUSES], OTHERS
+          "school": {"terms": [{"first": "2027-01-04", "last": "2027-03-25"}]}}]}
+      `
+      .replace("ALLOWANCES", allowances)
+      .replace("BONUSES", bonuses)
+      .replace("OTHERS", others),
+  )
+}
+
+const early_bedtime: Str = `"bedtime": {"from": "20:30", "until": "07:00"},`
+const washing_up: Str = `{"date": "2027-01-06", "activity": "games", "minutes": 30, "keep": true}`
+const screen_and_games: Str = `
+  {"activity": "screen", "school_day": 60, "day_off": 90},
+  {"activity": "games", "school_day": 30, "day_off": 30}
+  `
+
+test "a time of ending allows for a kept bonus until Sunday ends" with scenarios {
+  with_example(() => {
+    write_bonuses(
+      `{"activity": "games", "school_day": 15, "day_off": 0}`,
+      `{"date": "2027-01-08", "activity": "games", "minutes": 60, "keep": true}`,
+      others: "",
+    )
+    write_file("log", header)
+    expect answer("Maya games --at 2027-01-11T03:50")
+      == "games  yes  25 min, until 04:15, when the games allowance is used up"
+  })
+}
+
+test "a time of resuming allows for a kept bonus" with scenarios {
+  with_example(() => {
+    write_bonuses(`{"activity": "games", "school_day": 0, "day_off": 30}`, washing_up)
+    write_file("log", header + "Maya,tablet,games,,2027-01-06 20:20,2027-01-06 20:30\n")
+    expect answer("Maya games --at 2027-01-06T20:30")
+      == "games  no  it's bedtime on a school night; back at 07:00 on Thu 7 Jan"
+  })
+}
+
+test "keep is true or false" with scenarios {
+  value = each(`"sunday"`, `"true"`, "1", "null")
+  reason = if value == "null" { "is null" } else { "must be true or false" }
+  with_example(() => {
+    write_bonuses(screen_and_games, washing_up.replace("true", value))
+    expect run_command("rules log Maya games --at 2027-01-07T16:00")
+      == refusal(`in the rules: "children[0].bonuses[0].keep": ` + reason)
+  })
+}

@@ -131,7 +131,7 @@ fn sleep_between(one: MinuteOfDay, other: MinuteOfDay) -> Sleep {
   Sleep { begins: max(one, other) + 1, ends: min(one, other) }
 }
 
-data Gift { day: DayNumber, minutes: u16, is_late: Bool }
+data Gift { day: DayNumber, minutes: u16, is_late: Bool, keep: Bool = false }
 
 fn check_words(clock: WallClock, school_night: Sleep, other_night: Sleep, gifts: [Gift]) {
   bedtimes = [school_night, other_night].map(sleep => BedtimeRule {
@@ -148,6 +148,7 @@ fn check_words(clock: WallClock, school_night: Sleep, other_night: Sleep, gifts:
       date: clock.date(gift.day),
       minutes: gift.minutes,
       past_bedtime_by: if gift.is_late { "Dad" } else { none },
+      keep: gift.keep,
     }),
   }
 
@@ -483,4 +484,58 @@ test "a pause that the clocks skip covers nothing, and doesn't stop carrying" {
   expect standing.outlook(family.use(standing.child, "screen"))
     is :allowed(_, some(Stop { minutes_left: 60, .. }))
   expect standing.ledger.accounts[0].for_weekend() == 40
+}
+
+// Dad's bonus is Friday's, for 45 minutes of video.
+fn keeping_dads_bonus() -> Family { family_with(`by": "Dad"`, `by": "Dad", "keep": true`) }
+
+test "a kept bonus has a parent's word on its own night, and on no other" {
+  family = keeping_dads_bonus()
+  expect ask("video", "08 21:40", [], family)
+    == until("08 22:25", 45, :bedtime(:other_night), :past_bedtime("Dad"))
+  expect ask("video", "09 04:00", [], family) is :refused(:bedtime(_), _)
+  expect ask("video", "09 21:00", [], family) == until("09 21:30", 30, :bedtime(:other_night))
+  expect ask("video", "10 20:30", [], family)
+    == :refused(:bedtime(:school_night), january("11 07:00"))
+}
+
+test "what's left of a bonus with a parent's word is kept for the daytime" {
+  done = [("video", "08 21:30", 15)]
+  expect ask("video", "09 12:00", done) == until("09 15:30", 210, :used_up("fun"))
+  expect ask("video", "09 12:00", done, keeping_dads_bonus())
+    == until("09 16:00", 240, :used_up("fun"))
+}
+
+// Maya has only the bonus, and goes on whenever she may, for up to `each_day` minutes a day.
+test "a kept bonus gives its minutes once, from its date until Sunday" (
+  change: Change,
+  lead: MinuteOfDay,
+  day: DayNumber,
+  minutes: u8,
+  each_day: u8,
+) {
+  clock = WallClock(change, lead)
+  bonus = BonusRule { date: clock.date(day), minutes, keep: true }
+  allowances = [Allowance { activity: "screen", school_day: 0, day_off: 0 }]
+  family = Family.new(Rules {
+    time_zone: change.zone,
+    day_starts: clock.time(0),
+    children: [ChildRules { name: "Maya", allowances, bonuses: [bonus] }],
+  })
+
+  screen = family.use(family.child("Maya"), "screen")
+  var standing = Standing(family, "Maya", [], clock.moment(0))
+  var used = List.filled(17, 0)
+  for reading in clock.readings(16) {
+    today = reading / minutes_per_day
+    is_allowed = standing.verdict(screen) is :allowed(_)
+    expect is_allowed == (day <= today and today / 7 == day / 7 and used.sum() < minutes)
+
+    if is_allowed and used[today] < each_day {
+      used[today] += 1
+      standing.pass_minute([screen])
+    } else {
+      standing.pass_minute([])
+    }
+  }
 }

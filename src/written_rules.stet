@@ -47,6 +47,7 @@ pub data BonusRule {
   activity: Text = all_screen_time,
   minutes: Minutes,
   past_bedtime_by: Text? = none,
+  keep: Bool = false,  // What's left passes from day to day, until that week's Sunday ends.
 }
 
 // `on`, `from` and `until` are as for free hours. Each exception is strictly inside `activity`.
