@@ -65,7 +65,21 @@ pub fn Bonus.pays_for(self, account: Account) -> Bool {
 pub fn in_spending_order(bonuses: [Bonus]) -> List<Bonus> {
   claim is_permutation(result, bonuses)
 
-  bonuses.sorted_by(bonus => (bonus.past_bedtime_by is not none, -bonus.activity.enclosing.size))
+  bonuses.sorted_by(
+    bonus => (
+      bonus.past_bedtime_by is not none,
+      bonus.kept_from is not none,
+      -bonus.activity.enclosing.size,
+      bonus.seniority(),
+    )
+  )
+}
+
+// Orders one week's kept bonuses by date, and then as they're listed. The others are all of one
+// date, and a sort leaves them as they're listed.
+fn Bonus.seniority(self) -> (Int, Int) {
+  origin = @kept_from else return (0, 0)
+  (origin.date.weekday(), origin.position)
 }
 
 // A bonus goes before carried minutes. But one that's good past bedtime waits until nothing else is

@@ -1,5 +1,7 @@
+import time { Date }
 import ./account { Carry, Drawn }
 import ./activity { Ban, Phase }
+import ./bonus { Origin }
 
 const screen = Activity.screen()
 const fun = screen.subkind("fun")
@@ -151,6 +153,38 @@ test "a bonus ends with its day" {
   ledger.begin_day(:school_day, [])
   ledger.spend(30, [games])
   expect ledger.verdict(games, daytime) == :refused(:used_up("games"))
+}
+
+// `day` is its date in January.
+fn Bonus.kept(self, day: Str, position: Int = 0) -> Bonus {
+  date = Date.parse("2027-01-{day}") else panic("that's a date")
+  Bonus(@activity, @minutes, @past_bedtime_by, Origin { date, position })
+}
+
+fn Ledger.bonus_minutes(self) -> List<Int> { @bonuses.map(bonus => bonus.minutes) }
+
+test "a bonus that isn't kept goes first, then the narrower, and then the earlier" {
+  var ledger = monday([Bonus(fun, 1).kept("04"), for_games(2).kept("04", 1)])
+  ledger.begin_day(:school_day, [for_games(3).kept("05"), Bonus(screen, 4), for_games(5)])
+  expect ledger.bonus_minutes() == [5, 4, 2, 3, 1]
+}
+
+test "once its parent's word has ended, a kept bonus goes where it was listed" {
+  var ledger = monday([late_video(1).kept("04"), Bonus(fun.subkind("video"), 2).kept("04", 1)])
+  expect ledger.bonus_minutes() == [2, 1]
+
+  ledger.begin_day(:weekend, [])
+  expect ledger.bonus_minutes() == [1, 2]
+
+  ledger.spend(94, [video])
+  expect ledger.accounts[1].drawn == Drawn { usual: 90, bonus: 3, carried: 1 }
+}
+
+test "of two with a parent's word, the one that isn't kept goes first" {
+  var ledger = monday([late_video(10).kept("04"), Bonus(fun, 20, "Dad")])
+  ledger.spend(23, [video], bedtime)
+  ledger.begin_day(:school_day, [])
+  expect ledger.bonus_minutes() == [7]
 }
 
 const no_screens = Ban { activity: "screen", source: "Dad" }

@@ -763,6 +763,19 @@ test "a time of resuming allows for a kept bonus" with scenarios {
   })
 }
 
+test "a bonus that isn't kept is spent first, and a kept one gives nothing early" with scenarios {
+  others = `
+    {"date": "2027-01-06", "activity": "games", "minutes": 5, "keep": false},
+    {"date": "2027-01-08", "activity": "games", "minutes": 60, "keep": true}
+    `
+  with_example(() => {
+    write_bonuses(screen_and_games, "{washing_up}, {others}")
+    write_file("log", header + "Maya,tablet,games,,2027-01-06 19:50,2027-01-06 20:30\n")
+    expect answer("Maya games --at 2027-01-07T16:00")
+      == "games  yes  55 min, until 16:55, when the games allowance is used up"
+  })
+}
+
 test "keep is true or false" with scenarios {
   value = each(`"sunday"`, `"true"`, "1", "null")
   reason = if value == "null" { "is null" } else { "must be true or false" }
