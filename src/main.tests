@@ -785,3 +785,126 @@ test "keep is true or false" with scenarios {
       == refusal(`in the rules: "children[0].bonuses[0].keep": ` + reason)
   })
 }
+
+test "--week notes a kept bonus on each day that it begins with minutes" with scenarios {
+  log = """
+    Maya,tablet,games,,2027-01-05 16:00,2027-01-05 16:35
+    Maya,tablet,games,,2027-01-06 19:50,2027-01-06 20:30
+    Maya,tablet,games,,2027-01-07 16:00,2027-01-07 16:35
+    Maya,tablet,games,,2027-01-08 16:00,2027-01-08 16:50
+    """
+  stdout = """
+    Maya on Saturday 9 January 2027, 12:00
+
+    Day        Allowance  Limit  Used  Usual  Bonus  Carried  Over  Usual left  For weekend
+    Mon 4 Jan  screen        60     0      0      0        0     0          60            0
+    Mon 4 Jan  games         30     0      0      0        0     0          30            0
+    Tue 5 Jan  screen        60    35     35      0        0     0          25            0
+    Tue 5 Jan  games         30    35     30      0        0     5           0            0
+    Wed 6 Jan  screen        60    40     30     10        0     0          30            0
+    Wed 6 Jan  games         30    40     30     10        0     0           0            0
+    Thu 7 Jan  screen        60    35     30      5        0     0          30            0
+    Thu 7 Jan  games         30    35     30      5        0     0           0            0
+    Fri 8 Jan  screen        60    50     35     15        0     0          25            0
+    Fri 8 Jan  games         30    50     30     15        0     5           0            0
+    Sat 9 Jan  screen        90     0      0      0        0     0          90            0
+    Sat 9 Jan  games         30     0      0      0        0     0          30            0
+
+    Wed 6 Jan: spent 10 of 30 bonus minutes for games
+    Thu 7 Jan: spent 5 of 20 bonus minutes for games, kept from Wed 6 Jan
+    Fri 8 Jan: spent 15 of 15 bonus minutes for games, kept from Wed 6 Jan
+
+    """
+  with_example(() => {
+    write_bonuses(screen_and_games, washing_up)
+    write_file("log", header + log)
+    expect run_command("rules log Maya --week --at 2027-01-09T12:00") == CommandResult { stdout }
+  })
+}
+
+test "a day's bonus notes are in the order of spending" with scenarios {
+  bonuses = `
+    {"date": "2027-01-05", "activity": "video", "minutes": 15, "keep": true},
+    {"date": "2027-01-04", "activity": "screen", "minutes": 25, "keep": true},
+    {"date": "2027-01-04", "activity": "video", "minutes": 10, "keep": true},
+    {"date": "2027-01-06", "activity": "screen", "minutes": 20}
+    `
+  stdout = """
+    Maya on Thursday 7 January 2027, 12:00
+
+    Day        Allowance  Limit  Used  Usual  Bonus  Carried  Over  Usual left  For weekend
+    Mon 4 Jan  screen        60     0      0      0        0     0          60            0
+    Tue 5 Jan  screen        60     0      0      0        0     0          60            0
+    Wed 6 Jan  screen        60    95     60     35        0     0           0            0
+    Thu 7 Jan  screen        60     0      0      0        0     0          60            0
+
+    Mon 4 Jan: spent 0 of 10 bonus minutes for video
+    Mon 4 Jan: spent 0 of 25 bonus minutes for screen
+    Tue 5 Jan: spent 0 of 10 bonus minutes for video, kept from Mon 4 Jan
+    Tue 5 Jan: spent 0 of 15 bonus minutes for video
+    Tue 5 Jan: spent 0 of 25 bonus minutes for screen, kept from Mon 4 Jan
+    Wed 6 Jan: spent 20 of 20 bonus minutes for screen
+    Wed 6 Jan: spent 10 of 10 bonus minutes for video, kept from Mon 4 Jan
+    Wed 6 Jan: spent 5 of 15 bonus minutes for video, kept from Tue 5 Jan
+    Wed 6 Jan: spent 0 of 25 bonus minutes for screen, kept from Mon 4 Jan
+    Thu 7 Jan: spent 0 of 10 bonus minutes for video, kept from Tue 5 Jan
+    Thu 7 Jan: spent 0 of 25 bonus minutes for screen, kept from Mon 4 Jan
+
+    """
+  with_example(() => {
+    write_bonuses(`{"activity": "screen", "school_day": 60, "day_off": 90}`, bonuses)
+    write_file("log", header + "Maya,tablet,video,,2027-01-06 16:00,2027-01-06 17:35\n")
+    expect run_command("rules log Maya --week --at 2027-01-07T12:00") == CommandResult { stdout }
+  })
+}
+
+test "kept minutes aren't carried minutes, and outlast a pause" with scenarios {
+  games = `
+    {"activity": "games", "school_day": 30, "day_off": 30, "carry": {"per_day": 5, "per_week": 20}}
+    `
+  bonus = `{"date": "2027-01-07", "activity": "games", "minutes": 40, "keep": true}`
+  pauses = `
+    "pauses":
+      [{"activity": "games", "from": "2027-01-08 07:00", "until": "2027-01-09 07:00", "by": "Mum"}],
+    `
+  stdout = """
+    Maya on Sunday 10 January 2027, 12:00
+
+    Day         Allowance  Limit  Used  Usual  Bonus  Carried  Over  Usual left  For weekend
+    Mon 4 Jan   games         30     0      0      0        0     0          30            5
+    Tue 5 Jan   games         30     0      0      0        0     0          30           10
+    Wed 6 Jan   games         30     0      0      0        0     0          30           15
+    Thu 7 Jan   games         30     0      0      0        0     0          30           20
+    Fri 8 Jan   games         30     0      0      0        0     0          30           20
+    Sat 9 Jan   games         30    75     30     40        5     0           0           15
+    Sun 10 Jan  games         30     0      0      0        0     0          30           15
+
+    Thu 7 Jan: spent 0 of 40 bonus minutes for games
+    Fri 8 Jan: spent 0 of 40 bonus minutes for games, kept from Thu 7 Jan
+    Sat 9 Jan: spent 40 of 40 bonus minutes for games, kept from Thu 7 Jan
+
+    """
+  with_example(() => {
+    write_bonuses(games, bonus, "{early_bedtime} {pauses}")
+    write_file("log", header + "Maya,tablet,games,,2027-01-09 10:00,2027-01-09 11:15\n")
+    expect run_command("rules log Maya --week --at 2027-01-10T12:00") == CommandResult { stdout }
+  })
+}
+
+test "--week names a parent's word only on its own date" with scenarios {
+  log = """
+    Maya,tablet,games,,2027-01-06 20:30,2027-01-06 20:40
+    Maya,tablet,games,,2027-01-07 20:30,2027-01-07 20:35
+    """
+  notes = """
+    Wed 6 Jan: spent 10 of 30 bonus minutes for games, which Dad allowed past bedtime
+    Thu 7 Jan: spent 0 of 20 bonus minutes for games, kept from Wed 6 Jan
+    Thu 7 Jan: 5 min at bedtime without permission
+    """
+  with_example(() => {
+    write_bonuses(screen_and_games, washing_up.replace("}", `, "past_bedtime_by": "Dad"}`))
+    write_file("log", header + log)
+    expect run_command("rules log Maya --week --at 2027-01-07T22:00").stdout
+      .ends_with("\n\n{notes}\n")
+  })
+}

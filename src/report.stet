@@ -1,5 +1,6 @@
 // A standing in words that a child can check.
 import printf
+import time { Date }
 import unicode { Align }
 import zone { Zone }
 import ./account { Account }
@@ -94,7 +95,7 @@ pub fn statement(standing: Standing) -> Text {
   ]
   var notes = ""
   for day in standing.week() {
-    name = zone.format("%a %-d %b", day.date.start_of_day())
+    name = day_name(day.date)
     for account in day.ledger.accounts {
       rows.push([name, account.allowance.activity] + figures(account))
     }
@@ -109,6 +110,8 @@ pub fn statement(standing: Standing) -> Text {
     + columns
     + if notes.is_empty() { "" } else { "\n{notes}" }
 }
+
+fn day_name(date: Date) -> Text { zone.format("%a %-d %b", date.start_of_day()) }
 
 fn figures(account: Account) -> List<Text> {
   drawn = account.drawn
@@ -127,14 +130,16 @@ fn figures(account: Account) -> List<Text> {
 fn remarks(day: DayRecord) -> List<Text> {
   var lines = List<Text>()
   for bonus in day.ledger.bonuses {
-    leave: Text = if bonus.past_bedtime_by is some(parent) {
+    ending: Text = if bonus.past_bedtime_by is some(parent) {
       ", which {parent} allowed past bedtime"
+    } else if bonus.kept_from is some(origin) and origin.date != day.date {
+      ", kept from {day_name(origin.date)}"
     } else {
       ""
     }
 
     lines.push(
-      "spent {bonus.spent} of {bonus.minutes} bonus minutes for {bonus.activity.name}{leave}"
+      "spent {bonus.spent} of {bonus.minutes} bonus minutes for {bonus.activity.name}{ending}"
     )
   }
 
