@@ -24,7 +24,8 @@ table Kind | path: Str {
 fn Kind.is_in(self, outer: Kind) -> Bool { @path.starts_with(outer.path) }
 
 data Limit { kind: Kind, school_day: Int, day_off: Int, per_day: Int, per_week: Int }
-data Extra { kind: Kind, minutes: Int, is_late: Bool }
+data Extra { kind: Kind, minutes: Int, is_late: Bool, kept_from: Place? = none }
+data Place { day: Int, position: Int }  // In the world's `extras`.
 data Stretch { kind: Kind, start: Int, end: Int }
 data Row { kind: Kind, start: Int, end: Int?, is_family_call: Bool = false, device: Int = 0 }
 data Awake { from: Int, until: Int }
@@ -169,6 +170,14 @@ fn World.add_vetoes(edit self, edit rng: Rng, now: Int) {
   }
 }
 
+fn World.keep_some_extras(edit self, edit rng: Rng) {
+  for today, edit extras in @extras {
+    for position, edit extra in extras {
+      if rng.below(3) == 0 { extra.kept_from = Place { day: today, position } }
+    }
+  }
+}
+
 fn World.date(self, number: Int) -> Text { "\"{@clock.date(number)}\"" }
 fn World.time(self, reading: Int) -> Text { "\"{@clock.time(reading)}\"" }
 fn World.date_and_time(self, reading: Int) -> Text { "\"{@clock.written(reading)[..16]}\"" }
@@ -219,6 +228,7 @@ fn World.rules(self) -> Text {
         ("activity", extra.kind.json()),
         ("minutes", "{extra.minutes}"),
         ("past_bedtime_by", if extra.is_late { `"Mum"` } else { "null" }),
+        ("keep", "{extra.kept_from is not none}"),
       ]))
     }
   }
@@ -361,8 +371,20 @@ fn World.refill(self, edit tally: Tally) {
     }
   }
 
-  // An ordinary bonus goes first, and then the one for the narrower activity.
-  tally.extras = @extras[today].sorted_by(extra => (extra.is_late, -extra.kind.path.size))
+  // What's left of this week's kept bonuses, by date and as listed. A word is for one night only.
+  var extras = List<Extra>()
+  for earlier in today - today % 7..today {
+    for position in 0..@extras[earlier].size {
+      place = Place { day: earlier, position }
+      extra = tally.extras.first_where(extra => extra.kept_from == place) else continue
+      if extra.minutes > 0 { extras.push(Extra { ..extra, is_late: false }) }
+    }
+  }
+
+  // An ordinary bonus goes first, then one that isn't kept, and then the narrower.
+  tally.extras = (extras + @extras[today]).sorted_by(
+    extra => (extra.is_late, extra.kept_from is not none, -extra.kind.path.size)
+  )
   tally.without_permission = 0
   tally.in_pause = 0
   tally.in_off_hours = 0
@@ -417,12 +439,23 @@ fn World.is_enough(self, tally: Tally, kinds: [Kind], usable: [Extra], chosen: [
 // Tries every set of bonuses, and returns the positions of the first that's enough. Counting in
 // binary tries a bonus only when no set of those before it would do.
 fn World.extras_to_spend(self, tally: Tally, kinds: [Kind]) -> List<Int> {
-  positions = List
-    .filled_by(tally.extras.size, at => Int(at))
-    .filter(at => kinds.any(kind => tally.extras[at].is_for(kind)))
+  // Of two that are alike, the later is never needed.
+  var positions = List<Int>()
+  for at, extra in tally.extras {
+    is_repeat = positions.any(
+      other => tally.extras[other].kind == extra.kind
+        and tally.extras[other].is_late == extra.is_late
+    )
+    if kinds.any(kind => extra.is_for(kind)) and not is_repeat { positions.push(at) }
+  }
+
   usable = positions.map(at => tally.extras[at])
-  for set in 0..(1 << tally.extras.size) {
-    chosen = positions.filter(at => ((set >> at) & 1) == 1)
+  for set in 0..(1 << positions.size) {
+    var chosen = List<Int>()
+    for bit, at in positions {
+      if ((set >> bit) & 1) == 1 { chosen.push(at) }
+    }
+
     if @is_enough(tally, kinds, usable, chosen.map(at => tally.extras[at])) { return chosen }
   }
 
@@ -527,6 +560,21 @@ fn world_with_vetoes(seed: u64) -> (World, Int) {
   (world, now)
 }
 
+test "the library agrees with the model when bonuses are kept" (seed: u64) {
+  set_time_limit(120s)
+  (world, now) = world_with_kept_extras(seed)
+  check_against_model(world, now)
+}
+
+fn world_with_kept_extras(seed: u64) -> (World, Int) {
+  var rng = random.new(seed)
+  var world = random_world(edit rng)
+  now = world.random_minute(edit rng)
+  world.keep_some_extras(edit rng)
+  if rng.below(2) == 0 { world.add_vetoes(edit rng, now) }
+  (world, now)
+}
+
 fn check_against_model(world: World, now: Int) {
   family = Family.read(world.rules())
   standing = world.standing(family, now)
@@ -550,6 +598,10 @@ fn check_against_model(world: World, now: Int) {
     kind: Kind.from_name(bonus.activity.name) else panic("that's a kind"),
     minutes: bonus.minutes - bonus.spent,
     is_late: bonus.past_bedtime_by is not none,
+    kept_from: bonus.kept_from.map(origin => Place {
+      day: (origin.date.start_of_day() - world.clock.date(0).start_of_day()).seconds() / (day * 60),
+      position: origin.position,
+    }),
   })
 
   for kind in Kind.all {
@@ -630,6 +682,12 @@ test "a child who logs what was forecast is stopped and let back when they were 
 test "what's forecast comes true when there are pauses and off hours" (seed: u64) {
   set_time_limit(120s)
   (world, now) = world_with_vetoes(seed)
+  check_forecasts(world, now)
+}
+
+test "what's forecast comes true when bonuses are kept" (seed: u64) {
+  set_time_limit(120s)
+  (world, now) = world_with_kept_extras(seed)
   check_forecasts(world, now)
 }
 
