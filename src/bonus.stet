@@ -36,9 +36,23 @@ pub fn Bonus.spend_minute(edit self) {
 // Returns what passes to the next day of the same week. A parent's word is for one night, so it
 // doesn't pass with the minutes.
 pub fn Bonus.leftover(self) -> Bonus? {
+  claim result == @passed_on()
+
   if @kept_from is none or @spent == @minutes { return none }
   Bonus(@activity, @minutes - @spent, kept_from: @kept_from)
 }
+
+// The next day has just the unspent minutes of a kept bonus, if there are any, and no word.
+pub spec fn Bonus.passed_on(self) -> Bonus? {
+  if @kept_from is not none and @spent < @minutes {
+    Bonus { ..self, minutes: @minutes - @spent, spent: 0, past_bedtime_by: none }
+  } else {
+    none
+  }
+}
+
+// The bonus as its day began.
+pub spec fn Bonus.unspent(self) -> Bonus { Bonus { ..self, spent: 0 } }
 
 // The two differ at most in how much has been spent.
 pub spec fn Bonus.has_terms_of(self, other: Bonus) -> Bool {

@@ -60,8 +60,31 @@ pub type Child {
   bonuses: Map<Date, List<Bonus>>,
   limited: List<Activity>,  // The activities that have allowances.
 }
+  claim are_whole(@bonuses)
 
-pub fn Child.bonuses_on(self, date: Date) -> List<Bonus> { @bonuses.get(date) else [] }
+// Nothing has been spent of any, and each that's kept says just where it is, so no two are
+// confused.
+spec fn are_whole(bonuses: Map<Date, List<Bonus>>) -> Bool {
+  opaque
+  every date: Date {
+    every position, bonus in bonuses.get(date) else [] {
+      bonus.spent == 0
+        and if bonus.kept_from is some(origin) {
+          origin.date == date and origin.position == position
+        }
+    }
+  }
+}
+
+// Returns the bonuses that were given for this date, without any that were kept from earlier.
+pub fn Child.bonuses_on(self, date: Date) -> List<Bonus> {
+  claim every position, bonus in result {
+    bonus.spent == 0
+      and if bonus.kept_from is some(origin) { origin.date == date and origin.position == position }
+  }
+
+  @bonuses.get(date) else []
+}
 
 // A pause covers this allowance's own activity in some minute of the day outside bedtime.
 pub spec fn Child.is_paused_on(self, day: Day, kind: Text) -> Bool {
@@ -221,14 +244,20 @@ fn Family.check_bonuses(self, rules: [BonusRule]) -> Map<Date, List<Bonus>> {
 // There's one bonus for each rule of this date, and no other.
 spec fn Family.are_as_written(self, bonuses: [Bonus], rules: [BonusRule], date: Date) -> Bool {
   written = rules.filter(rule => rule.date == date)
-  bonuses.size == written.size and every at, bonus in bonuses { @is_as_written(bonus, written[at]) }
+  bonuses.size == written.size
+    and every at, bonus in bonuses { @is_as_written(bonus, written[at], at) }
 }
 
-// The bonus is whole, and is good past bedtime just if its rule names one of the parents.
-spec fn Family.is_as_written(self, bonus: Bonus, rule: BonusRule) -> Bool {
+// The bonus is whole, is kept just if its rule says so, and is good past bedtime just if its rule
+// names one of the parents.
+spec fn Family.is_as_written(self, bonus: Bonus, rule: BonusRule, position: Int) -> Bool {
   @activities.get(name_key(rule.activity)) == bonus.activity
     and bonus.minutes == rule.minutes
     and bonus.spent == 0
+    and (bonus.kept_from is not none) == rule.keep
+    and (if bonus.kept_from is some(origin) {
+      origin.date == rule.date and origin.position == position
+    })
     and (bonus.past_bedtime_by is none) == (rule.past_bedtime_by is none)
     and if rule.past_bedtime_by is some(name) {
       bonus.past_bedtime_by == @parents.get(name_key(name))
@@ -236,7 +265,7 @@ spec fn Family.is_as_written(self, bonus: Bonus, rule: BonusRule) -> Bool {
 }
 
 fn Family.check_bonus(self, rule: BonusRule, position: Int) -> Bonus {
-  claim if succeeds { @is_as_written(result, rule) }
+  claim if succeeds { @is_as_written(result, rule, position) }
 
   activity = @activity(rule.activity)
   kept_from: Origin? = if rule.keep { Origin { date: rule.date, position } } else { none }

@@ -41,6 +41,12 @@ pub spec fn Ledger.is_unused(self) -> Bool {
     and every account in @accounts { account.drawn.minutes() == 0 }
 }
 
+// Today's bonuses as the day began.
+pub spec fn Ledger.opening_bonuses(self) -> [Bonus] { @bonuses.map(bonus => bonus.unspent()) }
+
+// What today's bonuses would leave to the next day of the week.
+pub spec fn Ledger.passed_on(self) -> [Bonus] { @bonuses.filter_map(bonus => bonus.passed_on()) }
+
 // This ledger is for the day after `before`.
 pub spec fn Ledger.follows(self, before: Ledger) -> Bool {
   @accounts.size == before.accounts.size
@@ -70,7 +76,7 @@ pub fn Ledger.new(
 // Ends today, and begins the next day of the same week. What's left of today's bonuses is lost,
 // unless they're kept.
 pub fn Ledger.begin_day(edit self, day: DayKind, bonuses: [Bonus], paused: [Text] = []) {
-  claim is_permutation(@bonuses, bonuses)
+  claim is_permutation(@bonuses, (old self).passed_on() + bonuses)
   claim @follows(old self) and @is_unused() and @has_paused(paused)
   claim every account in @accounts { account.day == day }
 

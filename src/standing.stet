@@ -1,10 +1,11 @@
 // Where a child stands at one moment: what's been used this week, what's allowed now, when that
 // ends and why. The past and the future go through the same ledger, a minute at a time, so a
 // forecast can't disagree with the count that follows it.
-part standing_counts, standing_forecast, standing_week
+part standing_bonuses, standing_counts, standing_forecast, standing_week
 
 import time { Date, epoch_day }
 import ./activity { Activity, Use }
+import ./bonus { Bonus, Origin }
 import ./calendar {
   Calendar, Minute, days_after, micros_at, minute_of, minutes_per_day, monday_of, start_of,
   week_number,
@@ -42,16 +43,8 @@ pub type Standing {
   claim every past in @past_days { heeds_pauses(past.ledger, @child, @calendar, past.date) }
   claim heeds_pauses(@ledger, @child, @calendar, @today.date)
 
-  // None of today's bonuses is lost.
-  claim @ledger.bonuses.size == @child.bonuses_on(@today.date).size
-  claim every given in @child.bonuses_on(@today.date) {
-    any bonus in @ledger.bonuses { bonus.has_terms_of(given) }
-  }
-
-  // No other date's bonus is ever in force.
-  claim every bonus in @ledger.bonuses {
-    any given in @child.bonuses_on(@today.date) { bonus.has_terms_of(given) }
-  }
+  // Each day began with just its own date's bonuses, and what the day before left of kept ones.
+  claim has_due_bonuses(@child, @past_days + [DayRecord { date: @today.date, ledger: @ledger }])
 
 // Counts the child's use from the start of the week until `now`. Nothing older can matter, and use
 // after `now` is left out, so the same log can answer for any moment.
@@ -174,6 +167,12 @@ fn Standing.count_minute(edit self, uses: [Use]) {
 
   @ledger.record(uses, @today.period(@now))
   @now += 1
+  proof spending_keeps_due_bonuses(
+    @child,
+    @past_days,
+    DayRecord { date: @today.date, ledger: old @ledger },
+    DayRecord { date: @today.date, ledger: @ledger },
+  )
   proof minute_keeps_counts(old self, self, uses)
 }
 
@@ -209,6 +208,11 @@ fn Standing.turn_day(edit self) {
   }
 
   @today = next
+  proof new_day_has_due_bonuses(@child, @past_days, DayRecord {
+    date: @today.date,
+    ledger: @ledger,
+  })
+
   prove every spans: List<Span> {
     every first: Minute {
       if (old self).has_counted(spans, first) and @today.date.weekday() != 1 {
@@ -248,6 +252,35 @@ pub fn Standing.week(self) -> List<DayRecord> {
       == if @today.date.weekday() <= 5 { 0 } else { carried }
   } by {
     carried_minutes_balance(@child, result, at)
+  }
+
+  // However many days a bonus is kept, it gives no more minutes in all than it was given, and
+  // those that it hasn't given are still there.
+  claim every number, record in result {
+    every position, given in @child.bonuses_on(record.date) {
+      if given.kept_from is some(origin) {
+        kept_spent(result, origin) <= given.minutes
+          and kept_spent(result, origin) + left_of(@ledger.bonuses, origin) == given.minutes
+      }
+    }
+  } by {
+    kept_minutes_balance(@child, result, number, position)
+  }
+
+  // No bonus is in force before its date or in another week, and only a kept one after its date.
+  claim every number, record in result {
+    every bonus in record.ledger.bonuses { is_rightly_in_force(bonus, @child, record.date) }
+  } by {
+    bonuses_are_rightly_in_force(@child, result, number)
+  }
+
+  // No bonus is missing on its own date.
+  claim every number, record in result {
+    every given in @child.bonuses_on(record.date) {
+      any bonus in record.ledger.bonuses { bonus.has_terms_of(given) }
+    }
+  } by {
+    no_bonus_is_missing(@child, result, number)
   }
 
   proof paused_days_save_nothing(@child, @days())
@@ -311,6 +344,7 @@ pub fn Standing.outlook(self, use: Use) -> Outlook {
     @is_safe_for(stop?.minutes_left else minutes_ahead(), use)
   }
 
+  proof bonuses_are_rightly_in_force(@child, @days(), @past_days.size)
   match @verdict(use) {
     :allowed(grounds) => :allowed(grounds, @find_stop(use))
     :refused(reason) => :refused(reason, @find_resumption(use))

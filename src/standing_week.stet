@@ -36,7 +36,7 @@ spec fn Standing.only_adds_days_to(self, earlier: [DayRecord]) -> Bool {
     if at < earlier.size {
       day == earlier[at]
     } else {
-      day.ledger.is_unused() and is_permutation(day.ledger.bonuses, @child.bonuses_on(day.date))
+      day.ledger.is_unused() and every bonus in day.ledger.bonuses { bonus.spent == 0 }
     }
   }
 }
