@@ -78,12 +78,16 @@ pub fn Standing.new(
   date = calendar.date_of(minute_of(now))
   monday = child.timetable.day(calendar, monday_of(date))
   spans = without_finished(log)
+  ledger = open_ledger(child, monday)
+
+  // Monday has only its own bonuses.
+  proof new_day_has_due_bonuses(child, [], DayRecord { date: monday.date, ledger })
   var standing = Standing {
     calendar,
     child,
     now: calendar.reaches(monday.date, 0),
     today: monday,
-    ledger: open_ledger(child, monday),
+    ledger,
     still_on: still_on(family, spans, child.name, minute_of(now)),
   }
 

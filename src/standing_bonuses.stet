@@ -59,10 +59,7 @@ proof fn new_day_has_due_bonuses(child: Child, past: [DayRecord], today: DayReco
 
   spec due = kept_for(past, past.size) + child.bonuses_on(today.date)
   prove every bonus in due { bonus.spent == 0 }
-  permutation_has_same_items(today.ledger.bonuses, due)
-  prove every bonus in today.ledger.bonuses { bonus.spent == 0 }
   prove today.ledger.opening_bonuses() == today.ledger.bonuses
-  prove every number in 0..=past.size { kept_for(past + [today], number) == kept_for(past, number) }
 }
 
 proof fn spending_keeps_due_bonuses(
@@ -77,9 +74,6 @@ proof fn spending_keeps_due_bonuses(
   claim has_due_bonuses(child, past + [after])
 
   prove after.ledger.opening_bonuses() == before.ledger.opening_bonuses()
-  prove every number in 0..=past.size {
-    kept_for(past + [after], number) == kept_for(past + [before], number)
-  }
 }
 
 proof fn no_bonus_is_missing(child: Child, days: [DayRecord], number: Int) {
@@ -160,6 +154,8 @@ proof fn kept_minutes_add_up(
     a_day_loses_no_minutes(day.ledger.bonuses, origin)
     only_one_has_the_origin(given, origin)
     prove is_permutation(day.ledger.opening_bonuses(), kept_for(days, count - 1) + given)
+
+    // The order of spending doesn't change how many minutes the day began with.
     prove minutes_of(day.ledger.opening_bonuses(), origin)
       == minutes_of(kept_for(days, count - 1), origin) + minutes_of(given, origin)
   }
