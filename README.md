@@ -75,8 +75,12 @@ field. [NOTES.md](NOTES.md) has the finer points.
   `school_night_bedtime`, and other nights have `bedtime`.
 - **Free hours** aren't counted, and need no allowance. They're `on` weekdays such as `saturday`, on
   dates, on `school_days` or on `days_off`.
-- **Bonuses** last for one date, and are spent when the usual minutes run out. One works at bedtime
-  only if `past_bedtime_by` names a parent.
+- **Bonuses** last for one date unless they're kept, and are spent when the usual minutes run out.
+  One works at bedtime only if `past_bedtime_by` names a parent.
+- **A kept bonus** has `"keep": true`. What's left of it passes from day to day until that week's
+  Sunday ends, and `--week` notes it on each day that it begins with minutes. They're still bonus
+  minutes, so pauses and the limits on carrying don't take them. A parent's word isn't kept with
+  them. Where either would do, a bonus that isn't kept is spent first.
 - **A parent's word** covers only the bedtime that begins on the bonus's date, and ends with the
   family's day, even in mid-film. So Friday's covers Friday night until 04:00 on Saturday, and
   Saturday's doesn't take over then. It never covers what remains of Thursday night: use then is
@@ -138,8 +142,12 @@ Proved of the count:
 Proved of bedtimes and bonuses:
 
 - School days follow the terms and holidays, and each night has the bedtime for the day after it.
-- Each date has just the bonuses that were written for it, and none gives more minutes than it has.
-  One has a parent's word just if its rule names someone on the list of parents.
+- Each day begins with just the bonuses that were written for its date and, unless it's Monday, what
+  the day before left of kept ones. None gives more minutes than it has. One is kept just if its rule
+  says so. It has a parent's word just if its rule names someone on the list of parents, and then
+  only on its own date.
+- However many days a bonus is kept, the minutes that it has given and those that it has left add up
+  to what was written, pause or no pause. It's never in force before its date or after that Sunday.
 - Until the morning's bedtime ends, only family calls are allowed, whatever the bonuses.
 - At the evening's bedtime, anything else needs a bonus for it, of that day's date, with a parent's
   word. Each minute that's allowed costs a minute of such a bonus. Earlier in the day, that bonus is
@@ -179,12 +187,13 @@ The proofs stop at these jobs, which are only tested:
   over, and that none of them could have cost a minute.
 - **Asking again.** A forecast counts its minutes by the same step as the log's. That a new question,
   with those minutes in the log, agrees with the forecast is only tested.
-- **Which bonus pays** when several could, that an ordinary one goes before carried minutes, and that
-  no bonus minute is wasted.
+- **Which bonus pays** when several could, kept or not, that an ordinary one goes before carried
+  minutes, and that no bonus minute is wasted.
 - **Which is named** of several pauses, or of several off hours.
 - **The printed words,** including whether a bedtime is called a school night's.
 
-Much of that is compared with a plain model on random families, with up to four bonuses a day, five
-pauses, four sets of off hours and any start of day. The model, and the tests of a parent's word, run
-in UTC and through the 13 real clock changes in src/wall_clock.tests, which include a skipped day and
-a repeated one. A log of a million spans takes a few seconds at most, however they overlap.
+Much of that is compared with a plain model on random families, with up to four new bonuses a day,
+kept or not, five pauses, four sets of off hours and any start of day. The model, and the tests of a
+parent's word, run in UTC and through the 13 real clock changes in src/wall_clock.tests, which include
+a skipped day and a repeated one. A log of a million spans takes a few seconds at most, however they
+overlap.
