@@ -121,32 +121,34 @@ with the child's own name is an ordinary call, in the log and in a question.
 
 ## What's proved, and what's tested
 
-The proofs cover every call that gives an answer. That a call never panics or hangs is only tested.
+The proofs are about how the library counts spans and answers from them. They hold whenever it gives
+an answer. That it never crashes or hangs is only tested, as are the jobs listed at the end.
 
 Proved of the count:
 
-- A span covers just the minutes that it touches. One with no end covers the rest of the day in which
-  it began, and nothing after it. Merging spans loses no use and makes none up.
+- A span, which is one row of the log, covers just the minutes that it touches. One with no end covers
+  the rest of the day in which it began, and nothing after it. Merging spans loses no use and makes
+  none up.
 - A span is dropped just if it has no end and its finish is in the log. The rest of this is about the
-  spans that are kept. Which rows match as a use and its finish is only tested.
+  spans that remain. Which rows match as a use and its finish is only tested.
 - On each day since Monday, an allowance's count is the number of minutes in which some span of the
   child's fell under it and wasn't free. Nothing that a pause or off hours cover is free. No minute is
   skipped or counted twice, however many devices were on.
 - A call is a family call just if it's with someone on the family's list, other than the child who
   makes it. It's always allowed, is never given an end, and costs nothing, even during a pause or off
-  hours. `ask` says so whatever the log holds, and even if reading it would fail.
-- Carried minutes can be spent only on Saturday and Sunday. Then, those spent and those left add up
-  to what that week's weekdays left unused, within the limits, apart from days on which the allowance
-  was paused. Each Monday starts with none.
+  hours. A question that's only about family calls gets its yes even if the log can't be read.
+- Carried minutes can be spent only on Saturday and Sunday, and only once. They're just what that
+  week's weekdays left unused, within the limits, apart from days on which the allowance was paused.
+  Each Monday starts with none.
 
 Proved of bedtimes and bonuses:
 
 - School days follow the terms and holidays, and each night has the bedtime for the day after it.
-- Each day begins with just the bonuses that were written for its date and, unless it's Monday, what
-  the day before left of kept ones. None gives more minutes than it has. One is kept just if its rule
-  says so. It has a parent's word just if its rule names someone on the list of parents, and then
-  only on its own date.
-- However many days a bonus is kept, the minutes that it has given and those that it has left add up
+- Each day begins with the bonuses that were written for its date, and what's left of that week's
+  kept ones. It has no others, and no bonus gives more minutes than it has.
+- A bonus is kept just if its rule says so. It has a parent's word just if its rule names a parent,
+  and then only on its own date.
+- However many days a bonus is kept, the minutes that have been spent and those that are left add up
   to what was written, pause or no pause. It's never in force before its date or after that Sunday.
 - Until the morning's bedtime ends, only family calls are allowed, whatever the bonuses.
 - At the evening's bedtime, anything else needs a bonus for it, of that day's date, with a parent's
@@ -157,9 +159,10 @@ Proved of bedtimes and bonuses:
 
 Proved of pauses and off hours:
 
-- What one covers is refused, whatever free hours, bonuses, parent's word or carried minutes it has.
-- A minute is counted once as during a pause just if one covered something that was on, and likewise
-  for off hours.
+- What a pause or off hours cover is refused, whatever free hours, bonuses, parent's word or carried
+  minutes it has.
+- A minute is counted as during a pause just if a pause covered something that was on, and then only
+  once. The same goes for off hours.
 - An allowance is paused for a day just if a pause covers its own activity in some minute of that day
   outside bedtime. It then puts nothing aside at any time that day, and keeps what it had.
 
@@ -173,7 +176,7 @@ Proved of the answer:
 - The time of resuming is the first minute that would be allowed if the child did nothing.
 - Either time is left out only if the answer doesn't change within 7 days.
 - An activity is found to be still on just if a span of the child's for it has no end and covers the
-  minute. That the answer then names each once, and in order, is only tested.
+  minute.
 
 The proofs stop at these jobs, which are only tested:
 
@@ -185,15 +188,20 @@ The proofs stop at these jobs, which are only tested:
   activities, and giving each child their own rules, with the outermost allowance first. It also
   includes looking up the activities that allowances, pauses and off hours name, which rows are passed
   over, and that none of them could have cost a minute.
+- **Passing the question on.** The rules above are proved of a `Standing`, for the spans that it's
+  given. That `ask` and the command give it the log's spans, and hand back its answers unchanged, is
+  only tested. Of `ask` itself, only the yes to a family call is proved.
 - **Asking again.** A forecast counts its minutes by the same step as the log's. That a new question,
   with those minutes in the log, agrees with the forecast is only tested.
-- **Which bonus pays** when several could, kept or not, that an ordinary one goes before carried
-  minutes, and that no bonus minute is wasted.
+- **When a bonus is spent.** That covers which one pays when several could, and that no bonus minute
+  is wasted. It also covers that a bonus with no parent's word, kept or not, is spent after the usual
+  minutes and before carried ones.
 - **Which is named** of several pauses, or of several off hours.
-- **The printed words,** including whether a bedtime is called a school night's.
+- **The printed words,** including whether a bedtime is called a school night's, and that "Still on"
+  names each activity once and in order.
 
 Much of that is compared with a plain model on random families, with up to four new bonuses a day,
 kept or not, five pauses, four sets of off hours and any start of day. The model, and the tests of a
 parent's word, run in UTC and through the 13 real clock changes in src/wall_clock.tests, which include
-a skipped day and a repeated one. A log of a million spans takes a few seconds at most, however they
-overlap.
+a skipped day and a repeated one. With a handful of allowances, a log of a million spans takes a few
+seconds at most, however they overlap.
