@@ -908,3 +908,34 @@ test "--week names a parent's word only on its own date" with scenarios {
       .ends_with("\n\n{notes}\n")
   })
 }
+
+fn write_relatives(names: Str) {
+  write_file("rules", example_rules.replace(`"Grandma"`, names))
+}
+
+test "Maya can call Nana at bedtime, as her phone types the name" with scenarios {
+  called = each("Nana O’Neil", "IŞIK", "ipek")
+  with_example(() => {
+    write_relatives(`"Nana O'Neil", "Işık", "İpek"`)
+    expect run_command("rules log Maya calls --called \"{called}\" --at 2027-01-07T21:00")
+      == CommandResult { stdout: yes_to_family }
+  })
+}
+
+test "logged calls with family cost nothing, but other spellings and several names do"
+    with scenarios {
+  rows = """
+    Maya,phone,calls,NANA O’NEIL,2027-01-07 12:00,2027-01-07 13:00
+    Maya,phone,calls,IŞIK,2027-01-07 13:00,2027-01-07 13:20
+    Maya,phone,calls,ipek,2027-01-07 13:20,2027-01-07 13:30
+    Maya,phone,calls,dʼarcy,2027-01-07 13:30,2027-01-07 13:33
+    Maya,phone,calls,"Mum, Dad",2027-01-07 14:00,2027-01-07 14:05
+    Maya,phone,calls,Nana ONeil,2027-01-07 15:00,2027-01-07 15:07
+    """
+  with_example(() => {
+    write_relatives(`"Nana O'Neil", "Işık", "İpek", "D'Arcy", "D’Arcy"`)
+    write_file("log", header + rows)
+    expect answer("Maya screen --at 2027-01-07T16:30")
+      == "screen  yes  108 min, until 18:18, when the screen allowance is used up"
+  })
+}
