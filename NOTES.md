@@ -20,6 +20,7 @@
 14. An allowance that's paused in the daytime saves me nothing from that day.
 15. However many days I keep a bonus, it gives me no more minutes in all than I was given.
 16. A kept bonus gives me nothing before its date, or after that week's Sunday.
+17. A call with one of my family is a family call, whichever capitals or apostrophe their name is typed with.
 
 ## Other rules
 - A day ends at 04:00 unless the family says otherwise, so that midnight doesn't hand out a fresh allowance or cut a late film short.
@@ -55,7 +56,8 @@
 - A pause has to end after it begins as its times are written. One that the clocks skip altogether is accepted, covers nothing and doesn't stop carrying.
 - `family calls` isn't an activity, so a pause or off hours that name it, even as an exception, are refused.
 - A printed time that the clocks repeat says whether it's before or after they go back.
-- The names of people and activities match in any case. Weekdays, time zones and the log's columns have to be written exactly. An unknown child, activity or field of the rules is refused. Extra columns are ignored.
+- Accents count in a name, apart from the dot on an i. A relative whose name matches a parent's or a child's is refused, as listed twice.
+- Weekdays, time zones and the log's columns have to be written exactly. An unknown child, activity or field of the rules is refused. Extra columns are ignored.
 - A finish drops its row even if it ends after the minute that's asked about, or as soon as it starts.
 - A row with too few or too many cells, or with bytes that aren't UTF-8, is broken CSV, so it refuses the log whoever it names.
 - The full table isn't a question about a family call, so a bad log refuses all of it.

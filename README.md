@@ -107,6 +107,10 @@ an offset. A row for `calls` is a family call if `called` is a parent, another c
 `relatives`. That's the only way to log one, and no activity may be called `family calls`. A call
 with the child's own name is an ordinary call, in the log and in a question.
 
+- **Names** of people, activities and devices match in any case, here and in the rules. `'`, `’`, `‘`
+  and `ʼ` count as one character, and so do `I`, `i`, `İ` and `ı`. Any other spelling, or several names
+  such as `Mum, Dad`, is an ordinary call unless it's listed as a relative. Relatives whose names match
+  are one person, and any other repeated name is refused. Names are printed as the rules spell them.
 - **A row with no end** is still going on, but only until the end of the family's day in which it
   began. So use that really goes on into the next day isn't counted there until its end is logged.
   Rows with an end are counted in full.

@@ -2,11 +2,11 @@
 import json
 import time { Date }
 import tzdata
-import unicode { name_key }
 import ./account { Allowance }
 import ./activity { Activity, Ban, Use, family_calls }
 import ./bonus { Bonus, Origin }
 import ./calendar { Calendar, ClockTime, DayTime }
+import ./names { name_key }
 import ./timetable { BanMinutes, Bedtime, Day, FreeHours, OffHours, Timetable, is_covered }
 import ./written_rules {
   ActivityRule, BedtimeRule, BonusRule, ChildRules, FreeHoursRule, OffHoursRule, PauseRule, Rules,
@@ -118,8 +118,11 @@ pub fn Family.read(source: [u8]) -> Family { Family.new(json.decode_strict<Rules
 
 pub fn Family.new(rules: Rules) -> Family {
   zone = tzdata.load(rules.time_zone) else fail Mistake.unknown_zone(rules.time_zone)
+
+  // Relatives whose names match are one person.
+  relatives = Map.of(rules.relatives, name => (name_key(name), name)).values()
   var members = Set<Text>()
-  for name in rules.parents + rules.relatives + rules.children.map(child => child.name) {
+  for name in rules.parents + relatives + rules.children.map(child => child.name) {
     if not members.add(name_key(name)) { fail Mistake.listed_twice(name) }
   }
 

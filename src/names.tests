@@ -110,3 +110,11 @@ test "a parent's word or pause is theirs, however their name is typed" (name: Le
   expect standing.ledger.bonuses[0].past_bedtime_by == as_listed(name)
   expect standing.today.pauses[0].ban.source == as_listed(name)
 }
+
+test "every letter matches its own capital and its own small form" {
+  for code in 0..0x2_0000 {
+    letter = "{Char.of(u32(code)) else continue}"
+    expect name_key(unicode.upper(letter)) == name_key(letter)
+    expect name_key(unicode.lower(letter)) == name_key(letter)
+  }
+}

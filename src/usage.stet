@@ -1,11 +1,11 @@
 // Spans of use from the devices, and the one timeline that they merge into.
 import csv
-import unicode { name_key }
 import ./activity { Activity, Use }
 import ./calendar {
   Minute, TimeError, micros_at, minute_from, minute_of, minutes_per_day, monday_of, start_of,
 }
 import ./family { Family, Mistake }
+import ./names { name_key }
 
 // What a device reports of one use. It leaves out `end` if the use is still going on.
 pub data Entry {
