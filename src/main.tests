@@ -939,3 +939,17 @@ test "logged calls with family cost nothing, but other spellings and several nam
       == "screen  yes  108 min, until 18:18, when the screen allowance is used up"
   })
 }
+
+test "an emptied log doesn't give Maya her minutes back, or stop her calling Mum" with scenarios {
+  log = each("", "\u{feff}", "\u{feff}\n \n")
+  with_example(() => {
+    write_file("log", log)
+    for question in ["games", "--week"] {
+      result = run_command("rules log Maya {question} --at 2027-01-07T16:30")
+      expect result.exit_code == 2 and result.stdout == "" and result.stderr.contains("header")
+    }
+
+    expect run_command("rules log Maya calls --called Mum --at 2027-01-07T21:00")
+      == CommandResult { stdout: yes_to_family }
+  })
+}
