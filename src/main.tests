@@ -953,3 +953,31 @@ test "an emptied log doesn't give Maya her minutes back, or stop her calling Mum
       == CommandResult { stdout: yes_to_family }
   })
 }
+
+// What may be left of a log that has lost its header.
+const scraps: List<Text> = [
+  "\n",
+  "\r\n",
+  "\r",
+  " ",
+  "\t",
+  "\u{feff}",
+  "\u{a0}",
+  "\u{0}",
+  ",",
+  `"`,
+  "child,device,activ",
+  "Maya,tv,video,,2027-01-07 16:00,2027-01-07 16:10\n",
+  "Leo,tv,video,,2027-01-07 16:00,2027-01-07 16:00\n",
+]
+
+test "a log with no header is refused for that, whatever is left in it" (picks: List<u8>)
+    with scenarios {
+  with_example(() => {
+    write_file("log", picks.map(pick => scraps[Int(pick) % scraps.size]).join(""))
+    for question in ["", "games", "calls --called Sam", "--week"] {
+      result = run_command("rules log Maya {question} --at 2027-01-07T16:30")
+      expect result.exit_code == 2 and result.stdout == "" and result.stderr.contains("header")
+    }
+  })
+}
