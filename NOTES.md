@@ -21,6 +21,7 @@
 15. However many days I keep a bonus, it gives me no more minutes in all than I was given.
 16. A kept bonus gives me nothing before its date, or after that week's Sunday.
 17. A call with one of my family is a family call, whichever capitals or apostrophe their name is typed with.
+18. A log with no header never gives me a minute.
 
 ## Other rules
 - A day ends at 04:00 unless the family says otherwise, so that midnight doesn't hand out a fresh allowance or cut a late film short.

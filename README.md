@@ -111,6 +111,8 @@ with the child's own name is an ordinary call, in the log and in a question.
   and `ʼ` count as one character, and so do `I`, `i`, `İ` and `ı`. Any other spelling, or several names
   such as `Mum, Dad`, is an ordinary call unless it's listed as a relative. Relatives whose names match
   are one person, and any other repeated name is refused. Names are printed as the rules spell them.
+- **The header** has to be there, so a log that's empty or blank is refused. A header alone is a log of
+  no use.
 - **A row with no end** is still going on, but only until the end of the family's day in which it
   began. So use that really goes on into the next day isn't counted there until its end is logged.
   Rows with an end are counted in full.

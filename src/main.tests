@@ -55,7 +55,7 @@ test "it answers for one activity" with scenarios {
 
 test "it says when an answer doesn't change, and reads the clock without --at" with scenarios {
   with_example(() => {
-    write_file("log", "")
+    write_file("log", header)
     write_file(
       "rules",
       `{"time_zone": "UTC", "children": [{"name": "Ada", "allowances":`
@@ -74,7 +74,7 @@ test "a time that the clocks repeat says which one is meant" with scenarios {
       `{"time_zone": "Europe/London", "children": [{"name": "Ada", "allowances":`
         + ` [{"activity": "screen", "school_day": 90, "day_off": 90}]}]}`,
     )
-    write_file("log", "")
+    write_file("log", header)
     expect answer("Ada screen --at 2027-10-31T00:40")
       == "screen  yes  90 min, until 01:10 after the clocks go back, when the screen allowance is used up"
     expect answer("Ada screen --at 2027-10-30T23:40")

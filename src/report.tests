@@ -32,7 +32,8 @@ test "the heading names just one minute, however the clocks change" {
 }
 
 fn row_names(family: Family) -> List<Text> {
-  table = answers(ask(family, "Maya", family.uses(), Moment.epoch(), () => ""))
+  log = "child,activity,called,start,end"
+  table = answers(ask(family, "Maya", family.uses(), Moment.epoch(), () => log))
   table.lines()[2..].map(line => unicode.name_key(line.cut_text("  ").0))
 }
 

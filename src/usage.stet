@@ -232,11 +232,15 @@ pub fn read_csv(family: Family, child_name: Str, text: Str, now: Moment) -> List
   child = family.child(child_name).name
   monday = monday_of(family.calendar.date_of(minute_of(now)))
   week_start = start_of(family.calendar.reaches(monday, 0))
-  var reader = csv.named_reader(text, ','), spans = List<Span>()
+  var spans = List<Span>()
+  var reader = csv.named_reader(text, ',') catch error {
+    fail BadRow { line: error.line, reason: "the header is missing or broken: {error}" }
+  }
 
-  // Without this, a log of one row and no header would pass for an empty one.
+  // Without these, a log that was emptied, or has one row and no header, would pass for no use.
+  if reader.names.is_empty() { fail BadRow { line: 1, reason: "the header is missing" } }
   for column in csv.column_names<Row>() {
-    if not text.is_blank() and not reader.names.has(column) {
+    if not reader.names.has(column) {
       fail BadRow { line: 1, reason: "the header has no \"{column}\" column" }
     }
   }

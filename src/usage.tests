@@ -65,4 +65,8 @@ test "a row isn't taken for the header" {
   expect read_log("Maya,tv,video,,2027-01-07 16:00,2027-01-07 17:00\n") fails BadRow { line: 1, .. }
 }
 
-test "an empty log has no spans" { expect read_log(each("", header)).is_empty() }
+test "a header alone is a log of no use, and an empty log is refused" {
+  before = each("", "\u{feff}", "\n\r\n")
+  expect read_log(before + each(header, header.trim())).is_empty()
+  expect read_log(before) fails BadRow { line: 1, reason: "the header is missing" }
+}
