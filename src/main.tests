@@ -981,3 +981,48 @@ test "a log with no header is refused for that, whatever is left in it" (picks: 
     }
   })
 }
+
+const spring_term: Str = `{"first": "2027-01-04", "last": "2027-03-25"}`
+
+test "Maya is told that her school dates have ended, after what's still on" with scenarios {
+  autumn_term = `{"first": "2026-09-03", "last": "2026-12-18"}`
+  stdout = """
+    Maya on Tuesday 20 April 2027, 10:00
+
+    games  yes  90 min, until 11:30, when the games allowance is used up
+
+    Still on: video. Each time above assumes that nothing else is on.
+
+    School dates ended on 25 March 2027. Every later day counts as a day off.
+
+    """
+  with_example(() => {
+    write_file("rules", example_rules.replace(spring_term, "{spring_term}, {autumn_term}"))
+    write_file("log", header + "Maya,tv,video,,2027-04-20 09:30,\n")
+    expect run_command("rules log Maya games --at 2027-04-20T10:00") == CommandResult { stdout }
+    expect answer("Maya games --at 2027-03-26T03:59") == "games  no  it's bedtime; back at 08:00"
+  })
+}
+
+test "--week says that school dates have ended, and a family call doesn't" with scenarios {
+  stdout = """
+    Maya on Monday 19 April 2027, 10:00
+
+    Day         Allowance  Limit  Used  Usual  Bonus  Carried  Over  Usual left  For weekend
+    Mon 19 Apr  screen       180     0      0      0        0     0         180           20
+    Mon 19 Apr  fun          150     0      0      0        0     0         150           20
+    Mon 19 Apr  games         90     0      0      0        0     0          90           10
+
+    School dates ended on 25 March 2027. Every later day counts as a day off.
+
+    """
+  with_example(() => {
+    write_file("log", header)
+    expect run_command("rules log Maya --week --at 2027-04-19T10:00") == CommandResult { stdout }
+
+    write_relatives(`"Nana O'Neil"`)
+    write_file("log", "")
+    expect answer(`Maya calls --called "Nana O’Neil" --at 2027-04-20T23:00`)
+      == "family calls  yes  always allowed, and never counted"
+  })
+}
