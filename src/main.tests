@@ -1026,3 +1026,56 @@ test "--week says that school dates have ended, and a family call doesn't" with 
       == "family calls  yes  always allowed, and never counted"
   })
 }
+
+type DayInMay = Int where 2 <= it <= 20
+type Hour = Int where 0 <= it <= 23
+
+fn ranges_in_may(ranges: [(DayInMay, DayInMay)]) -> List<Text> {
+  ranges.map(((one, other)) => {
+    (first, last) = (min(one, other).zero_pad(2), max(one, other).zero_pad(2))
+    "\{\"first\": \"2027-05-{first}\", \"last\": \"2027-05-{last}\"}"
+  })
+}
+
+fn write_school(day_starts: Hour, terms: [Text], holidays: [Text]) {
+  write_file(
+    "rules",
+    """
+      \{"time_zone": "Pacific/Auckland", "day_starts": "{day_starts.zero_pad(2)}:00", "parents": ["Mum"],
+       "children": [\{"name": "Maya",
+        "allowances": [\{"activity": "screen", "school_day": 30, "day_off": 60}],
+        "school": \{"terms": [{terms.join(", ")}], "holidays": [{holidays.join(", ")}]}}]}
+      """,
+  )
+}
+
+test "once school dates have run out, every answer about minutes says so, and no other does" (
+  terms: List<(DayInMay, DayInMay)>,
+  holidays: List<(DayInMay, DayInMay)>,
+  day_starts: Hour,
+  hour: Hour,
+  is_on: Bool,
+) with scenarios {
+  set_time_limit(120s)
+  last = terms.map(((one, other)) => max(one, other)).max() else 2
+  notice = "\nSchool dates ended on {last} May 2027. Every later day counts as a day off.\n"
+  next_year: Text = `{"first": "2028-02-01", "last": "2028-04-13"}`
+  with_example(() => {
+    for date in [last - 1, last, last + 1, last + 2, 31] {
+      at = "2027-05-{date.zero_pad(2)}T{hour.zero_pad(2)}:00"
+      family_day = date - Int(hour < day_starts) + Int(day_starts >= 18)
+      write_file("log", header + if is_on { "Maya,tv,screen,,{at}," } else { "" })
+      for question in ["", "screen", "calls --called Sam", "--week", "calls --called Mum"] {
+        is_due = not terms.is_empty() and family_day > last and not question.ends_with("Mum")
+        command = "rules log Maya {question} --at {at}"
+
+        // The rest of the answer is as it would be if another term were listed, far ahead.
+        write_school(day_starts, ranges_in_may(terms) + [next_year], ranges_in_may(holidays))
+        stdout = run_command(command).stdout + if is_due { notice } else { "" }
+        write_school(day_starts, ranges_in_may(terms), ranges_in_may(holidays))
+        expect run_command(command) == CommandResult { stdout }
+        expect stdout.count("School dates") == Int(is_due)
+      }
+    }
+  })
+}
