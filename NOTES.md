@@ -22,6 +22,7 @@
 16. A kept bonus gives me nothing before its date, or after that week's Sunday.
 17. A call with one of my family is a family call, whichever capitals or apostrophe their name is typed with.
 18. A log with no header never gives me a minute.
+19. Once my school dates have run out, every answer about my minutes says so.
 
 ## Other rules
 - A day ends at 04:00 unless the family says otherwise, so that midnight doesn't hand out a fresh allowance or cut a late film short.
@@ -50,6 +51,7 @@
 - The rules have no history. Changing one recounts the whole week.
 - A bonus pays for minutes that went over earlier on its day, so one who is 15 minutes over and is then given 15 has none left. A kept one never pays for a day before its date.
 - An activity with no allowance of its own has only those around it. A child with no school dates has only days off.
+- "School dates ended" goes by the day that's asked about, even if a time in the answer is after the last term. A gap between terms has no such line.
 - Without `school_night_bedtime`, `bedtime` holds every night. Without `bedtime`, other nights have none.
 - A bedtime has to include `day_starts`, and free hours and off hours can't cross it. One that both begins and ends at `day_starts` is no bedtime at all, though such free hours or off hours last all day.
 - A bedtime that begins exactly at `day_starts` leaves a parent's word nothing to cover. If tonight's bedtime begins before this morning's has ended, the word waits until it has.

@@ -34,6 +34,11 @@ the table's order, and never a family call. `--week` and a question about a fami
 
     Still on: games, video. Each time above assumes that nothing else is on.
 
+If the child has terms, and the family's day is after the last day of them all, a blank line and this
+come last, after any "Still on". `--week` has it too, but a question about a family call doesn't.
+
+    School dates ended on 25 March 2027. Every later day counts as a day off.
+
 A question about a family call gets its yes without the log, which may be damaged or missing.
 
 ## The library
@@ -52,9 +57,11 @@ fn may_maya_play(rules_json: [u8], log_csv: Str, now: Moment) -> Answer {
 ```
 
 Each use's outlook is `:allowed(grounds, stop)`, where the stop has a time, the minutes left and a
-reason, or `:refused(reason, resumes)`. The answer's `still_on` lists the activities to warn of.
+reason, or `:refused(reason, resumes)`. The answer's `still_on` lists the activities to warn of, and
+its `school_ended` is the date in "School dates ended", if that's due.
 `ask` calls for the log only if it needs it. `question.read_standing` gives a `Standing`, whose
-`week` has the working. To do without JSON and CSV, call `Family.new`, `Span.of` and `Standing.new`.
+`week` has the working, and which has `school_ended` too.
+To do without JSON and CSV, call `Family.new`, `Span.of` and `Standing.new`.
 Only src/main.stet touches files or the clock.
 
 Spans and uses belong to the `Family` that made them, so make them again when the rules change. Old

@@ -39,6 +39,7 @@ data World {
   readings: List<Int>,  // The clock's, for each minute.
   limits: List<Limit>,
   is_holiday: List<Bool>,
+  last_of_term: Int,
   school_night: Awake,
   other_night: Awake,
   free: Stretch,              // Every day.
@@ -125,6 +126,7 @@ fn random_world(edit rng: Rng) -> World {
     readings: clock.readings(days),
     limits,
     is_holiday,
+    last_of_term: if rng.below(4) == 0 { rng.below(10) } else { days },
     school_night,
     other_night,
     free,
@@ -245,7 +247,7 @@ fn World.rules(self) -> Text {
     ("from", @time(@free.start)),
     ("until", @time(@free.end)),
   ])
-  term = object([("first", @date(0)), ("last", @date(days))])
+  term = object([("first", @date(0)), ("last", @date(@last_of_term))])
   child = object([
     ("name", `"Ada"`),
     ("allowances", array(allowances)),
@@ -281,7 +283,10 @@ fn World.csv(self) -> Text {
 
 fn World.day_of(self, minute: Int) -> Int { @readings[minute] / day }
 fn World.time_of(self, minute: Int) -> Int { @readings[minute] % day }
-fn World.is_school_day(self, today: Int) -> Bool { today % 7 < 5 and not @is_holiday[today] }
+
+fn World.is_school_day(self, today: Int) -> Bool {
+  today % 7 < 5 and today <= @last_of_term and not @is_holiday[today]
+}
 
 // A row with no end lasts until the end of the day in which it began, unless another finishes it.
 fn World.is_on(self, row: Row, minute: Int) -> Bool {
@@ -591,6 +596,8 @@ fn check_against_model(world: World, now: Int) {
     if tally.today % 7 < 6 { expect account.for_weekend() == tomorrow.jars[at].weekend }
   }
 
+  expect standing.school_ended
+    == if tally.today > world.last_of_term { world.clock.date(world.last_of_term) } else { none }
   expect standing.ledger.bedtime_broken == tally.without_permission
   expect standing.ledger.pause_broken == tally.in_pause
   expect standing.ledger.off_hours_broken == tally.in_off_hours

@@ -1,4 +1,5 @@
 // Puts a question to a log in CSV. The command asks through here, so it has the library's rules.
+import time { Date }
 import zone { Zone }
 import ./activity { Activity, Use }
 import ./calendar { minute_of, start_of }
@@ -12,6 +13,7 @@ pub data Answer {
   now: Moment,  // The start of the minute that was asked about.
   outlooks: List<(Use, Outlook)>,
   still_on: List<Activity>,  // Each outlook assumes that nothing else is on.
+  school_ended: Date?,       // The last day of the child's terms, once that's past.
 }
 
 // Gives the outlook for each use. If they're only family calls, the log isn't even read, so that
@@ -35,7 +37,16 @@ pub fn ask<E>(
     }
   }
 
-  standing = if uses.all(use => use is :family_call) {
+  // Once school dates have run out, every answer about minutes says so.
+  claim if succeeds {
+    school = family.child(child_name).timetable.school
+    today = family.calendar.date_of(minute_of(now))
+    result.school_ended
+      == if uses.any(use => use is :activity(_)) { school.ended_before(today) } else { none }
+  }
+
+  is_only_family_calls = uses.all(use => use is :family_call)
+  standing = if is_only_family_calls {
     Standing(family, child_name, [], now)
   } else {
     read_standing(family, child_name, read_log(), now)
@@ -47,6 +58,7 @@ pub fn ask<E>(
     now: start_of(standing.now),
     outlooks: uses.map(use => (use, standing.outlook(use))),
     still_on: standing.still_on,
+    school_ended: if is_only_family_calls { none } else { standing.school_ended },
   }
 }
 

@@ -146,3 +146,13 @@ test "a row that's passed over would have cost no minute, however it was mended"
   written = end.map(moment => "{max(start, moment)}") else ""
   expect row.minutes_used("screen", "{start}", written) == 0
 }
+
+test "the library gives the day that school dates ended, unless it's asked only of family calls" {
+  family = example_family()
+  now = family.calendar.read("2027-03-26 04:00")
+  ended = Date.parse("2027-03-25")
+  expect ask(family, "Maya", family.uses(), now, () => header).school_ended == ended
+  expect read_standing(family, "Maya", header, now).school_ended == ended
+  expect ask(family, "Maya", [Use.family_call], now, () => header).school_ended is none
+  expect ask(family, "Leo", family.uses(), now, () => header).school_ended is none
+}

@@ -16,12 +16,19 @@ pub fn answers(answer: Answer) -> Text {
   heading(answer.child, answer.zone, answer.now)
     + unicode.format_table(rows, [])
     + warning(answer.still_on)
+    + school_notice(answer.school_ended)
 }
 
 fn warning(still_on: [Activity]) -> Text {
   if still_on.is_empty() { return "" }
   names = still_on.map(activity => printf.replace_control_chars(activity.name)).join(", ")
   "\nStill on: {names}. Each time above assumes that nothing else is on.\n"
+}
+
+fn school_notice(ended: Date?) -> Text {
+  last = ended else return ""
+  date = zone.format("%-d %B %Y", last.start_of_day())
+  "\nSchool dates ended on {date}. Every later day counts as a day off.\n"
 }
 
 fn heading(child: Str, local: Zone, now: Moment) -> Text {
@@ -108,7 +115,8 @@ pub fn statement(standing: Standing) -> Text {
   columns = unicode.format_table(rows, List.filled(2, Align.left) + List.filled(8, Align.right))
   heading(standing.child.name, standing.calendar.zone, start_of(standing.now))
     + columns
-    + if notes.is_empty() { "" } else { "\n{notes}" }
+    + (if notes.is_empty() { "" } else { "\n{notes}" })
+    + school_notice(standing.school_ended)
 }
 
 fn day_name(date: Date) -> Text { zone.format("%a %-d %b", date.start_of_day()) }

@@ -32,6 +32,7 @@ pub type Standing {
   pub readonly today: Day,
   pub readonly ledger: Ledger,
   pub readonly still_on: List<Activity>,  // Outlooks assume that these are turned off.
+  pub readonly school_ended: Date?,       // The last day of the child's terms, once that's past.
   past_days: List<DayRecord> = [],        // Since Monday.
 }
   // Today has its own date's rules, and the week so far has every day since Monday.
@@ -73,6 +74,11 @@ pub fn Standing.new(
     result.still_on == still_on(family, without_finished(old log), result.child.name, result.now)
   }
 
+  claim if succeeds {
+    result.school_ended
+      == result.child.timetable.school.ended_before(family.calendar.date_of(minute_of(now)))
+  }
+
   calendar = family.calendar
   child = family.child(child_name)
   date = calendar.date_of(minute_of(now))
@@ -89,6 +95,7 @@ pub fn Standing.new(
     today: monday,
     ledger,
     still_on: still_on(family, spans, child.name, minute_of(now)),
+    school_ended: child.timetable.school.ended_before(date),
   }
 
   spec first = standing.now

@@ -28,6 +28,17 @@ pub fn School.day_kind(self, date: Date) -> DayKind {
   }
 }
 
+// Returns the last day of all the terms, if there are any and the date is after it.
+pub fn School.ended_before(self, date: Date) -> Date? {
+  claim (result is none) == (@terms.is_empty() or any term in @terms { date <= term.last })
+  claim if result is some(last) {
+    (any term in @terms { term.last == last }) and every term in @terms { term.last <= last }
+  }
+
+  last = try @terms.map(term => term.last).max()
+  if last < date { last } else { none }
+}
+
 // `from` is a time in one day, and `until` a time in the next.
 pub data Bedtime { from: DayTime, until: DayTime }
 
