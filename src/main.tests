@@ -1,4 +1,5 @@
 // These tests run the real main on a simulated machine.
+import unicode
 import server/scenarios { CommandResult, run_command, write_file }
 import ./example { example_rules, example_usage, rules_adding }
 
@@ -1077,5 +1078,37 @@ test "once school dates have run out, every answer about minutes says so, and no
         expect stdout.count("School dates") == Int(is_due)
       }
     }
+  })
+}
+
+// Checks that Maya's questions are refused, and that they name this line of the log and no other.
+fn check_refused_at(line: Int) {
+  for question in ["games", "--week"] {
+    result = run_command("rules log Maya {question} --at 2027-01-07T16:30")
+    expect result.exit_code == 2 and result.stdout == ""
+    expect result.stderr.contains("line {line}")
+    for rest in result.stderr.split_text("line ") {
+      number = unicode.split_prefix_where(rest, char => char.is_digit()).0
+      expect number.is_empty() or number == "{line}"
+    }
+  }
+}
+
+test "a row in Windows-1252, or cut short inside a letter, is named by its line" with scenarios {
+  windows = concat(["Leo,phone,calls,Zo", [0xEB], ",2027-01-07 15:00,2027-01-07 15:10\n"])
+  row = each(windows, concat(["Leo,phone,calls,Zo", [0xC3]]))
+  with_example(() => {
+    write_file("log", concat([example_usage, row]))
+    check_refused_at(13)
+
+    write_file("log", concat([example_usage.replace_first("games", "chess"), row]))
+    check_refused_at(2)
+  })
+}
+
+test "a bad header after two blank lines is on line 3" with scenarios {
+  with_example(() => {
+    write_file("log", "\n\nchild,activity\n")
+    check_refused_at(3)
   })
 }
