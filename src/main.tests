@@ -1,4 +1,5 @@
 // These tests run the real main on a simulated machine.
+import random { Rng }
 import unicode
 import server/scenarios { CommandResult, run_command, write_file }
 import ./example { example_rules, example_usage, rules_adding }
@@ -1110,5 +1111,56 @@ test "a bad header after two blank lines is on line 3" with scenarios {
   with_example(() => {
     write_file("log", "\n\nchild,activity\n")
     check_refused_at(3)
+  })
+}
+
+// In these, ! marks the line that's to be named, and % stands for a byte that isn't UTF-8.
+const bad_headers: List<Text> = [
+  "!child,device,activity,start,end",
+  "!child,child,activity,called,start,end",
+  "!child,d%vice,activity,called,start,end",
+  "!%child,device,activity,called,start,end",
+]
+
+const harmless_rows: List<Text> = [
+  "",
+  "Maya,tv,video,,2027-01-07 16:00,",
+  "Maya,\"the\n\nold tv\",video,,2027-01-07 16:00,",
+  "Maya,Zoë's \u{fffd},video,,2027-01-07 16:00,",
+  "Leo,tv,chess,,2027-01-07 16:00,",
+]
+
+const bad_rows: List<Text> = [
+  "!Leo,phone,calls,Zo%,2026-01-07 16:00,",
+  "!%",
+  "Maya,\"the\n!t%l%\",video,,2027-01-07 16:00,",
+  "!Maya,\"the\nold tv\",chess,,2027-01-07 16:00,",
+  "!Maya,tv,video,,2027-01-07 16:00,2027-01-07 15:00",
+  "!Maya,tv,video,,teatime,",
+  "!Leo,tv,vid",
+  "!Leo,t\"v,video,,2027-01-07 16:00,",
+  "!Leo,t\rv,video,,2027-01-07 16:00,",
+]
+
+fn random_bad_log(edit rng: Rng) -> Text {
+  var lines = List.filled(rng.below(3), Text())
+  lines.push(
+    if rng.below(4) == 0 { bad_headers[rng.below(bad_headers.size)] } else { header.trim() }
+  )
+  for _ in 0..1 + rng.below(2) {
+    for _ in 0..rng.below(4) { lines.push(harmless_rows[rng.below(harmless_rows.size)]) }
+    lines.push(bad_rows[rng.below(bad_rows.size)])
+  }
+
+  log = "\u{feff}".repeat(rng.below(2)) + lines.join("\n") + "\n".repeat(rng.below(2))
+  if rng.below(2) == 0 { log.replace("\n", "\r\n") } else { log }
+}
+
+test "a refusal names the first bad line, whatever is wrong with it" (seed: u64) with scenarios {
+  var rng = random.new(seed)
+  log = random_bad_log(edit rng)
+  with_example(() => {
+    write_file("log", log.replace("!", "").bytes.replace("%", [u8(0x80 + rng.below(0x80))]))
+    check_refused_at(1 + log.cut('!').0.count("\n"))
   })
 }
