@@ -63,6 +63,7 @@
 - Weekdays, time zones and the log's columns have to be written exactly. An unknown child, activity or field of the rules is refused. Extra columns are ignored.
 - A finish drops its row even if it ends after the minute that's asked about, or as soon as it starts.
 - A row with too few or too many cells, or with bytes that aren't UTF-8, is broken CSV, so it refuses the log whoever it names.
+- A refusal counts the log's lines as an editor does, with blank ones and those inside a cell.
 - The full table isn't a question about a family call, so a bad log refuses all of it.
 - Whoever can edit the rules file is trusted to speak for the parent that it names.
 - The minute that's asked about has to begin in the years 1 to 9998.

@@ -59,7 +59,8 @@ fn may_maya_play(rules_json: [u8], log_csv: Str, now: Moment) -> Answer {
 Each use's outlook is `:allowed(grounds, stop)`, where the stop has a time, the minutes left and a
 reason, or `:refused(reason, resumes)`. The answer's `still_on` lists the activities to warn of, and
 its `school_ended` is the date in "School dates ended", if that's due.
-`ask` calls for the log only if it needs it. `question.read_standing` gives a `Standing`, whose
+`ask` calls for the log only if it needs it. For a file, give its bytes to `ask_bytes`, which can name
+a line that isn't UTF-8. `question.read_standing` gives a `Standing`, whose
 `week` has the working, and which has `school_ended` too.
 To do without JSON and CSV, call `Family.new`, `Span.of` and `Standing.new`.
 Only src/main.stet touches files or the clock.

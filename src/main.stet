@@ -6,7 +6,7 @@ import json
 import system
 import ./calendar { TimeError }
 import ./family { Family, Mistake }
-import ./question { ask, read_standing }
+import ./question { ask_bytes, read_standing }
 import ./report
 import ./usage { BadRow }
 
@@ -51,7 +51,7 @@ fn run(options: Options) -> Text {
   now = if options.at is some(text) { family.calendar.read(text) } else { Clock.now() }
   log = options.usage.path()
   if options.week {
-    return report.statement(read_standing(family, options.child, io.read_text(log), now))
+    return report.statement(read_standing(family, options.child, io.read(log), now))
   }
 
   uses = if options.activity is some(name) {
@@ -60,7 +60,7 @@ fn run(options: Options) -> Text {
     family.uses()
   }
 
-  report.answers(ask(family, options.child, uses, now, () => io.read_text(log)))
+  report.answers(ask_bytes(family, options.child, uses, now, () => io.read(log)))
 }
 
 fn main() -> u8 {

@@ -298,7 +298,7 @@ test "damaged input is answered or refused, without a panic" (
   {
     family = Family.read(rules)
     now = family.calendar.read("2027-01-05 19:30")
-    reply = ask(family, "Maya", family.uses(), now, () => log.utf8_lossy())
+    reply = ask_bytes(family, "Maya", family.uses(), now, () => log)
     expect report.answers(reply).contains("family calls")
   } catch _ {}
 }

@@ -18,12 +18,12 @@ pub data Answer {
 
 // Gives the outlook for each use. If they're only family calls, the log isn't even read, so that
 // nothing in it can stop one.
-pub fn ask<E>(
+pub fn ask_bytes<E>(
   family: Family,
   child_name: Str,
   uses: [Use],
   now: Moment,
-  read_log: fn() -> Text fails E,
+  read_log: fn() -> List<u8> fails E,
 ) -> Answer {
   // Only an unknown child, or a time that's out of range, gets no yes to a family call.
   claim if uses.all(use => use is :family_call) {
@@ -62,6 +62,17 @@ pub fn ask<E>(
   }
 }
 
-pub fn read_standing(family: Family, child_name: Str, log: Str, now: Moment) -> Standing {
+// Like `ask_bytes`, for a log that's already text.
+pub fn ask<E>(
+  family: Family,
+  child_name: Str,
+  uses: [Use],
+  now: Moment,
+  read_log: fn() -> Text fails E,
+) -> Answer {
+  ask_bytes(family, child_name, uses, now, () => read_log().into_bytes())
+}
+
+pub fn read_standing(family: Family, child_name: Str, log: [u8], now: Moment) -> Standing {
   Standing(family, child_name, usage.read_csv(family, child_name, log, now), now)
 }

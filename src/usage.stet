@@ -228,23 +228,31 @@ pub data BadRow { line: Int, reason: Text }
 // Reads from a log in CSV what a child's standing at `now` needs. Rows that can't matter to that
 // are passed over, good or bad. Any other bad row fails it all, since it may hold some of their
 // minutes.
-pub fn read_csv(family: Family, child_name: Str, text: Str, now: Moment) -> List<Span> {
-  child = family.child(child_name).name
-  monday = monday_of(family.calendar.date_of(minute_of(now)))
-  week_start = start_of(family.calendar.reaches(monday, 0))
-  var spans = List<Span>()
-  var reader = csv.named_reader(text, ',') catch error {
-    fail BadRow { line: error.line, reason: "the header is missing or broken: {error}" }
-  }
+pub fn read_csv(family: Family, child_name: Str, log: [u8], now: Moment) -> List<Span> {
+  if log.utf8() is some(text) { return read_spans(family, child_name, text, now) }
 
-  // Without these, a log that was emptied, or has one row and no header, would pass for no use.
-  if reader.names.is_empty() { fail BadRow { line: 1, reason: "the header is missing" } }
-  for column in csv.column_names<Row>() {
-    if not reader.names.has(column) {
-      fail BadRow { line: 1, reason: "the header has no \"{column}\" column" }
+  // The log is refused at its first bad byte, unless an earlier line would refuse it.
+  at = log.find_invalid_utf8() else panic("it isn't UTF-8")
+  error = csv.ParseError { line: 1 + log[..at].count(byte => byte == '\n'), kind: :invalid_utf8 }
+  mended = log.utf8_lossy()
+  _ = read_spans(family, child_name, mended, now) catch e {
+    match e {
+      BadRow(row) if row.line >= error.line => {}
+      csv.ParseError(other) if other.line >= error.line => {}
+      csv.RecordError(other) if other.line >= error.line => {}
+      else => fail e
     }
   }
 
+  _ = read_header(mended) catch _ { fail broken_header(error) }
+  fail error
+}
+
+fn read_spans(family: Family, child_name: Str, text: Str, now: Moment) -> List<Span> {
+  child = family.child(child_name).name
+  monday = monday_of(family.calendar.date_of(minute_of(now)))
+  week_start = start_of(family.calendar.reaches(monday, 0))
+  var reader = read_header(text), spans = List<Span>()
   while reader.next() {
     row = reader.decode<Row>(csv.RecordOptions { trim_cells: true })
     if row.cannot_matter(family, child, week_start) { continue }
@@ -261,6 +269,23 @@ pub fn read_csv(family: Family, child_name: Str, text: Str, now: Moment) -> List
   }
 
   spans
+}
+
+// Without this, a log that was emptied, or has one row and no header, would pass for one of no use.
+fn read_header(text: Str) -> csv.Reader {
+  reader = csv.named_reader(text, ',') catch error { fail broken_header(error) }
+  if reader.names.is_empty() { fail BadRow { line: 1, reason: "the header is missing" } }
+  for column in csv.column_names<Row>() {
+    if not reader.names.has(column) {
+      fail BadRow { line: reader.line, reason: "the header has no \"{column}\" column" }
+    }
+  }
+
+  reader
+}
+
+fn broken_header(error: csv.ParseError) -> BadRow {
+  BadRow { line: error.line, reason: "the header is missing or broken: {error}" }
 }
 
 // It's another listed child's, or is over by the start of the week. One with no end that began
