@@ -111,10 +111,11 @@ test "a parent's word or pause is theirs, however their name is typed" (name: Le
   expect standing.today.pauses[0].ban.source == as_listed(name)
 }
 
-test "every letter matches its own capital and its own small form" {
+test "every letter matches its own capital and small form, beside either apostrophe" {
   for code in 0..0x2_0000 {
     letter = "{Char.of(u32(code)) else continue}"
     expect name_key(unicode.upper(letter)) == name_key(letter)
     expect name_key(unicode.lower(letter)) == name_key(letter)
+    expect name_key("{letter}’") == name_key("{letter}'")
   }
 }
