@@ -43,13 +43,20 @@ A question about a family call gets its yes without the log, which may be damage
 
 ## The library
 
-To use it in another project, copy src/.
+To use it in another project, set `project` to that project's folder, and run this from here:
+
+```sh
+mkdir -p "$project/src/screentime"
+cp src/* "$project/src/screentime"
+```
+
+A module in that project's src/, such as src/play.stet, can then have:
 
 ```stet
-import ./family { Family }
-import ./question { Answer, ask }
+import ./screentime/family { Family }
+import ./screentime/question { Answer, ask }
 
-fn may_maya_play(rules_json: [u8], log_csv: Str, now: Moment) -> Answer {
+pub fn may_maya_play(rules_json: [u8], log_csv: Str, now: Moment) -> Answer {
   family = Family.read(rules_json)
   games = family.use(family.child("Maya"), "games")
   ask(family, "Maya", [games], now, () => log_csv)

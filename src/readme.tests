@@ -1,4 +1,4 @@
-// The library example from README.md, as it's written there.
+// The library example from README.md, in this project. test/copy.sh tries it in another.
 import time
 import ./example { example_rules, example_usage }
 import ./family { Family }
