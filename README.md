@@ -47,9 +47,11 @@ To use it in another project, set `project` to that project's folder, and run th
 
 ```sh
 mkdir -p "$project/src/screentime"
-cp src/* "$project/src/screentime"
+cp src/*.stet "$project/src/screentime"
+rm "$project/src/screentime/main.stet"
 ```
 
+That leaves out the command, and the tests, which need the files in example/.
 A module in that project's src/, such as src/play.stet, can then have:
 
 ```stet

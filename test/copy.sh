@@ -10,7 +10,7 @@ block() { sed -n '/^```'"$1"'$/,/^```$/p' "$top/README.md" | grep -v '^```'; }
 
 for kind in tool package; do
   project="$PWD/other_$kind"
-  stet new "$project" "$kind"
+  stet new "other_$kind" "$kind"
   block sh | (cd "$top" && project="$project" sh -eu)
   block stet > "$project/src/play.stet"
   cat > "$project/src/play.tests" <<'END'
