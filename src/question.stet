@@ -16,6 +16,35 @@ pub data Answer {
   school_ended: Date?,       // The last day of the child's terms, once that's past.
 }
 
+// Only an unknown child, or a time that's out of range, gets no yes to a family call.
+spec fn can_ask(family: Family, child_name: Str, now: Moment) -> Bool {
+  family.child(child_name) succeeds and family.calendar.date_of(minute_of(now)) succeeds
+}
+
+spec fn Answer.has_outlooks_for(self, uses: [Use]) -> Bool {
+  @outlooks.size == uses.size and every at, (use, outlook) in @outlooks {
+    use == uses[at] and if use is :family_call { outlook == :allowed(:family_call, none) }
+  }
+}
+
+// Once school dates have run out, every answer about minutes says so, and no other does.
+spec fn Answer.tells_of_school(
+  self,
+  family: Family,
+  child_name: Str,
+  uses: [Use],
+  now: Moment,
+) -> Bool {
+  family.child(child_name) returns child
+    and family.calendar.date_of(minute_of(now)) returns today
+    and @school_ended
+      == if uses.any(use => use is :activity(_)) {
+        child.timetable.school.ended_before(today)
+      } else {
+        none
+      }
+}
+
 // Gives the outlook for each use. If they're only family calls, the log isn't even read, so that
 // nothing in it can stop one.
 pub fn ask_bytes<E>(
@@ -25,25 +54,9 @@ pub fn ask_bytes<E>(
   now: Moment,
   read_log: fn() -> List<u8> fails E,
 ) -> Answer {
-  // Only an unknown child, or a time that's out of range, gets no yes to a family call.
-  claim if uses.all(use => use is :family_call) {
-    succeeds
-      == (family.child(child_name) succeeds and family.calendar.date_of(minute_of(now)) succeeds)
-  }
-
-  claim if succeeds {
-    result.outlooks.size == uses.size and every at, (use, outlook) in result.outlooks {
-      use == uses[at] and if use is :family_call { outlook == :allowed(:family_call, none) }
-    }
-  }
-
-  // Once school dates have run out, every answer about minutes says so.
-  claim if succeeds {
-    school = family.child(child_name).timetable.school
-    today = family.calendar.date_of(minute_of(now))
-    result.school_ended
-      == if uses.any(use => use is :activity(_)) { school.ended_before(today) } else { none }
-  }
+  claim if uses.all(use => use is :family_call) { succeeds == can_ask(family, child_name, now) }
+  claim if succeeds { result.has_outlooks_for(uses) }
+  claim if succeeds { result.tells_of_school(family, child_name, uses, now) }
 
   is_only_family_calls = uses.all(use => use is :family_call)
   standing = if is_only_family_calls {
@@ -70,6 +83,10 @@ pub fn ask<E>(
   now: Moment,
   read_log: fn() -> Text fails E,
 ) -> Answer {
+  claim if uses.all(use => use is :family_call) { succeeds == can_ask(family, child_name, now) }
+  claim if succeeds { result.has_outlooks_for(uses) }
+  claim if succeeds { result.tells_of_school(family, child_name, uses, now) }
+
   ask_bytes(family, child_name, uses, now, () => read_log().into_bytes())
 }
 

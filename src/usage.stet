@@ -223,12 +223,24 @@ pub spec fn are_uses_at(uses: [Use], spans: [Span], child: Str, minute: Minute) 
 // The columns that a log must have. It may also have `device`, and any others are ignored.
 data Row is csv.Csv { child: Text, activity: Text, called: Text?, start: Text, end: Text? }
 
+const columns: List<Text> = csv.column_names<Row>()
+
 pub data BadRow { line: Int, reason: Text }
+
+// The log's first row names every column that's needed.
+spec fn has_header(text: Str) -> Bool {
+  opaque
+  csv.named_reader(text, ',') returns reader
+    and every column in ["child", "activity", "called", "start", "end"] { reader.names.has(column) }
+}
 
 // Reads from a log in CSV what a child's standing at `now` needs. Rows that can't matter to that
 // are passed over, good or bad. Any other bad row fails it all, since it may hold some of their
 // minutes.
 pub fn read_csv(family: Family, child_name: Str, log: [u8], now: Moment) -> List<Span> {
+  // A log with no header never gives a minute.
+  claim if succeeds { log.utf8() is some(text) and has_header(text) }
+
   if log.utf8() is some(text) { return read_spans(family, child_name, text, now) }
 
   // The log is refused at its first bad byte, unless an earlier line would refuse it.
@@ -249,6 +261,8 @@ pub fn read_csv(family: Family, child_name: Str, log: [u8], now: Moment) -> List
 }
 
 fn read_spans(family: Family, child_name: Str, text: Str, now: Moment) -> List<Span> {
+  claim if succeeds { has_header(text) }
+
   child = family.child(child_name).name
   monday = monday_of(family.calendar.date_of(minute_of(now)))
   week_start = start_of(family.calendar.reaches(monday, 0))
@@ -273,12 +287,12 @@ fn read_spans(family: Family, child_name: Str, text: Str, now: Moment) -> List<S
 
 // Without this, a log that was emptied, or has one row and no header, would pass for one of no use.
 fn read_header(text: Str) -> csv.Reader {
+  claim succeeds == has_header(text)
+
   reader = csv.named_reader(text, ',') catch error { fail broken_header(error) }
   if reader.names.is_empty() { fail BadRow { line: 1, reason: "the header is missing" } }
-  for column in csv.column_names<Row>() {
-    if not reader.names.has(column) {
-      fail BadRow { line: reader.line, reason: "the header has no \"{column}\" column" }
-    }
+  if columns.first_where(column => not reader.names.has(column)) is some(missing) {
+    fail BadRow { line: reader.line, reason: "the header has no \"{missing}\" column" }
   }
 
   reader
