@@ -1,7 +1,7 @@
 # Notes
 
 ## Open questions
-- Should a kept bonus with `past_bedtime_by` get a child past bedtime on later nights too? The ticket for `keep` says that on each later day a bonus "works just as on its own date", but rule 7 says that a parent's word is for one night, and the ticket doesn't mention it. So rule 7 stands: the minutes are kept, and the word isn't.
+None.
 
 ## What must always hold
 1. A minute on two devices counts once toward my daily total, and once toward each other allowance that it falls under.

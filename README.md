@@ -51,8 +51,8 @@ cp src/*.stet "$project/src/screentime"
 rm "$project/src/screentime/main.stet"
 ```
 
-That leaves out the command, and the tests, which need the files in example/.
-A module in that project's src/, such as src/play.stet, can then have:
+That leaves out the command, and the tests, which need the files in example/. A module in that
+project's src/, such as src/play.stet, can then have:
 
 ```stet
 import ./screentime/family { Family }
@@ -67,12 +67,12 @@ pub fn may_maya_play(rules_json: [u8], log_csv: Str, now: Moment) -> Answer {
 
 Each use's outlook is `:allowed(grounds, stop)`, where the stop has a time, the minutes left and a
 reason, or `:refused(reason, resumes)`. The answer's `still_on` lists the activities to warn of, and
-its `school_ended` is the date in "School dates ended", if that's due.
-`ask` calls for the log only if it needs it. For a file, give its bytes to `ask_bytes`, which can name
-a line that isn't UTF-8. `question.read_standing` gives a `Standing`, whose
-`week` has the working, and which has `school_ended` too.
-To do without JSON and CSV, call `Family.new`, `Span.of` and `Standing.new`.
-Only src/main.stet touches files or the clock.
+its `school_ended` is the date for "School dates ended", if that's due. `ask` calls for the log only
+if it needs it. For a file, give its bytes to `ask_bytes`, which can name a line that isn't UTF-8.
+
+`question.read_standing` gives a `Standing`, which has `school_ended` too, and whose `week` has the
+working. To do without JSON and CSV, call `Family.new`, `Span.of` and `Standing.new`. Only
+src/main.stet touches files or the clock.
 
 Spans and uses belong to the `Family` that made them, so make them again when the rules change. Old
 ones aren't refused, and can be miscounted if a name, the nesting or the list of family has changed.
@@ -91,7 +91,8 @@ field. [NOTES.md](NOTES.md) has the finer points.
 - **School** is on the Mondays to Fridays of its `terms`, apart from `holidays`. The night before has
   `school_night_bedtime`, and other nights have `bedtime`.
 - **Free hours** aren't counted, and need no allowance. They're `on` weekdays such as `saturday`, on
-  dates, on `school_days` or on `days_off`.
+  dates, on `school_days` or on `days_off`. For a whole day of free hours or off hours, leave out
+  `from` and `until`. Don't write `"from": "00:00"`, since that's normally near the day's end.
 - **Bonuses** last for one date unless they're kept, and are spent when the usual minutes run out.
   One works at bedtime only if `past_bedtime_by` names a parent.
 - **A kept bonus** has `"keep": true`. What's left of it passes from day to day until that week's
@@ -132,7 +133,8 @@ with the child's own name is an ordinary call, in the log and in a question.
   no use.
 - **A row with no end** is still going on, but only until the end of the family's day in which it
   began. So use that really goes on into the next day isn't counted there until its end is logged.
-  Rows with an end are counted in full.
+  Rows with an end are counted in full. Beware that a row that's left open spends kept and carried
+  minutes too, until its end is logged, and so can leave less for later days.
 - **A finish** is a row with an end and the same child, device, activity, `called` and start as a row
   with none, which is then dropped. It can be anywhere in the log. Names and devices match in any
   case, and starts match if they're the same instant. A log with no `device` column has one device.
@@ -160,6 +162,7 @@ Proved of the count:
 - A call is a family call just if it's with someone on the family's list, other than the child who
   makes it. It's always allowed, is never given an end, and costs nothing, even during a pause or off
   hours. A question that's only about family calls gets its yes even if the log can't be read.
+- A log is refused unless its first row is a header with all five of the columns that are needed.
 - Carried minutes can be spent only on Saturday and Sunday, and only once. They're just what that
   week's weekdays left unused, within the limits, apart from days on which the allowance was paused.
   Each Monday starts with none.
@@ -200,6 +203,8 @@ Proved of the answer:
 - Either time is left out only if the answer doesn't change within 7 days.
 - An activity is found to be still on just if a span of the child's for it has no end and covers the
   minute.
+- An answer has the date that school ended just if the child has terms, the day is after them all, and
+  it's asked about more than family calls. That date is the latest of the terms' last days.
 
 The proofs stop at these jobs, which are only tested:
 
@@ -210,18 +215,20 @@ The proofs stop at these jobs, which are only tested:
 - **Reading the rules and the log.** That includes making the lists of family and parents, nesting the
   activities, and giving each child their own rules, with the outermost allowance first. It also
   includes looking up the activities that allowances, pauses and off hours name, which rows are passed
-  over, and that none of them could have cost a minute.
+  over, and that none of them could have cost a minute. Which spellings are the same name, and which line
+  a refusal names, are only tested too.
 - **Passing the question on.** The rules above are proved of a `Standing`, for the spans that it's
   given. That `ask` and the command give it the log's spans, and hand back its answers unchanged, is
-  only tested. Of `ask` itself, only the yes to a family call is proved.
+  only tested. Of `ask` and `ask_bytes`, only the yes to a family call and the date that school ended
+  are proved.
 - **Asking again.** A forecast counts its minutes by the same step as the log's. That a new question,
   with those minutes in the log, agrees with the forecast is only tested.
 - **When a bonus is spent.** That covers which one pays when several could, and that no bonus minute
   is wasted. It also covers that a bonus with no parent's word, kept or not, is spent after the usual
   minutes and before carried ones.
 - **Which is named** of several pauses, or of several off hours.
-- **The printed words,** including whether a bedtime is called a school night's, and that "Still on"
-  names each activity once and in order.
+- **The printed words,** including whether a bedtime is called a school night's, that "Still on"
+  names each activity once and in order, and that "School dates ended" is printed when it's due.
 
 Much of that is compared with a plain model on random families, with up to four new bonuses a day,
 kept or not, five pauses, four sets of off hours and any start of day. The model, and the tests of a
