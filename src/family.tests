@@ -1,4 +1,4 @@
-import ./example { example_family, family_with, rules_adding }
+import ./fixtures { example_family, family_banning, family_with, pause }
 
 test "activities nest, and names match in any case" {
   family = example_family()
@@ -72,43 +72,40 @@ test "a bad value or a misspelled field is refused" {
   expect family_with(before, after) fails json.Error { .. }
 }
 
-fn with_off_hours(fields: Str) -> Family {
-  Family.read(rules_adding(`"off_hours": [{` + fields + "}]"))
+test "off hours need a name and days, and take nothing unknown" {
+  hours = each(
+    `{"on": ["monday"]}`,
+    `{"name": " ", "on": ["monday"]}`,
+    `{"name": "tea"}`,
+    `{"name": "tea", "on": ["monday"], "by": "Mum"}`,
+    `{"name": "tea", "on": ["monday"], "from": "5pm"}`,
+  )
+  expect family_banning(off_hours: [hours]) fails json.Error { .. }
 }
 
-test "off hours need a name and days, and take nothing unknown" {
-  expect with_off_hours(
-    each(
-      `"on": ["monday"]`,
-      `"name": " ", "on": ["monday"]`,
-      `"name": "tea"`,
-      `"name": "tea", "on": ["monday"], "by": "Mum"`,
-      `"name": "tea", "on": ["monday"], "from": "5pm"`,
-    )
-  ) fails json.Error { .. }
-}
+fn tea(fields: Str) -> Text { `{"name": "tea", "on": ["monday"], ` + fields + "}" }
 
 test "off hours end after they begin, within one day" {
-  until = each(`"17:00"`, `"16:00"`, `"04:01"`)
-  fields = `"name": "tea", "on": ["monday"], "from": "17:00", "until": ` + until
-  expect with_off_hours(fields) fails Mistake.off_hours_backward("Maya", "tea")
+  hours = tea(`"from": "17:00", "until": ` + each(`"17:00"`, `"16:00"`, `"04:01"`))
+  expect family_banning(off_hours: [hours]) fails Mistake.off_hours_backward("Maya", "tea")
 }
 
 test "an exception is a listed activity that's strictly inside its entry's" {
-  tea = `"name": "tea", "on": ["monday"], "activity": `
-  expect with_off_hours(tea + `"chess"`) fails Mistake.unknown_activity("chess")
-  expect with_off_hours(tea + `"fun", "except": ["chess"]`) fails Mistake.unknown_activity("chess")
-  expect with_off_hours(tea + `"family calls"`) fails Mistake.unknown_activity("family calls")
+  no_chess = tea(`"activity": "chess"`)
+  expect family_banning(off_hours: [no_chess]) fails Mistake.unknown_activity("chess")
 
-  fields = tea + `"Fun", "except": ["games", "` + each("FUN", "screen", "homework") + `"]`
-  expect with_off_hours(fields) fails Mistake.exception_not_inside(_, "fun")
+  but_chess = tea(`"activity": "fun", "except": ["chess"]`)
+  expect family_banning(off_hours: [but_chess]) fails Mistake.unknown_activity("chess")
+
+  no_family = tea(`"activity": "family calls"`)
+  expect family_banning(off_hours: [no_family]) fails Mistake.unknown_activity("family calls")
+
+  outside = each(`"FUN"`, `"screen"`, `"homework"`)
+  but_outside = tea(`"activity": "Fun", "except": ["games", ` + outside + "]")
+  expect family_banning(off_hours: [but_outside]) fails Mistake.exception_not_inside(_, "fun")
 }
 
-fn with_pause(before: Str, after: Str) -> Family {
-  pause =
-    `{"activity": "games", "from": "2027-01-06 17:00", "until": "2027-01-08 07:00", "by": "Mum"}`
-  Family.read(rules_adding(`"pauses": [` + pause.replace(before, after) + "]"))
-}
+const no_games = pause("games", "06 17:00", "08 07:00")
 
 test "a pause needs its times and a parent, and takes nothing unknown" {
   (before, after) = each(
@@ -118,18 +115,21 @@ test "a pause needs its times and a parent, and takes nothing unknown" {
     (`"activity"`, `"name"`),
     ("06 17:00", "06T17:00"),
   )
-  expect with_pause(before, after) fails json.Error { .. }
+  expect family_banning(pauses: [no_games.replace(before, after)]) fails json.Error { .. }
 }
 
 test "only a parent can pause" {
-  name = each("Maya", "Grandma", "Sam", "")
-  expect with_pause("Mum", name) fails Mistake.pause_not_by_parent(_)
+  written = no_games.replace("Mum", each("Maya", "Grandma", "Sam", ""))
+  expect family_banning(pauses: [written]) fails Mistake.pause_not_by_parent(_)
 }
 
 test "a pause that doesn't fit together is refused" {
-  expect with_pause("games", "chess") fails Mistake.unknown_activity("chess")
-  expect with_pause(`"by"`, `"except": ["fun"], "by"`) fails Mistake.exception_not_inside(_, _)
+  no_chess = no_games.replace("games", "chess")
+  expect family_banning(pauses: [no_chess]) fails Mistake.unknown_activity("chess")
 
-  until = each("06 17:00", "06 16:59", "05 18:00")
-  expect with_pause("08 07:00", until) fails Mistake.pause_backward("Maya", "games")
+  but_fun = no_games.replace(`"by"`, `"except": ["fun"], "by"`)
+  expect family_banning(pauses: [but_fun]) fails Mistake.exception_not_inside(_, _)
+
+  backward = pause("games", "06 17:00", each("06 17:00", "06 16:59", "05 18:00"))
+  expect family_banning(pauses: [backward]) fails Mistake.pause_backward("Maya", "games")
 }

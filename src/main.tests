@@ -2,7 +2,7 @@
 import random { Rng }
 import unicode
 import server/scenarios { CommandResult, run_command, write_file }
-import ./example { example_rules, example_usage, rules_adding }
+import ./fixtures { example_rules, example_usage, header, pause, rules_banning }
 
 fn with_example(scene: fn()) {
   scenarios.run(main, autostart: false, () => {
@@ -131,16 +131,13 @@ const late_film_rules: Str = `
 fn with_late_film(scene: fn()) {
   with_example(() => {
     write_file("rules", late_film_rules)
-    write_file("log", "child,device,activity,called,start,end\n")
+    write_file("log", header)
     scene()
   })
 }
 
 fn log_video_on_friday(start: Str, end: Str) {
-  write_file(
-    "log",
-    "child,device,activity,called,start,end\nMaya,tv,video,,2027-01-08 {start},2027-01-08 {end}\n",
-  )
+  write_file("log", header + "Maya,tv,video,,2027-01-08 {start},2027-01-08 {end}\n")
 }
 
 test "Friday's late film doesn't cover what remains of Thursday night" with scenarios {
@@ -302,8 +299,6 @@ test "damaged input is answered or refused, without a panic" (
     expect report.answers(reply).contains("family calls")
   } catch _ {}
 }
-
-const header: Str = "child,device,activity,called,start,end\n"
 
 const yes_to_family: Str = """
   Maya on Thursday 7 January 2027, 21:00
@@ -521,16 +516,25 @@ test "a call is with family just if it's with someone else on the list" with sce
   })
 }
 
-const lessons_and_dinner: Str = `
-  "off_hours": [
-    {"name": "lessons", "except": ["homework"], "on": ["school_days"], "from": "08:45", "until": "15:15"},
-    {"name": "dinner", "on": ["school_days", "days_off"], "from": "18:00", "until": "18:30"}]
+const lessons: Str = `
+  {"name": "lessons", "except": ["homework"], "on": ["school_days"], "from": "08:45", "until": "15:15"}
   `
 
-// Maya has these fields as well as the example's, and the log is empty.
-fn with_added(fields: Str, scene: fn()) {
+const dinner: Str = `
+  {"name": "dinner", "on": ["school_days", "days_off"], "from": "18:00", "until": "18:30"}
+  `
+
+const no_games = pause("games", "06 17:00", "08 07:00")
+
+// Maya has both sets of off hours, and no games from Wednesday evening until Friday.
+fn strict_rules(more_pauses: [Text] = []) -> List<u8> {
+  rules_banning([lessons, dinner], [no_games] + more_pauses)
+}
+
+// The log has a header and no rows.
+fn with_added(rules: [u8], scene: fn()) {
   with_example(() => {
-    write_file("rules", rules_adding(fields))
+    write_file("rules", rules)
     write_file("log", header)
     scene()
   })
@@ -549,7 +553,7 @@ test "only homework and family calls are offered in lessons" with scenarios {
     family calls  yes  always allowed, and never counted
 
     """
-  with_added(lessons_and_dinner, () => {
+  with_added(rules_banning(off_hours: [lessons, dinner]), () => {
     expect run_command("rules log Maya --at 2027-01-05T10:30") == CommandResult { stdout }
   })
 }
@@ -567,16 +571,10 @@ test "bad off hours get a message that suits them" with scenarios {
       `Maya's off hours for "dinner" must end after they begin, within one day (see day_starts)`,
     ),
   )
-  with_added(lessons_and_dinner.replace(before, after), () => {
+  off_hours = [lessons, dinner].map(hours => hours.replace(before, after))
+  with_added(rules_banning(off_hours), () => {
     expect run_command("rules log Maya --at 2027-01-06T16:40") == refusal("in the rules: {message}")
   })
-}
-
-// As well as her off hours, Maya has no games from Wednesday evening until Friday.
-fn no_games(more_pauses: Str = "") -> Text {
-  games =
-    `{"activity": "games", "from": "2027-01-06 17:00", "until": "2027-01-08 07:00", "by": "Mum"}`
-  "{lessons_and_dinner}, \"pauses\": [{games}{more_pauses}]"
 }
 
 test "a time of ending allows for a pause and off hours that haven't begun" with scenarios {
@@ -592,7 +590,7 @@ test "a time of ending allows for a pause and off hours that haven't begun" with
     family calls  yes  always allowed, and never counted
 
     """
-  with_added(no_games(), () => {
+  with_added(strict_rules(), () => {
     expect run_command("rules log Maya --at 2027-01-06T16:40") == CommandResult { stdout }
   })
 }
@@ -610,14 +608,15 @@ test "a pause is named before off hours, and off hours before an allowance" with
     family calls  yes  always allowed, and never counted
 
     """
-  with_added(no_games(), () => {
+  with_added(strict_rules(), () => {
     write_file("log", header + "Maya,tv,video,,2027-01-07 16:00,2027-01-07 17:30\n")
     expect run_command("rules log Maya --at 2027-01-07T18:10") == CommandResult { stdout }
   })
 }
 
 test "a pause ends a late film, and is named before bedtime" with scenarios {
-  all_but_homework = `, {"except": ["homework"], "from": "2027-01-08 22:00", "until": "2027-01-09 18:10", "by": "Mum"}`
+  all_but_homework =
+    `{"except": ["homework"], "from": "2027-01-08 22:00", "until": "2027-01-09 18:10", "by": "Mum"}`
   stdout = """
     Maya on Friday 8 January 2027, 22:00
 
@@ -630,7 +629,7 @@ test "a pause ends a late film, and is named before bedtime" with scenarios {
     family calls  yes  always allowed, and never counted
 
     """
-  with_added(no_games(all_but_homework), () => {
+  with_added(strict_rules([all_but_homework]), () => {
     expect answer("Maya video --at 2027-01-08T21:40")
       == "video  yes  20 min, until 22:00, when Mum has paused screen (Dad allowed a bonus past bedtime)"
     expect run_command("rules log Maya --at 2027-01-08T22:00") == CommandResult { stdout }
@@ -647,7 +646,8 @@ test "a bad pause gets a message that suits it" with scenarios {
       `"children[0].pauses[0].until": must be a local date and time, written like 2027-01-07 16:30`,
     ),
   )
-  with_added(no_games().replace(before, after), () => {
+  rules = rules_banning([lessons, dinner], [no_games.replace(before, after)])
+  with_added(rules, () => {
     expect run_command("rules log Maya --at 2027-01-06T16:40") == refusal("in the rules: {message}")
   })
 }
@@ -663,9 +663,7 @@ const unruly_week: Str = """
   """
 
 fn unruly_statement(at: Str) -> CommandResult {
-  video =
-    `, {"activity": "video", "from": "2027-01-09 09:30", "until": "2027-01-09 11:00", "by": "Dad"}`
-  write_file("rules", rules_adding(no_games(video)))
+  write_file("rules", strict_rules([pause("video", "09 09:30", "09 11:00", "Dad")]))
   write_file("log", header + unruly_week)
   run_command("rules log Maya --week --at {at}")
 }

@@ -3,6 +3,7 @@
 import random { Rng }
 import time { Date }
 import ./family { Family }
+import ./fixtures { header }
 import ./ledger { Refusal }
 import ./question { read_standing }
 import ./standing { Outlook, Standing, Stop }
@@ -270,7 +271,7 @@ fn World.rules(self) -> Text {
 }
 
 fn World.csv(self) -> Text {
-  var text = "child,device,activity,called,start,end\n"
+  var text: Text = header
   for span in @log {
     friend = if span.start % 2 == 0 { "Sam" } else { "Ada" }  // One has the child's own name.
     called = if span.is_family_call { "Mum" } else if span.kind is :calls { friend } else { "" }

@@ -1,5 +1,6 @@
 // Tries names, typed in every way, at each place where the rules, the log or a question has one.
 import ./family { Family, Mistake }
+import ./fixtures { header }
 import ./question { read_standing }
 
 // Each row has ways to type one character, and no two rows are the same character.
@@ -85,14 +86,13 @@ test "a child, an activity and a device match however they're typed" (name: Lett
       + ` "children": [{"name": "LISTED"}]`,
     name,
   )
-  log = """
-    child,device,activity,called,start,end
+  rows = """
     LISTED,LISTED,calls,LISTED,2027-01-07 16:00,
     TYPED,TYPED,calls,TYPED,2027-01-07 16:00,2027-01-07 16:10
     TYPED,tv,TYPED,,2027-01-07 16:00,
     """
   now = family.calendar.read("2027-01-07 16:30")
-  standing = read_standing(family, as_typed(name), fill_in(log, name), now)
+  standing = read_standing(family, as_typed(name), header + fill_in(rows, name), now)
   expect standing.child.name == as_listed(name)
   expect standing.still_on.map(activity => activity.name) == [as_listed(name)]
   expect family.use(standing.child, "calls", as_typed(name)) is :activity(_)
@@ -106,7 +106,7 @@ test "a parent's word or pause is theirs, however their name is typed" (name: Le
     name,
   )
   now = family.calendar.read("2027-01-07 16:30")
-  standing = read_standing(family, "Maya", "child,activity,called,start,end", now)
+  standing = read_standing(family, "Maya", header, now)
   expect standing.ledger.bonuses[0].past_bedtime_by == as_listed(name)
   expect standing.today.pauses[0].ban.source == as_listed(name)
 }

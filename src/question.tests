@@ -1,12 +1,8 @@
 import csv
-import ./account { Allowance }
 import ./calendar { minutes_per_day }
-import ./example { example_family }
+import ./fixtures { example_family, family_with_no_minutes, header }
 import ./usage { BadRow }
 import ./wall_clock { Change, WallClock }
-import ./written_rules { ChildRules, Rules }
-
-const header: Str = "child,device,activity,called,start,end\n"
 
 // Maya's minutes of screen time on Thursday 7 January 2027, until 16:30.
 fn minutes_used(log: Str) -> Int {
@@ -110,13 +106,7 @@ fn each_row_near_monday() -> NearMonday {
 
 // The minutes that Maya has used, three hours into the week. It's none if the row is refused.
 fn NearMonday.minutes_used(self, activity: Str, start: Str, end: Str) -> Int? {
-  allowances = [Allowance { activity: "screen", school_day: 0, day_off: 0 }]
-  family = Family.new(Rules {
-    time_zone: @clock.change.zone,
-    day_starts: @clock.time(0),
-    children: [ChildRules { name: "Maya", allowances }],
-  })
-
+  family = family_with_no_minutes(@clock)
   log = header + "Maya,tv,{activity},,{start},{end}\n"
   standing = read_standing(family, "Maya", log, @clock.moment(week + 180)) catch BadRow(_) {
     return none

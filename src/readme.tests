@@ -1,6 +1,6 @@
 // The library example from README.md, in this project. test/copy.sh tries it in another.
 import time
-import ./example { example_rules, example_usage }
+import ./fixtures { example_rules, example_usage }
 import ./family { Family }
 import ./question { Answer, ask }
 

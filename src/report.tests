@@ -1,4 +1,4 @@
-import ./example { example_family, family_with }
+import ./fixtures { example_family, family_with, header }
 import ./family { Family, Mistake }
 import ./question { ask }
 import ./wall_clock { Change, WallClock }
@@ -32,8 +32,7 @@ test "the heading names just one minute, however the clocks change" {
 }
 
 fn row_names(family: Family) -> List<Text> {
-  log = "child,activity,called,start,end"
-  table = answers(ask(family, "Maya", family.uses(), Moment.epoch(), () => log))
+  table = answers(ask(family, "Maya", family.uses(), Moment.epoch(), () => header))
   table.lines()[2..].map(line => unicode.name_key(line.cut_text("  ").0))
 }
 

@@ -1,5 +1,7 @@
 import ./account { Allowance }
-import ./example { example_family, family_with, rules_adding }
+import ./fixtures {
+  example_family, family_banning, family_with, family_with_no_minutes, header, pause, rules_banning,
+}
 import ./timetable { DateRange, School }
 import ./usage { Entry, read_csv }
 import ./wall_clock { Change, WallClock }
@@ -112,7 +114,7 @@ test "the minutes left are real minutes when the clocks go back" {
 
 test "a family call goes on all night and costs nothing" {
   family = example_family()
-  log = "child,activity,called,start,end\nMaya,calls,Mum,2027-01-04 05:00,\n"
+  log = header + "Maya,phone,calls,Mum,2027-01-04 05:00,\n"
   spans = read_csv(family, "Maya", log, january("04 23:00"))
   standing = Standing(family, "Maya", spans, january("04 23:00"))
   expect standing.outlook(:family_call) == :allowed(:family_call, none)
@@ -332,15 +334,9 @@ test "a row that was never ended counts for the rest of its day, and on no other
   start_time: MinuteOfDay,
 ) {
   clock = WallClock(change, lead)
-  allowances = [Allowance { activity: "screen", school_day: 0, day_off: 0 }]
-  family = Family.new(Rules {
-    time_zone: change.zone,
-    day_starts: clock.time(0),
-    children: [ChildRules { name: "Maya", allowances }],
-  })
-
+  family = family_with_no_minutes(clock)
   start = start_day * minutes_per_day + start_time
-  log = "child,activity,called,start,end\nMaya,screen,,{clock.moment(start)},\n"
+  log = header + "Maya,tv,screen,,{clock.moment(start)},\n"
   spans = read_csv(family, "Maya", log, clock.moment(0))
   days = clock.readings(23).map(reading => reading / minutes_per_day)
   rest_of_day = days[start..].count(day => day == days[start])
@@ -368,10 +364,10 @@ test "a row with no end is counted as any other at the ends of the calendar" {
   expect standing.ledger.accounts[0].drawn.total() == minutes
 }
 
-fn off_hours(entries: Str) -> Family { Family.read(rules_adding(`"off_hours": [` + entries + "]")) }
-
 test "off hours include their start and not their end" {
-  family = off_hours(`{"name": "tea", "on": ["monday"], "from": "17:00", "until": "17:30"}`)
+  family = family_banning(off_hours: [
+    `{"name": "tea", "on": ["monday"], "from": "17:00", "until": "17:30"}`,
+  ])
   expect ask("games", "04 16:59", [], family) == until("04 17:00", 1, :off_hours("tea"))
   expect ask("games", each("04 17:00", "04 17:29"), [], family)
     == :refused(:off_hours("tea"), january("04 17:30"))
@@ -387,18 +383,18 @@ const well_provided: List<(Text, Text)> = [
 ]
 
 test "no minutes of any kind get past off hours" {
-  family = off_hours(`{"name": "Lent", "on": ["school_days", "days_off"]}`)
+  family = family_banning(off_hours: [`{"name": "Lent", "on": ["school_days", "days_off"]}`])
   (activity, now) = each(well_provided)
   expect ask(activity, now, [], family) == :refused(:off_hours("Lent"), none)
   expect ask(activity, "07 21:00", [], family) == :refused(:bedtime(:school_night), none)
 }
 
 test "an exception is for its own off hours, and the first that cover are named" {
-  family = off_hours(`
-    {"name": "chores", "except": ["FUN"], "on": ["monday"], "from": "10:30", "until": "11:00"},
-    {"name": "art", "activity": "fun", "except": ["video"], "on": ["monday"], "until": "12:00"},
-    {"name": "band", "except": ["video"], "on": ["2027-01-04"], "from": "10:00", "until": "13:00"}
-    `)
+  family = family_banning(off_hours: [
+    `{"name": "chores", "except": ["FUN"], "on": ["monday"], "from": "10:30", "until": "11:00"}`,
+    `{"name": "art", "activity": "fun", "except": ["video"], "on": ["monday"], "until": "12:00"}`,
+    `{"name": "band", "except": ["video"], "on": ["2027-01-04"], "from": "10:00", "until": "13:00"}`,
+  ])
   (activity, name) =
     each(("screen", "chores"), ("calls", "chores"), ("fun", "art"), ("games", "art"))
   expect ask(activity, "04 10:45", [], family) == :refused(:off_hours(name), january("04 13:00"))
@@ -406,22 +402,15 @@ test "an exception is for its own off hours, and the first that cover are named"
 }
 
 test "use in off hours is never free" {
-  family = off_hours(`{"name": "tea", "on": ["monday"], "from": "17:00", "until": "17:30"}`)
+  family = family_banning(off_hours: [
+    `{"name": "tea", "on": ["monday"], "from": "17:00", "until": "17:30"}`,
+  ])
   expect ask("calls", "04 18:00", [("homework", "04 16:00", 120)], family)
     == until("04 19:30", 90, :used_up("screen"))
 }
 
-fn pause(activity: Str, from: Str, to: Str, parent: Str = "Mum") -> Text {
-  times = "\"from\": \"2027-01-{from}\", \"until\": \"2027-01-{to}\""
-  "\{\"activity\": \"{activity}\", {times}, \"by\": \"{parent}\"}"
-}
-
-fn pausing(entries: [Text]) -> Family {
-  Family.read(rules_adding("\"pauses\": [{entries.join(", ")}]"))
-}
-
 test "a pause includes its start and not its end, and may cross a week" {
-  family = pausing([pause("FUN", "06 17:00", "12 16:00", "mum")])
+  family = family_banning(pauses: [pause("FUN", "06 17:00", "12 16:00", "mum")])
   expect ask("games", "06 16:59", [], family) == until("06 17:00", 1, :paused("Mum", "fun"))
   expect ask("games", each("06 17:00", "11 04:00", "12 15:59"), [], family)
     == :refused(:paused("Mum", "fun"), january("12 16:00"))
@@ -429,14 +418,16 @@ test "a pause includes its start and not its end, and may cross a week" {
 }
 
 test "no minutes of any kind get past a pause" {
-  family = pausing([pause("screen", "01 00:00", "31 00:00")])
+  family = family_banning(pauses: [pause("screen", "01 00:00", "31 00:00")])
   (activity, now) = each(well_provided)
   expect ask(activity, now, [], family) == :refused(:paused("Mum", "screen"), none)
 }
 
 test "the first pause that's listed is named, whichever began first" {
-  family =
-    pausing([pause("games", "04 11:00", "04 12:00", "Dad"), pause("fun", "04 10:00", "04 13:00")])
+  family = family_banning(pauses: [
+    pause("games", "04 11:00", "04 12:00", "Dad"),
+    pause("fun", "04 10:00", "04 13:00"),
+  ])
   expect ask("games", "04 11:30", [], family)
     == :refused(:paused("Dad", "games"), january("04 13:00"))
   expect ask("video", "04 11:30", [], family)
@@ -444,32 +435,33 @@ test "the first pause that's listed is named, whichever began first" {
 }
 
 test "a pause can run from one end of the calendar to the other" {
-  rules = rules_adding(
-    `"pauses": [{"from": "0000-01-01 00:00", "until": "9999-12-31 23:59", "by": "Dad"}]`
-  )
+  rules = rules_banning(pauses: [
+    `{"from": "0000-01-01 00:00", "until": "9999-12-31 23:59", "by": "Dad"}`,
+  ])
   family =
     Family.read(rules.replace("Europe/London", each("UTC", "Pacific/Kiritimati", "America/Adak")))
   expect ask("games", "04 12:00", [], family) == :refused(:paused("Dad", "screen"), none)
 }
 
 // What screen, fun and games have for the weekend, if Maya does nothing.
-fn put_aside(family: Family, now: Str) -> List<Int> {
-  Standing(family, "Maya", [], january(now)).ledger.accounts
+fn put_aside(now: Str, off_hours: [Text] = [], pauses: [Text] = []) -> List<Int> {
+  Standing(family_banning(off_hours, pauses), "Maya", [], january(now)).ledger.accounts
     .map(account => Int(account.for_weekend()))
 }
 
 test "a pause stops carrying for what it covers, from the start of the day" {
-  expect put_aside(pausing([pause("fun", "04 20:29", "04 20:30")]), "04 04:00") == [20, 0, 0]
-  expect put_aside(pausing([pause("games", "03 12:00", "04 07:01")]), "04 04:00") == [20, 20, 0]
-  expect put_aside(pausing([pause("video", "04 12:00", "04 13:00")]), "04 04:00") == [20, 20, 10]
+  expect put_aside("04 04:00", pauses: [pause("fun", "04 20:29", "04 20:30")]) == [20, 0, 0]
+  expect put_aside("04 04:00", pauses: [pause("games", "03 12:00", "04 07:01")]) == [20, 20, 0]
+  expect put_aside("04 04:00", pauses: [pause("video", "04 12:00", "04 13:00")]) == [20, 20, 10]
 
   all_but_games = pause("screen", "04 12:00", "04 13:00").replace("}", `, "except": ["games"]}`)
-  expect put_aside(pausing([all_but_games]), "04 04:00") == [0, 0, 10]
+  expect put_aside("04 04:00", pauses: [all_but_games]) == [0, 0, 10]
 }
 
 test "a pause within bedtime doesn't stop carrying, and nor do off hours" {
-  expect put_aside(pausing([pause("screen", "04 20:30", "05 07:00")]), "05 12:00") == [40, 40, 20]
-  expect put_aside(off_hours(`{"name": "Lent", "on": ["school_days"]}`), "05 12:00") == [40, 40, 20]
+  expect put_aside("05 12:00", pauses: [pause("screen", "04 20:30", "05 07:00")]) == [40, 40, 20]
+  expect put_aside("05 12:00", off_hours: [`{"name": "Lent", "on": ["school_days"]}`])
+    == [40, 40, 20]
 }
 
 // Cairo's clocks went from 00:00 to 01:00 on this Friday.
@@ -516,13 +508,7 @@ test "a kept bonus gives its minutes once, from its date until Sunday" (
 ) {
   clock = WallClock(change, lead)
   bonus = BonusRule { date: clock.date(day), minutes, keep: true }
-  allowances = [Allowance { activity: "screen", school_day: 0, day_off: 0 }]
-  family = Family.new(Rules {
-    time_zone: change.zone,
-    day_starts: clock.time(0),
-    children: [ChildRules { name: "Maya", allowances, bonuses: [bonus] }],
-  })
-
+  family = family_with_no_minutes(clock, [bonus])
   screen = family.use(family.child("Maya"), "screen")
   var standing = Standing(family, "Maya", [], clock.moment(0))
   var used = List.filled(17, 0)

@@ -1,6 +1,4 @@
-import ./example { example_family }
-
-const header: Str = "child,device,activity,called,start,end\n"
+import ./fixtures { example_family, header }
 
 fn read_log(log: Str) -> List<Span> {
   family = example_family()
