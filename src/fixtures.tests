@@ -37,6 +37,40 @@ pub fn pause(activity: Str, from: Str, until: Str, parent: Str = "Mum") -> Text 
   "\{\"activity\": \"{activity}\", {times}, \"by\": \"{parent}\"}"
 }
 
+// Writes an allowance in JSON. It carries nothing.
+pub fn allowance(activity: Str, school_day: Int, day_off: Int) -> Text {
+  "\{\"activity\": \"{activity}\", \"school_day\": {school_day}, \"day_off\": {day_off}}"
+}
+
+pub const spring_term: Str = `{"first": "2027-01-04", "last": "2027-03-25"}`
+
+// Mum, Dad and Maya, for a test that the example doesn't suit. Each of Maya's rules is in JSON.
+pub data SmallFamily {
+  time_zone: Text = "Europe/London",
+  day_starts: Text = "04:00",
+  allowances: List<Text>,
+  terms: List<Text> = [spring_term],
+  holidays: List<Text> = [],
+  bedtime: Text? = none,
+  school_night_bedtime: Text? = none,
+  bonuses: List<Text> = [],
+  pauses: List<Text> = [],
+}
+
+pub fn SmallFamily.rules(self) -> Text {
+  """
+    \{"time_zone": "{@time_zone}", "day_starts": "{@day_starts}", "parents": ["Mum", "Dad"],
+     "activities": [\{"name": "games"}, \{"name": "video"}],
+     "children": [\{"name": "Maya",
+      "allowances": [{@allowances.join(", ")}],
+      "school": \{"terms": [{@terms.join(", ")}], "holidays": [{@holidays.join(", ")}]},
+      "bedtime": {@bedtime else "null"},
+      "school_night_bedtime": {@school_night_bedtime else "null"},
+      "bonuses": [{@bonuses.join(", ")}],
+      "pauses": [{@pauses.join(", ")}]}]}
+    """
+}
+
 // Maya lives by this clock, with no bedtime, and a daily total of no minutes but for any bonuses.
 pub fn family_with_no_minutes(clock: WallClock, bonuses: [BonusRule] = []) -> Family {
   allowances = [Allowance { activity: "screen", school_day: 0, day_off: 0 }]

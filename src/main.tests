@@ -2,12 +2,16 @@
 import random { Rng }
 import unicode
 import server/scenarios { CommandResult, run_command, write_file }
-import ./fixtures { example_rules, example_usage, header, pause, rules_banning }
+import ./fixtures {
+  SmallFamily, allowance, example_rules, example_usage, header, pause, rules_banning, rules_with,
+  spring_term,
+}
 
-fn with_example(scene: fn()) {
+// Runs the scene on a simulated machine that has the real main, and the files "rules" and "log".
+fn with_files(rules: [u8] = example_rules, log: [u8] = example_usage, scene: fn()) {
   scenarios.run(main, autostart: false, () => {
-    write_file("rules", example_rules)
-    write_file("log", example_usage)
+    write_file("rules", rules)
+    write_file("log", log)
     scene()
   })
 }
@@ -35,13 +39,13 @@ test "it answers for every activity" with scenarios {
     family calls  yes  always allowed, and never counted
 
     """
-  with_example(() => {
+  with_files(() => {
     expect run_command("rules log Maya --at 2027-01-07T16:30") == CommandResult { stdout }
   })
 }
 
 test "it answers for one activity" with scenarios {
-  with_example(() => {
+  with_files(() => {
     expect answer("Leo video --at 2027-01-07T16:30")
       == "video  no  the screen allowance is used up; back at 07:00 on Fri 8 Jan"
     expect answer("Maya video --at 2027-01-08T21:45")
@@ -56,30 +60,20 @@ test "it answers for one activity" with scenarios {
 }
 
 test "it says when an answer doesn't change, and reads the clock without --at" with scenarios {
-  with_example(() => {
-    write_file("log", header)
-    write_file(
-      "rules",
-      `{"time_zone": "UTC", "children": [{"name": "Ada", "allowances":`
-        + ` [{"activity": "calls", "school_day": 0, "day_off": 0}]}]}`,
-    )
-    expect answer("Ada screen") == "screen  yes  no end in the next 7 days"
-    expect answer("Ada calls")
+  family = SmallFamily { time_zone: "UTC", allowances: [allowance("calls", 0, 0)], terms: [] }
+  with_files(family.rules(), header, () => {
+    expect answer("Maya screen") == "screen  yes  no end in the next 7 days"
+    expect answer("Maya calls")
       == "calls  no  the calls allowance is used up; not back in the next 7 days"
   })
 }
 
 test "a time that the clocks repeat says which one is meant" with scenarios {
-  with_example(() => {
-    write_file(
-      "rules",
-      `{"time_zone": "Europe/London", "children": [{"name": "Ada", "allowances":`
-        + ` [{"activity": "screen", "school_day": 90, "day_off": 90}]}]}`,
-    )
-    write_file("log", header)
-    expect answer("Ada screen --at 2027-10-31T00:40")
+  family = SmallFamily { allowances: [allowance("screen", 90, 90)], terms: [] }
+  with_files(family.rules(), header, () => {
+    expect answer("Maya screen --at 2027-10-31T00:40")
       == "screen  yes  90 min, until 01:10 after the clocks go back, when the screen allowance is used up"
-    expect answer("Ada screen --at 2027-10-30T23:40")
+    expect answer("Maya screen --at 2027-10-30T23:40")
       == "screen  yes  90 min, until 01:10 on Sun 31 Oct before the clocks go back, when the screen allowance is used up"
   })
 }
@@ -101,7 +95,7 @@ test "--week shows where each minute went" with scenarios {
     Fri 8 Jan: spent 40 of 45 bonus minutes for video, which Dad allowed past bedtime
 
     """
-  with_example(() => {
+  with_files(() => {
     expect run_command("rules log Leo --week --at 2027-01-05T12:00") == CommandResult { stdout }
 
     statement = run_command("rules log Maya --week --at 2027-01-09T15:00").stdout
@@ -118,30 +112,19 @@ test "--week shows where each minute went" with scenarios {
 }
 
 // Maya has a daily total and bedtimes, and Dad lets her watch video past bedtime on Friday the 8th.
-const late_film_rules: Str = `
-  {"time_zone": "Europe/London", "parents": ["Mum", "Dad"], "activities": [{"name": "video"}],
-   "children": [{"name": "Maya",
-    "allowances": [{"activity": "screen", "school_day": 120, "day_off": 180}],
-    "school": {"terms": [{"first": "2027-01-04", "last": "2027-03-25"}]},
-    "bedtime": {"from": "21:30", "until": "08:00"},
-    "school_night_bedtime": {"from": "20:30", "until": "07:00"},
-    "bonuses": [{"date": "2027-01-08", "activity": "video", "minutes": 45, "past_bedtime_by": "Dad"}]}]}
-  `
-
-fn with_late_film(scene: fn()) {
-  with_example(() => {
-    write_file("rules", late_film_rules)
-    write_file("log", header)
-    scene()
-  })
+const late_film = SmallFamily {
+  allowances: [allowance("screen", 120, 180)],
+  bedtime: `{"from": "21:30", "until": "08:00"}`,
+  school_night_bedtime: `{"from": "20:30", "until": "07:00"}`,
+  bonuses: [`{"date": "2027-01-08", "activity": "video", "minutes": 45, "past_bedtime_by": "Dad"}`],
 }
 
-fn log_video_on_friday(start: Str, end: Str) {
-  write_file("log", header + "Maya,tv,video,,2027-01-08 {start},2027-01-08 {end}\n")
+fn video_on_friday(start: Str, end: Str) -> Text {
+  header + "Maya,tv,video,,2027-01-08 {start},2027-01-08 {end}\n"
 }
 
 test "Friday's late film doesn't cover what remains of Thursday night" with scenarios {
-  with_late_film(() => {
+  with_files(late_film.rules(), header, () => {
     expect answer("Maya video --at 2027-01-07T21:00")
       == "video  no  it's bedtime on a school night; back at 07:00 on Fri 8 Jan"
     expect answer("Maya video --at 2027-01-08T04:00")
@@ -150,16 +133,16 @@ test "Friday's late film doesn't cover what remains of Thursday night" with scen
 }
 
 test "a late film doesn't cover the night before when the day starts at midnight" with scenarios {
-  with_late_film(() => {
-    write_file("rules", late_film_rules.replace(`"parents"`, `"day_starts": "00:00", "parents"`))
+  family = SmallFamily { ..late_film, day_starts: "00:00" }
+  with_files(family.rules(), header, () => {
     expect answer("Maya video --at 2027-01-08T00:00")
       == "video  no  it's bedtime on a school night; back at 07:00"
   })
 }
 
 test "dates keep their meaning when the day starts in the evening" with scenarios {
-  with_late_film(() => {
-    write_file("rules", late_film_rules.replace(`"parents"`, `"day_starts": "22:00", "parents"`))
+  family = SmallFamily { ..late_film, day_starts: "22:00" }
+  with_files(family.rules(), header, () => {
     expect answer("Maya video --at 2027-01-08T21:35")
       == "video  yes  25 min, until 22:00, when it's bedtime (Dad allowed a bonus past bedtime)"
     expect answer("Maya video --at 2027-01-09T21:35")
@@ -174,16 +157,15 @@ test "dates keep their meaning when the day starts in the evening" with scenario
 test "a late film ends with the family's day, and the next date's doesn't take over"
     with scenarios {
   saturday = `{"date": "2027-01-09", "activity": "video", "minutes": 60, "past_bedtime_by": "Mum"}`
-  with_late_film(() => {
-    write_file("rules", late_film_rules.replace(`"Dad"}`, `"Dad"}, ` + saturday))
+  family = SmallFamily { ..late_film, bonuses: late_film.bonuses + [saturday] }
+  with_files(family.rules(), header, () => {
     expect answer("Maya video --at 2027-01-09T03:40")
       == "video  yes  20 min, until 04:00, when it's bedtime (Dad allowed a bonus past bedtime)"
   })
 }
 
 test "early use leaves the late film's minutes for the evening" with scenarios {
-  with_late_film(() => {
-    log_video_on_friday("06:00", "06:30")
+  with_files(late_film.rules(), video_on_friday("06:00", "06:30"), () => {
     expect answer("Maya video --at 2027-01-08T21:30")
       == "video  yes  45 min, until 22:15, when it's bedtime (Dad allowed a bonus past bedtime)"
   })
@@ -216,15 +198,14 @@ test "early use is reported, and the bonus pays only when nothing else is left" 
     """
   (start, end, friday) =
     each(("06:00", "06:30", within_allowance), ("04:30", "06:40", beyond_allowance))
-  with_late_film(() => {
-    log_video_on_friday(start, end)
+  with_files(late_film.rules(), video_on_friday(start, end), () => {
     expect run_command("rules log Maya --week --at 2027-01-08T12:00")
       == CommandResult { stdout: until_friday + friday }
   })
 }
 
 test "bad input gets a message and no answer" with scenarios {
-  with_example(() => {
+  with_files(() => {
     expect run_command("x log Maya") == refusal(`"x": no such file or folder`)
     expect run_command("rules log Mia") == refusal(`"Mia" isn't one of the children`)
     expect run_command("rules log Maya chess")
@@ -237,14 +218,14 @@ test "bad input gets a message and no answer" with scenarios {
     expect run_command("rules log Maya")
       == refusal(`in the usage log: line 8: "Lea" isn't one of the children`)
 
-    write_file("rules", example_rules.replace(`"minutes": 15`, `"minutes": -15`))
+    write_file("rules", rules_with(`"minutes": 15`, `"minutes": -15`))
     expect run_command("rules log Maya")
       == refusal(`in the rules: "children[0].bonuses[0].minutes": must be at least 0`)
   })
 }
 
 test "a log that can't be read isn't taken for a week of no use" with scenarios {
-  with_example(() => {
+  with_files(() => {
     expect run_command("rules x Maya") == refusal(`"x": no such file or folder`)
 
     for row in [`Maya,tv,"video`, "Maya,tv,video"] {
@@ -258,19 +239,16 @@ test "a log that can't be read isn't taken for a week of no use" with scenarios 
 }
 
 test "a child who signs their own late night gets no answer" with scenarios {
-  with_example(() => {
-    write_file("rules", example_rules.replace(`by": "Dad"`, `by": "Maya"`))
+  rules = rules_with(`by": "Dad"`, `by": "Maya"`)
+  with_files(rules, () => {
     expect run_command("rules log Maya")
       == refusal(`in the rules: "Maya" isn't a parent, so can't override bedtime`)
   })
 }
 
 test "a child is never told that family calls aren't allowed" with scenarios {
-  with_example(() => {
-    write_file(
-      "rules",
-      example_rules.replace(`"name": "homework"`, `"name": "homework"}, {"name": "Family calls"`),
-    )
+  rules = rules_with(`"name": "homework"`, `"name": "homework"}, {"name": "Family calls"`)
+  with_files(rules, () => {
     expect run_command("rules log Maya --at 2027-01-07T21:00") == refusal(
       `in the rules: "Family calls" is built in, as any call that's with one of the family`
     )
@@ -308,8 +286,7 @@ const yes_to_family: Str = """
   """
 
 test "a half-written row doesn't stop Maya calling Mum" with scenarios {
-  with_example(() => {
-    write_file("log", header + "Maya,tv,vid")
+  with_files(log: header + "Maya,tv,vid", () => {
     expect run_command("rules log Maya calls --called Mum --at 2027-01-07T21:00")
       == CommandResult { stdout: yes_to_family }
   })
@@ -320,7 +297,7 @@ type Relative = mum | dad | grandma | leo
 
 test "a family call gets its yes whatever the log holds" (log: Log, relative: Relative)
     with scenarios {
-  with_example(() => {
+  with_files(() => {
     match log {
       :missing => scenarios.remove_file("log")
       :bytes(bytes) => write_file("log", bytes)
@@ -333,7 +310,7 @@ test "a family call gets its yes whatever the log holds" (log: Log, relative: Re
 }
 
 test "a question about a family call still needs good rules and arguments" with scenarios {
-  with_example(() => {
+  with_files(() => {
     expect run_command("x log Maya calls --called Mum") == refusal(`"x": no such file or folder`)
     expect run_command("rules log Mia calls --called Mum")
       == refusal(`"Mia" isn't one of the children`)
@@ -346,8 +323,8 @@ test "a question about a family call still needs good rules and arguments" with 
 }
 
 test "a row from December that was never ended takes nothing from January" with scenarios {
-  with_example(() => {
-    write_file("log", header + "Maya,tv,video,,2026-12-20 10:00,\n")
+  log = header + "Maya,tv,video,,2026-12-20 10:00,\n"
+  with_files(log: log, () => {
     expect answer("Maya games --at 2027-01-07T16:30")
       == "games  yes  60 min, until 17:30, when the games allowance is used up"
   })
@@ -377,8 +354,7 @@ test "a row with no end is dropped once its own device has logged the finish" wi
     Tue 5 Jan: 450 min at bedtime without permission
 
     """
-  with_example(() => {
-    write_file("log", header + rows)
+  with_files(log: header + rows, () => {
     expect run_command("rules log Maya --week --at 2027-01-06T08:00") == CommandResult { stdout }
   })
 }
@@ -390,8 +366,7 @@ test "bad rows of Leo's, or from before the week, don't refuse Maya's question" 
     Maya,tv,minecraft,,2027-01-04 03:50,2027-01-04 04:00
     Maya,tablet,games,,2027-01-07 16:00,2027-01-07 16:20
     """
-  with_example(() => {
-    write_file("log", header + rows)
+  with_files(log: header + rows, () => {
     expect answer("Maya games --at 2027-01-07T16:30")
       == "games  yes  40 min, until 17:10, when the games allowance is used up"
     expect run_command("rules log Maya --week --at 2027-01-07T16:30").exit_code == 0
@@ -406,8 +381,7 @@ test "a bad row that reaches one minute into the week is the one that's named" w
     Maya,tv,minecraft,,2027-01-04 03:50,2027-01-04 04:01
     Mia,tv,video,,2027-01-07 15:00,2027-01-07 15:30
     """
-  with_example(() => {
-    write_file("log", header + rows)
+  with_files(log: header + rows, () => {
     expect run_command("rules log Maya games --at 2027-01-07T16:30")
       == refusal(`in the usage log: line 3: no activity called "minecraft" has been listed`)
   })
@@ -422,8 +396,8 @@ test "a time of ending warns that the TV is still on" with scenarios {
     Still on: video. Each time above assumes that nothing else is on.
 
     """
-  with_example(() => {
-    write_file("log", header + "Maya,tv,video,,2027-01-07 16:00,\n")
+  log = header + "Maya,tv,video,,2027-01-07 16:00,\n"
+  with_files(log: log, () => {
     expect run_command("rules log Maya homework --at 2027-01-07T16:00") == CommandResult { stdout }
   })
 }
@@ -449,8 +423,8 @@ test "an answer names just what's on, once each and in the table's order" (picks
   table_order: List<Text> = ["screen", "calls", "fun", "games", "video", "homework"]
   names = table_order.filter(name => rows.any(((_, on)) => on == name))
   warning = "Still on: {names.join(", ")}. Each time above assumes that nothing else is on."
-  with_example(() => {
-    write_file("log", header + rows.map(((row, _)) => row).join("\n"))
+  log = header + rows.map(((row, _)) => row).join("\n")
+  with_files(log: log, () => {
     for (question, size) in [("", 9), (" games", 3), (" calls --called Sam", 3)] {
       lines = run_command("rules log Maya{question} --at 2027-01-07T16:30").stdout.lines()
       expect lines[size..].join("\n") == if names.is_empty() { "" } else { "\n{warning}" }
@@ -464,8 +438,7 @@ test "an answer names just what's on, once each and in the table's order" (picks
 }
 
 test "Maya can't call a friend called Maya at bedtime" with scenarios {
-  with_example(() => {
-    write_file("log", header)
+  with_files(log: header, () => {
     expect answer("Maya calls --called maya --at 2027-01-07T23:00")
       == "calls  no  it's bedtime on a school night; back at 07:00 on Fri 8 Jan"
     expect answer("Leo calls --called maya --at 2027-01-07T23:00")
@@ -491,8 +464,7 @@ test "Maya's logged call with Maya is counted, and her call with Leo isn't" with
     Still on: games, video. Each time above assumes that nothing else is on.
 
     """
-  with_example(() => {
-    write_file("log", header + rows)
+  with_files(log: header + rows, () => {
     expect run_command("rules log Maya screen --at 2027-01-07T16:30") == CommandResult { stdout }
   })
 }
@@ -501,8 +473,8 @@ test "a call is with family just if it's with someone else on the list" with sce
   child = each("Maya", "LEO")
   called = each("Maya", "mAYA", "Leo", "leo", "Mum", "Grandma", "Sam")
   is_family = called != "Sam" and not called.equals_no_case_ascii(child)
-  with_example(() => {
-    write_file("log", header + "{child},phone,calls, {called} ,2027-01-07 23:00,\n")
+  log = header + "{child},phone,calls, {called} ,2027-01-07 23:00,\n"
+  with_files(log: log, () => {
     week = run_command("rules log {child} --week --at 2027-01-07T23:10").stdout
     expect week.contains("10 min at bedtime without permission") == not is_family
 
@@ -531,15 +503,6 @@ fn strict_rules(more_pauses: [Text] = []) -> List<u8> {
   rules_banning([lessons, dinner], [no_games] + more_pauses)
 }
 
-// The log has a header and no rows.
-fn with_added(rules: [u8], scene: fn()) {
-  with_example(() => {
-    write_file("rules", rules)
-    write_file("log", header)
-    scene()
-  })
-}
-
 test "only homework and family calls are offered in lessons" with scenarios {
   stdout = """
     Maya on Tuesday 5 January 2027, 10:30
@@ -553,7 +516,7 @@ test "only homework and family calls are offered in lessons" with scenarios {
     family calls  yes  always allowed, and never counted
 
     """
-  with_added(rules_banning(off_hours: [lessons, dinner]), () => {
+  with_files(rules_banning(off_hours: [lessons, dinner]), header, () => {
     expect run_command("rules log Maya --at 2027-01-05T10:30") == CommandResult { stdout }
   })
 }
@@ -572,7 +535,7 @@ test "bad off hours get a message that suits them" with scenarios {
     ),
   )
   off_hours = [lessons, dinner].map(hours => hours.replace(before, after))
-  with_added(rules_banning(off_hours), () => {
+  with_files(rules_banning(off_hours), header, () => {
     expect run_command("rules log Maya --at 2027-01-06T16:40") == refusal("in the rules: {message}")
   })
 }
@@ -590,7 +553,7 @@ test "a time of ending allows for a pause and off hours that haven't begun" with
     family calls  yes  always allowed, and never counted
 
     """
-  with_added(strict_rules(), () => {
+  with_files(strict_rules(), header, () => {
     expect run_command("rules log Maya --at 2027-01-06T16:40") == CommandResult { stdout }
   })
 }
@@ -608,7 +571,7 @@ test "a pause is named before off hours, and off hours before an allowance" with
     family calls  yes  always allowed, and never counted
 
     """
-  with_added(strict_rules(), () => {
+  with_files(strict_rules(), header, () => {
     write_file("log", header + "Maya,tv,video,,2027-01-07 16:00,2027-01-07 17:30\n")
     expect run_command("rules log Maya --at 2027-01-07T18:10") == CommandResult { stdout }
   })
@@ -629,7 +592,7 @@ test "a pause ends a late film, and is named before bedtime" with scenarios {
     family calls  yes  always allowed, and never counted
 
     """
-  with_added(strict_rules([all_but_homework]), () => {
+  with_files(strict_rules([all_but_homework]), header, () => {
     expect answer("Maya video --at 2027-01-08T21:40")
       == "video  yes  20 min, until 22:00, when Mum has paused screen (Dad allowed a bonus past bedtime)"
     expect run_command("rules log Maya --at 2027-01-08T22:00") == CommandResult { stdout }
@@ -647,7 +610,7 @@ test "a bad pause gets a message that suits it" with scenarios {
     ),
   )
   rules = rules_banning([lessons, dinner], [no_games.replace(before, after)])
-  with_added(rules, () => {
+  with_files(rules, header, () => {
     expect run_command("rules log Maya --at 2027-01-06T16:40") == refusal("in the rules: {message}")
   })
 }
@@ -662,11 +625,7 @@ const unruly_week: Str = """
   Maya,tv,video,,2027-01-09 09:00,2027-01-09 10:00
   """
 
-fn unruly_statement(at: Str) -> CommandResult {
-  write_file("rules", strict_rules([pause("video", "09 09:30", "09 11:00", "Dad")]))
-  write_file("log", header + unruly_week)
-  run_command("rules log Maya --week --at {at}")
-}
+const no_saturday_video = pause("video", "09 09:30", "09 11:00", "Dad")
 
 const unruly_notes: Str = """
   Tue 5 Jan: 25 min in off hours
@@ -680,8 +639,9 @@ const unruly_notes: Str = """
   """
 
 test "--week notes use during a pause and in off hours" with scenarios {
-  with_example(() => {
-    expect unruly_statement("2027-01-09T12:00").stdout.ends_with("\n\n{unruly_notes}")
+  with_files(strict_rules([no_saturday_video]), header + unruly_week, () => {
+    expect run_command("rules log Maya --week --at 2027-01-09T12:00").stdout
+      .ends_with("\n\n{unruly_notes}")
   })
 }
 
@@ -709,68 +669,53 @@ test "games carry nothing from the days on which they were paused" with scenario
     Sat 9 Jan  fun          150    30     30      0        0     0         120           60
     Sat 9 Jan  games         90     0      0      0        0     0          90           20
     """
-  with_example(() => {
-    expect unruly_statement("2027-01-09T12:00")
+  with_files(strict_rules([no_saturday_video]), header + unruly_week, () => {
+    expect run_command("rules log Maya --week --at 2027-01-09T12:00")
       == CommandResult { stdout: "{figures}\n\n{unruly_notes}" }
-    expect unruly_statement("2027-01-06T08:00").stdout.contains(
+    expect run_command("rules log Maya --week --at 2027-01-06T08:00").stdout.contains(
       "Wed 6 Jan  games         45     0      0      0        0     0          45           10"
     )
   })
 }
 
-// Maya has these allowances and bonuses. `others` has her other fields, each followed by a comma.
-fn write_bonuses(allowances: Str, bonuses: Str, others: Str = early_bedtime) {
-  write_file(
-    "rules",
-    `
-      {"time_zone": "Europe/London", "parents": ["Mum", "Dad"],
-        "activities": [{"name": "games"}, {"name": "video"}],
-        "children": [{"name": "Maya", "allowances": [ALLOWANCES], "bonuses": [BONUSES], OTHERS
-          "school": {"terms": [{"first": "2027-01-04", "last": "2027-03-25"}]}}]}
-      `
-      .replace("ALLOWANCES", allowances)
-      .replace("BONUSES", bonuses)
-      .replace("OTHERS", others),
-  )
+const washing_up: Str = `{"date": "2027-01-06", "activity": "games", "minutes": 30, "keep": true}`
+
+// Maya has earned a bonus on Wednesday, which she may keep.
+const rewarded = SmallFamily {
+  allowances: [allowance("screen", 60, 90), allowance("games", 30, 30)],
+  bedtime: `{"from": "20:30", "until": "07:00"}`,
+  bonuses: [washing_up],
 }
 
-const early_bedtime: Str = `"bedtime": {"from": "20:30", "until": "07:00"},`
-const washing_up: Str = `{"date": "2027-01-06", "activity": "games", "minutes": 30, "keep": true}`
-const screen_and_games: Str = `
-  {"activity": "screen", "school_day": 60, "day_off": 90},
-  {"activity": "games", "school_day": 30, "day_off": 30}
-  `
-
 test "a time of ending allows for a kept bonus until Sunday ends" with scenarios {
-  with_example(() => {
-    write_bonuses(
-      `{"activity": "games", "school_day": 15, "day_off": 0}`,
-      `{"date": "2027-01-08", "activity": "games", "minutes": 60, "keep": true}`,
-      others: "",
-    )
-    write_file("log", header)
+  family = SmallFamily {
+    allowances: [allowance("games", 15, 0)],
+    bonuses: [`{"date": "2027-01-08", "activity": "games", "minutes": 60, "keep": true}`],
+  }
+
+  with_files(family.rules(), header, () => {
     expect answer("Maya games --at 2027-01-11T03:50")
       == "games  yes  25 min, until 04:15, when the games allowance is used up"
   })
 }
 
 test "a time of resuming allows for a kept bonus" with scenarios {
-  with_example(() => {
-    write_bonuses(`{"activity": "games", "school_day": 0, "day_off": 30}`, washing_up)
-    write_file("log", header + "Maya,tablet,games,,2027-01-06 20:20,2027-01-06 20:30\n")
+  family = SmallFamily { ..rewarded, allowances: [allowance("games", 0, 30)] }
+  log = header + "Maya,tablet,games,,2027-01-06 20:20,2027-01-06 20:30\n"
+  with_files(family.rules(), log, () => {
     expect answer("Maya games --at 2027-01-06T20:30")
       == "games  no  it's bedtime on a school night; back at 07:00 on Thu 7 Jan"
   })
 }
 
 test "a bonus that isn't kept is spent first, and a kept one gives nothing early" with scenarios {
-  others = `
-    {"date": "2027-01-06", "activity": "games", "minutes": 5, "keep": false},
-    {"date": "2027-01-08", "activity": "games", "minutes": 60, "keep": true}
-    `
-  with_example(() => {
-    write_bonuses(screen_and_games, "{washing_up}, {others}")
-    write_file("log", header + "Maya,tablet,games,,2027-01-06 19:50,2027-01-06 20:30\n")
+  others: List<Text> = [
+    `{"date": "2027-01-06", "activity": "games", "minutes": 5, "keep": false}`,
+    `{"date": "2027-01-08", "activity": "games", "minutes": 60, "keep": true}`,
+  ]
+  family = SmallFamily { ..rewarded, bonuses: rewarded.bonuses + others }
+  log = header + "Maya,tablet,games,,2027-01-06 19:50,2027-01-06 20:30\n"
+  with_files(family.rules(), log, () => {
     expect answer("Maya games --at 2027-01-07T16:00")
       == "games  yes  55 min, until 16:55, when the games allowance is used up"
   })
@@ -779,15 +724,15 @@ test "a bonus that isn't kept is spent first, and a kept one gives nothing early
 test "keep is true or false" with scenarios {
   value = each(`"sunday"`, `"true"`, "1", "null")
   reason = if value == "null" { "is null" } else { "must be true or false" }
-  with_example(() => {
-    write_bonuses(screen_and_games, washing_up.replace("true", value))
+  family = SmallFamily { ..rewarded, bonuses: [washing_up.replace("true", value)] }
+  with_files(family.rules(), () => {
     expect run_command("rules log Maya games --at 2027-01-07T16:00")
       == refusal(`in the rules: "children[0].bonuses[0].keep": ` + reason)
   })
 }
 
 test "--week notes a kept bonus on each day that it begins with minutes" with scenarios {
-  log = """
+  rows = """
     Maya,tablet,games,,2027-01-05 16:00,2027-01-05 16:35
     Maya,tablet,games,,2027-01-06 19:50,2027-01-06 20:30
     Maya,tablet,games,,2027-01-07 16:00,2027-01-07 16:35
@@ -815,20 +760,18 @@ test "--week notes a kept bonus on each day that it begins with minutes" with sc
     Fri 8 Jan: spent 15 of 15 bonus minutes for games, kept from Wed 6 Jan
 
     """
-  with_example(() => {
-    write_bonuses(screen_and_games, washing_up)
-    write_file("log", header + log)
+  with_files(rewarded.rules(), header + rows, () => {
     expect run_command("rules log Maya --week --at 2027-01-09T12:00") == CommandResult { stdout }
   })
 }
 
 test "a day's bonus notes are in the order of spending" with scenarios {
-  bonuses = `
-    {"date": "2027-01-05", "activity": "video", "minutes": 15, "keep": true},
-    {"date": "2027-01-04", "activity": "screen", "minutes": 25, "keep": true},
-    {"date": "2027-01-04", "activity": "video", "minutes": 10, "keep": true},
-    {"date": "2027-01-06", "activity": "screen", "minutes": 20}
-    `
+  bonuses: List<Text> = [
+    `{"date": "2027-01-05", "activity": "video", "minutes": 15, "keep": true}`,
+    `{"date": "2027-01-04", "activity": "screen", "minutes": 25, "keep": true}`,
+    `{"date": "2027-01-04", "activity": "video", "minutes": 10, "keep": true}`,
+    `{"date": "2027-01-06", "activity": "screen", "minutes": 20}`,
+  ]
   stdout = """
     Maya on Thursday 7 January 2027, 12:00
 
@@ -851,9 +794,9 @@ test "a day's bonus notes are in the order of spending" with scenarios {
     Thu 7 Jan: spent 0 of 25 bonus minutes for screen, kept from Mon 4 Jan
 
     """
-  with_example(() => {
-    write_bonuses(`{"activity": "screen", "school_day": 60, "day_off": 90}`, bonuses)
-    write_file("log", header + "Maya,tablet,video,,2027-01-06 16:00,2027-01-06 17:35\n")
+  family = SmallFamily { ..rewarded, allowances: [allowance("screen", 60, 90)], bonuses }
+  log = header + "Maya,tablet,video,,2027-01-06 16:00,2027-01-06 17:35\n"
+  with_files(family.rules(), log, () => {
     expect run_command("rules log Maya --week --at 2027-01-07T12:00") == CommandResult { stdout }
   })
 }
@@ -863,10 +806,6 @@ test "kept minutes aren't carried minutes, and outlast a pause" with scenarios {
     {"activity": "games", "school_day": 30, "day_off": 30, "carry": {"per_day": 5, "per_week": 20}}
     `
   bonus = `{"date": "2027-01-07", "activity": "games", "minutes": 40, "keep": true}`
-  pauses = `
-    "pauses":
-      [{"activity": "games", "from": "2027-01-08 07:00", "until": "2027-01-09 07:00", "by": "Mum"}],
-    `
   stdout = """
     Maya on Sunday 10 January 2027, 12:00
 
@@ -884,15 +823,21 @@ test "kept minutes aren't carried minutes, and outlast a pause" with scenarios {
     Sat 9 Jan: spent 40 of 40 bonus minutes for games, kept from Thu 7 Jan
 
     """
-  with_example(() => {
-    write_bonuses(games, bonus, "{early_bedtime} {pauses}")
-    write_file("log", header + "Maya,tablet,games,,2027-01-09 10:00,2027-01-09 11:15\n")
+  family = SmallFamily {
+    ..rewarded,
+    allowances: [games],
+    bonuses: [bonus],
+    pauses: [pause("games", "08 07:00", "09 07:00")],
+  }
+
+  log = header + "Maya,tablet,games,,2027-01-09 10:00,2027-01-09 11:15\n"
+  with_files(family.rules(), log, () => {
     expect run_command("rules log Maya --week --at 2027-01-10T12:00") == CommandResult { stdout }
   })
 }
 
 test "--week names a parent's word only on its own date" with scenarios {
-  log = """
+  rows = """
     Maya,tablet,games,,2027-01-06 20:30,2027-01-06 20:40
     Maya,tablet,games,,2027-01-07 20:30,2027-01-07 20:35
     """
@@ -901,22 +846,21 @@ test "--week names a parent's word only on its own date" with scenarios {
     Thu 7 Jan: spent 0 of 20 bonus minutes for games, kept from Wed 6 Jan
     Thu 7 Jan: 5 min at bedtime without permission
     """
-  with_example(() => {
-    write_bonuses(screen_and_games, washing_up.replace("}", `, "past_bedtime_by": "Dad"}`))
-    write_file("log", header + log)
+  family = SmallFamily {
+    ..rewarded,
+    bonuses: [washing_up.replace("}", `, "past_bedtime_by": "Dad"}`)],
+  }
+
+  with_files(family.rules(), header + rows, () => {
     expect run_command("rules log Maya --week --at 2027-01-07T22:00").stdout
       .ends_with("\n\n{notes}\n")
   })
 }
 
-fn write_relatives(names: Str) {
-  write_file("rules", example_rules.replace(`"Grandma"`, names))
-}
-
 test "Maya can call Nana at bedtime, as her phone types the name" with scenarios {
   called = each("Nana O’Neil", "IŞIK", "ipek")
-  with_example(() => {
-    write_relatives(`"Nana O'Neil", "Işık", "İpek"`)
+  rules = rules_with(`"Grandma"`, `"Nana O'Neil", "Işık", "İpek"`)
+  with_files(rules, () => {
     expect run_command("rules log Maya calls --called \"{called}\" --at 2027-01-07T21:00")
       == CommandResult { stdout: yes_to_family }
   })
@@ -932,9 +876,8 @@ test "logged calls with family cost nothing, but other spellings and several nam
     Maya,phone,calls,"Mum, Dad",2027-01-07 14:00,2027-01-07 14:05
     Maya,phone,calls,Nana ONeil,2027-01-07 15:00,2027-01-07 15:07
     """
-  with_example(() => {
-    write_relatives(`"Nana O'Neil", "Işık", "İpek", "D'Arcy", "D’Arcy"`)
-    write_file("log", header + rows)
+  rules = rules_with(`"Grandma"`, `"Nana O'Neil", "Işık", "İpek", "D'Arcy", "D’Arcy"`)
+  with_files(rules, header + rows, () => {
     expect answer("Maya screen --at 2027-01-07T16:30")
       == "screen  yes  108 min, until 18:18, when the screen allowance is used up"
   })
@@ -942,8 +885,7 @@ test "logged calls with family cost nothing, but other spellings and several nam
 
 test "an emptied log doesn't give Maya her minutes back, or stop her calling Mum" with scenarios {
   log = each("", "\u{feff}", "\u{feff}\n \n")
-  with_example(() => {
-    write_file("log", log)
+  with_files(log: log, () => {
     for question in ["games", "--week"] {
       result = run_command("rules log Maya {question} --at 2027-01-07T16:30")
       expect result.exit_code == 2 and result.stdout == "" and result.stderr.contains("header")
@@ -973,16 +915,14 @@ const scraps: List<Text> = [
 
 test "a log with no header is refused for that, whatever is left in it" (picks: List<u8>)
     with scenarios {
-  with_example(() => {
-    write_file("log", picks.map(pick => scraps[Int(pick) % scraps.size]).join(""))
+  log = picks.map(pick => scraps[Int(pick) % scraps.size]).join("")
+  with_files(log: log, () => {
     for question in ["", "games", "calls --called Sam", "--week"] {
       result = run_command("rules log Maya {question} --at 2027-01-07T16:30")
       expect result.exit_code == 2 and result.stdout == "" and result.stderr.contains("header")
     }
   })
 }
-
-const spring_term: Str = `{"first": "2027-01-04", "last": "2027-03-25"}`
 
 test "Maya is told that her school dates have ended, after what's still on" with scenarios {
   autumn_term = `{"first": "2026-09-03", "last": "2026-12-18"}`
@@ -996,9 +936,9 @@ test "Maya is told that her school dates have ended, after what's still on" with
     School dates ended on 25 March 2027. Every later day counts as a day off.
 
     """
-  with_example(() => {
-    write_file("rules", example_rules.replace(spring_term, "{spring_term}, {autumn_term}"))
-    write_file("log", header + "Maya,tv,video,,2027-04-20 09:30,\n")
+  rules = rules_with(spring_term, "{spring_term}, {autumn_term}")
+  log = header + "Maya,tv,video,,2027-04-20 09:30,\n"
+  with_files(rules, log, () => {
     expect run_command("rules log Maya games --at 2027-04-20T10:00") == CommandResult { stdout }
     expect answer("Maya games --at 2027-03-26T03:59") == "games  no  it's bedtime; back at 08:00"
   })
@@ -1016,11 +956,10 @@ test "--week says that school dates have ended, and a family call doesn't" with 
     School dates ended on 25 March 2027. Every later day counts as a day off.
 
     """
-  with_example(() => {
-    write_file("log", header)
+  with_files(log: header, () => {
     expect run_command("rules log Maya --week --at 2027-04-19T10:00") == CommandResult { stdout }
 
-    write_relatives(`"Nana O'Neil"`)
+    write_file("rules", rules_with(`"Grandma"`, `"Nana O'Neil"`))
     write_file("log", "")
     expect answer(`Maya calls --called "Nana O’Neil" --at 2027-04-20T23:00`)
       == "family calls  yes  always allowed, and never counted"
@@ -1037,18 +976,6 @@ fn ranges_in_may(ranges: [(DayInMay, DayInMay)]) -> List<Text> {
   })
 }
 
-fn write_school(day_starts: Hour, terms: [Text], holidays: [Text]) {
-  write_file(
-    "rules",
-    """
-      \{"time_zone": "Pacific/Auckland", "day_starts": "{day_starts.zero_pad(2)}:00", "parents": ["Mum"],
-       "children": [\{"name": "Maya",
-        "allowances": [\{"activity": "screen", "school_day": 30, "day_off": 60}],
-        "school": \{"terms": [{terms.join(", ")}], "holidays": [{holidays.join(", ")}]}}]}
-      """,
-  )
-}
-
 test "once school dates have run out, every answer about minutes says so, and no other does" (
   terms: List<(DayInMay, DayInMay)>,
   holidays: List<(DayInMay, DayInMay)>,
@@ -1060,7 +987,15 @@ test "once school dates have run out, every answer about minutes says so, and no
   last = terms.map(((one, other)) => max(one, other)).max() else 2
   notice = "\nSchool dates ended on {last} May 2027. Every later day counts as a day off.\n"
   next_year: Text = `{"first": "2028-02-01", "last": "2028-04-13"}`
-  with_example(() => {
+  family = SmallFamily {
+    time_zone: "Pacific/Auckland",
+    day_starts: "{day_starts.zero_pad(2)}:00",
+    allowances: [allowance("screen", 30, 60)],
+    terms: ranges_in_may(terms),
+    holidays: ranges_in_may(holidays),
+  }
+
+  with_files(() => {
     for date in [last - 1, last, last + 1, last + 2, 31] {
       at = "2027-05-{date.zero_pad(2)}T{hour.zero_pad(2)}:00"
       family_day = date - Int(hour < day_starts) + Int(day_starts >= 18)
@@ -1070,9 +1005,9 @@ test "once school dates have run out, every answer about minutes says so, and no
         command = "rules log Maya {question} --at {at}"
 
         // The rest of the answer is as it would be if another term were listed, far ahead.
-        write_school(day_starts, ranges_in_may(terms) + [next_year], ranges_in_may(holidays))
+        write_file("rules", SmallFamily { ..family, terms: family.terms + [next_year] }.rules())
         stdout = run_command(command).stdout + if is_due { notice } else { "" }
-        write_school(day_starts, ranges_in_may(terms), ranges_in_may(holidays))
+        write_file("rules", family.rules())
         expect run_command(command) == CommandResult { stdout }
         expect stdout.count("School dates") == Int(is_due)
       }
@@ -1096,8 +1031,7 @@ fn check_refused_at(line: Int) {
 test "a row in Windows-1252, or cut short inside a letter, is named by its line" with scenarios {
   windows = concat(["Leo,phone,calls,Zo", [0xEB], ",2027-01-07 15:00,2027-01-07 15:10\n"])
   row = each(windows, concat(["Leo,phone,calls,Zo", [0xC3]]))
-  with_example(() => {
-    write_file("log", concat([example_usage, row]))
+  with_files(log: concat([example_usage, row]), () => {
     check_refused_at(13)
 
     write_file("log", concat([example_usage.replace_first("games", "chess"), row]))
@@ -1106,10 +1040,7 @@ test "a row in Windows-1252, or cut short inside a letter, is named by its line"
 }
 
 test "a bad header after two blank lines is on line 3" with scenarios {
-  with_example(() => {
-    write_file("log", "\n\nchild,activity\n")
-    check_refused_at(3)
-  })
+  with_files(log: "\n\nchild,activity\n", () => { check_refused_at(3) })
 }
 
 // In these, ! marks the line that's to be named, and % stands for a byte that isn't UTF-8.
@@ -1157,8 +1088,6 @@ fn random_bad_log(edit rng: Rng) -> Text {
 test "a refusal names the first bad line, whatever is wrong with it" (seed: u64) with scenarios {
   var rng = random.new(seed)
   log = random_bad_log(edit rng)
-  with_example(() => {
-    write_file("log", log.replace("!", "").bytes.replace("%", [u8(0x80 + rng.below(0x80))]))
-    check_refused_at(1 + log.cut('!').0.count("\n"))
-  })
+  bytes = log.replace("!", "").bytes.replace("%", [u8(0x80 + rng.below(0x80))])
+  with_files(log: bytes, () => { check_refused_at(1 + log.cut('!').0.count("\n")) })
 }
