@@ -80,3 +80,11 @@ pub fn family_with_no_minutes(clock: WallClock, bonuses: [BonusRule] = []) -> Fa
     children: [ChildRules { name: "Maya", allowances, bonuses }],
   })
 }
+
+// Changes one byte of a valid input, or cuts the input short there.
+pub fn damage(input: [u8], position: u16, new_byte: u8?) -> List<u8> {
+  var damaged = copy input
+  index = Int(position) % input.size
+  if new_byte is some(byte) { damaged[index] = byte } else { damaged.truncate(index) }
+  damaged
+}
