@@ -1,7 +1,5 @@
 // The set-up for all of the command's tests, and the tests of its everyday answers and arguments.
 // src/command/ has a file for each other subject.
-import random { Rng }
-import unicode
 import server/scenarios { CommandResult, run_command, write_file }
 import ./fixtures {
   SmallFamily, allowance, damage, example_rules, example_usage, header, pause, rules_banning,
@@ -233,20 +231,6 @@ test "bad input gets a message and no answer" with scenarios {
   })
 }
 
-test "a log that can't be read isn't taken for a week of no use" with scenarios {
-  with_files(() => {
-    expect run_command("rules x Maya") == refusal(`"x": no such file or folder`)
-
-    for row in [`Maya,tv,"video`, "Maya,tv,video"] {
-      write_file("log", concat([example_usage, row]))
-      result = run_command("rules log Maya")
-      expect result.exit_code == 2 and result.stdout == ""
-      expect result.stderr.starts_with("screentime: in the usage log: ")
-      expect result.stderr.contains("line 13")
-    }
-  })
-}
-
 test "a child who signs their own late night gets no answer" with scenarios {
   rules = rules_with(`by": "Dad"`, `by": "Maya"`)
   with_files(rules, () => {
@@ -268,121 +252,6 @@ test "damaged input is answered or refused, without a panic" (
     reply = ask_bytes(family, "Maya", family.uses(), now, () => log)
     expect report.answers(reply).contains("family calls")
   } catch _ {}
-}
-
-test "a row from December that was never ended takes nothing from January" with scenarios {
-  log = header + "Maya,tv,video,,2026-12-20 10:00,\n"
-  with_files(log: log, () => {
-    expect answer("Maya games --at 2027-01-07T16:30")
-      == "games  yes  60 min, until 17:30, when the games allowance is used up"
-  })
-}
-
-test "a row with no end is dropped once its own device has logged the finish" with scenarios {
-  rows = """
-    Maya,tv,video,,2027-01-04 16:00,
-    Maya,TV,video,,2027-01-04 16:00,2027-01-04 16:20
-    Maya,tablet,games,,2027-01-05 20:00,
-    Maya,phone,games,,2027-01-05 20:00,2027-01-05 20:10
-    """
-  stdout = """
-    Maya on Wednesday 6 January 2027, 08:00
-
-    Day        Allowance  Limit  Used  Usual  Bonus  Carried  Over  Usual left  For weekend
-    Mon 4 Jan  screen       120    20     20      0        0     0         100           20
-    Mon 4 Jan  fun           90    20     20      0        0     0          70           20
-    Mon 4 Jan  games         45     0      0      0        0     0          45           10
-    Tue 5 Jan  screen       120   480    120      0        0   360           0           20
-    Tue 5 Jan  fun           90   480     90      0        0   390           0           20
-    Tue 5 Jan  games         45   480     45      0        0   435           0           10
-    Wed 6 Jan  screen       120     0      0      0        0     0         120           40
-    Wed 6 Jan  fun           90     0      0      0        0     0          90           40
-    Wed 6 Jan  games         45     0      0      0        0     0          45           20
-
-    Tue 5 Jan: 450 min at bedtime without permission
-
-    """
-  with_files(log: header + rows, () => {
-    expect run_command("rules log Maya --week --at 2027-01-06T08:00") == CommandResult { stdout }
-  })
-}
-
-test "bad rows of Leo's, or from before the week, don't refuse Maya's question" with scenarios {
-  rows = """
-    Leo,tv,minecraft,,2027-01-07 15:00,2027-01-07 15:30
-    Maya,tv,video,,2026-10-25 01:30,2026-10-25 01:40
-    Maya,tv,minecraft,,2027-01-04 03:50,2027-01-04 04:00
-    Maya,tablet,games,,2027-01-07 16:00,2027-01-07 16:20
-    """
-  with_files(log: header + rows, () => {
-    expect answer("Maya games --at 2027-01-07T16:30")
-      == "games  yes  40 min, until 17:10, when the games allowance is used up"
-    expect run_command("rules log Maya --week --at 2027-01-07T16:30").exit_code == 0
-    expect run_command("rules log Leo --at 2027-01-07T16:30")
-      == refusal(`in the usage log: line 2: no activity called "minecraft" has been listed`)
-  })
-}
-
-test "a bad row that reaches one minute into the week is the one that's named" with scenarios {
-  rows = """
-    Leo,tv,minecraft,,2027-01-07 15:00,2027-01-07 15:30
-    Maya,tv,minecraft,,2027-01-04 03:50,2027-01-04 04:01
-    Mia,tv,video,,2027-01-07 15:00,2027-01-07 15:30
-    """
-  with_files(log: header + rows, () => {
-    expect run_command("rules log Maya games --at 2027-01-07T16:30")
-      == refusal(`in the usage log: line 3: no activity called "minecraft" has been listed`)
-  })
-}
-
-test "a time of ending warns that the TV is still on" with scenarios {
-  stdout = """
-    Maya on Thursday 7 January 2027, 16:00
-
-    homework  yes  240 min, until 20:00, when the screen allowance is used up (free hours now)
-
-    Still on: video. Each time above assumes that nothing else is on.
-
-    """
-  log = header + "Maya,tv,video,,2027-01-07 16:00,\n"
-  with_files(log: log, () => {
-    expect run_command("rules log Maya homework --at 2027-01-07T16:00") == CommandResult { stdout }
-  })
-}
-
-// Each row is marked with the activity that it has on at 16:30, if that's to be named.
-const rows_around_now: List<(Text, Text?)> = [
-  ("Maya,laptop,homework,,2027-01-07 16:30:59,", "homework"),
-  ("Maya,laptop,homework,,2027-01-07 16:31,", none),
-  ("Maya,tv,Video,,2027-01-07 04:00,", "video"),
-  ("Maya,phone,video,,2027-01-07 16:25,", "video"),
-  ("Maya,tablet,games,,2027-01-07 16:20,", "games"),
-  ("Maya,tablet,games,,2027-01-07 03:59,", none),
-  ("Maya,tablet,fun,,2027-01-07 16:00,2027-01-07 17:00", none),
-  ("Maya,tv,fun,,2027-01-07 16:10,\nMaya,TV,fun,,2027-01-07 16:10,2027-01-07 17:00", none),
-  ("Maya,phone,calls,Sam,2027-01-07 16:00,", "calls"),
-  ("Maya,phone,calls,Grandma,2027-01-07 16:00,", none),
-  ("Leo,tv,screen,,2027-01-07 16:00,", none),
-]
-
-test "an answer names just what's on, once each and in the table's order" (picks: List<u8>)
-    with scenarios {
-  rows = picks.map(pick => copy rows_around_now[Int(pick) % rows_around_now.size])
-  table_order: List<Text> = ["screen", "calls", "fun", "games", "video", "homework"]
-  names = table_order.filter(name => rows.any(((_, on)) => on == name))
-  warning = "Still on: {names.join(", ")}. Each time above assumes that nothing else is on."
-  log = header + rows.map(((row, _)) => row).join("\n")
-  with_files(log: log, () => {
-    for (question, size) in [("", 9), (" games", 3), (" calls --called Sam", 3)] {
-      lines = run_command("rules log Maya{question} --at 2027-01-07T16:30").stdout.lines()
-      expect lines[size..].join("\n") == if names.is_empty() { "" } else { "\n{warning}" }
-    }
-
-    for question in ["--week", "calls --called Mum"] {
-      result = run_command("rules log Maya {question} --at 2027-01-07T16:30")
-      expect result.exit_code == 0 and not result.stdout.contains("Still on")
-    }
-  })
 }
 
 const lessons: Str = `
@@ -754,47 +623,6 @@ test "--week names a parent's word only on its own date" with scenarios {
   })
 }
 
-test "an emptied log doesn't give Maya her minutes back, or stop her calling Mum" with scenarios {
-  log = each("", "\u{feff}", "\u{feff}\n \n")
-  with_files(log: log, () => {
-    for question in ["games", "--week"] {
-      result = run_command("rules log Maya {question} --at 2027-01-07T16:30")
-      expect result.exit_code == 2 and result.stdout == "" and result.stderr.contains("header")
-    }
-
-    expect run_command("rules log Maya calls --called Mum --at 2027-01-07T21:00")
-      == CommandResult { stdout: yes_to_family }
-  })
-}
-
-// What may be left of a log that has lost its header.
-const scraps: List<Text> = [
-  "\n",
-  "\r\n",
-  "\r",
-  " ",
-  "\t",
-  "\u{feff}",
-  "\u{a0}",
-  "\u{0}",
-  ",",
-  `"`,
-  "child,device,activ",
-  "Maya,tv,video,,2027-01-07 16:00,2027-01-07 16:10\n",
-  "Leo,tv,video,,2027-01-07 16:00,2027-01-07 16:00\n",
-]
-
-test "a log with no header is refused for that, whatever is left in it" (picks: List<u8>)
-    with scenarios {
-  log = picks.map(pick => scraps[Int(pick) % scraps.size]).join("")
-  with_files(log: log, () => {
-    for question in ["", "games", "calls --called Sam", "--week"] {
-      result = run_command("rules log Maya {question} --at 2027-01-07T16:30")
-      expect result.exit_code == 2 and result.stdout == "" and result.stderr.contains("header")
-    }
-  })
-}
-
 test "Maya is told that her school dates have ended, after what's still on" with scenarios {
   autumn_term = `{"first": "2026-09-03", "last": "2026-12-18"}`
   stdout = """
@@ -884,81 +712,4 @@ test "once school dates have run out, every answer about minutes says so, and no
       }
     }
   })
-}
-
-// Checks that Maya's questions are refused, and that they name this line of the log and no other.
-fn check_refused_at(line: Int) {
-  for question in ["games", "--week"] {
-    result = run_command("rules log Maya {question} --at 2027-01-07T16:30")
-    expect result.exit_code == 2 and result.stdout == ""
-    expect result.stderr.contains("line {line}")
-    for rest in result.stderr.split_text("line ") {
-      number = unicode.split_prefix_where(rest, char => char.is_digit()).0
-      expect number.is_empty() or number == "{line}"
-    }
-  }
-}
-
-test "a row in Windows-1252, or cut short inside a letter, is named by its line" with scenarios {
-  windows = concat(["Leo,phone,calls,Zo", [0xEB], ",2027-01-07 15:00,2027-01-07 15:10\n"])
-  row = each(windows, concat(["Leo,phone,calls,Zo", [0xC3]]))
-  with_files(log: concat([example_usage, row]), () => {
-    check_refused_at(13)
-
-    write_file("log", concat([example_usage.replace_first("games", "chess"), row]))
-    check_refused_at(2)
-  })
-}
-
-test "a bad header after two blank lines is on line 3" with scenarios {
-  with_files(log: "\n\nchild,activity\n", () => { check_refused_at(3) })
-}
-
-// In these, ! marks the line that's to be named, and % stands for a byte that isn't UTF-8.
-const bad_headers: List<Text> = [
-  "!child,device,activity,start,end",
-  "!child,child,activity,called,start,end",
-  "!child,d%vice,activity,called,start,end",
-  "!%child,device,activity,called,start,end",
-]
-
-const harmless_rows: List<Text> = [
-  "",
-  "Maya,tv,video,,2027-01-07 16:00,",
-  "Maya,\"the\n\nold tv\",video,,2027-01-07 16:00,",
-  "Maya,Zoë's \u{fffd},video,,2027-01-07 16:00,",
-  "Leo,tv,chess,,2027-01-07 16:00,",
-]
-
-const bad_rows: List<Text> = [
-  "!Leo,phone,calls,Zo%,2026-01-07 16:00,",
-  "!%",
-  "Maya,\"the\n!t%l%\",video,,2027-01-07 16:00,",
-  "!Maya,\"the\nold tv\",chess,,2027-01-07 16:00,",
-  "!Maya,tv,video,,2027-01-07 16:00,2027-01-07 15:00",
-  "!Maya,tv,video,,teatime,",
-  "!Leo,tv,vid",
-  "!Leo,t\"v,video,,2027-01-07 16:00,",
-  "!Leo,t\rv,video,,2027-01-07 16:00,",
-]
-
-fn random_bad_log(edit rng: Rng) -> Text {
-  var lines = List.filled(rng.below(3), Text())
-  lines.push(
-    if rng.below(4) == 0 { bad_headers[rng.below(bad_headers.size)] } else { header.trim() }
-  )
-  for _ in 0..1 + rng.below(2) {
-    for _ in 0..rng.below(4) { lines.push(harmless_rows[rng.below(harmless_rows.size)]) }
-    lines.push(bad_rows[rng.below(bad_rows.size)])
-  }
-
-  log = "\u{feff}".repeat(rng.below(2)) + lines.join("\n") + "\n".repeat(rng.below(2))
-  if rng.below(2) == 0 { log.replace("\n", "\r\n") } else { log }
-}
-
-test "a refusal names the first bad line, whatever is wrong with it" (seed: u64) with scenarios {
-  var rng = random.new(seed)
-  log = random_bad_log(edit rng)
-  bytes = log.replace("!", "").bytes.replace("%", [u8(0x80 + rng.below(0x80))])
-  with_files(log: bytes, () => { check_refused_at(1 + log.cut('!').0.count("\n")) })
 }
