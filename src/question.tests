@@ -1,8 +1,16 @@
 import csv
 import ./calendar { minutes_per_day }
-import ./fixtures { example_family, family_with_no_minutes, header }
+import ./fixtures { example_family, example_usage, family_with_no_minutes, header }
 import ./usage { BadRow }
 import ./wall_clock { Change, WallClock }
+
+test "a question is answered from the log that it's given" {
+  family = example_family()
+  games = family.use(family.child("Maya"), "games")
+  now = family.calendar.read("2027-01-07 16:30")
+  answer = ask(family, "Maya", [games], now, () => example_usage.utf8_lossy())
+  expect answer.outlooks is [(_, :allowed(:time_left, some(stop)))] and stop.minutes_left == 10
+}
 
 // Maya's minutes of screen time on Thursday 7 January 2027, until 16:30.
 fn minutes_used(log: Str) -> Int {
