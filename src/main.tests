@@ -74,6 +74,24 @@ test "it says when an answer doesn't change, and reads the clock without --at" w
   })
 }
 
+test "the full table has only the built-in rows if no activities are listed" with scenarios {
+  rules = `
+    {"time_zone": "UTC", "children": [{"name": "Ada",
+      "allowances": [{"activity": "calls", "school_day": 0, "day_off": 0}]}]}
+    `
+  stdout = """
+    Ada on Thursday 7 January 2027, 16:30
+
+    screen        yes  no end in the next 7 days
+    calls         no   the calls allowance is used up; not back in the next 7 days
+    family calls  yes  always allowed, and never counted
+
+    """
+  with_files(rules, header, () => {
+    expect run_command("rules log Ada --at 2027-01-07T16:30") == CommandResult { stdout }
+  })
+}
+
 test "a time that the clocks repeat says which one is meant" with scenarios {
   family = SmallFamily { allowances: [allowance("screen", 90, 90)], terms: [] }
   with_files(family.rules(), header, () => {
@@ -81,6 +99,40 @@ test "a time that the clocks repeat says which one is meant" with scenarios {
       == "screen  yes  90 min, until 01:10 after the clocks go back, when the screen allowance is used up"
     expect answer("Maya screen --at 2027-10-30T23:40")
       == "screen  yes  90 min, until 01:10 on Sun 31 Oct before the clocks go back, when the screen allowance is used up"
+  })
+}
+
+test "the heading and the time of ending can be on either side of a clock change" with scenarios {
+  family = SmallFamily {
+    time_zone: "America/New_York",
+    allowances: [allowance("screen", 90, 90)],
+    terms: [],
+  }
+
+  log = header + "Maya,tv,screen,,2027-11-06 23:00,2027-11-06 23:10\n"
+  stdout = """
+    Maya on Sunday 7 November 2027, 01:00 before the clocks go back
+
+    screen  yes  80 min, until 01:20 after the clocks go back, when the screen allowance is used up
+
+    """
+  with_files(family.rules(), log, () => {
+    expect run_command("rules log Maya screen --at 2027-11-07T01:00-04:00")
+      == CommandResult { stdout }
+  })
+}
+
+test "a log's columns can be in any order, and its times can have seconds or offsets"
+    with scenarios {
+  log = """
+    start,end,child,activity,called,note
+    2027-01-07 16:00:50,2027-01-07 16:01:10,Leo,games,,a glance
+    2027-01-07T11:01-05:00,2027-01-07T16:10Z,Leo,video,,
+    2027-01-07 16:20:30,2027-01-07 16:20:30,Leo,video,,
+    """
+  with_files(log: log, () => {
+    expect answer("Leo video --at 2027-01-07T16:30")
+      == "video  yes  35 min, until 17:05, when the screen allowance is used up"
   })
 }
 

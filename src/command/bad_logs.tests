@@ -116,6 +116,11 @@ test "a bad header after two blank lines is on line 3" with scenarios {
   with_files(log: "\n\nchild,activity\n", () => { check_refused_at(3) })
 }
 
+test "blank lines, and those inside a cell, count toward the line that's named" with scenarios {
+  log = header + "Maya,\"the\nold tv\",video,,2027-01-07 16:00,2027-01-07 16:10\n\nLeo,tv,vid\n"
+  with_files(log: log, () => { check_refused_at(5) })
+}
+
 // In these, ! marks the line that's to be named, and % stands for a byte that isn't UTF-8.
 const bad_headers: List<Text> = [
   "!child,device,activity,start,end",

@@ -54,6 +54,31 @@ test "a time of ending allows for a pause and off hours that haven't begun" with
   })
 }
 
+test "off hours cut short a whole day of free hours" with scenarios {
+  rules = `
+    {"time_zone": "Europe/London", "activities": [{"name": "video"}], "children": [{"name": "Ada",
+      "allowances": [{"activity": "screen", "school_day": 30, "day_off": 30}],
+      "free_hours": [{"activity": "video", "on": ["saturday"]}],
+      "off_hours": [{"name": "the party", "on": ["2027-01-09"], "from": "17:00"}]}]}
+    `
+  rows = """
+    Ada,tv,video,,2027-01-09 04:00,2027-01-09 06:00
+    Ada,phone,calls,Sam,2027-01-09 05:50,2027-01-09 06:02
+    """
+  stdout = """
+    Ada on Saturday 9 January 2027, 12:00
+
+    screen        yes  18 min, until 12:18, when the screen allowance is used up
+    calls         yes  18 min, until 12:18, when the screen allowance is used up
+    video         yes  300 min, until 17:00, when it's off hours for the party (free hours now)
+    family calls  yes  always allowed, and never counted
+
+    """
+  with_files(rules, header + rows, () => {
+    expect run_command("rules log Ada --at 2027-01-09T12:00") == CommandResult { stdout }
+  })
+}
+
 test "a pause is named before off hours, and off hours before an allowance" with scenarios {
   stdout = """
     Maya on Thursday 7 January 2027, 18:10
@@ -155,6 +180,23 @@ test "games carry nothing from the days on which they were paused" with scenario
     expect run_command("rules log Maya --week --at 2027-01-06T08:00").stdout.contains(
       "Wed 6 Jan  games         45     0      0      0        0     0          45           10"
     )
+  })
+}
+
+test "games still carry when they're the exception to a pause" with scenarios {
+  all_but_games =
+    `{"except": ["games"], "from": "2027-01-04 12:00", "until": "2027-01-04 13:00", "by": "Dad"}`
+  stdout = """
+    Maya on Monday 4 January 2027, 14:00
+
+    Day        Allowance  Limit  Used  Usual  Bonus  Carried  Over  Usual left  For weekend
+    Mon 4 Jan  screen       120     0      0      0        0     0         120            0
+    Mon 4 Jan  fun           90     0      0      0        0     0          90            0
+    Mon 4 Jan  games         45     0      0      0        0     0          45           10
+
+    """
+  with_files(rules_banning(pauses: [all_but_games]), header, () => {
+    expect run_command("rules log Maya --week --at 2027-01-04T14:00") == CommandResult { stdout }
   })
 }
 

@@ -37,6 +37,8 @@ test "dates keep their meaning when the day starts in the evening" with scenario
   with_files(family.rules(), header, () => {
     expect answer("Maya video --at 2027-01-08T21:35")
       == "video  yes  25 min, until 22:00, when it's bedtime (Dad allowed a bonus past bedtime)"
+    expect answer("Maya video --at 2027-01-08T21:40")
+      == "video  yes  20 min, until 22:00, when it's bedtime (Dad allowed a bonus past bedtime)"
     expect answer("Maya video --at 2027-01-09T21:35")
       == "video  no  it's bedtime; back at 08:00 on Sun 10 Jan"
     expect answer("Maya video --at 2027-01-10T21:00")
@@ -101,5 +103,12 @@ test "a child who signs their own late night gets no answer" with scenarios {
   with_files(rules, () => {
     expect run_command("rules log Maya")
       == refusal(`in the rules: "Maya" isn't a parent, so can't override bedtime`)
+  })
+}
+
+test "a relative can't allow a late night" with scenarios {
+  with_files(rules_with(`by": "Dad"`, `by": "Grandma"`), header, () => {
+    expect run_command("rules log Maya video --at 2027-01-08T21:40")
+      == refusal(`in the rules: "Grandma" isn't a parent, so can't override bedtime`)
   })
 }
