@@ -8,7 +8,7 @@ import ./calendar { TimeError }
 import ./family { Family, Mistake }
 import ./question { ask_bytes, read_standing }
 import ./report
-import ./usage { BadRow }
+import ./usage_log { BadRow }
 
 // Says what a child may do now, until when and why.
 data Options {

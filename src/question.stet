@@ -5,7 +5,7 @@ import ./activity { Activity, Use }
 import ./calendar { minute_of, start_of }
 import ./family { Family }
 import ./standing { Outlook, Standing }
-import ./usage
+import ./usage_log
 
 pub data Answer {
   child: Text,
@@ -91,5 +91,5 @@ pub fn ask<E>(
 }
 
 pub fn read_standing(family: Family, child_name: Str, log: [u8], now: Moment) -> Standing {
-  Standing(family, child_name, usage.read_csv(family, child_name, log, now), now)
+  Standing(family, child_name, usage_log.read_csv(family, child_name, log, now), now)
 }

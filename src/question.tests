@@ -1,7 +1,7 @@
 import csv
 import ./calendar { minutes_per_day }
 import ./fixtures { example_family, example_usage, family_with_no_minutes, header }
-import ./usage { BadRow }
+import ./usage_log { BadRow }
 import ./wall_clock { Change, WallClock }
 
 test "a question is answered from the log that it's given" {

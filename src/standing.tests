@@ -3,7 +3,8 @@ import ./fixtures {
   example_family, family_banning, family_with, family_with_no_minutes, header, pause, rules_banning,
 }
 import ./timetable { DateRange, School }
-import ./usage { Entry, read_csv }
+import ./usage { Entry }
+import ./usage_log { read_csv }
 import ./wall_clock { Change, WallClock }
 import ./written_rules { BedtimeRule, BonusRule, ChildRules, Rules }
 

@@ -1,16 +1,12 @@
 import ./fixtures { example_family, header }
-
-fn read_log(log: Str) -> List<Span> {
-  family = example_family()
-  read_csv(family, "Maya", log, family.calendar.read("2027-01-07 16:00"))
-}
-
-fn read(rows: Str) -> List<Span> { read_log(header + rows) }
+import ./usage_log { read_csv }
 
 // Shows what Maya did in the five minutes from 16:00.
 fn merged(rows: Str) -> List<Text> {
-  first = minute_of(example_family().calendar.read("2027-01-07 16:00"))
-  merge(read(rows), "Maya", first, first + 5).map(uses => uses.map(name_of).join("+"))
+  family = example_family()
+  now = family.calendar.read("2027-01-07 16:00")
+  spans = read_csv(family, "Maya", header + rows, now)
+  merge(spans, "Maya", minute_of(now), minute_of(now) + 5).map(uses => uses.map(name_of).join("+"))
 }
 
 fn name_of(use: Use) -> Text {
@@ -38,33 +34,4 @@ test "a minute counts if any of it is used" {
     Maya,phone,video,,2027-01-07 16:03:30,2027-01-07 16:03:30
     """
   expect merged(rows) == ["games", "games", "", "", ""]
-}
-
-test "a bad row is refused by its line" {
-  (row, reason) = each(
-    ("Mia,tv,video,,2027-01-07 16:00,", "\"Mia\" isn't one of the children"),
-    ("Maya,tv,vidoe,,2027-01-07 16:00,", "no activity called \"vidoe\" has been listed"),
-    (
-      "Maya,tv,video,Dad,2027-01-07 16:00,",
-      "only a call can be with someone, and \"video\" isn't one",
-    ),
-    ("Maya,tv,video,,2027-01-07 16:00:30,2027-01-07 16:00:10", "it ends before it starts"),
-    ("Maya,tv,video,,16:00,", "a time must be a date and a time, such as 2027-01-07 16:30"),
-  )
-  expect read("Leo,tv,video,,2027-01-07 16:00,\n{row}\n") fails BadRow { line: 3, reason }
-}
-
-test "a log needs every column, so that a misspelled one can't make family calls count" {
-  log = "child,activity,caled,start,end\nMaya,calls,Mum,2027-01-07 16:00,\n"
-  expect read_log(log) fails BadRow { line: 1, reason: `the header has no "called" column` }
-}
-
-test "a row isn't taken for the header" {
-  expect read_log("Maya,tv,video,,2027-01-07 16:00,2027-01-07 17:00\n") fails BadRow { line: 1, .. }
-}
-
-test "a header alone is a log of no use, and an empty log is refused" {
-  before = each("", "\u{feff}", "\n\r\n")
-  expect read_log(before + each(header, header.trim())).is_empty()
-  expect read_log(before) fails BadRow { line: 1, reason: "the header is missing" }
 }
