@@ -8,7 +8,7 @@ import ./calendar { TimeError }
 import ./family { Family, Mistake }
 import ./question { ask_bytes, read_standing }
 import ./report
-import ./usage_log { BadRow }
+import ./usage_log { BadHeader, BadRow }
 
 // Says what a child may do now, until when and why.
 data Options {
@@ -73,6 +73,7 @@ fn main() -> u8 {
       io.Error(error) => "{error}"
       csv.ParseError(error) => "in the usage log: {error}"
       csv.RecordError(error) => "in the usage log: {error}"
+      BadHeader(header) => "in the usage log: line {header.line}: {header.reason}"
       BadRow(row) => "in the usage log: line {row.line}: {row.reason}"
     }
 

@@ -9,6 +9,7 @@ data Row is csv.Csv { child: Text, activity: Text, called: Text?, start: Text, e
 
 const columns: List<Text> = csv.column_names<Row>()
 
+pub data BadHeader { line: Int, reason: Text }
 pub data BadRow { line: Int, reason: Text }
 
 // The log's first row names every column that's needed.
@@ -25,31 +26,36 @@ pub fn read_csv(family: Family, child_name: Str, log: [u8], now: Moment) -> List
   // A log with no header never gives a minute.
   claim if succeeds { log.utf8() is some(text) and has_header(text) }
 
-  if log.utf8() is some(text) { return read_spans(family, child_name, text, now) }
-
-  // The log is refused at its first bad byte, unless an earlier line would refuse it.
-  at = log.find_invalid_utf8() else panic("it isn't UTF-8")
-  error = csv.ParseError { line: 1 + log[..at].count(byte => byte == '\n'), kind: :invalid_utf8 }
-  mended = log.utf8_lossy()
-  _ = read_spans(family, child_name, mended, now) catch e {
-    match e {
-      BadRow(row) if row.line >= error.line => {}
-      csv.ParseError(other) if other.line >= error.line => {}
-      csv.RecordError(other) if other.line >= error.line => {}
-      else => fail e
-    }
-  }
-
-  _ = read_header(mended) catch _ { fail broken_header(error) }
-  fail error
-}
-
-fn read_spans(family: Family, child_name: Str, text: Str, now: Moment) -> List<Span> {
-  claim if succeeds { has_header(text) }
-
   child = family.child(child_name).name
   monday = monday_of(family.calendar.date_of(minute_of(now)))
   week_start = start_of(family.calendar.reaches(monday, 0))
+  text = log.utf8() else refuse_invalid_utf8(family, child, log, week_start)
+  read_spans(family, child, text, week_start)
+}
+
+// Such a log is always refused, and like any other, at its first bad line. That may come before the
+// first bad byte, so this looks for it in a copy whose bad bytes have been replaced.
+fn refuse_invalid_utf8(family: Family, child: Str, log: [u8], week_start: Moment) -> never {
+  at = log.find_invalid_utf8() else panic("it isn't UTF-8")
+  bad_byte = csv.ParseError { line: 1 + log[..at].count(byte => byte == '\n'), kind: :invalid_utf8 }
+  _ = read_spans(family, child, log.utf8_lossy(), week_start) catch fault {
+    line: Int = match fault {
+      BadHeader(header) => header.line
+      BadRow(row) => row.line
+      csv.ParseError(error) => error.line
+      csv.RecordError(error) => error.line
+    }
+
+    if line < bad_byte.line { fail fault }
+    if fault is BadHeader(_) { fail broken_header(bad_byte) }
+  }
+
+  fail bad_byte
+}
+
+fn read_spans(family: Family, child: Str, text: Str, week_start: Moment) -> List<Span> {
+  claim if succeeds { has_header(text) }
+
   var reader = read_header(text), spans = List<Span>()
   while reader.next() {
     row = reader.decode<Row>(csv.RecordOptions { trim_cells: true })
@@ -74,16 +80,16 @@ fn read_header(text: Str) -> csv.Reader {
   claim succeeds == has_header(text)
 
   reader = csv.named_reader(text, ',') catch error { fail broken_header(error) }
-  if reader.names.is_empty() { fail BadRow { line: 1, reason: "the header is missing" } }
+  if reader.names.is_empty() { fail BadHeader { line: 1, reason: "the header is missing" } }
   if columns.first_where(column => not reader.names.has(column)) is some(missing) {
-    fail BadRow { line: reader.line, reason: "the header has no \"{missing}\" column" }
+    fail BadHeader { line: reader.line, reason: "the header has no \"{missing}\" column" }
   }
 
   reader
 }
 
-fn broken_header(error: csv.ParseError) -> BadRow {
-  BadRow { line: error.line, reason: "the header is missing or broken: {error}" }
+fn broken_header(error: csv.ParseError) -> BadHeader {
+  BadHeader { line: error.line, reason: "the header is missing or broken: {error}" }
 }
 
 // It's another listed child's, or is over by the start of the week. One with no end that began

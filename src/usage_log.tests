@@ -1,6 +1,6 @@
 import ./fixtures { example_family, header }
 
-fn read_log(log: Str) -> List<Span> {
+fn read_log(log: [u8]) -> List<Span> {
   family = example_family()
   read_csv(family, "Maya", log, family.calendar.read("2027-01-07 16:00"))
 }
@@ -22,15 +22,35 @@ test "a bad row is refused by its line" {
 
 test "a log needs every column, so that a misspelled one can't make family calls count" {
   log = "child,activity,caled,start,end\nMaya,calls,Mum,2027-01-07 16:00,\n"
-  expect read_log(log) fails BadRow { line: 1, reason: `the header has no "called" column` }
+  expect read_log(log) fails BadHeader { line: 1, reason: `the header has no "called" column` }
 }
 
 test "a row isn't taken for the header" {
-  expect read_log("Maya,tv,video,,2027-01-07 16:00,2027-01-07 17:00\n") fails BadRow { line: 1, .. }
+  expect read_log("Maya,tv,video,,2027-01-07 16:00,2027-01-07 17:00\n") fails BadHeader {
+    line: 1,
+    ..,
+  }
 }
 
 test "a header alone is a log of no use, and an empty log is refused" {
   before = each("", "\u{feff}", "\n\r\n")
   expect read_log(before + each(header, header.trim())).is_empty()
-  expect read_log(before) fails BadRow { line: 1, reason: "the header is missing" }
+  expect read_log(before) fails BadHeader { line: 1, reason: "the header is missing" }
+}
+
+// Each % becomes a byte that isn't UTF-8.
+fn garbled(log: Str) -> List<u8> { log.bytes.replace("%", [0xEB]) }
+
+test "a bad byte is blamed on the header only if that's no good without it" {
+  expect read_log(garbled("%" + header)) fails BadHeader { line: 1, .. }
+
+  log = garbled(header.replace("device", "d%vice"))
+  expect read_log(log) fails csv.ParseError { line: 1, kind: :invalid_utf8 }
+}
+
+test "a bad byte is named before its own line's other faults, but not an earlier line's" {
+  chess = header + "Maya,tv,chess,,2027-01-07 16:00,"
+  expect read_log(garbled("{chess}%")) fails csv.ParseError { line: 2, kind: :invalid_utf8 }
+  expect read_log(garbled("{chess}\n%")) fails BadRow { line: 2, .. }
+  expect read_log(garbled("child\n%")) fails BadHeader { line: 1, .. }
 }
