@@ -41,7 +41,7 @@ test "one bedtime holds for every night" {
 
 test "only a parent can let a bonus past bedtime" {
   name = each("Maya", "Grandma", "")
-  expect family_with(`by": "Dad"`, "by\": \"{name}\"") fails Mistake.not_a_parent(_)
+  expect family_with(`by": "Dad"`, "by\": \"{name}\"") fails Mistake.past_bedtime_not_by_parent(_)
 }
 
 test "rules that don't fit together are refused" {

@@ -5,7 +5,8 @@ import io
 import json
 import system
 import ./calendar { TimeError }
-import ./family { Family, Mistake }
+import ./family { Family }
+import ./mistake { Mistake }
 import ./question { ask_bytes, read_standing }
 import ./report
 import ./usage_log { BadHeader, BadRow }

@@ -1,6 +1,7 @@
 // Tries names, typed in every way, at each place where the rules, the log or a question has one.
-import ./family { Family, Mistake }
+import ./family { Family }
 import ./fixtures { header }
+import ./mistake { Mistake }
 import ./question { read_standing }
 
 // Each row has ways to type one character, and no two rows are the same character.

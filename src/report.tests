@@ -1,5 +1,6 @@
 import ./fixtures { example_family, family_with, header }
-import ./family { Family, Mistake }
+import ./family { Family }
+import ./mistake { Mistake }
 import ./question { ask }
 import ./wall_clock { Change, WallClock }
 import ./written_rules { ChildRules, Rules }

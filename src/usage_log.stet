@@ -1,7 +1,8 @@
 // Reads the usage log, in CSV, into spans.
 import csv
 import ./calendar { TimeError, minute_of, monday_of, start_of }
-import ./family { Family, Mistake }
+import ./family { Family }
+import ./mistake { Mistake }
 import ./usage { Entry, Span }
 
 // The columns that a log must have. It may also have `device`, and any others are ignored.
