@@ -8,66 +8,16 @@ import ./account { Allowance }
 import ./activity { Activity, Ban, Use, family_calls }
 import ./bonus { Bonus, Origin }
 import ./calendar { Calendar, ClockTime, DayTime }
+import ./child { Child }
 import ./mistake { Mistake }
 import ./names { name_key }
-import ./timetable { BanMinutes, Bedtime, Day, FreeHours, OffHours, Timetable, is_covered }
+import ./timetable { BanMinutes, Bedtime, FreeHours, OffHours, Timetable }
 import ./written_rules {
   ActivityRule, BedtimeRule, BonusRule, ChildRules, FreeHoursRule, OffHoursRule, PauseRule, Rules,
 }
 
 // Every family has this activity. It's for calls to anyone outside the family.
 const calls: Str = "calls"
-
-pub type Child {
-  pub readonly name: Text,
-  pub readonly allowances: List<Allowance>,  // Each comes before those that are inside it.
-  pub readonly timetable: Timetable,
-  bonuses: Map<Date, List<Bonus>>,
-  limited: List<Activity>,  // The activities that have allowances.
-}
-  claim are_whole(@bonuses)
-
-// Nothing has been spent of any, and each that's kept says just where it is, so no two are
-// confused.
-spec fn are_whole(bonuses: Map<Date, List<Bonus>>) -> Bool {
-  opaque
-  every date: Date {
-    every position, bonus in bonuses.get(date) else [] {
-      bonus.spent == 0
-        and if bonus.kept_from is some(origin) {
-          origin.date == date and origin.position == position
-        }
-    }
-  }
-}
-
-// Returns the bonuses that were given for this date, without any that were kept from earlier.
-pub fn Child.bonuses_on(self, date: Date) -> List<Bonus> {
-  claim every position, bonus in result {
-    bonus.spent == 0
-      and if bonus.kept_from is some(origin) { origin.date == date and origin.position == position }
-  }
-
-  @bonuses.get(date) else []
-}
-
-// A pause covers this allowance's own activity in some minute of the day outside bedtime.
-pub spec fn Child.is_paused_on(self, day: Day, kind: Text) -> Bool {
-  opaque
-  any activity in @limited {
-    activity.name == kind
-      and any minute in day.wake..day.bed { is_covered(@timetable.pauses, minute, activity) }
-  }
-}
-
-// Names the allowances that a pause stops from putting anything aside on this day.
-pub fn Child.paused_on(self, day: Day) -> List<Text> {
-  claim every kind: Text { result.has(kind) == @is_paused_on(day, kind) }
-
-  @limited
-    .filter(activity => @timetable.pauses_in_daytime(day, activity))
-    .map(activity => activity.name)
-}
 
 // The keys are all made by `name_key`.
 pub type Family {

@@ -45,20 +45,18 @@ fn Family.check_child(self, rules: ChildRules) -> Child {
   }
 
   bonuses = @check_bonuses(rules.bonuses)
-  Child {
-    name: rules.name,
-    allowances: @activities.filter_map((_, activity) => allowances.get(activity.name)),
-    timetable: Timetable {
-      school: rules.school,
-      school_night: @check_bedtime(rules.name, rules.school_night_bedtime else rules.bedtime),
-      other_night: @check_bedtime(rules.name, rules.bedtime),
-      free_hours: rules.free_hours.map(rule => @check_free_hours(rules.name, rule)),
-      off_hours: rules.off_hours.map(rule => @check_off_hours(rules.name, rule)),
-      pauses: rules.pauses.map(rule => @check_pause(rules.name, rule)),
-    },
-    bonuses,
-    limited: @activities.values().filter(activity => allowances.has(activity.name)),
+  timetable = Timetable {
+    school: rules.school,
+    school_night: @check_bedtime(rules.name, rules.school_night_bedtime else rules.bedtime),
+    other_night: @check_bedtime(rules.name, rules.bedtime),
+    free_hours: rules.free_hours.map(rule => @check_free_hours(rules.name, rule)),
+    off_hours: rules.off_hours.map(rule => @check_off_hours(rules.name, rule)),
+    pauses: rules.pauses.map(rule => @check_pause(rules.name, rule)),
   }
+
+  in_order = @activities.filter_map((_, activity) => allowances.get(activity.name))
+  limited = @activities.values().filter(activity => allowances.has(activity.name))
+  Child(rules.name, in_order, timetable, bonuses, limited)
 }
 
 fn Family.check_bonuses(self, rules: [BonusRule]) -> Map<Date, List<Bonus>> {

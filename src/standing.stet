@@ -10,7 +10,8 @@ import ./calendar {
   Calendar, Minute, days_after, micros_at, minute_of, minutes_per_day, monday_of, start_of,
   week_number,
 }
-import ./family { Child, Family }
+import ./child { Child }
+import ./family { Family }
 import ./ledger { Grounds, Ledger, Refusal, Verdict }
 import ./timetable { Day, is_covered }
 import ./usage { Span, are_uses_at, merge, still_on, without_finished }
