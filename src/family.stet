@@ -11,7 +11,7 @@ import ./calendar { Calendar, ClockTime, DayTime }
 import ./child { Child }
 import ./mistake { Mistake }
 import ./names { name_key }
-import ./timetable { BanMinutes, Bedtime, FreeHours, OffHours, Timetable }
+import ./timetable { Bedtime, Hours, Interval, Timetable }
 import ./written_rules {
   ActivityRule, BedtimeRule, BonusRule, ChildRules, FreeHoursRule, OffHoursRule, PauseRule, Rules,
 }

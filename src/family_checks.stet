@@ -124,23 +124,23 @@ fn Family.place_hours(self, from: ClockTime?, until: ClockTime?) -> (DayTime, Da
   if opens < closes { (opens, closes) } else { none }
 }
 
-fn Family.check_free_hours(self, child: Str, rule: FreeHoursRule) -> FreeHours {
+fn Family.check_free_hours(self, child: Str, rule: FreeHoursRule) -> Hours<Text> {
   (from, until) = @place_hours(rule.from, rule.until) else fail Mistake.free_hours_backward(child)
-  FreeHours { activity: @activity(rule.activity).name, on: rule.on, from, until }
+  Hours { rule: @activity(rule.activity).name, on: rule.on, from, until }
 }
 
-fn Family.check_off_hours(self, child: Str, rule: OffHoursRule) -> OffHours {
+fn Family.check_off_hours(self, child: Str, rule: OffHoursRule) -> Hours<Ban> {
   (from, until) =
     @place_hours(rule.from, rule.until) else fail Mistake.off_hours_backward(child, rule.name)
-  OffHours { ban: @check_ban(rule.activity, rule.except, rule.name), on: rule.on, from, until }
+  Hours { rule: @check_ban(rule.activity, rule.except, rule.name), on: rule.on, from, until }
 }
 
-fn Family.check_pause(self, child: Str, rule: PauseRule) -> BanMinutes {
+fn Family.check_pause(self, child: Str, rule: PauseRule) -> Interval<Ban> {
   parent = @parents.get(name_key(rule.by)) else fail Mistake.pause_not_by_parent(rule.by)
   ban = @check_ban(rule.activity, rule.except, parent)
   if rule.until <= rule.from { fail Mistake.pause_backward(child, ban.activity) }
-  BanMinutes {
-    ban,
+  Interval {
+    rule: ban,
     start: @calendar.reaches_wall(rule.from),
     end: @calendar.reaches_wall(rule.until),
   }

@@ -109,7 +109,7 @@ test "a parent's word or pause is theirs, however their name is typed" (name: Le
   now = family.calendar.read("2027-01-07 16:30")
   standing = read_standing(family, "Maya", header, now)
   expect standing.ledger.bonuses[0].past_bedtime_by == as_listed(name)
-  expect standing.today.pauses[0].ban.source == as_listed(name)
+  expect standing.today.pauses[0].rule.source == as_listed(name)
 }
 
 test "every letter matches its own capital and small form, beside either apostrophe" {

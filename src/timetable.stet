@@ -76,17 +76,51 @@ fn Days.has(self, date: Date, kind: DayKind) -> Bool {
   }
 }
 
-pub data FreeHours { activity: Text, on: List<Days>, from: DayTime, until: DayTime }
-pub data OffHours { ban: Ban, on: List<Days>, from: DayTime, until: DayTime }
-pub data BanMinutes { ban: Ban, start: Minute, end: Minute }
+// A rule that holds at the same times on each of some days. For free hours, the rule is the name of
+// the activity that's free, and for off hours it's a `Ban`.
+pub data Hours<Rule: Owned> { rule: Rule, on: List<Days>, from: DayTime, until: DayTime }
+
+// A rule that holds once, in real minutes. It's a pause, or one day's free hours or off hours.
+pub data Interval<Rule: Owned> { rule: Rule, start: Minute, end: Minute }
+
+// Picks the hours that fall on this date, and finds their real minutes.
+fn intervals_on<Rule: Owned + Copy>(
+  repeating: [Hours<Rule>],
+  calendar: Calendar,
+  date: Date,
+  kind: DayKind,
+) -> List<Interval<Rule>> {
+  today = repeating.filter(hours => hours.on.any(days => days.has(date, kind)))
+  today.map(hours => Interval {
+    rule: hours.rule,
+    start: calendar.reaches(date, hours.from),
+    end: calendar.reaches(date, hours.until),
+  })
+}
+
+fn in_force<Rule: Owned + Copy + Equal>(intervals: [Interval<Rule>], minute: Minute) -> List<Rule> {
+  claim every rule: Rule {
+    result.has(rule)
+      == any entry in intervals { entry.start <= minute < entry.end and entry.rule == rule }
+  }
+
+  intervals.filter_map(entry => if entry.start <= minute < entry.end { entry.rule } else { none })
+}
+
+// One of these rules out the activity in this minute.
+pub spec fn is_covered(bans: [Interval<Ban>], minute: Int, activity: Activity) -> Bool {
+  any entry in bans {
+    entry.start <= minute < entry.end and entry.rule.covers(activity)
+  }
+}
 
 pub data Timetable {
   school: School = School {},
   school_night: Bedtime? = none,
   other_night: Bedtime? = none,
-  free_hours: List<FreeHours> = [],
-  off_hours: List<OffHours> = [],
-  pauses: List<BanMinutes> = [],
+  free_hours: List<Hours<Text>> = [],
+  off_hours: List<Hours<Ban>> = [],
+  pauses: List<Interval<Ban>> = [],
 }
 
 // A school night is the night before a school day.
@@ -103,23 +137,6 @@ fn Timetable.bedtime(self, night: Night) -> Bedtime {
   bedtime else Bedtime { from: minutes_per_day, until: 0 }  // A night of no length.
 }
 
-data FreeMinutes { activity: Text, start: Minute, end: Minute }
-
-// One of these rules out the activity in this minute.
-pub spec fn is_covered(bans: [BanMinutes], minute: Int, activity: Activity) -> Bool {
-  any entry in bans {
-    entry.start <= minute < entry.end and entry.ban.covers(activity)
-  }
-}
-
-fn in_force(bans: [BanMinutes], minute: Minute) -> List<Ban> {
-  claim every activity: Activity {
-    result.any(ban => ban.covers(activity)) == is_covered(bans, minute, activity)
-  }
-
-  bans.filter_map(entry => if entry.start <= minute < entry.end { entry.ban } else { none })
-}
-
 // One of the family's days, in real minutes. Last night's bedtime ends at `wake`, and tonight's
 // begins at `bed`. `end` is the first minute of the next day.
 pub type Day {
@@ -130,9 +147,9 @@ pub type Day {
   pub readonly wake: Minute,
   tonight: Night,
   pub readonly bed: Minute,
-  free: List<FreeMinutes>,
-  pub readonly off_hours: List<BanMinutes>,
-  pub readonly pauses: List<BanMinutes>,
+  free: List<Interval<Text>>,
+  pub readonly off_hours: List<Interval<Ban>>,
+  pub readonly pauses: List<Interval<Ban>>,
 }
 
 spec fn Timetable.bedtime_before(self, date: Date) -> Bedtime? {
@@ -160,8 +177,6 @@ pub fn Timetable.day(self, calendar: Calendar, date: Date) -> Day {
   end = calendar.reaches(date, minutes_per_day)
   last_night = @night_before(date)
   tonight = @night_before(days_after(date, 1))
-  free_today = @free_hours.filter(hours => hours.on.any(days => days.has(date, kind)))
-  off_today = @off_hours.filter(hours => hours.on.any(days => days.has(date, kind)))
   Day {
     date,
     kind,
@@ -170,16 +185,8 @@ pub fn Timetable.day(self, calendar: Calendar, date: Date) -> Day {
     wake: calendar.reaches(date, @bedtime(last_night).until),
     tonight,
     bed: calendar.reaches(date, @bedtime(tonight).from),
-    free: free_today.map(hours => FreeMinutes {
-      activity: hours.activity,
-      start: calendar.reaches(date, hours.from),
-      end: calendar.reaches(date, hours.until),
-    }),
-    off_hours: off_today.map(hours => BanMinutes {
-      ban: hours.ban,
-      start: calendar.reaches(date, hours.from),
-      end: calendar.reaches(date, hours.until),
-    }),
+    free: intervals_on(@free_hours, calendar, date, kind),
+    off_hours: intervals_on(@off_hours, calendar, date, kind),
     pauses: @pauses.filter(pause => pause.start < end and start < pause.end),
   }
 }
@@ -190,11 +197,11 @@ pub fn Timetable.pauses_in_daytime(self, day: Day, activity: Activity) -> Bool {
 
   prove every pause in @pauses {
     first = max(pause.start, day.wake)
-    if first < pause.end and pause.ban.covers(activity) { is_covered(@pauses, first, activity) }
+    if first < pause.end and pause.rule.covers(activity) { is_covered(@pauses, first, activity) }
   }
 
   @pauses.any(
-    pause => max(pause.start, day.wake) < min(pause.end, day.bed) and pause.ban.covers(activity)
+    pause => max(pause.start, day.wake) < min(pause.end, day.bed) and pause.rule.covers(activity)
   )
 }
 
@@ -206,7 +213,7 @@ pub spec fn Day.counts(self, minute: Int, use: Use, kind: Text) -> Bool {
       and not is_covered(@off_hours, minute, activity)
       and not is_covered(@pauses, minute, activity)
       and any hours in @free {
-        hours.start <= minute < hours.end and activity.falls_under(hours.activity)
+        hours.start <= minute < hours.end and activity.falls_under(hours.rule)
       })
 }
 
@@ -234,7 +241,7 @@ pub fn Day.period(self, minute: Minute) -> Period {
     } else {
       :daytime
     },
-    free: @free.filter(free => free.start <= minute < free.end).map(free => free.activity),
+    free: in_force(@free, minute),
     off_hours: in_force(@off_hours, minute),
     pauses: in_force(@pauses, minute),
   }

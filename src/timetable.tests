@@ -17,9 +17,9 @@ fn bedtime(from: Str, until: Str) -> Bedtime {
   Bedtime { from: london().closing(clock(from)), until: london().opening(clock(until)) }
 }
 
-fn free(activity: Str, days: Days, from: Str, until: Str) -> FreeHours {
-  FreeHours {
-    activity,
+fn free(activity: Str, days: Days, from: Str, until: Str) -> Hours<Text> {
+  Hours {
+    rule: activity,
     on: [days],
     from: london().opening(clock(from)),
     until: london().closing(clock(until)),
