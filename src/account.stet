@@ -30,7 +30,7 @@ pub fn Drawn.total(self) -> Int {
 pub type Account {
   pub readonly allowance: Allowance,
   pub readonly day: DayKind,
-  pub readonly is_paused: Bool,  // At some time today, outside bedtime.
+  pub readonly forfeits_carry: Bool,  // A pause stops it putting anything aside today.
   pub readonly drawn: Drawn = Drawn {},
   pub readonly saved: Minutes = 0,          // Put aside on this week's earlier days.
   pub readonly spent_earlier: Minutes = 0,  // The part of `saved` that earlier days spent.
@@ -46,12 +46,18 @@ pub type Account {
   }
   claim if @drawn.over > 0 and @day is :weekend { @spent_earlier + @drawn.carried == @saved }
 
-// Opens the account on a Monday, with nothing kept from the week before.
-pub fn Account.new(take allowance: Allowance, day: DayKind, is_paused: Bool = false) -> Account {
+// Opens the account on a Monday, with nothing carried from the week before.
+pub fn Account.new(
+  take allowance: Allowance,
+  day: DayKind,
+  forfeits_carry: Bool = false,
+) -> Account {
   claim result.saved == 0 and result.drawn == Drawn {}
-  claim result.allowance == allowance and result.day == day and result.is_paused == is_paused
+  claim result.allowance == allowance
+    and result.day == day
+    and result.forfeits_carry == forfeits_carry
 
-  Account { allowance, day, is_paused }
+  Account { allowance, day, forfeits_carry }
 }
 
 // Returns the minutes that the allowance gives today.
@@ -108,7 +114,7 @@ pub fn Account.draw(edit self, is_paid_by_bonus: Bool) {
 
 // The usual minutes that a weekday with no pause left unused, up to the limit for one day.
 pub spec fn Account.spare(self) -> Int {
-  if @day is :weekend or @is_paused { 0 } else { min(@usual_left(), @allowance.carry.per_day) }
+  if @day is :weekend or @forfeits_carry { 0 } else { min(@usual_left(), @allowance.carry.per_day) }
 }
 
 // This account is for the day after `before`, and has just what that day left to it.
@@ -120,14 +126,14 @@ pub spec fn Account.follows(self, before: Account) -> Bool {
 
 // Returns the minutes that would be put aside for the weekend if the day ended now.
 fn Account.leftover(self) -> Minutes {
-  if @day is :weekend or @is_paused { return 0 }
+  if @day is :weekend or @forfeits_carry { return 0 }
   carry = @allowance.carry
   min(@usual_left(), min(carry.per_day, carry.per_week - @saved))
 }
 
 // Returns the carried minutes that the rest of the weekend would have if the day ended now.
 pub fn Account.for_weekend(self) -> Minutes {
-  claim if @is_paused { result <= @saved }
+  claim if @forfeits_carry { result <= @saved }
   claim every next: Account {
     if next.follows(self) { result == next.saved - next.spent_earlier }
   }
@@ -136,11 +142,11 @@ pub fn Account.for_weekend(self) -> Minutes {
 }
 
 // Ends today, and begins the next day of the same week.
-pub fn Account.begin_day(edit self, day: DayKind, is_paused: Bool = false) {
+pub fn Account.begin_day(edit self, day: DayKind, forfeits_carry: Bool = false) {
   // Only a weekday's unused minutes are put aside, and as many of them as the limits allow. A
   // paused day saves nothing, and loses nothing that was saved.
   claim 0 <= @saved - old @saved <= min((old self).usual_left(), @allowance.carry.per_day)
-  claim if old @day is :weekend or old @is_paused {
+  claim if old @day is :weekend or old @forfeits_carry {
     @saved == old @saved
   } else {
     @saved - old @saved == (old self).usual_left()
@@ -150,12 +156,15 @@ pub fn Account.begin_day(edit self, day: DayKind, is_paused: Bool = false) {
 
   // What Saturday spent doesn't come back on Sunday, and what it didn't spend is still there.
   claim if old @day is :weekend and day is :weekend { @carried_left() == (old self).carried_left() }
-  claim @drawn == Drawn {} and @day == day and @is_paused == is_paused and @follows(old self)
+  claim @drawn == Drawn {}
+    and @day == day
+    and @forfeits_carry == forfeits_carry
+    and @follows(old self)
 
   self = Account {
     allowance: @allowance,
     day,
-    is_paused,
+    forfeits_carry,
     saved: @saved + @leftover(),
     spent_earlier: @spent_earlier + @drawn.carried,
   }

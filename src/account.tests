@@ -50,12 +50,12 @@ test "Saturday's own leftovers aren't carried" {
 
 test "a paused day puts nothing aside, and keeps what other days did" {
   var account = games()
-  account.begin_day(:school_day, is_paused: true)
+  account.begin_day(:school_day, forfeits_carry: true)
   expect account.for_weekend() == 15 and account.usual_left() == 30
 
   account.begin_day(:school_day)
   expect account.saved == 15 and account.for_weekend() == 30
 
-  account.begin_day(:weekend, is_paused: true)
+  account.begin_day(:weekend, forfeits_carry: true)
   expect account.carried_left() == 30
 }

@@ -29,8 +29,10 @@ pub spec fn Ledger.is_for(self, allowances: [Allowance], day: DayKind) -> Bool {
 }
 
 // Just these allowances put nothing aside today.
-pub spec fn Ledger.has_paused(self, names: [Text]) -> Bool {
-  every account in @accounts { account.is_paused == names.has(account.allowance.activity) }
+pub spec fn Ledger.forfeits_carry_of(self, names: [Text]) -> Bool {
+  every account in @accounts {
+    account.forfeits_carry == names.has(account.allowance.activity)
+  }
 }
 
 // Nothing has been counted today.
@@ -63,7 +65,7 @@ pub fn Ledger.new(
   claim every account in result.accounts { account.saved == 0 }
   claim is_permutation(result.bonuses, bonuses)
   claim result.is_for(allowances, day) and result.is_unused()
-  claim result.has_paused(paused)
+  claim result.forfeits_carry_of(paused)
 
   Ledger {
     accounts: allowances.map(
@@ -77,7 +79,7 @@ pub fn Ledger.new(
 // unless they're kept.
 pub fn Ledger.begin_day(edit self, day: DayKind, bonuses: [Bonus], paused: [Text] = []) {
   claim is_permutation(@bonuses, (old self).passed_on() + bonuses)
-  claim @follows(old self) and @is_unused() and @has_paused(paused)
+  claim @follows(old self) and @is_unused() and @forfeits_carry_of(paused)
   claim every account in @accounts { account.day == day }
 
   // A new day gives back no carried minute that was spent, and adds only what was left unused.
@@ -260,7 +262,7 @@ pub fn Ledger.record(edit self, uses: [Use], period: Period) {
   claim every at, before in old @accounts {
     @accounts[at].allowance == before.allowance
       and @accounts[at].day == before.day
-      and @accounts[at].is_paused == before.is_paused
+      and @accounts[at].forfeits_carry == before.forfeits_carry
       and @accounts[at].spent_earlier == before.spent_earlier
   }
 

@@ -300,7 +300,7 @@ pub fn Standing.week(self) -> List<DayRecord> {
   prove every record in @days() {
     day = @child.timetable.day(@calendar, record.date)
     every account in record.ledger.accounts {
-      account.is_paused == @child.is_paused_on(day, account.allowance.activity)
+      account.forfeits_carry == @child.is_paused_on(day, account.allowance.activity)
     }
   }
 

@@ -1,4 +1,4 @@
-// What a standing's claims mean by bonuses that are rightly kept. None of this is built.
+// What a standing's claims mean by each day having the right bonuses. None of this is built.
 part of standing
 
 // What the day before left to this one. Monday gets nothing from the week before.

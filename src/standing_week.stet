@@ -1,4 +1,4 @@
-// What a standing's claims mean by a week that's rightly kept. None of this is built.
+// What a standing's claims mean by a week of days that follow on. None of this is built.
 part of standing
 
 // Each day since Monday, ending with today so far.
@@ -25,7 +25,7 @@ spec fn is_week_of(child: Child, days: [DayRecord]) -> Bool {
 spec fn heeds_pauses(ledger: Ledger, child: Child, calendar: Calendar, date: Date) -> Bool {
   opaque
   child.timetable.day(calendar, date) returns _ and every account in ledger.accounts {
-    account.is_paused
+    account.forfeits_carry
       == child.is_paused_on(child.timetable.day(calendar, date), account.allowance.activity)
   }
 }
@@ -41,7 +41,7 @@ spec fn Standing.only_adds_days_to(self, earlier: [DayRecord]) -> Bool {
   }
 }
 
-// Nothing has happened since `before`, except that days have turned. A new week keeps none of them.
+// Nothing has happened since `before`, except that days have turned. A new week has none of them.
 spec fn Standing.has_only_turned_since(self, before: Standing) -> Bool {
   @only_adds_days_to(if @is_in_week_of(before) { before.days() } else { [] })
 }
@@ -84,7 +84,7 @@ proof fn paused_days_save_nothing(child: Child, days: [DayRecord]) {
   require is_week_of(child, days)
   claim every number, day in days {
     every at, account in day.ledger.accounts {
-      if account.is_paused and number + 1 < days.size {
+      if account.forfeits_carry and number + 1 < days.size {
         days[number + 1].ledger.accounts[at].saved == account.saved
       }
     }

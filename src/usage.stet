@@ -15,10 +15,10 @@ pub data Entry {
 }
 
 // What all reports of one use have in common. The names are made by `name_key`.
-data Origin { child: Text, device: Text, activity: Text, called: Text?, start: Moment }
+data UseKey { child: Text, device: Text, activity: Text, called: Text?, start: Moment }
 
-fn Entry.origin(self) -> Origin {
-  Origin {
+fn Entry.key(self) -> UseKey {
+  UseKey {
     child: name_key(@child),
     device: name_key(@device),
     activity: name_key(@activity),
@@ -34,7 +34,7 @@ pub type Span {
   pub readonly start: Minute,
   pub readonly end: Minute,
   pub readonly is_open: Bool,  // It was reported with no end.
-  origin: Origin,
+  key: UseKey,
 }
 
 pub spec fn Span.covers(self, minute: Int) -> Bool { @start <= minute < @end }
@@ -53,7 +53,7 @@ pub fn Span.of(family: Family, entry: Entry) -> Span? {
     span.child == family.child(entry.child).name
       and span.use == family.use(family.child(entry.child), entry.activity, entry.called)
       and span.is_open == (entry.end is none)
-      and span.origin == entry.origin()
+      and span.key == entry.key()
   }
 
   claim if succeeds and result is some(span) and entry.end is some(stop) {
@@ -86,38 +86,38 @@ pub fn Span.of(family: Family, entry: Entry) -> Span? {
     some(stop) => if stop == entry.start { start } else { minute_from(stop) }
   }
 
-  Span { child: child.name, use, start, end, is_open: entry.end is none, origin: entry.origin() }
+  Span { child: child.name, use, start, end, is_open: entry.end is none, key: entry.key() }
 }
 
 // A device reports a finish by logging the same use again, with its end.
 pub spec fn Span.is_finished_in(self, spans: [Span]) -> Bool {
-  @is_open and any other in spans { not other.is_open and other.origin == @origin }
+  @is_open and any other in spans { not other.is_open and other.key == @key }
 }
 
 // Drops each span with no end whose finish is anywhere in the list, and no other.
 pub fn without_finished(take spans: List<Span>) -> List<Span> {
   claim result == (old spans).filter(span => not span.is_finished_in(old spans))
 
-  var unfinished = Set<Origin>()
+  var unfinished = Set<UseKey>()
   for done, span in spans {
     invariant every seen in spans[..done] {
-      if seen.is_open { unfinished.has(seen.origin) }
+      if seen.is_open { unfinished.has(seen.key) }
     }
 
-    if span.is_open { unfinished.add(span.origin) }
+    if span.is_open { unfinished.add(span.key) }
   }
 
   for done, span in spans {
     invariant every open in spans {
       if open.is_open {
-        unfinished.has(open.origin) == not open.is_finished_in(spans[..done])
+        unfinished.has(open.key) == not open.is_finished_in(spans[..done])
       }
     }
 
-    if not span.is_open { unfinished.swap_remove(span.origin) }
+    if not span.is_open { unfinished.swap_remove(span.key) }
   }
 
-  spans.retain(span => not span.is_open or unfinished.has(span.origin))
+  spans.retain(span => not span.is_open or unfinished.has(span.key))
   spans
 }
 
