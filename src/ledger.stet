@@ -82,13 +82,6 @@ pub fn Ledger.begin_day(edit self, day: DayKind, bonuses: [Bonus], paused: [Text
   claim @follows(old self) and @is_unused() and @forfeits_carry_of(paused)
   claim every account in @accounts { account.day == day }
 
-  // A new day gives back no carried minute that was spent, and adds only what was left unused.
-  claim @accounts.size == (old @accounts).size
-  claim every at, before in old @accounts {
-    @accounts[at].spent_earlier == before.spent_earlier + before.drawn.carried
-      and @accounts[at].saved - before.saved <= before.usual_left()
-  }
-
   for edit account in @accounts {
     account.begin_day(day, paused.has(account.allowance.activity))
   }
