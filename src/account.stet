@@ -1,5 +1,6 @@
 // One allowance through one week: what it gives each day, what has been drawn from it, and what it
 // carries to the weekend.
+import ./activity { Activity }
 
 pub type Minutes = Int where 0 <= it
 
@@ -13,6 +14,10 @@ pub data Allowance {
   day_off: Minutes,
   carry: Carry = Carry { per_day: 0, per_week: 0 },
 }
+
+// An allowance whose activity has been looked up.
+pub data Limit { allowance: Allowance, activity: Activity }
+  where activity.name == allowance.activity
 
 pub type DayKind = school_day | holiday | weekend
 
@@ -29,6 +34,7 @@ pub fn Drawn.total(self) -> Int {
 
 pub type Account {
   pub readonly allowance: Allowance,
+  pub readonly activity: Activity,
   pub readonly day: DayKind,
   pub readonly forfeits_carry: Bool,  // A pause stops it putting anything aside today.
   pub readonly drawn: Drawn = Drawn {},
@@ -46,18 +52,16 @@ pub type Account {
   }
   claim if @drawn.over > 0 and @day is :weekend { @spent_earlier + @drawn.carried == @saved }
 
-// Opens the account on a Monday, with nothing carried from the week before.
-pub fn Account.new(
-  take allowance: Allowance,
-  day: DayKind,
-  forfeits_carry: Bool = false,
-) -> Account {
-  claim result.saved == 0 and result.drawn == Drawn {}
-  claim result.allowance == allowance
-    and result.day == day
-    and result.forfeits_carry == forfeits_carry
+pub spec fn Account.is_for(self, limit: Limit) -> Bool {
+  @allowance == limit.allowance and @activity == limit.activity
+}
 
-  Account { allowance, day, forfeits_carry }
+// Opens the account on a Monday, with nothing carried from the week before.
+pub fn Account.new(limit: Limit, day: DayKind, forfeits_carry: Bool = false) -> Account {
+  claim result.saved == 0 and result.drawn == Drawn {}
+  claim result.is_for(limit) and result.day == day and result.forfeits_carry == forfeits_carry
+
+  Account { allowance: limit.allowance, activity: limit.activity, day, forfeits_carry }
 }
 
 // Returns the minutes that the allowance gives today.
@@ -120,6 +124,7 @@ pub spec fn Account.spare(self) -> Int {
 // This account is for the day after `before`, and has just what that day left to it.
 pub spec fn Account.follows(self, before: Account) -> Bool {
   @allowance == before.allowance
+    and @activity == before.activity
     and @saved == min(before.saved + before.spare(), @allowance.carry.per_week)
     and @spent_earlier == before.spent_earlier + before.drawn.carried
 }
@@ -163,6 +168,7 @@ pub fn Account.begin_day(edit self, day: DayKind, forfeits_carry: Bool = false) 
 
   self = Account {
     allowance: @allowance,
+    activity: @activity,
     day,
     forfeits_carry,
     saved: @saved + @leftover(),

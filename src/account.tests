@@ -1,6 +1,7 @@
 fn games() -> Account {
   carry = Carry { per_day: 15, per_week: 40 }
-  Account.new(Allowance { activity: "games", school_day: 30, day_off: 60, carry }, :school_day)
+  allowance = Allowance { activity: "games", school_day: 30, day_off: 60, carry }
+  Account.new(Limit { allowance, activity: Activity.screen().subkind("games") }, :school_day)
 }
 
 fn Account.play(edit self, minutes: Int) {

@@ -4,7 +4,7 @@ part family_checks
 import json
 import time { Date }
 import tzdata
-import ./account { Allowance }
+import ./account { Allowance, Limit }
 import ./activity { Activity, Ban, Use, family_calls }
 import ./bonus { Bonus, Origin }
 import ./calendar { Calendar, ClockTime, DayTime }

@@ -11,7 +11,8 @@ test "activities nest, and names match in any case" {
 test "allowances are put outermost first, under their activities' own names" {
   family =
     family_with(`"activity": "screen", "school_day": 120`, `"activity": "Video", "school_day": 120`)
-  expect family.child("Maya").allowances.map(each => each.activity) == ["fun", "games", "video"]
+  expect family.child("Maya").limits.map(limit => limit.allowance.activity)
+    == ["fun", "games", "video"]
 }
 
 test "only a call with a member of the family is a family call" {

@@ -37,13 +37,7 @@ fn Family.check_child(self, rules: ChildRules) -> Child {
     }
   }
 
-  var allowances = Map<Text, Allowance>()
-  for allowance in rules.allowances {
-    activity = @activity(allowance.activity).name
-    if allowances.has(activity) { fail Mistake.two_allowances(rules.name, activity) }
-    allowances[activity] = Allowance { ..allowance, activity }
-  }
-
+  limits = @check_allowances(rules.name, rules.allowances)
   bonuses = @check_bonuses(rules.bonuses)
   timetable = Timetable {
     school: rules.school,
@@ -54,9 +48,20 @@ fn Family.check_child(self, rules: ChildRules) -> Child {
     pauses: rules.pauses.map(rule => @check_pause(rules.name, rule)),
   }
 
-  in_order = @activities.filter_map((_, activity) => allowances.get(activity.name))
-  limited = @activities.values().filter(activity => allowances.has(activity.name))
-  Child(rules.name, in_order, timetable, bonuses, limited)
+  Child(rules.name, limits, timetable, bonuses)
+}
+
+// Puts each before those that are inside it, with its activity spelled as that's listed.
+fn Family.check_allowances(self, child: Str, allowances: [Allowance]) -> List<Limit> {
+  var limits = Map<Text, Limit>()
+  for written in allowances {
+    activity = @activity(written.activity)
+    if limits.has(activity.name) { fail Mistake.two_allowances(child, activity.name) }
+    allowance = Allowance { ..written, activity: activity.name }
+    limits[activity.name] = Limit { allowance, activity }
+  }
+
+  @activities.filter_map((_, activity) => limits.get(activity.name))
 }
 
 fn Family.check_bonuses(self, rules: [BonusRule]) -> Map<Date, List<Bonus>> {

@@ -1,7 +1,7 @@
 // One child's allowances through one week. The ledger knows nothing of clocks: it's told of one
 // minute at a time, and says whether the next is allowed.
-import ./account { Account, Allowance, DayKind, Minutes }
-import ./activity { Activity, Night, Period, Use, any_covered }
+import ./account { Account, DayKind, Limit, Minutes }
+import ./activity { Activity, Ban, Night, Period, Use, any_covered }
 import ./bonus { Bonus, choose, in_spending_order, is_paid }
 
 pub type Verdict = allowed(Grounds) | refused(Refusal)
@@ -21,17 +21,16 @@ pub type Ledger {
   pub readonly off_hours_broken: Minutes = 0,  // Today's use that off hours covered.
 }
 
-// There's one account for each of these allowances, on this kind of day.
-pub spec fn Ledger.is_for(self, allowances: [Allowance], day: DayKind) -> Bool {
-  @accounts.size == allowances.size and every at, account in @accounts {
-    account.allowance == allowances[at] and account.day == day
-  }
+// There's one account for each of these limits, on this kind of day.
+pub spec fn Ledger.is_for(self, limits: [Limit], day: DayKind) -> Bool {
+  @accounts.size == limits.size
+    and every at, account in @accounts { account.is_for(limits[at]) and account.day == day }
 }
 
-// Just these allowances put nothing aside today.
-pub spec fn Ledger.forfeits_carry_of(self, names: [Text]) -> Bool {
+// Just the accounts whose own activities these pauses cover put nothing aside today.
+pub spec fn Ledger.forfeits_carry_under(self, pauses: [Ban]) -> Bool {
   every account in @accounts {
-    account.forfeits_carry == names.has(account.allowance.activity)
+    account.forfeits_carry == any pause in pauses { pause.covers(account.activity) }
   }
 }
 
@@ -55,35 +54,30 @@ pub spec fn Ledger.follows(self, before: Ledger) -> Bool {
     and every at, account in @accounts { account.follows(before.accounts[at]) }
 }
 
-// Opens the ledger on a Monday. `paused` names the allowances that put nothing aside that day.
-pub fn Ledger.new(
-  allowances: [Allowance],
-  day: DayKind,
-  bonuses: [Bonus],
-  paused: [Text] = [],
-) -> Ledger {
+// Opens the ledger on a Monday. `pauses` are those in force at some time that day, outside bedtime.
+pub fn Ledger.new(limits: [Limit], day: DayKind, bonuses: [Bonus], pauses: [Ban] = []) -> Ledger {
   claim every account in result.accounts { account.saved == 0 }
   claim is_permutation(result.bonuses, bonuses)
-  claim result.is_for(allowances, day) and result.is_unused()
-  claim result.forfeits_carry_of(paused)
+  claim result.is_for(limits, day) and result.is_unused()
+  claim result.forfeits_carry_under(pauses)
 
   Ledger {
-    accounts: allowances.map(
-      allowance => Account.new(allowance, day, paused.has(allowance.activity))
+    accounts: limits.map(
+      limit => Account.new(limit, day, pauses.any(pause => pause.covers(limit.activity)))
     ),
     bonuses: in_spending_order(bonuses),
   }
 }
 
 // Ends today, and begins the next day of the same week. What's left of today's bonuses is lost,
-// unless they're kept.
-pub fn Ledger.begin_day(edit self, day: DayKind, bonuses: [Bonus], paused: [Text] = []) {
+// unless they're kept. `pauses` is as for `Ledger.new`.
+pub fn Ledger.begin_day(edit self, day: DayKind, bonuses: [Bonus], pauses: [Ban] = []) {
   claim is_permutation(@bonuses, (old self).passed_on() + bonuses)
-  claim @follows(old self) and @is_unused() and @forfeits_carry_of(paused)
+  claim @follows(old self) and @is_unused() and @forfeits_carry_under(pauses)
   claim every account in @accounts { account.day == day }
 
   for edit account in @accounts {
-    account.begin_day(day, paused.has(account.allowance.activity))
+    account.begin_day(day, pauses.any(pause => pause.covers(account.activity)))
   }
 
   @bonuses = in_spending_order(@bonuses.filter_map(bonus => bonus.leftover()) + bonuses)
@@ -254,6 +248,7 @@ pub fn Ledger.record(edit self, uses: [Use], period: Period) {
 
   claim every at, before in old @accounts {
     @accounts[at].allowance == before.allowance
+      and @accounts[at].activity == before.activity
       and @accounts[at].day == before.day
       and @accounts[at].forfeits_carry == before.forfeits_carry
       and @accounts[at].spent_earlier == before.spent_earlier

@@ -1,5 +1,5 @@
 import time { Date }
-import ./account { Carry, Drawn }
+import ./account { Allowance, Carry, Drawn }
 import ./activity { Ban, Phase }
 import ./bonus { Origin }
 
@@ -15,11 +15,12 @@ const before_dawn = Period { phase: :last_night(:school_night) }
 // 120 minutes in all, of which 90 may be fun, of which 30 may be games.
 fn monday(bonuses: [Bonus] = []) -> Ledger {
   carry = Carry { per_day: 10, per_week: 10 }
-  allowances = [("screen", 120), ("fun", 90), ("games", 30)].map(((activity, minutes)) => {
-    Allowance { activity, school_day: minutes, day_off: minutes, carry }
+  limits = [(screen, 120), (fun, 90), (fun.subkind("games"), 30)].map(((activity, minutes)) => {
+    allowance = Allowance { activity: activity.name, school_day: minutes, day_off: minutes, carry }
+    Limit { allowance, activity }
   })
 
-  Ledger.new(allowances, :school_day, bonuses)
+  Ledger.new(limits, :school_day, bonuses)
 }
 
 fn Ledger.spend(edit self, minutes: Int, uses: [Use], period: Period = daytime) {

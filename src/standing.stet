@@ -127,7 +127,8 @@ fn Standing.count_until(edit self, end: Minute, spans: [Span]) {
 }
 
 fn open_ledger(child: Child, monday: Day) -> Ledger {
-  Ledger.new(child.allowances, monday.kind, child.bonuses_on(monday.date), child.paused_on(monday))
+  pauses = child.timetable.daytime_pauses(monday)
+  Ledger.new(child.limits, monday.kind, child.bonuses_on(monday.date), pauses)
 }
 
 fn Standing.pass_minute(edit self, uses: [Use]) {
@@ -216,7 +217,11 @@ fn Standing.turn_day(edit self) {
     @ledger = open_ledger(@child, next)
   } else {
     @past_days.push(DayRecord { date: @today.date, ledger: @ledger })
-    @ledger.begin_day(next.kind, @child.bonuses_on(next.date), @child.paused_on(next))
+    @ledger.begin_day(
+      next.kind,
+      @child.bonuses_on(next.date),
+      @child.timetable.daytime_pauses(next),
+    )
   }
 
   @today = next
@@ -247,7 +252,7 @@ pub fn Standing.week(self) -> List<DayRecord> {
   claim every number, record in result {
     day = @child.timetable.day(@calendar, record.date)
     every at, account in record.ledger.accounts {
-      if @child.is_paused_on(day, account.allowance.activity) {
+      if @child.timetable.is_paused_in_daytime(day, account.activity) {
         account.for_weekend() <= account.saved
           and if number + 1 < result.size {
             result[number + 1].ledger.accounts[at].saved == account.saved
@@ -258,8 +263,8 @@ pub fn Standing.week(self) -> List<DayRecord> {
 
   // Carried minutes can be spent only on Saturday and Sunday. Those that are spent and those that
   // are left add up to what this week's unpaused weekdays left unused, within the limits.
-  claim every at, allowance in @child.allowances {
-    carried = min(left_unused(result, at), allowance.carry.per_week)
+  claim every at, limit in @child.limits {
+    carried = min(left_unused(result, at), limit.allowance.carry.per_week)
     carried_spent(result, at) + @ledger.accounts[at].carried_left()
       == if @today.date.weekday() <= 5 { 0 } else { carried }
   } by {
@@ -300,7 +305,7 @@ pub fn Standing.week(self) -> List<DayRecord> {
   prove every record in @days() {
     day = @child.timetable.day(@calendar, record.date)
     every account in record.ledger.accounts {
-      account.forfeits_carry == @child.is_paused_on(day, account.allowance.activity)
+      account.forfeits_carry == @child.timetable.is_paused_in_daytime(day, account.activity)
     }
   }
 

@@ -64,7 +64,7 @@ spec fn Standing.minutes_over(self, day: Int, at: Int) -> Int {
 
 spec fn Standing.is_no_further_over_than(self, before: Standing) -> Bool {
   every day in 0..7 {
-    every at in 0..@child.allowances.size {
+    every at in 0..@child.limits.size {
       @minutes_over(day, at)
         == if @is_in_week_of(before) { before.minutes_over(day, at) } else { 0 }
     }

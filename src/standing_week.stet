@@ -12,7 +12,7 @@ spec fn is_week_of(child: Child, days: [DayRecord]) -> Bool {
   every at, day in days {
     day.date.weekday() == at + 1
       and epoch_day(day.date) == epoch_day(days[0].date) + at
-      and day.ledger.is_for(child.allowances, child.timetable.school.day_kind(day.date))
+      and day.ledger.is_for(child.limits, child.timetable.school.day_kind(day.date))
       and if at == 0 {
         every account in day.ledger.accounts { account.saved == 0 }
       } else {
@@ -21,12 +21,12 @@ spec fn is_week_of(child: Child, days: [DayRecord]) -> Bool {
   }
 }
 
-// An account is paused just if the child's rules pause its allowance on this day.
+// An account forfeits its carry just if its activity is paused in this day's daytime.
 spec fn heeds_pauses(ledger: Ledger, child: Child, calendar: Calendar, date: Date) -> Bool {
   opaque
   child.timetable.day(calendar, date) returns _ and every account in ledger.accounts {
     account.forfeits_carry
-      == child.is_paused_on(child.timetable.day(calendar, date), account.allowance.activity)
+      == child.timetable.is_paused_in_daytime(child.timetable.day(calendar, date), account.activity)
   }
 }
 
@@ -57,23 +57,24 @@ spec fn left_unused(days: [DayRecord], at: Int) -> Int {
 }
 
 proof fn carrying_adds_up(child: Child, days: [DayRecord], at: Int, count: Int) {
-  require is_week_of(child, days), 0 <= at < child.allowances.size, 0 <= count < days.size
+  require is_week_of(child, days), 0 <= at < child.limits.size, 0 <= count < days.size
   decreases count
 
   spec account = days[count].ledger.accounts[at]
   claim account.spent_earlier == carried_spent(days[..count], at)
   claim if count <= 5 { account.spent_earlier == 0 }
-  claim account.saved == min(left_unused(days[..count], at), child.allowances[at].carry.per_week)
+  claim account.saved
+    == min(left_unused(days[..count], at), child.limits[at].allowance.carry.per_week)
 
   if count > 0 { carrying_adds_up(child, days, at, count - 1) }
 }
 
 proof fn carried_minutes_balance(child: Child, days: [DayRecord], at: Int) {
-  require is_week_of(child, days), 0 <= at < child.allowances.size, days.size > 0
+  require is_week_of(child, days), 0 <= at < child.limits.size, days.size > 0
 
   spec last = days.size - 1
   spec account = days[last].ledger.accounts[at]
-  spec carried = min(left_unused(days, at), child.allowances[at].carry.per_week)
+  spec carried = min(left_unused(days, at), child.limits[at].allowance.carry.per_week)
   claim carried_spent(days, at) + account.carried_left()
     == if days[last].date.weekday() <= 5 { 0 } else { carried }
 

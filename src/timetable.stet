@@ -191,18 +191,28 @@ pub fn Timetable.day(self, calendar: Calendar, date: Date) -> Day {
   }
 }
 
-// Returns true if a pause covers the activity in any minute of the day outside bedtime.
-pub fn Timetable.pauses_in_daytime(self, day: Day, activity: Activity) -> Bool {
-  claim result == any minute in day.wake..day.bed { is_covered(@pauses, minute, activity) }
+// A pause covers the activity in some minute of the day outside bedtime.
+pub spec fn Timetable.is_paused_in_daytime(self, day: Day, activity: Activity) -> Bool {
+  opaque
+  any minute in day.wake..day.bed { is_covered(@pauses, minute, activity) }
+}
 
-  prove every pause in @pauses {
-    first = max(pause.start, day.wake)
-    if first < pause.end and pause.rule.covers(activity) { is_covered(@pauses, first, activity) }
+// Lists the pauses that are in force in some minute of the day outside bedtime.
+pub fn Timetable.daytime_pauses(self, day: Day) -> List<Ban> {
+  claim every activity: Activity {
+    result.any(pause => pause.covers(activity)) == @is_paused_in_daytime(day, activity)
   }
 
-  @pauses.any(
-    pause => max(pause.start, day.wake) < min(pause.end, day.bed) and pause.rule.covers(activity)
-  )
+  prove every activity: Activity {
+    every pause in @pauses {
+      first = max(pause.start, day.wake)
+      if first < pause.end and pause.rule.covers(activity) { is_covered(@pauses, first, activity) }
+    }
+  }
+
+  @pauses
+    .filter(pause => max(pause.start, day.wake) < min(pause.end, day.bed))
+    .map(pause => pause.rule)
 }
 
 // In this minute, the use counts toward this kind of activity. A family call never does.
