@@ -2,12 +2,12 @@
 // calls nothing of the library's, which gets each family as JSON and CSV.
 import random { Rng }
 import time { Date }
-import ./family { Family }
-import ./fixtures { header }
-import ./ledger { Refusal }
-import ./question { read_standing }
-import ./standing { Outlook, Standing, Stop }
-import ./wall_clock { WallClock }
+import ../family { Family }
+import ../fixtures { header }
+import ../ledger { Refusal }
+import ../question { read_standing }
+import ../standing { Outlook, Standing, Stop }
+import ../wall_clock { WallClock }
 
 // The model counts minutes and days from the start of a Monday, as its WallClock does.
 const day = 1440
@@ -24,40 +24,40 @@ table Kind | path: Str {
 
 fn Kind.is_in(self, outer: Kind) -> Bool { @path.starts_with(outer.path) }
 
-data Limit { kind: Kind, school_day: Int, day_off: Int, per_day: Int, per_week: Int }
-data Extra { kind: Kind, minutes: Int, is_late: Bool, kept_from: Place? = none }
-data Place { day: Int, position: Int }  // In the world's `extras`.
-data Stretch { kind: Kind, start: Int, end: Int }
+data Allowance { kind: Kind, school_day: Int, day_off: Int, per_day: Int, per_week: Int }
+data Bonus { kind: Kind, minutes: Int, has_word: Bool, kept_from: Place? = none }
+data Place { day: Int, position: Int }  // In the world's `bonuses`.
+data FreeHours { kind: Kind, start: Int, end: Int }
 data Row { kind: Kind, start: Int, end: Int?, is_family_call: Bool = false, device: Int = 0 }
-data Awake { from: Int, until: Int }
+data Bedtime { from: Int, until: Int }
 
 // A pause's times are readings of the clock, and it's Mum's. Off hours have times of day.
-data Veto { kind: Kind, except: List<Kind>, start: Int, end: Int }
-data Routine { name: Text, on: Text, veto: Veto }
+data Ban { kind: Kind, except: List<Kind>, start: Int, end: Int }
+data OffHours { name: Text, on: Text, ban: Ban }
 
 data World {
   clock: WallClock,
   readings: List<Int>,  // The clock's, for each minute.
-  limits: List<Limit>,
+  allowances: List<Allowance>,
   is_holiday: List<Bool>,
   last_of_term: Int,
-  school_night: Awake,
-  other_night: Awake,
-  free: Stretch,              // Every day.
-  extras: List<List<Extra>>,  // For each day.
+  school_night: Bedtime,
+  other_night: Bedtime,
+  free: FreeHours,             // Every day.
+  bonuses: List<List<Bonus>>,  // For each day.
   log: List<Row>,
-  pauses: List<Veto> = [],
-  off_hours: List<Routine> = [],
+  pauses: List<Ban> = [],
+  off_hours: List<OffHours> = [],
 }
 
 fn random_world(edit rng: Rng) -> World {
-  var limits = List<Limit>()
+  var allowances = List<Allowance>()
   var is_holiday = List<Bool>()
-  var extras = List.filled(days, List<Extra>())
+  var bonuses = List.filled(days, List<Bonus>())
   var log = List<Row>()
   for kind in Kind.all {
     if rng.below(4) == 0 { continue }
-    limits.push(Limit {
+    allowances.push(Allowance {
       kind,
       school_day: rng.below(8) * 30,
       day_off: rng.below(8) * 30,
@@ -69,10 +69,10 @@ fn random_world(edit rng: Rng) -> World {
   for today in 0..days {
     is_holiday.push(rng.below(4) == 0)
     for _ in 0..rng.below(5) {
-      extras[today].push(Extra {
+      bonuses[today].push(Bonus {
         kind: Kind.all[rng.below(5)],
         minutes: rng.below(90),
-        is_late: rng.below(2) == 0,
+        has_word: rng.below(2) == 0,
       })
     }
 
@@ -97,22 +97,22 @@ fn random_world(edit rng: Rng) -> World {
 
   rng.shuffle(edit log)
   free_from = rng.below(1200)
-  free = Stretch {
+  free = FreeHours {
     kind: Kind.all[rng.below(5)],
     start: free_from,
     end: free_from + 1 + rng.below(200),
   }
 
-  school_night = Awake { from: rng.below(4) * 60, until: 900 + rng.below(200) }
-  other_night = Awake { from: rng.below(4) * 90, until: day - rng.below(4) * 120 }
+  school_night = Bedtime { until: rng.below(4) * 60, from: 900 + rng.below(200) }
+  other_night = Bedtime { until: rng.below(4) * 90, from: day - rng.below(4) * 120 }
   clock = WallClock.random(edit rng, [
     0,
     free.start,
     free.end,
-    school_night.from,
     school_night.until,
-    other_night.from,
+    school_night.from,
     other_night.until,
+    other_night.from,
   ])
 
   // Something is always on while the clocks change.
@@ -125,26 +125,26 @@ fn random_world(edit rng: Rng) -> World {
   World {
     clock,
     readings: clock.readings(days),
-    limits,
+    allowances,
     is_holiday,
     last_of_term: if rng.below(4) == 0 { rng.below(10) } else { days },
     school_night,
     other_night,
     free,
-    extras,
+    bonuses,
     log,
   }
 }
 
-fn random_veto(edit rng: Rng, start: Int, end: Int) -> Veto {
+fn random_ban(edit rng: Rng, start: Int, end: Int) -> Ban {
   kind = Kind.all[rng.below(5)]
   except = Kind.all.filter(inner => inner != kind and inner.is_in(kind) and rng.below(4) == 0)
-  Veto { kind, except, start, end }
+  Ban { kind, except, start, end }
 }
 
 // Most are within a minute of a bedtime's edge, or near the clocks' change or the minute `now`.
 fn World.random_reading(self, edit rng: Rng, now: Int) -> Int {
-  edges = [0, @school_night.from, @school_night.until, @other_night.from, @other_night.until]
+  edges = [0, @school_night.until, @school_night.from, @other_night.until, @other_night.from]
   match rng.below(4) {
     0 => (@day_of(now) - rng.below(3)) * day + edges[rng.below(5)] + rng.below(3) - 1
     1 => @clock.changes_at() + rng.below(180) - 90
@@ -153,30 +153,30 @@ fn World.random_reading(self, edit rng: Rng, now: Int) -> Int {
   }
 }
 
-fn World.add_vetoes(edit self, edit rng: Rng, now: Int) {
+fn World.add_bans(edit self, edit rng: Rng, now: Int) {
   for _ in 0..rng.below(6) {
     edge = @random_reading(edit rng, now)
     length = 1 + rng.below([30, 600, 9 * day][rng.below(3)])
     start = edge - length * rng.below(2)
-    @pauses.push(random_veto(edit rng, start, start + length))
+    @pauses.push(random_ban(edit rng, start, start + length))
   }
 
   for number in 0..rng.below(5) {
     one = @random_reading(edit rng, now).floor_mod(day)
     other = @random_reading(edit rng, now).floor_mod(day)
     choices: List<Text> = ["school_days", "days_off", "friday", "{@clock.date(@day_of(now))}"]
-    @off_hours.push(Routine {
+    @off_hours.push(OffHours {
       name: "club {number}",
       on: choices[rng.below(4)],
-      veto: random_veto(edit rng, min(one, other), max(one, other) + 1),
+      ban: random_ban(edit rng, min(one, other), max(one, other) + 1),
     })
   }
 }
 
-fn World.keep_some_extras(edit self, edit rng: Rng) {
-  for today, edit extras in @extras {
-    for position, edit extra in extras {
-      if rng.below(3) == 0 { extra.kept_from = Place { day: today, position } }
+fn World.keep_some_bonuses(edit self, edit rng: Rng) {
+  for today, edit bonuses in @bonuses {
+    for position, edit bonus in bonuses {
+      if rng.below(3) == 0 { bonus.kept_from = Place { day: today, position } }
     }
   }
 }
@@ -192,16 +192,16 @@ fn object(fields: [(Str, Text)]) -> Text {
 fn array(items: [Text]) -> Text { "[{items.join(", ")}]" }
 fn Kind.json(self) -> Text { "\"{@name}\"" }
 
-fn World.bedtime(self, awake: Awake) -> Text {
-  object([("from", @time(awake.until)), ("until", @time(awake.from))])
+fn World.bedtime_rule(self, bedtime: Bedtime) -> Text {
+  object([("from", @time(bedtime.from)), ("until", @time(bedtime.until))])
 }
 
-fn Veto.json(self, fields: [(Str, Text)]) -> Text {
+fn Ban.json(self, fields: [(Str, Text)]) -> Text {
   except = array(@except.map(kind => kind.json()))
   object(fields + [("activity", @kind.json()), ("except", except)])
 }
 
-fn World.pause_rule(self, pause: Veto) -> Text {
+fn World.pause_rule(self, pause: Ban) -> Text {
   pause.json([
     ("from", @date_and_time(pause.start)),
     ("until", @date_and_time(pause.end)),
@@ -209,12 +209,12 @@ fn World.pause_rule(self, pause: Veto) -> Text {
   ])
 }
 
-fn World.off_hours_rule(self, hours: Routine) -> Text {
-  hours.veto.json([
+fn World.off_hours_rule(self, hours: OffHours) -> Text {
+  hours.ban.json([
     ("name", "\"{hours.name}\""),
     ("on", "[\"{hours.on}\"]"),
-    ("from", @time(hours.veto.start)),
-    ("until", @time(hours.veto.end)),
+    ("from", @time(hours.ban.start)),
+    ("until", @time(hours.ban.end)),
   ])
 }
 
@@ -225,22 +225,22 @@ fn World.rules(self) -> Text {
       holidays.push(object([("first", @date(today)), ("last", @date(today))]))
     }
 
-    for extra in @extras[today] {
+    for bonus in @bonuses[today] {
       bonuses.push(object([
         ("date", @date(today)),
-        ("activity", extra.kind.json()),
-        ("minutes", "{extra.minutes}"),
-        ("past_bedtime_by", if extra.is_late { `"Mum"` } else { "null" }),
-        ("keep", "{extra.kept_from is not none}"),
+        ("activity", bonus.kind.json()),
+        ("minutes", "{bonus.minutes}"),
+        ("past_bedtime_by", if bonus.has_word { `"Mum"` } else { "null" }),
+        ("keep", "{bonus.kept_from is not none}"),
       ]))
     }
   }
 
-  allowances = @limits.reversed().map(limit => object([
-    ("activity", limit.kind.json()),
-    ("school_day", "{limit.school_day}"),
-    ("day_off", "{limit.day_off}"),
-    ("carry", object([("per_day", "{limit.per_day}"), ("per_week", "{limit.per_week}")])),
+  allowances = @allowances.reversed().map(allowance => object([
+    ("activity", allowance.kind.json()),
+    ("school_day", "{allowance.school_day}"),
+    ("day_off", "{allowance.day_off}"),
+    ("carry", object([("per_day", "{allowance.per_day}"), ("per_week", "{allowance.per_week}")])),
   ]))
   free = object([
     ("activity", @free.kind.json()),
@@ -253,8 +253,8 @@ fn World.rules(self) -> Text {
     ("name", `"Ada"`),
     ("allowances", array(allowances)),
     ("school", object([("terms", array([term])), ("holidays", array(holidays))])),
-    ("bedtime", @bedtime(@other_night)),
-    ("school_night_bedtime", @bedtime(@school_night)),
+    ("bedtime", @bedtime_rule(@other_night)),
+    ("school_night_bedtime", @bedtime_rule(@school_night)),
     ("free_hours", array([free])),
     ("bonuses", array(bonuses)),
     ("off_hours", array(@off_hours.map(hours => @off_hours_rule(hours)))),
@@ -272,11 +272,11 @@ fn World.rules(self) -> Text {
 
 fn World.csv(self) -> Text {
   var text: Text = header
-  for span in @log {
-    friend = if span.start % 2 == 0 { "Sam" } else { "Ada" }  // One has the child's own name.
-    called = if span.is_family_call { "Mum" } else if span.kind is :calls { friend } else { "" }
-    end: Text = if span.end is some(minute) { "{@clock.moment(minute)}" } else { "" }
-    text.add("Ada,tv{span.device},{span.kind.name},{called},{@clock.moment(span.start)},{end}\n")
+  for row in @log {
+    friend = if row.start % 2 == 0 { "Sam" } else { "Ada" }  // One has the child's own name.
+    called = if row.is_family_call { "Mum" } else if row.kind is :calls { friend } else { "" }
+    end: Text = if row.end is some(minute) { "{@clock.moment(minute)}" } else { "" }
+    text.add("Ada,tv{row.device},{row.kind.name},{called},{@clock.moment(row.start)},{end}\n")
   }
 
   text
@@ -297,22 +297,22 @@ fn World.is_on(self, row: Row, minute: Int) -> Bool {
     and not @log.any(other => other.end is not none and Row { ..other, end: none } == row)
 }
 
-fn World.night_before(self, today: Int) -> Awake {
+fn World.night_before(self, today: Int) -> Bedtime {
   if @is_school_day(today) { @school_night } else { @other_night }
 }
 
 fn World.is_bedtime(self, minute: Int) -> Bool {
-  not @night_before(@day_of(minute)).from
+  not @night_before(@day_of(minute)).until
     <= @time_of(minute)
-    < @night_before(@day_of(minute) + 1).until
+    < @night_before(@day_of(minute) + 1).from
 }
 
 // A parent's word holds from the bedtime that begins on its date until the day ends.
 fn World.is_past_tonights_bedtime(self, minute: Int) -> Bool {
-  @time_of(minute) >= @night_before(@day_of(minute) + 1).until
+  @time_of(minute) >= @night_before(@day_of(minute) + 1).from
 }
 
-fn Veto.covers(self, kind: Kind, time: Int) -> Bool {
+fn Ban.covers(self, kind: Kind, time: Int) -> Bool {
   @start <= time < @end and kind.is_in(@kind) and @except.all(other => not kind.is_in(other))
 }
 
@@ -323,7 +323,7 @@ fn World.pause_for(self, kind: Kind, minute: Int) -> Kind? {
 fn World.off_hours_for(self, kind: Kind, minute: Int) -> Text? {
   today = @day_of(minute)
   @off_hours.first_where(
-    hours => hours.veto.covers(kind, @time_of(minute)) and match hours.on {
+    hours => hours.ban.covers(kind, @time_of(minute)) and match hours.on {
       "school_days" => @is_school_day(today)
       "days_off" => not @is_school_day(today)
       "friday" => today % 7 == 4
@@ -349,14 +349,14 @@ fn World.is_free(self, kind: Kind, minute: Int) -> Bool {
   kind.is_in(@free.kind) and @free.start <= @time_of(minute) < @free.end and not @is_bedtime(minute)
 }
 
-// What's left of each limit, as a child would count it down on paper.
+// What's left of each allowance, as a child would count it down on paper.
 data Jar { usual: Int = 0, weekend: Int = 0, used: Int = 0, over: Int = 0 }
 
 data Tally {
   minute: Int = 0,
   today: Int = 0,
   jars: List<Jar>,
-  extras: List<Extra> = [],
+  bonuses: List<Bonus> = [],
   without_permission: Int = 0,
   in_pause: Int = 0,
   in_off_hours: Int = 0,
@@ -364,50 +364,55 @@ data Tally {
 
 fn World.refill(self, edit tally: Tally) {
   today = tally.today
-  for at, limit in @limits {
+  for at, allowance in @allowances {
     jar = tally.jars[at]
-    spare = if @was_paused(limit.kind, today - 1) { 0 } else { min(jar.usual, limit.per_day) }
+    spare = if @was_paused(allowance.kind, today - 1) {
+      0
+    } else {
+      min(jar.usual, allowance.per_day)
+    }
+
     tally.jars[at] = Jar {
-      usual: if @is_school_day(today) { limit.school_day } else { limit.day_off },
+      usual: if @is_school_day(today) { allowance.school_day } else { allowance.day_off },
       weekend: match today % 7 {
         0 => 0
         6 => jar.weekend
-        else => min(jar.weekend + spare, limit.per_week)
+        else => min(jar.weekend + spare, allowance.per_week)
       },
     }
   }
 
   // What's left of this week's kept bonuses, by date and as listed. A word is for one night only.
-  var extras = List<Extra>()
+  var bonuses = List<Bonus>()
   for earlier in today - today % 7..today {
-    for position in 0..@extras[earlier].size {
+    for position in 0..@bonuses[earlier].size {
       place = Place { day: earlier, position }
-      extra = tally.extras.first_where(extra => extra.kept_from == place) else continue
-      if extra.minutes > 0 { extras.push(Extra { ..extra, is_late: false }) }
+      bonus = tally.bonuses.first_where(bonus => bonus.kept_from == place) else continue
+      if bonus.minutes > 0 { bonuses.push(Bonus { ..bonus, has_word: false }) }
     }
   }
 
   // An ordinary bonus goes first, then one that isn't kept, and then the narrower.
-  tally.extras = (extras + @extras[today]).sorted_by(
-    extra => (extra.is_late, extra.kept_from is not none, -extra.kind.path.size)
+  tally.bonuses = (bonuses + @bonuses[today]).sorted_by(
+    bonus => (bonus.has_word, bonus.kept_from is not none, -bonus.kind.path.size)
   )
   tally.without_permission = 0
   tally.in_pause = 0
   tally.in_off_hours = 0
 }
 
-fn Tally.spare(self, at: Int) -> Int {
+fn Tally.carried(self, at: Int) -> Int {
   if @today % 7 >= 5 { @jars[at].weekend } else { 0 }
 }
 
-fn Extra.is_for(self, kind: Kind) -> Bool { @minutes > 0 and kind.is_in(@kind) }
+fn Bonus.is_for(self, kind: Kind) -> Bool { @minutes > 0 and kind.is_in(@kind) }
 
-fn World.may_stay_up(self, minute: Int, kind: Kind, extras: [Extra]) -> Bool {
-  @is_past_tonights_bedtime(minute) and extras.any(extra => extra.is_late and extra.is_for(kind))
+fn World.may_stay_up(self, minute: Int, kind: Kind, bonuses: [Bonus]) -> Bool {
+  @is_past_tonights_bedtime(minute) and bonuses.any(bonus => bonus.has_word and bonus.is_for(kind))
 }
 
 fn World.is_sent_to_bed(self, tally: Tally, kind: Kind) -> Bool {
-  @is_bedtime(tally.minute) and not @may_stay_up(tally.minute, kind, tally.extras)
+  @is_bedtime(tally.minute) and not @may_stay_up(tally.minute, kind, tally.bonuses)
 }
 
 // Names a pause, bedtime, off hours or the outermost empty allowance, unless the kind is allowed.
@@ -417,10 +422,12 @@ fn World.objection(self, tally: Tally, kind: Kind) -> Text? {
   if @is_sent_to_bed(tally, kind) { return "bedtime" }
   if @off_hours_for(kind, tally.minute) is some(name) { return name }
 
-  for at, limit in @limits {
-    is_covered = tally.extras.any(extra => extra.is_for(kind) and extra.kind.is_in(limit.kind))
-    if kind.is_in(limit.kind) and tally.jars[at].usual + tally.spare(at) == 0 and not is_covered {
-      return limit.kind.name
+  for at, allowance in @allowances {
+    is_covered = tally.bonuses.any(bonus => bonus.is_for(kind) and bonus.kind.is_in(allowance.kind))
+    if kind.is_in(allowance.kind)
+        and tally.jars[at].usual + tally.carried(at) == 0
+        and not is_covered {
+      return allowance.kind.name
     }
   }
 
@@ -428,13 +435,13 @@ fn World.objection(self, tally: Tally, kind: Kind) -> Text? {
 }
 
 // Says whether spending `chosen` does all that the `usable` bonuses are due to do in this minute.
-fn World.is_enough(self, tally: Tally, kinds: [Kind], usable: [Extra], chosen: [Extra]) -> Bool {
-  for at, limit in @limits {
+fn World.is_enough(self, tally: Tally, kinds: [Kind], usable: [Bonus], chosen: [Bonus]) -> Bool {
+  for at, allowance in @allowances {
     is_due = tally.jars[at].usual == 0
       and usable.any(
-        extra => extra.kind.is_in(limit.kind) and (not extra.is_late or tally.spare(at) == 0)
+        bonus => bonus.kind.is_in(allowance.kind) and (not bonus.has_word or tally.carried(at) == 0)
       )
-    if is_due and not chosen.any(extra => extra.kind.is_in(limit.kind)) { return false }
+    if is_due and not chosen.any(bonus => bonus.kind.is_in(allowance.kind)) { return false }
   }
 
   kinds.all(
@@ -444,25 +451,25 @@ fn World.is_enough(self, tally: Tally, kinds: [Kind], usable: [Extra], chosen: [
 
 // Tries every set of bonuses, and returns the positions of the first that's enough. Counting in
 // binary tries a bonus only when no set of those before it would do.
-fn World.extras_to_spend(self, tally: Tally, kinds: [Kind]) -> List<Int> {
+fn World.bonuses_to_spend(self, tally: Tally, kinds: [Kind]) -> List<Int> {
   // Of two that are alike, the later is never needed.
   var positions = List<Int>()
-  for at, extra in tally.extras {
+  for at, bonus in tally.bonuses {
     is_repeat = positions.any(
-      other => tally.extras[other].kind == extra.kind
-        and tally.extras[other].is_late == extra.is_late
+      other => tally.bonuses[other].kind == bonus.kind
+        and tally.bonuses[other].has_word == bonus.has_word
     )
-    if kinds.any(kind => extra.is_for(kind)) and not is_repeat { positions.push(at) }
+    if kinds.any(kind => bonus.is_for(kind)) and not is_repeat { positions.push(at) }
   }
 
-  usable = positions.map(at => tally.extras[at])
+  usable = positions.map(at => tally.bonuses[at])
   for set in 0..(1 << positions.size) {
     var chosen = List<Int>()
     for bit, at in positions {
       if ((set >> bit) & 1) == 1 { chosen.push(at) }
     }
 
-    if @is_enough(tally, kinds, usable, chosen.map(at => tally.extras[at])) { return chosen }
+    if @is_enough(tally, kinds, usable, chosen.map(at => tally.bonuses[at])) { return chosen }
   }
 
   panic("all of them together are enough")
@@ -474,18 +481,18 @@ fn World.tick(self, edit tally: Tally, doing: [Kind]) {
   if doing.any(kind => @pause_for(kind, tally.minute) is not none) { tally.in_pause += 1 }
   if doing.any(kind => @off_hours_for(kind, tally.minute) is not none) { tally.in_off_hours += 1 }
 
-  spent = @extras_to_spend(tally, kinds)
-  paid = spent.map(at => tally.extras[at].kind)
-  for at in spent { tally.extras[at].minutes -= 1 }
-  for at, limit in @limits {
-    if not kinds.any(kind => kind.is_in(limit.kind)) { continue }
-    spare = tally.spare(at)
+  spent = @bonuses_to_spend(tally, kinds)
+  paid = spent.map(at => tally.bonuses[at].kind)
+  for at in spent { tally.bonuses[at].minutes -= 1 }
+  for at, allowance in @allowances {
+    if not kinds.any(kind => kind.is_in(allowance.kind)) { continue }
+    carried = tally.carried(at)
     edit jar = tally.jars[at]
     jar.used += 1
-    if paid.any(kind => kind.is_in(limit.kind)) { continue }
+    if paid.any(kind => kind.is_in(allowance.kind)) { continue }
     if jar.usual > 0 {
       jar.usual -= 1
-    } else if spare > 0 {
+    } else if carried > 0 {
       jar.weekend -= 1
     } else {
       jar.over += 1
@@ -500,11 +507,11 @@ fn World.tick(self, edit tally: Tally, doing: [Kind]) {
 }
 
 fn World.tally_at(self, now: Int) -> Tally {
-  var tally = Tally { jars: @limits.map(_ => Jar {}) }
+  var tally = Tally { jars: @allowances.map(_ => Jar {}) }
   @refill(edit tally)
   for minute in 0..now {
-    spans = @log.filter(span => @is_on(span, minute) and not span.is_family_call)
-    @tick(edit tally, spans.map(span => span.kind))
+    rows = @log.filter(row => @is_on(row, minute) and not row.is_family_call)
+    @tick(edit tally, rows.map(row => row.kind))
   }
 
   tally
@@ -554,30 +561,30 @@ test "the library agrees with a plain model" (seed: u64) {
 
 test "the library agrees with the model when there are pauses and off hours" (seed: u64) {
   set_time_limit(120s)
-  (world, now) = world_with_vetoes(seed)
+  (world, now) = world_with_bans(seed)
   check_against_model(world, now)
 }
 
-fn world_with_vetoes(seed: u64) -> (World, Int) {
+fn world_with_bans(seed: u64) -> (World, Int) {
   var rng = random.new(seed)
   var world = random_world(edit rng)
   now = world.random_minute(edit rng)
-  world.add_vetoes(edit rng, now)
+  world.add_bans(edit rng, now)
   (world, now)
 }
 
 test "the library agrees with the model when bonuses are kept" (seed: u64) {
   set_time_limit(120s)
-  (world, now) = world_with_kept_extras(seed)
+  (world, now) = world_with_kept_bonuses(seed)
   check_against_model(world, now)
 }
 
-fn world_with_kept_extras(seed: u64) -> (World, Int) {
+fn world_with_kept_bonuses(seed: u64) -> (World, Int) {
   var rng = random.new(seed)
   var world = random_world(edit rng)
   now = world.random_minute(edit rng)
-  world.keep_some_extras(edit rng)
-  if rng.below(2) == 0 { world.add_vetoes(edit rng, now) }
+  world.keep_some_bonuses(edit rng)
+  if rng.below(2) == 0 { world.add_bans(edit rng, now) }
   (world, now)
 }
 
@@ -589,11 +596,11 @@ fn check_against_model(world: World, now: Int) {
   world.refill(edit tomorrow)
 
   names = standing.ledger.accounts.map(account => account.allowance.activity)
-  expect names == world.limits.map(limit => copy limit.kind.name)
+  expect names == world.allowances.map(allowance => copy allowance.kind.name)
   for at, account in standing.ledger.accounts {
     jar = tally.jars[at]
     expect (account.drawn.total(), account.drawn.over) == (jar.used, jar.over)
-    expect (account.usual_left(), account.carried_left()) == (jar.usual, tally.spare(at))
+    expect (account.usual_left(), account.carried_left()) == (jar.usual, tally.carried(at))
     if tally.today % 7 < 6 { expect account.for_weekend() == tomorrow.jars[at].weekend }
   }
 
@@ -602,10 +609,10 @@ fn check_against_model(world: World, now: Int) {
   expect standing.ledger.bedtime_broken == tally.without_permission
   expect standing.ledger.pause_broken == tally.in_pause
   expect standing.ledger.off_hours_broken == tally.in_off_hours
-  expect tally.extras == standing.ledger.bonuses.map(bonus => Extra {
+  expect tally.bonuses == standing.ledger.bonuses.map(bonus => Bonus {
     kind: Kind.from_name(bonus.activity.name) else panic("that's a kind"),
     minutes: bonus.minutes - bonus.spent,
-    is_late: bonus.past_bedtime_by is not none,
+    has_word: bonus.past_bedtime_by is not none,
     kept_from: bonus.kept_from.map(origin => Place {
       day: (origin.date.start_of_day() - world.clock.date(0).start_of_day()).seconds() / (day * 60),
       position: origin.position,
@@ -621,8 +628,8 @@ fn check_against_model(world: World, now: Int) {
 // What was on before `start` stops there, and the child then does only this until `end`.
 fn World.doing_only(self, kinds: [Kind], start: Int, end: Int) -> World {
   past = @log
-    .filter(span => span.start < start)
-    .map(span => if @is_on(span, start) { Row { ..span, end: start } } else { span })
+    .filter(row => row.start < start)
+    .map(row => if @is_on(row, start) { Row { ..row, end: start } } else { row })
   World { ..self, log: past + kinds.map(kind => Row { kind, start, end }) }
 }
 
@@ -689,24 +696,26 @@ test "a child who logs what was forecast is stopped and let back when they were 
 
 test "what's forecast comes true when there are pauses and off hours" (seed: u64) {
   set_time_limit(120s)
-  (world, now) = world_with_vetoes(seed)
+  (world, now) = world_with_bans(seed)
   check_forecasts(world, now)
 }
 
 test "what's forecast comes true when bonuses are kept" (seed: u64) {
   set_time_limit(120s)
-  (world, now) = world_with_kept_extras(seed)
+  (world, now) = world_with_kept_bonuses(seed)
   check_forecasts(world, now)
 }
 
-// Random families always meet a bedtime or a limit within the week.
+// Random families always meet a bedtime or a allowance within the week.
 test "a child who's told of no end can log the whole week" {
   var rng = random.new(1)
   world = World {
     ..random_world(edit rng),
-    limits: [Limit { kind: :screen, school_day: 0, day_off: 2 * day, per_day: 0, per_week: 0 }],
+    allowances: [
+      Allowance { kind: :screen, school_day: 0, day_off: 2 * day, per_day: 0, per_week: 0 },
+    ],
     is_holiday: List.filled(days, true),
-    other_night: Awake { from: 0, until: day },
+    other_night: Bedtime { from: day, until: 0 },
   }
 
   family = Family.read(world.rules())
