@@ -1,53 +1,15 @@
-// Compares the library with a plain model of the README's rules, on random families. The model
-// calls nothing of the library's, which gets each family as JSON and CSV.
+// Compares the library with the plain model, and with its own forecasts, on random families.
 import random { Rng }
 import time { Date }
 import ../family { Family }
-import ../fixtures { header }
 import ../ledger { Refusal }
 import ../question { read_standing }
 import ../standing { Outlook, Standing, Stop }
 import ../wall_clock { WallClock }
-
-// The model counts minutes and days from the start of a Monday, as its WallClock does.
-const day = 1440
-const days = 25
-
-// An activity is inside those whose paths begin its own.
-table Kind | path: Str {
-  screen   | "s"
-  calls    | "sc"
-  fun      | "sf"
-  games    | "sfg"
-  video    | "sfv"
-}
-
-fn Kind.is_in(self, outer: Kind) -> Bool { @path.starts_with(outer.path) }
-
-data Allowance { kind: Kind, school_day: Int, day_off: Int, per_day: Int, per_week: Int }
-data Bonus { kind: Kind, minutes: Int, has_word: Bool, kept_from: Place? = none }
-data Place { day: Int, position: Int }  // In the world's `bonuses`.
-data FreeHours { kind: Kind, start: Int, end: Int }
-data Row { kind: Kind, start: Int, end: Int?, is_family_call: Bool = false, device: Int = 0 }
-data Bedtime { from: Int, until: Int }
-
-// A pause's times are readings of the clock, and it's Mum's. Off hours have times of day.
-data Ban { kind: Kind, except: List<Kind>, start: Int, end: Int }
-data OffHours { name: Text, on: Text, ban: Ban }
-
-data World {
-  clock: WallClock,
-  readings: List<Int>,  // The clock's, for each minute.
-  allowances: List<Allowance>,
-  is_holiday: List<Bool>,
-  last_of_term: Int,
-  school_night: Bedtime,
-  other_night: Bedtime,
-  free: FreeHours,             // Every day.
-  bonuses: List<List<Bonus>>,  // For each day.
-  log: List<Row>,
-  pauses: List<Ban> = [],
-  off_hours: List<OffHours> = [],
+import ./files { log_csv, rules_json }
+import ./plain_model { Tally }
+import ./world {
+  Allowance, Ban, Bedtime, Bonus, FreeHours, Kind, OffHours, Place, Row, World, day, days,
 }
 
 fn random_world(edit rng: Rng) -> World {
@@ -181,356 +143,6 @@ fn World.keep_some_bonuses(edit self, edit rng: Rng) {
   }
 }
 
-fn World.date(self, number: Int) -> Text { "\"{@clock.date(number)}\"" }
-fn World.time(self, reading: Int) -> Text { "\"{@clock.time(reading)}\"" }
-fn World.date_and_time(self, reading: Int) -> Text { "\"{@clock.written(reading)[..16]}\"" }
-
-fn object(fields: [(Str, Text)]) -> Text {
-  "\{" + fields.map(((name, value)) => "\"{name}\": {value}").join(", ") + "}"
-}
-
-fn array(items: [Text]) -> Text { "[{items.join(", ")}]" }
-fn Kind.json(self) -> Text { "\"{@name}\"" }
-
-fn World.bedtime_rule(self, bedtime: Bedtime) -> Text {
-  object([("from", @time(bedtime.from)), ("until", @time(bedtime.until))])
-}
-
-fn Ban.json(self, fields: [(Str, Text)]) -> Text {
-  except = array(@except.map(kind => kind.json()))
-  object(fields + [("activity", @kind.json()), ("except", except)])
-}
-
-fn World.pause_rule(self, pause: Ban) -> Text {
-  pause.json([
-    ("from", @date_and_time(pause.start)),
-    ("until", @date_and_time(pause.end)),
-    ("by", `"Mum"`),
-  ])
-}
-
-fn World.off_hours_rule(self, hours: OffHours) -> Text {
-  hours.ban.json([
-    ("name", "\"{hours.name}\""),
-    ("on", "[\"{hours.on}\"]"),
-    ("from", @time(hours.ban.start)),
-    ("until", @time(hours.ban.end)),
-  ])
-}
-
-fn World.rules(self) -> Text {
-  var holidays = List<Text>(), bonuses = List<Text>()
-  for today in 0..days {
-    if @is_holiday[today] {
-      holidays.push(object([("first", @date(today)), ("last", @date(today))]))
-    }
-
-    for bonus in @bonuses[today] {
-      bonuses.push(object([
-        ("date", @date(today)),
-        ("activity", bonus.kind.json()),
-        ("minutes", "{bonus.minutes}"),
-        ("past_bedtime_by", if bonus.has_word { `"Mum"` } else { "null" }),
-        ("keep", "{bonus.kept_from is not none}"),
-      ]))
-    }
-  }
-
-  allowances = @allowances.reversed().map(allowance => object([
-    ("activity", allowance.kind.json()),
-    ("school_day", "{allowance.school_day}"),
-    ("day_off", "{allowance.day_off}"),
-    ("carry", object([("per_day", "{allowance.per_day}"), ("per_week", "{allowance.per_week}")])),
-  ]))
-  free = object([
-    ("activity", @free.kind.json()),
-    ("on", `["school_days", "days_off"]`),
-    ("from", @time(@free.start)),
-    ("until", @time(@free.end)),
-  ])
-  term = object([("first", @date(0)), ("last", @date(@last_of_term))])
-  child = object([
-    ("name", `"Ada"`),
-    ("allowances", array(allowances)),
-    ("school", object([("terms", array([term])), ("holidays", array(holidays))])),
-    ("bedtime", @bedtime_rule(@other_night)),
-    ("school_night_bedtime", @bedtime_rule(@school_night)),
-    ("free_hours", array([free])),
-    ("bonuses", array(bonuses)),
-    ("off_hours", array(@off_hours.map(hours => @off_hours_rule(hours)))),
-    ("pauses", array(@pauses.map(pause => @pause_rule(pause)))),
-  ])
-  inside_fun = ["games", "video"].map(name => object([("name", "\"{name}\""), ("inside", `"fun"`)]))
-  object([
-    ("time_zone", "\"{@clock.change.zone}\""),
-    ("day_starts", @time(0)),
-    ("parents", `["Mum"]`),
-    ("activities", array([object([("name", `"fun"`)])] + inside_fun)),
-    ("children", array([child])),
-  ])
-}
-
-fn World.csv(self) -> Text {
-  var text: Text = header
-  for row in @log {
-    friend = if row.start % 2 == 0 { "Sam" } else { "Ada" }  // One has the child's own name.
-    called = if row.is_family_call { "Mum" } else if row.kind is :calls { friend } else { "" }
-    end: Text = if row.end is some(minute) { "{@clock.moment(minute)}" } else { "" }
-    text.add("Ada,tv{row.device},{row.kind.name},{called},{@clock.moment(row.start)},{end}\n")
-  }
-
-  text
-}
-
-fn World.day_of(self, minute: Int) -> Int { @readings[minute] / day }
-fn World.time_of(self, minute: Int) -> Int { @readings[minute] % day }
-
-fn World.is_school_day(self, today: Int) -> Bool {
-  today % 7 < 5 and today <= @last_of_term and not @is_holiday[today]
-}
-
-// A row with no end lasts until the end of the day in which it began, unless another finishes it.
-fn World.is_on(self, row: Row, minute: Int) -> Bool {
-  if minute < row.start { return false }
-  if row.end is some(end) { return minute < end }
-  @day_of(minute) == @day_of(row.start)
-    and not @log.any(other => other.end is not none and Row { ..other, end: none } == row)
-}
-
-fn World.night_before(self, today: Int) -> Bedtime {
-  if @is_school_day(today) { @school_night } else { @other_night }
-}
-
-fn World.is_bedtime(self, minute: Int) -> Bool {
-  not @night_before(@day_of(minute)).until
-    <= @time_of(minute)
-    < @night_before(@day_of(minute) + 1).from
-}
-
-// A parent's word holds from the bedtime that begins on its date until the day ends.
-fn World.is_past_tonights_bedtime(self, minute: Int) -> Bool {
-  @time_of(minute) >= @night_before(@day_of(minute) + 1).from
-}
-
-fn Ban.covers(self, kind: Kind, time: Int) -> Bool {
-  @start <= time < @end and kind.is_in(@kind) and @except.all(other => not kind.is_in(other))
-}
-
-fn World.pause_for(self, kind: Kind, minute: Int) -> Kind? {
-  @pauses.first_where(pause => pause.covers(kind, @readings[minute]))?.kind
-}
-
-fn World.off_hours_for(self, kind: Kind, minute: Int) -> Text? {
-  today = @day_of(minute)
-  @off_hours.first_where(
-    hours => hours.ban.covers(kind, @time_of(minute)) and match hours.on {
-      "school_days" => @is_school_day(today)
-      "days_off" => not @is_school_day(today)
-      "friday" => today % 7 == 4
-      else => hours.on == "{@clock.date(today)}"
-    }
-  )?.name
-}
-
-fn World.was_paused(self, kind: Kind, today: Int) -> Bool {
-  first = @readings.partition_point(reading => reading < today * day)
-  for minute in first..@readings.partition_point(reading => reading < (today + 1) * day) {
-    if @pause_for(kind, minute) is not none and not @is_bedtime(minute) { return true }
-  }
-
-  false
-}
-
-fn World.is_free(self, kind: Kind, minute: Int) -> Bool {
-  if @pause_for(kind, minute) is not none or @off_hours_for(kind, minute) is not none {
-    return false
-  }
-
-  kind.is_in(@free.kind) and @free.start <= @time_of(minute) < @free.end and not @is_bedtime(minute)
-}
-
-// What's left of each allowance, as a child would count it down on paper.
-data Jar { usual: Int = 0, weekend: Int = 0, used: Int = 0, over: Int = 0 }
-
-data Tally {
-  minute: Int = 0,
-  today: Int = 0,
-  jars: List<Jar>,
-  bonuses: List<Bonus> = [],
-  without_permission: Int = 0,
-  in_pause: Int = 0,
-  in_off_hours: Int = 0,
-}
-
-fn World.refill(self, edit tally: Tally) {
-  today = tally.today
-  for at, allowance in @allowances {
-    jar = tally.jars[at]
-    spare = if @was_paused(allowance.kind, today - 1) {
-      0
-    } else {
-      min(jar.usual, allowance.per_day)
-    }
-
-    tally.jars[at] = Jar {
-      usual: if @is_school_day(today) { allowance.school_day } else { allowance.day_off },
-      weekend: match today % 7 {
-        0 => 0
-        6 => jar.weekend
-        else => min(jar.weekend + spare, allowance.per_week)
-      },
-    }
-  }
-
-  // What's left of this week's kept bonuses, by date and as listed. A word is for one night only.
-  var bonuses = List<Bonus>()
-  for earlier in today - today % 7..today {
-    for position in 0..@bonuses[earlier].size {
-      place = Place { day: earlier, position }
-      bonus = tally.bonuses.first_where(bonus => bonus.kept_from == place) else continue
-      if bonus.minutes > 0 { bonuses.push(Bonus { ..bonus, has_word: false }) }
-    }
-  }
-
-  // An ordinary bonus goes first, then one that isn't kept, and then the narrower.
-  tally.bonuses = (bonuses + @bonuses[today]).sorted_by(
-    bonus => (bonus.has_word, bonus.kept_from is not none, -bonus.kind.path.size)
-  )
-  tally.without_permission = 0
-  tally.in_pause = 0
-  tally.in_off_hours = 0
-}
-
-fn Tally.carried(self, at: Int) -> Int {
-  if @today % 7 >= 5 { @jars[at].weekend } else { 0 }
-}
-
-fn Bonus.is_for(self, kind: Kind) -> Bool { @minutes > 0 and kind.is_in(@kind) }
-
-fn World.may_stay_up(self, minute: Int, kind: Kind, bonuses: [Bonus]) -> Bool {
-  @is_past_tonights_bedtime(minute) and bonuses.any(bonus => bonus.has_word and bonus.is_for(kind))
-}
-
-fn World.is_sent_to_bed(self, tally: Tally, kind: Kind) -> Bool {
-  @is_bedtime(tally.minute) and not @may_stay_up(tally.minute, kind, tally.bonuses)
-}
-
-// Names a pause, bedtime, off hours or the outermost empty allowance, unless the kind is allowed.
-fn World.objection(self, tally: Tally, kind: Kind) -> Text? {
-  if @is_free(kind, tally.minute) { return none }
-  if @pause_for(kind, tally.minute) is some(paused) { return "Mum paused {paused.name}" }
-  if @is_sent_to_bed(tally, kind) { return "bedtime" }
-  if @off_hours_for(kind, tally.minute) is some(name) { return name }
-
-  for at, allowance in @allowances {
-    is_covered = tally.bonuses.any(bonus => bonus.is_for(kind) and bonus.kind.is_in(allowance.kind))
-    if kind.is_in(allowance.kind)
-        and tally.jars[at].usual + tally.carried(at) == 0
-        and not is_covered {
-      return allowance.kind.name
-    }
-  }
-
-  none
-}
-
-// Says whether spending `chosen` does all that the `usable` bonuses are due to do in this minute.
-fn World.is_enough(self, tally: Tally, kinds: [Kind], usable: [Bonus], chosen: [Bonus]) -> Bool {
-  for at, allowance in @allowances {
-    is_due = tally.jars[at].usual == 0
-      and usable.any(
-        bonus => bonus.kind.is_in(allowance.kind) and (not bonus.has_word or tally.carried(at) == 0)
-      )
-    if is_due and not chosen.any(bonus => bonus.kind.is_in(allowance.kind)) { return false }
-  }
-
-  kinds.all(
-    kind => @may_stay_up(tally.minute, kind, chosen) == @may_stay_up(tally.minute, kind, usable)
-  )
-}
-
-// Tries every set of bonuses, and returns the positions of the first that's enough. Counting in
-// binary tries a bonus only when no set of those before it would do.
-fn World.bonuses_to_spend(self, tally: Tally, kinds: [Kind]) -> List<Int> {
-  // Of two that are alike, the later is never needed.
-  var positions = List<Int>()
-  for at, bonus in tally.bonuses {
-    is_repeat = positions.any(
-      other => tally.bonuses[other].kind == bonus.kind
-        and tally.bonuses[other].has_word == bonus.has_word
-    )
-    if kinds.any(kind => bonus.is_for(kind)) and not is_repeat { positions.push(at) }
-  }
-
-  usable = positions.map(at => tally.bonuses[at])
-  for set in 0..(1 << positions.size) {
-    var chosen = List<Int>()
-    for bit, at in positions {
-      if ((set >> bit) & 1) == 1 { chosen.push(at) }
-    }
-
-    if @is_enough(tally, kinds, usable, chosen.map(at => tally.bonuses[at])) { return chosen }
-  }
-
-  panic("all of them together are enough")
-}
-
-fn World.tick(self, edit tally: Tally, doing: [Kind]) {
-  kinds = doing.filter(kind => not @is_free(kind, tally.minute))
-  if kinds.any(kind => @is_sent_to_bed(tally, kind)) { tally.without_permission += 1 }
-  if doing.any(kind => @pause_for(kind, tally.minute) is not none) { tally.in_pause += 1 }
-  if doing.any(kind => @off_hours_for(kind, tally.minute) is not none) { tally.in_off_hours += 1 }
-
-  spent = @bonuses_to_spend(tally, kinds)
-  paid = spent.map(at => tally.bonuses[at].kind)
-  for at in spent { tally.bonuses[at].minutes -= 1 }
-  for at, allowance in @allowances {
-    if not kinds.any(kind => kind.is_in(allowance.kind)) { continue }
-    carried = tally.carried(at)
-    edit jar = tally.jars[at]
-    jar.used += 1
-    if paid.any(kind => kind.is_in(allowance.kind)) { continue }
-    if jar.usual > 0 {
-      jar.usual -= 1
-    } else if carried > 0 {
-      jar.weekend -= 1
-    } else {
-      jar.over += 1
-    }
-  }
-
-  tally.minute += 1
-  while tally.today < @day_of(tally.minute) {
-    tally.today += 1
-    @refill(edit tally)
-  }
-}
-
-fn World.tally_at(self, now: Int) -> Tally {
-  var tally = Tally { jars: @allowances.map(_ => Jar {}) }
-  @refill(edit tally)
-  for minute in 0..now {
-    rows = @log.filter(row => @is_on(row, minute) and not row.is_family_call)
-    @tick(edit tally, rows.map(row => row.kind))
-  }
-
-  tally
-}
-
-// The objection now, when the answer changes, and the objection then.
-fn World.forecast(self, now: Tally, kind: Kind) -> (Text?, Moment?, Text?) {
-  first = @objection(now, kind)
-  doing: List<Kind> = if first is none { [kind] } else { [] }
-  var tally = copy now
-  for _ in 0..7 * day {
-    @tick(edit tally, doing)
-    later = @objection(tally, kind)
-    if (later is none) != (first is none) { return (first, @clock.moment(tally.minute), later) }
-  }
-
-  (first, none, none)
-}
-
 fn word_for(reason: Refusal) -> Text {
   match reason {
     :paused(parent, activity) => "{parent} paused {activity}"
@@ -589,11 +201,11 @@ fn world_with_kept_bonuses(seed: u64) -> (World, Int) {
 }
 
 fn check_against_model(world: World, now: Int) {
-  family = Family.read(world.rules())
+  family = Family.read(rules_json(world))
   standing = world.standing(family, now)
-  tally = world.tally_at(now)
+  tally = plain_model.tally_at(world, now)
   var tomorrow = Tally { ..tally, today: tally.today + 1 }
-  world.refill(edit tomorrow)
+  plain_model.refill(world, edit tomorrow)
 
   names = standing.ledger.accounts.map(account => account.allowance.activity)
   expect names == world.allowances.map(allowance => copy allowance.kind.name)
@@ -621,7 +233,7 @@ fn check_against_model(world: World, now: Int) {
 
   for kind in Kind.all {
     expect summary(standing.outlook(family.use(standing.child, kind.name)))
-      == world.forecast(tally, kind)
+      == plain_model.forecast(world, tally, kind)
   }
 }
 
@@ -629,12 +241,12 @@ fn check_against_model(world: World, now: Int) {
 fn World.doing_only(self, kinds: [Kind], start: Int, end: Int) -> World {
   past = @log
     .filter(row => row.start < start)
-    .map(row => if @is_on(row, start) { Row { ..row, end: start } } else { row })
+    .map(row => if plain_model.is_on(self, row, start) { Row { ..row, end: start } } else { row })
   World { ..self, log: past + kinds.map(kind => Row { kind, start, end }) }
 }
 
 fn World.standing(self, family: Family, minute: Int) -> Standing {
-  read_standing(family, "Ada", @csv(), @clock.moment(minute))
+  read_standing(family, "Ada", log_csv(self), @clock.moment(minute))
 }
 
 // The minutes that went over an allowance or broke a rule, on each day of the week that had any.
@@ -655,7 +267,7 @@ fn faults(standing: Standing) -> List<(Date, Int)> {
 // This needs no model. The proofs are about one standing, and this makes a new one from a longer
 // log.
 fn check_forecasts(world: World, now: Int) {
-  family = Family.read(world.rules())
+  family = Family.read(rules_json(world))
   standing = world.standing(family, now)
   for kind in Kind.all {
     use = family.use(standing.child, kind.name)
@@ -718,7 +330,7 @@ test "a child who's told of no end can log the whole week" {
     other_night: Bedtime { from: day, until: 0 },
   }
 
-  family = Family.read(world.rules())
+  family = Family.read(rules_json(world))
   standing = world.standing(family, day)
   expect standing.outlook(family.use(standing.child, "games")) is :allowed(_, none)
   check_forecasts(world, day)
