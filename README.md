@@ -1,11 +1,53 @@
 # screentime
 
-A library, with a small command, for a family's screen time rules. It merges each child's use across
-devices, draws it from nested daily allowances, and says what's allowed now, when that ends and why.
+This program lets children check their family's screen time rules for themselves. It says what a child
+may do now, when that ends and why. A minute on two devices counts once, and calls to family are always
+allowed and never counted.
 
-## The command
+Parents supply two files. [The rules](#the-rules) give each child's allowances, bedtimes and bonuses,
+and [the log](#the-log) lists who used what, and when. The program reads them and changes nothing, so
+it doesn't watch or lock any device. It's a small command on top of [a library](#the-library). Its main
+rules of counting are proved, while reading the files, telling the time and printing are only tested.
+[The last section](#whats-proved-and-whats-tested) says just which is which.
 
-Build it with `stet build`, which writes tmp/main. It reads two files, and changes nothing.
+## Getting started
+
+### Write the two files
+
+The rules are in JSON. These give Leo 45 minutes a day, and a bedtime:
+
+```json
+{
+  "time_zone": "Europe/London",
+  "parents": ["Mum", "Dad"],
+  "activities": [{"name": "games"}, {"name": "video"}],
+  "children": [
+    {
+      "name": "Leo",
+      "allowances": [{"activity": "screen", "school_day": 45, "day_off": 45}],
+      "bedtime": {"from": "19:00", "until": "07:00"}
+    }
+  ]
+}
+```
+
+The log is in CSV, with a header and then a row for each use. Here Leo watches the TV, calls Mum, and
+starts a game that hasn't ended:
+
+```csv
+child,device,activity,called,start,end
+Leo,tv,video,,2027-01-07 15:30,2027-01-07 15:50
+Leo,phone,calls,Mum,2027-01-07 16:00,2027-01-07 16:15
+Leo,tablet,games,,2027-01-07 16:20,
+```
+
+The commands below use a fuller pair, [example/family.json](example/family.json) and
+[example/usage.csv](example/usage.csv), in which Leo has a sister called Maya.
+
+### Ask what's allowed
+
+Run `stet build` in this folder, which writes the command to tmp/main. Then give it the rules, the log
+and a child's name. Without `--at`, it answers for now.
 
     $ tmp/main example/family.json example/usage.csv Maya --at "2027-01-07 16:30"
     Maya on Thursday 7 January 2027, 16:30
@@ -18,28 +60,131 @@ Build it with `stet build`, which writes tmp/main. It reads two files, and chang
     homework      yes  165 min, until 19:15, when the screen allowance is used up (free hours now)
     family calls  yes  always allowed, and never counted
 
+To ask about one activity, put it after the child's name. For a call, `--called` says who it's with.
+
     $ tmp/main example/family.json example/usage.csv Maya calls --called Sam --at "2027-01-07 21:00"
     Maya on Thursday 7 January 2027, 21:00
 
     calls  no  it's bedtime on a school night; back at 07:00 on Fri 8 Jan
 
-Without `--at`, it answers for now. `--week` shows the working for each day since Monday: the
-minutes used, whether usual, bonus or carried minutes paid for them, and what's put aside for the
-weekend. It notes any use at bedtime without permission, during a pause or in off hours. The command
-exits with 0 for any answer, 2 for bad input, and 3 if the output was lost.
+### See where the minutes went
 
-Each time assumes that nothing else is on. So if the child has a row with no end that's still going
-on in that minute, the answer ends with a blank line and a warning. It names each activity once, in
-the table's order, and never a family call. `--week` and a question about a family call don't have it.
+`--week` shows the working for each day since Monday.
+
+    $ tmp/main example/family.json example/usage.csv Maya --week --at "2027-01-07 16:30"
+    Maya on Thursday 7 January 2027, 16:30
+
+    Day        Allowance  Limit  Used  Usual  Bonus  Carried  Over  Usual left  For weekend
+    Mon 4 Jan  screen       120    60     60      0        0     0          60           20
+    Mon 4 Jan  fun           90    60     60      0        0     0          30           20
+    Mon 4 Jan  games         45    30     30      0        0     0          15           10
+    Tue 5 Jan  screen       120    70     70      0        0     0          50           40
+    Tue 5 Jan  fun           90    50     50      0        0     0          40           40
+    Tue 5 Jan  games         45    50     45      0        0     5           0           10
+    Wed 6 Jan  screen       120    40     40      0        0     0          80           60
+    Wed 6 Jan  fun           90     0      0      0        0     0          90           60
+    Wed 6 Jan  games         45     0      0      0        0     0          45           20
+    Thu 7 Jan  screen       120    50     45      5        0     0          75           60
+    Thu 7 Jan  fun           90    50     45      5        0     0          45           60
+    Thu 7 Jan  games         45    50     45      5        0     0           0           20
+
+    Wed 6 Jan: 10 min at bedtime without permission
+    Thu 7 Jan: spent 5 of 15 bonus minutes for games
+
+`Limit` is the day's usual minutes. `Used` is split into what usual, bonus and carried minutes paid
+for, and what went `Over`. `For weekend` is all that's put aside so far, supposing that no more is used
+that day. The notes show each bonus, and any use at bedtime without permission, during a pause or in
+off hours.
+
+### Warnings and errors
+
+Each time in an answer assumes that nothing else is on. So if the child has a row with no end that's
+still going on in that minute, the answer ends with a blank line and a warning. It names each activity
+once, in the table's order, and never a family call. `--week` and a question about a family call don't
+have it.
 
     Still on: games, video. Each time above assumes that nothing else is on.
 
-If the child has terms, and the family's day is after the last day of them all, a blank line and this
-come last, after any "Still on". `--week` has it too, but a question about a family call doesn't.
+If the child has school terms, and the family's day is after the last day of them all, a blank line and
+this come last, after any "Still on". `--week` has it too, but a question about a family call doesn't.
 
     School dates ended on 25 March 2027. Every later day counts as a day off.
 
-A question about a family call gets its yes without the log, which may be damaged or missing.
+The command exits with 0 for any answer, 2 for bad input, and 3 if the output was lost. A question
+about a family call gets its yes without the log, which may be damaged or missing. But a mistake in the
+rules refuses every question, even that one, so try the command after each edit.
+
+## The rules
+
+[example/family.json](example/family.json) shows the format, and src/written_rules.stet lists every
+field. [NOTES.md](NOTES.md) has the finer points.
+
+- **Activities** nest. All are inside `screen`, whose allowance is the daily total. A minute is drawn
+  once from each allowance around anything that was on, and an activity stops when any of its
+  allowances is empty.
+- **Allowances** give `school_day` or `day_off` minutes. With `carry`, what's left on Monday to
+  Friday is put aside for that Saturday and Sunday, up to `per_day` and `per_week`.
+- **School** is on the Mondays to Fridays of its `terms`, apart from `holidays`. The night before has
+  `school_night_bedtime`, and other nights have `bedtime`.
+- **Free hours** aren't counted, and need no allowance. They're `on` weekdays such as `saturday`, on
+  dates, on `school_days` or on `days_off`. For a whole day of free hours or off hours, leave out
+  `from` and `until`. Don't write `"from": "00:00"`, since that's normally near the day's end.
+- **Bonuses** last for one date unless they're kept, and are spent when the usual minutes run out.
+  One works at bedtime only if `past_bedtime_by` names a parent.
+- **A kept bonus** has `"keep": true`. What's left of it passes from day to day until that week's
+  Sunday ends, and `--week` notes it on each day that it begins with minutes. They're still bonus
+  minutes, so pauses and the limits on carrying don't take them. A parent's word isn't kept with
+  them. Where either would do, a bonus that isn't kept is spent first.
+- **A parent's word** covers only the bedtime that begins on the bonus's date, and ends with the
+  family's day, even in mid-film. So Friday's covers Friday night until 04:00 on Saturday, and
+  Saturday's doesn't take over then. It never covers what remains of Thursday night: use then is
+  without permission. The bonus still works in the daytime, and until that evening's bedtime it pays
+  only when nothing else is left.
+- **Days** run from `day_starts`, which is 04:00 by default, in the family's `time_zone`. A day
+  that starts at 18:00 or later has the next date, so with 22:00, Friday begins on Thursday evening.
+- **Names** of people, activities and devices match in any case, here and in the log. `'`, `’`, `‘`
+  and `ʼ` count as one character, and so do `I`, `i`, `İ` and `ı`. Any other spelling, or several names
+  such as `Mum, Dad`, is an ordinary call unless it's listed as a relative. Relatives whose names match
+  are one person, and any other repeated name is refused. Names are printed as the rules spell them.
+
+### Off hours and pauses
+
+A child may also have `off_hours` and `pauses`:
+
+    "off_hours": [{"name": "lessons", "except": ["homework"], "on": ["school_days"], "from": "08:45", "until": "15:15"}],
+    "pauses": [{"activity": "games", "from": "2027-01-06 17:00", "until": "2027-01-08 07:00", "by": "Mum"}]
+
+- **Off hours** repeat, and need a `name`. Their `on`, `from` and `until` are as for free hours.
+- **A pause** happens once, and may cross days and weeks. It's `by` a parent, and its times are local,
+  in just the form shown. An allowance that's paused in a weekday's daytime carries nothing from it.
+- **Both** include `from` and exclude `until`. They cover their `activity`, which is `screen` by
+  default, and all inside it, apart from each exception and all inside that. An exception has to be
+  strictly inside the activity, and applies only to its own entry. What's covered is refused, whatever
+  minutes it has. Family calls are never covered.
+
+## The log
+
+The log needs the columns `child`, `activity`, `called`, `start` and `end`, and may have `device`, as
+[example/usage.csv](example/usage.csv) does. Times are local unless they have an offset.
+
+A row for `calls` is a family call if `called` is a parent, another child or one of the `relatives`.
+That's the only way to log one, and no activity may be called `family calls`. A call with the child's
+own name is an ordinary call, in the log and in a question.
+
+- **The header** has to be there, so a log that's empty or blank is refused. A header alone is a log of
+  no use.
+- **A row with no end** is still going on, but only until the end of the family's day in which it
+  began. So use that really goes on into the next day isn't counted there until its end is logged.
+  Rows with an end are counted in full. Beware that a row that's left open spends kept and carried
+  minutes too, until its end is logged, and so can leave less for later days.
+- **A finish** is a row with an end and the same child, device, activity, `called` and start as a row
+  with none, which is then dropped. It can be anywhere in the log. Names and devices match in any
+  case, and starts match if they're the same instant. A log with no `device` column has one device.
+- **A bad row** is passed over, silently, if it names another of the listed children. So is one of
+  this child's whose times can be read, if it starts before the week that's asked about, and has no
+  end or ends by that week's start. For this, a time that the clocks repeat or skip has its latest
+  meaning. Any other bad row, a bad header or broken CSV refuses the question, naming the first such
+  line.
 
 ## The library
 
@@ -78,78 +223,12 @@ Spans and uses belong to the `Family` that made them, so make them again when th
 ones aren't refused, and can be miscounted if a name, the nesting or the list of family has changed.
 A use also belongs to its child, since Leo's call with Maya is a family call and Maya's isn't.
 
-## The rules
-
-[example/family.json](example/family.json) shows the format, and src/written_rules.stet lists every
-field. [NOTES.md](NOTES.md) has the finer points.
-
-- **Activities** nest. All are inside `screen`, whose allowance is the daily total. A minute is drawn
-  once from each allowance around anything that was on, and an activity stops when any of its
-  allowances is empty.
-- **Allowances** give `school_day` or `day_off` minutes. With `carry`, what's left on Monday to
-  Friday is put aside for that Saturday and Sunday, up to `per_day` and `per_week`.
-- **School** is on the Mondays to Fridays of its `terms`, apart from `holidays`. The night before has
-  `school_night_bedtime`, and other nights have `bedtime`.
-- **Free hours** aren't counted, and need no allowance. They're `on` weekdays such as `saturday`, on
-  dates, on `school_days` or on `days_off`. For a whole day of free hours or off hours, leave out
-  `from` and `until`. Don't write `"from": "00:00"`, since that's normally near the day's end.
-- **Bonuses** last for one date unless they're kept, and are spent when the usual minutes run out.
-  One works at bedtime only if `past_bedtime_by` names a parent.
-- **A kept bonus** has `"keep": true`. What's left of it passes from day to day until that week's
-  Sunday ends, and `--week` notes it on each day that it begins with minutes. They're still bonus
-  minutes, so pauses and the limits on carrying don't take them. A parent's word isn't kept with
-  them. Where either would do, a bonus that isn't kept is spent first.
-- **A parent's word** covers only the bedtime that begins on the bonus's date, and ends with the
-  family's day, even in mid-film. So Friday's covers Friday night until 04:00 on Saturday, and
-  Saturday's doesn't take over then. It never covers what remains of Thursday night: use then is
-  without permission. The bonus still works in the daytime, and until that evening's bedtime it pays
-  only when nothing else is left.
-- **Days** run from `day_starts`, which is 04:00 by default, in the family's `time_zone`. A day
-  that starts at 18:00 or later has the next date, so with 22:00, Friday begins on Thursday evening.
-
-A child may also have `off_hours` and `pauses`:
-
-    "off_hours": [{"name": "lessons", "except": ["homework"], "on": ["school_days"], "from": "08:45", "until": "15:15"}],
-    "pauses": [{"activity": "games", "from": "2027-01-06 17:00", "until": "2027-01-08 07:00", "by": "Mum"}]
-
-- **Off hours** repeat, and need a `name`. Their `on`, `from` and `until` are as for free hours.
-- **A pause** happens once, and may cross days and weeks. It's `by` a parent, and its times are local,
-  in just the form shown. An allowance that's paused in a weekday's daytime carries nothing from it.
-- **Both** include `from` and exclude `until`. They cover their `activity`, which is `screen` by
-  default, and all inside it, apart from each exception and all inside that. An exception has to be
-  strictly inside the activity, and applies only to its own entry. What's covered is refused, whatever
-  minutes it has. Family calls are never covered.
-
-The log has the columns of [example/usage.csv](example/usage.csv). Times are local unless they have
-an offset. A row for `calls` is a family call if `called` is a parent, another child or one of the
-`relatives`. That's the only way to log one, and no activity may be called `family calls`. A call
-with the child's own name is an ordinary call, in the log and in a question.
-
-- **Names** of people, activities and devices match in any case, here and in the rules. `'`, `’`, `‘`
-  and `ʼ` count as one character, and so do `I`, `i`, `İ` and `ı`. Any other spelling, or several names
-  such as `Mum, Dad`, is an ordinary call unless it's listed as a relative. Relatives whose names match
-  are one person, and any other repeated name is refused. Names are printed as the rules spell them.
-- **The header** has to be there, so a log that's empty or blank is refused. A header alone is a log of
-  no use.
-- **A row with no end** is still going on, but only until the end of the family's day in which it
-  began. So use that really goes on into the next day isn't counted there until its end is logged.
-  Rows with an end are counted in full. Beware that a row that's left open spends kept and carried
-  minutes too, until its end is logged, and so can leave less for later days.
-- **A finish** is a row with an end and the same child, device, activity, `called` and start as a row
-  with none, which is then dropped. It can be anywhere in the log. Names and devices match in any
-  case, and starts match if they're the same instant. A log with no `device` column has one device.
-- **A bad row** is passed over, silently, if it names another of the listed children. So is one of
-  this child's whose times can be read, if it starts before the week that's asked about, and has no
-  end or ends by that week's start. For this, a time that the clocks repeat or skip has its latest
-  meaning. Any other bad row, a bad header or broken CSV refuses the question, naming the first such
-  line.
-
 ## What's proved, and what's tested
 
 The proofs are about how the library counts spans and answers from them. They hold whenever it gives
 an answer. That it never crashes or hangs is only tested, as are the jobs listed at the end.
 
-Proved of the count:
+### What's proved of the count
 
 - A span, which is one row of the log, covers just the minutes that it touches. One with no end covers
   the rest of the day in which it began, and nothing after it. Merging spans loses no use and makes
@@ -167,7 +246,7 @@ Proved of the count:
   week's weekdays left unused, within the limits, apart from days on which the allowance was paused.
   Each Monday starts with none.
 
-Proved of bedtimes and bonuses:
+### What's proved of bedtimes and bonuses
 
 - School days follow the terms and holidays, and each night has the bedtime for the day after it.
 - Each day begins with the bonuses that were written for its date, and what's left of that week's
@@ -183,7 +262,7 @@ Proved of bedtimes and bonuses:
 - A minute is counted as without permission just if bedtime forbade something that was on, whether or
   not it was also paused.
 
-Proved of pauses and off hours:
+### What's proved of pauses and off hours
 
 - What a pause or off hours cover is refused, whatever free hours, bonuses, parent's word or carried
   minutes it has.
@@ -192,7 +271,7 @@ Proved of pauses and off hours:
 - An allowance is paused for a day just if a pause covers its own activity in some minute of that day
   outside bedtime. It then puts nothing aside at any time that day, and keeps what it had.
 
-Proved of the answer:
+### What's proved of the answer
 
 - An activity is refused just if a pause covers it, bedtime forbids it, off hours cover it, or an
   allowance that it counts toward has no usual, carried or bonus minutes left for it. The reason
@@ -206,7 +285,9 @@ Proved of the answer:
 - An answer has the date that school ended just if the child has terms, the day is after them all, and
   it's asked about more than family calls. That date is the latest of the terms' last days.
 
-The proofs stop at these jobs, which are only tested:
+### What's only tested
+
+The proofs stop at these jobs.
 
 - **The clock.** The proofs take as given the real minutes at which days, bedtimes, free hours, off
   hours and pauses begin and end, and which days have which free hours and off hours. Finding the
@@ -226,8 +307,8 @@ The proofs stop at these jobs, which are only tested:
 - **When a bonus is spent.** That covers which one pays when several could, and that no bonus minute
   is wasted. It also covers that a bonus with no parent's word, kept or not, is spent after the usual
   minutes and before carried ones.
-- **Which is named** of several pauses, or of several off hours.
-- **The printed words,** including whether a bedtime is called a school night's, that "Still on"
+- **Naming a reason.** Which of several pauses, or of several off hours, is named is only tested.
+- **The printed words.** That includes whether a bedtime is called a school night's, that "Still on"
   names each activity once and in order, and that "School dates ended" is printed when it's due.
 
 Much of that is compared with a plain model on random families, with up to four new bonuses a day,
