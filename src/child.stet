@@ -1,8 +1,9 @@
 // One child's rules, once they've been checked.
 import time { Date }
 import ./account { Limit }
+import ./activity { Ban }
 import ./bonus { Bonus }
-import ./timetable { Timetable }
+import ./timetable { Day, Timetable }
 
 pub type Child {
   pub readonly name: Text,
@@ -45,4 +46,15 @@ pub fn Child.bonuses_on(self, date: Date) -> List<Bonus> {
   }
 
   @bonuses.get(date) else []
+}
+
+// Lists the pauses that could stop an allowance from putting anything aside on this day. There may
+// be years of them to search, which a child with no allowances is spared.
+pub fn Child.pauses_for_carrying(self, day: Day) -> List<Ban> {
+  claim every limit in @limits {
+    result.any(pause => pause.covers(limit.activity))
+      == @timetable.is_paused_in_daytime(day, limit.activity)
+  }
+
+  if @limits.is_empty() { [] } else { @timetable.daytime_pauses(day) }
 }

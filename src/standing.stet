@@ -127,7 +127,7 @@ fn Standing.count_until(edit self, end: Minute, spans: [Span]) {
 }
 
 fn open_ledger(child: Child, monday: Day) -> Ledger {
-  pauses = child.timetable.daytime_pauses(monday)
+  pauses = child.pauses_for_carrying(monday)
   Ledger.new(child.limits, monday.kind, child.bonuses_on(monday.date), pauses)
 }
 
@@ -217,13 +217,11 @@ fn Standing.turn_day(edit self) {
     @ledger = open_ledger(@child, next)
   } else {
     @past_days.push(DayRecord { date: @today.date, ledger: @ledger })
-    @ledger.begin_day(
-      next.kind,
-      @child.bonuses_on(next.date),
-      @child.timetable.daytime_pauses(next),
-    )
+    @ledger.begin_day(next.kind, @child.bonuses_on(next.date), @child.pauses_for_carrying(next))
   }
 
+  // Either way, the ledger has the child's allowances for the new day.
+  prove @ledger.is_for(@child.limits, next.kind)
   @today = next
   proof new_day_has_due_bonuses(@child, @past_days, DayRecord {
     date: @today.date,

@@ -83,6 +83,12 @@ pub data Hours<Rule: Owned> { rule: Rule, on: List<Days>, from: DayTime, until: 
 // A rule that holds once, in real minutes. It's a pause, or one day's free hours or off hours.
 pub data Interval<Rule: Owned> { rule: Rule, start: Minute, end: Minute }
 
+// Returns true if it holds in some minute from `start` until `end`. Most pauses are long over, so
+// that's tested first.
+fn Interval.overlaps(self, start: Minute, end: Minute) -> Bool {
+  start < @end and max(@start, start) < min(@end, end)
+}
+
 // Picks the hours that fall on this date, and finds their real minutes.
 fn intervals_on<Rule: Owned + Copy>(
   repeating: [Hours<Rule>],
@@ -187,7 +193,7 @@ pub fn Timetable.day(self, calendar: Calendar, date: Date) -> Day {
     bed: calendar.reaches(date, @bedtime(tonight).from),
     free: intervals_on(@free_hours, calendar, date, kind),
     off_hours: intervals_on(@off_hours, calendar, date, kind),
-    pauses: @pauses.filter(pause => pause.start < end and start < pause.end),
+    pauses: @pauses.filter(pause => pause.overlaps(start, end)),
   }
 }
 
@@ -210,9 +216,7 @@ pub fn Timetable.daytime_pauses(self, day: Day) -> List<Ban> {
     }
   }
 
-  @pauses
-    .filter(pause => max(pause.start, day.wake) < min(pause.end, day.bed))
-    .map(pause => pause.rule)
+  @pauses.filter(pause => pause.overlaps(day.wake, day.bed)).map(pause => pause.rule)
 }
 
 // In this minute, the use counts toward this kind of activity. A family call never does.
